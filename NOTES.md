@@ -1,0 +1,39 @@
+# Notes
+
+## Open questions
+The brief is silent on these. Each has the answer that the game gives today.
+
+- **What if the last players lose their last crystals on the same plate?** Nobody wins. It's a draw between those players.
+- **What if every plate is a single square, so that nobody can cut?** Rounds go on without cuts, and one plate sinks in each, until the game is decided.
+- **Does "everyone has cut" include players who are out?** No. Only a player with a crystal afloat cuts.
+- **Who cuts first?** The host, and then the others in the order that they sat down. The last cut of a round is the strongest, so whoever began one round ends the next.
+- **Are the winner's crystals shown at the end?** No. They never sank, so they stay secret.
+- **May a player put two of their own crystals on one square?** No. They mark three different squares.
+
+## Rules that always hold
+
+### Who may see and do what
+- A visitor who hasn't signed in sees no lake.
+- A lake's link is its invitation. Anyone who is signed in and has the link may watch, and may take a free seat before the game starts. Nobody is shown a list of other people's lakes.
+- Nobody is given a seat by someone else.
+- Only the host starts the game, removes another player or closes the lake.
+- A player hides only their own crystals, and cuts only on their own turn.
+- Staff and admins manage accounts. They see no more of a lake than anyone else does.
+
+### Crystals
+- Nobody but its owner learns where a crystal is until it sinks.
+- Each player has three crystals, on three different squares of the lake.
+- Rivals may share a square, and nothing tells them so until it sinks.
+- Once the game has started, no crystal moves, nobody joins or leaves, and the lake can't be closed.
+
+### Rounds
+- A game starts with two to six players, who have all hidden their crystals.
+- A cut splits one floating plate in two, from edge to edge along a grid line. No crust is made or lost by it.
+- In a round, each player with a crystal afloat cuts once, in turn.
+- Exactly one plate sinks each round. It's the one with the greatest area, and a tie goes to the plate whose top left corner comes first in reading order.
+- A plate that sinks exposes every crystal that it carried, and no other.
+- The last player with a crystal afloat wins.
+- A cut is never taken back.
+
+## Other rules
+- A lake is 4 to 12 squares each way, and has a name of up to 40 characters.
