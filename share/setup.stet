@@ -1,0 +1,12 @@
+// What a host chooses when they open a lake.
+
+pub const min_side = 4
+pub const max_side = 12
+
+// A form shows the message that follows each `where`.
+pub type Side = Int where min_side <= it <= max_side, "Choose from 4 to 12 squares."
+
+pub type LakeName = Text
+  where not it.is_blank() and it.char_count() <= 40, "Enter a name of up to 40 characters."
+
+pub data Setup { name: LakeName, width: Side, height: Side }
