@@ -1,0 +1,58 @@
+// The plates that are afloat, and which of them sinks next.
+import ./plate { Cut, Plate, Square }
+
+pub data Crust { plates: List<Plate> }
+
+pub fn Crust.carries(self, square: Square) -> Bool { @plates.any(plate => plate.carries(square)) }
+pub fn Crust.cuts(self) -> List<Cut> { @plates.flat_map(plate => plate.cuts()) }
+pub fn Crust.can_be_cut(self) -> Bool { @plates.any(plate => plate.area() > 1) }
+
+// The cut's plate has to be afloat.
+pub fn Crust.split(edit self, cut: Cut) {
+  // No crust is made or lost, and no plates come to overlap.
+  claim every square: Square { @layers(square) == (old self).layers(square) }
+  claim @plates.size == old @plates.size + 1
+
+  at = @plates.find(cut.plate) else panic("only a plate that's afloat is cut")
+  (first, second) = cut.pieces()
+  @plates[at] = first
+  @plates.push(second)
+}
+
+// The plate that would sink if the round ended now.
+pub fn Crust.biggest(self) -> Plate? {
+  claim (result is none) == @plates.is_empty()
+  claim if result is some(found) { @is_biggest(found) }
+
+  @plates.min_by(plate => (-plate.area(), plate.top, plate.left))
+}
+
+// Takes away the biggest plate, and returns it.
+pub fn Crust.sink(edit self) -> Plate {
+  claim (old self).is_biggest(result)
+  claim @plates.size == old @plates.size - 1
+
+  // No square goes under unless it was on that plate.
+  claim every square: Square {
+    @layers(square) == (old self).layers(square) - (if result.carries(square) { 1 } else { 0 })
+  }
+
+  biggest = @biggest() else panic("a game ends before its crust runs out")
+  at = @plates.find(biggest) else never
+  @plates.remove(at)
+}
+
+// How many plates lie on a square.
+spec fn Crust.layers(self, square: Square) -> Int { @plates.count(plate => plate.carries(square)) }
+
+// The brief's rule, written without the code's helpers.
+pub spec fn Crust.is_biggest(self, plate: Plate) -> Bool {
+  @plates.has(plate) and every other in @plates { sinks_no_later(plate, other) }
+}
+
+spec fn sinks_no_later(a: Plate, b: Plate) -> Bool {
+  area_a = (a.right - a.left) * (a.bottom - a.top)
+  area_b = (b.right - b.left) * (b.bottom - b.top)
+  is_read_first = a.top < b.top or (a.top == b.top and a.left <= b.left)
+  area_a > area_b or (area_a == area_b and is_read_first)
+}
