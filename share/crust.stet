@@ -7,16 +7,18 @@ pub fn Crust.carries(self, square: Square) -> Bool { @plates.any(plate => plate.
 pub fn Crust.cuts(self) -> List<Cut> { @plates.flat_map(plate => plate.cuts()) }
 pub fn Crust.can_be_cut(self) -> Bool { @plates.any(plate => plate.area() > 1) }
 
-// The cut's plate has to be afloat.
-pub fn Crust.split(edit self, cut: Cut) {
+// The crust that a cut leaves. Its plate has to be afloat.
+pub fn Crust.after(self, cut: Cut) -> Crust {
   // No crust is made or lost, and no plates come to overlap.
-  claim every square: Square { @layers(square) == (old self).layers(square) }
-  claim @plates.size == old @plates.size + 1
+  claim every square: Square { result.layers(square) == @layers(square) }
+  claim result.plates.size == @plates.size + 1
 
   at = @plates.find(cut.plate) else panic("only a plate that's afloat is cut")
   (first, second) = cut.pieces()
-  @plates[at] = first
-  @plates.push(second)
+  var plates = copy @plates
+  plates[at] = first
+  plates.push(second)
+  Crust { plates }
 }
 
 // The plate that would sink if the round ended now.

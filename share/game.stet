@@ -1,0 +1,115 @@
+// The rules of play. A Game holds only what everyone at the lake may know, so the page gets it
+// whole. The hidden crystals are passed to `play`, which keeps none but those that sink.
+import ./crust { Crust }
+import ./plate { Cut, Plate, Square }
+
+pub const min_players = 2
+pub const max_players = 6
+pub const crystals_each = 3
+
+// A player's place at the lake. The host's is 0.
+pub type Seat = Int where 0 <= it < max_players
+
+pub data Crystal { seat: Seat, square: Square }
+pub data Turn { seat: Seat, cut: Cut }
+
+// A round that's over, with the one plate that sank and the crystals that went down on it.
+pub data Round { turns: List<Turn>, sunk: Plate, exposed: List<Crystal> }
+
+pub data Game {
+  crust: Crust,
+  order: List<Seat>,       // who is still in, in the order that they cut this round
+  turns: List<Turn> = [],  // this round's so far
+  rounds: List<Round> = [],
+}
+
+pub type Outcome = won(Seat) | drawn(List<Seat>)
+pub type Foul = game_over | out_of_turn | no_such_plate
+
+pub fn Game.new(whole: Plate, player_count: Int) -> Game {
+  require min_players <= player_count <= max_players
+
+  Game { crust: Crust { plates: [whole] }, order: List.filled_by(player_count, seat => Seat(seat)) }
+}
+
+pub fn Game.is_over(self) -> Bool { @order.size < 2 }
+
+// Whose turn it is.
+pub fn Game.cutter(self) -> Seat? {
+  if @is_over() { none } else { @order.get(@turns.size) }
+}
+
+pub fn Game.all_turns(self) -> List<Turn> { @rounds.flat_map(round => round.turns) + @turns }
+pub fn Game.exposed(self) -> List<Crystal> { @rounds.flat_map(round => round.exposed) }
+
+pub fn Game.crystals_left(self, seat: Seat) -> Int {
+  crystals_each - @exposed().count(crystal => crystal.seat == seat)
+}
+
+// If nobody is left, those whose last crystals sank together have drawn.
+pub fn Game.outcome(self) -> Outcome? {
+  if not @is_over() { return none }
+  if @order.first() is some(winner) { return :won(winner) }
+  last_seats = (try @rounds.last()).exposed.map(crystal => crystal.seat)
+  :drawn(Set.of(last_seats).keys().sorted())
+}
+
+pub fn Game.foul(self, turn: Turn) -> Foul? {
+  claim (result is none)
+    == (@order.size >= 2
+      and @order.get(@turns.size) == turn.seat
+      and @crust.plates.has(turn.cut.plate))
+
+  cutter = @cutter() else return :game_over
+  if cutter != turn.seat { return :out_of_turn }
+  if not @crust.plates.has(turn.cut.plate) { return :no_such_plate }
+  none
+}
+
+// Makes a cut, and ends the round if it was the last.
+pub fn Game.play(edit self, turn: Turn, hidden: [Crystal]) {
+  require @foul(turn) is none
+
+  // Nothing sinks, and so nothing is exposed, while someone still has a cut to make.
+  claim if old @turns.size + 1 < old @order.size and (old @crust).after(turn.cut).can_be_cut() {
+    @rounds == old @rounds and @order == old @order
+  } else {
+    @rounds.size > old @rounds.size
+  }
+
+  @crust = @crust.after(turn.cut)
+  @turns.push(turn)
+  if @turns.size < @order.size and @crust.can_be_cut() { return }
+
+  @end_round(hidden)
+
+  // Once only single squares are left, rounds pass without cuts.
+  while not @is_over() and not @crust.can_be_cut() { @end_round(hidden) }
+}
+
+fn Game.end_round(edit self, hidden: [Crystal]) {
+  claim @rounds.size == old @rounds.size + 1
+  claim @crust.plates.size == old @crust.plates.size - 1
+  claim @rounds.last() is some(round)
+    and (old @crust).is_biggest(round.sunk)
+    and every crystal: Crystal {
+      round.exposed.has(crystal) == (hidden.has(crystal) and round.sunk.carries(crystal.square))
+    }
+
+  // Nobody is put out while they have a crystal afloat, or stays in without one.
+  claim every seat: Seat {
+    @order.has(seat)
+      == ((old @order).has(seat)
+        and any crystal in hidden { crystal.seat == seat and @crust.carries(crystal.square) })
+  }
+
+  sunk = @crust.sink()
+  exposed = hidden.filter(crystal => sunk.carries(crystal.square))
+  @rounds.push(Round { turns: replace(edit @turns, []), sunk, exposed })
+
+  // The last cut is the strongest, so it goes to whoever has just had the first.
+  rotated = @order[1..] + @order[..1]
+  @order = rotated.filter(seat => {
+    hidden.any(crystal => crystal.seat == seat and @crust.carries(crystal.square))
+  })
+}
