@@ -1,10 +1,29 @@
 // Who may see and do what. Queries and mutations get their rows from these functions, and don't
 // test the user themselves.
-import server/backend { User }
+import calls
 import ./lake { Lake }
 import ./state { State }
 
 // The lakes where the user has a seat, with their ids, newest first.
-pub fn own_lakes(db: State, user: User) -> List<(Text, Lake)> {
-  db.lakes.all_with_key(it => it.player, user.id).reversed().to_list()
+pub fn own_lakes(db: State, user_id: Str) -> List<(Text, Lake)> {
+  db.lakes.all_with_key(it => it.player, user_id).reversed().to_list()
 }
+
+// A lake's id can't be guessed, so whoever has it has been invited.
+pub fn linked_lake(db: State, id: Str) -> Lake {
+  db.lakes.get(id) else fail calls.not_found("There's no lake here. Its host may have closed it.")
+}
+
+pub fn joined_lake(db: State, user_id: Str, id: Str) -> Lake {
+  lake = linked_lake(db, id)
+  if not lake.has_player(user_id) { fail calls.forbidden("You don't have a seat at this lake.") }
+  lake
+}
+
+pub fn hosted_lake(db: State, user_id: Str, id: Str) -> Lake {
+  lake = linked_lake(db, id)
+  if not is_host(lake, user_id) { fail calls.forbidden("Only the host can do that.") }
+  lake
+}
+
+pub fn is_host(lake: Lake, user_id: Str) -> Bool { lake.host_id == user_id }

@@ -5,6 +5,7 @@ import ../share/setup { Setup }
 import ./account { joined, signed_in }
 import ./main { play }
 import ./people { invited }
+import ./scenes { etna }
 import ./lobby
 
 // This fails if a user can see or change what's another's, or use what's only for staff. It finds
@@ -14,6 +15,8 @@ test "each route keeps users apart" with scenarios {
   access_test.run(play, set_up_users, [
     :shared("/_calls/account/join"),
     :shared("/_calls/reset/*"),
+    :shared_input("/_calls/lakes/show /_calls/lobby/join", "id"),  // The link is the invitation.
+    :grants_access("/_calls/lobby/join"),
   ])
 }
 
@@ -24,7 +27,7 @@ test "only staff can tell what a member's email address is" with scenarios {
   set_time_limit(5m)
   two_worlds.run(play, worlds => {
     (admin, (bo, _)) = (signed_in("admin"), invited("bo"))
-    _ = bo.send(Server.lobby.open(Setup { name: "Etna", width: 4, height: 4 }))
+    _ = bo.send(Server.lobby.open(etna))
     _ = worlds.secretly_either(
       owner: admin,
       outsiders: [bo, anonymous()],
@@ -47,12 +50,15 @@ fn set_up_users(name: Str) -> Customer {
   expect signed_out.post("/_calls/sign_out", "").status() == 204
   ((clerk, _), (leaver, leaver_id)) =
     (invited("clerk-{name}", :staff), invited("left-{name}", :staff))
-  for host in [copy user, copy leaver] {
-    _ = host.send(Server.lobby.open(Setup { name: "Lake {name}", width: 4, height: 4 }))
-  }
+  friend = joined("friend-{name}")
+  setup = Setup { ..etna, name: "Lake {name}" }
+  id = user.send(Server.lobby.open(setup))
+  friend.send(Server.lobby.join(id))
+  friend.send(Server.lobby.leave(id))
+  for guest in [copy friend, copy leaver] { guest.send(Server.lobby.join(id)) }
 
   Customer {
-    people: [user],
+    people: [user, friend],
     staff: [copy admin, copy clerk],  // They may see every user's data.
     staff_only: ["/_calls/people/*"],
     refused: [(signed_out, "/_calls/account/my_name"), (clerk, only_for_admins)],

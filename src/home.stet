@@ -7,5 +7,5 @@ import ./state { State }
 pub data ListedLake { key id: Text, setup: Setup }
 
 export query my_lakes(user: User, db: State) -> List<ListedLake> {
-  access.own_lakes(db, user).map(((id, lake)) => ListedLake { id, setup: lake.setup })
+  access.own_lakes(db, user.id).map(((id, lake)) => ListedLake { id, setup: lake.setup })
 }

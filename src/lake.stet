@@ -1,4 +1,5 @@
 // A lake as it's saved. Whoever has its link may know all of this.
+import ../share/game { max_players, Seat }
 import ../share/setup { Setup }
 
 pub data Player { id: Text, name: Text }
@@ -6,5 +7,13 @@ pub data Player { id: Text, name: Text }
 pub data Lake {
   setup: Setup,
   host_id: Text,
-  players: List<Player>,  // in the order that they sat down
+  players: List<Player>,  // by seat
+} where players.size <= max_players
+
+pub fn Lake.seat_of(self, player_id: Str) -> Seat? {
+  @players.find_where(player => player.id == player_id)
+}
+
+pub fn Lake.has_player(self, player_id: Str) -> Bool {
+  @players.any(player => player.id == player_id)
 }

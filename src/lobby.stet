@@ -1,6 +1,9 @@
 // Opening a lake, and gathering its players.
+import calls
 import server/backend { Tx }
+import ../share/game { max_players }
 import ../share/setup { Setup }
+import ./access
 import ./account
 import ./lake { Lake, Player }
 import ./state { State }
@@ -8,7 +11,44 @@ import ./state { State }
 // Returns the new lake's id, which can't be guessed, and so serves as its invitation.
 export mutation open(edit db: State, edit tx: Tx, setup: Setup) -> Text {
   id = tx.new_id()
-  host = Player { id: tx.user_id, name: account.name_of(db, tx.user_id) }
-  db.lakes.insert(id, Lake { setup, host_id: tx.user_id, players: [host] })
+  db.lakes.insert(id, Lake { setup, host_id: tx.user_id, players: [person(db, tx.user_id)] })
   id
+}
+
+export mutation join(edit db: State, edit tx: Tx, id: Text) {
+  var lake = access.linked_lake(db, id)
+  if lake.has_player(tx.user_id) { return }
+  add_player(edit lake, person(db, tx.user_id))
+  db.lakes.put(id, lake)
+}
+
+export mutation leave(edit db: State, edit tx: Tx, id: Text) {
+  free_seat(edit db, id, access.joined_lake(db, tx.user_id, id), tx.user_id)
+}
+
+export mutation remove_player(edit db: State, edit tx: Tx, id: Text, player_id: Text) {
+  free_seat(edit db, id, access.hosted_lake(db, tx.user_id, id), player_id)
+}
+
+export mutation close(edit db: State, edit tx: Tx, id: Text) {
+  _ = access.hosted_lake(db, tx.user_id, id)
+  db.lakes.remove(id)
+}
+
+fn person(db: State, user_id: Str) -> Player {
+  Player { id: user_id, name: account.name_of(db, user_id) }
+}
+
+fn add_player(edit lake: Lake, player: Player) {
+  if lake.players.size >= max_players { fail calls.invalid("Every seat at this lake is taken.") }
+  lake.players.push(player)
+}
+
+fn free_seat(edit db: State, id: Str, take lake: Lake, player_id: Str) {
+  if access.is_host(lake, player_id) {
+    fail calls.invalid("The host can't leave, but can close the lake.")
+  }
+
+  lake.players.retain(player => player.id != player_id)
+  db.lakes.put(id, lake)
 }

@@ -4,6 +4,7 @@ import server/http
 import ./account
 import ./account_mail
 import ./home
+import ./lakes
 import ./lobby
 import ./people
 import ./reset
@@ -16,6 +17,7 @@ pub fn config() -> http.Config { http.Config {} }
 pub fn add(edit router: backend.Router) {
   account.add_routes(edit router)
   home.add_routes(edit router)
+  lakes.add_routes(edit router)
   lobby.add_routes(edit router)
   people.add_routes(edit router)
   reset.add_routes(edit router)

@@ -5,6 +5,7 @@ import server/saved_state
 import server/store
 import ./lake { Lake }
 import ./roles { Role }
+import ./rules
 
 // A form shows the message that follows each `where`.
 pub type UserName = Text
@@ -59,5 +60,24 @@ pub State is saved_state.Stored {
     is_host = lakes.all_new_values(before.lakes, lake => lake.host_id, id => id == tx.user_id)
     kept_hosts = tx.keeps_rule("nobody opens a lake in someone else's name", is_host)
     proved require kept_hosts
+
+    closing =
+      lakes.all_changes(before.lakes, (_, was, now) => rules.only_host_closes(was, now, tx.user_id))
+    kept_closing = tx.keeps_rule("only the host closes a lake", closing)
+    proved require kept_closing
+
+    seating = lakes.all_changes(
+      before.lakes,
+      (_, was, now) => rules.players_seat_themselves(was, now, tx.user_id),
+    )
+    kept_seating = tx.keeps_rule("nobody is given a seat by someone else", seating)
+    proved require kept_seating
+
+    unseating = lakes.all_changes(
+      before.lakes,
+      (_, was, now) => rules.only_host_unseats(was, now, tx.user_id),
+    )
+    kept_unseating = tx.keeps_rule("only the host removes another player", unseating)
+    proved require kept_unseating
   }
 }

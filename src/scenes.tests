@@ -1,0 +1,23 @@
+// What the scenes share.
+import calls { ExportCall }
+import server/scenarios { TestClient }
+import ../share/setup { Setup }
+import ./lakes { ShownLake }
+import ./lobby
+
+pub const etna = Setup { name: "Etna", width: 4, height: 4 }
+
+// The first of these people opens a lake, and the rest join it. Returns its id.
+pub fn lake_with(people: [TestClient]) -> Text {
+  id = people[0].send(Server.lobby.open(etna))
+  for friend in people[1..] { friend.send(Server.lobby.join(id)) }
+  id
+}
+
+pub fn seen_by(person: TestClient, id: Str) -> ShownLake { person.send(Server.lakes.show(id)) }
+
+// What the person is told when the server refuses this call.
+pub fn refusal<T: Owned>(person: TestClient, call: ExportCall<T>) -> Text {
+  _ = person.send(call) catch error { return error.message }
+  "It wasn't refused."
+}
