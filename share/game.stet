@@ -10,6 +10,11 @@ pub const crystals_each = 3
 // A player's place at the lake. The host's is 0.
 pub type Seat = Int where 0 <= it < max_players
 
+// The squares on which one player has hidden their crystals.
+pub type Hoard = List<Square> where is_hoard(it), "Choose three different squares."
+
+fn is_hoard(squares: [Square]) -> Bool { squares is [a, b, c] and a != b and a != c and b != c }
+
 pub data Crystal { seat: Seat, square: Square }
 pub data Turn { seat: Seat, cut: Cut }
 

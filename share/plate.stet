@@ -2,11 +2,14 @@
 //
 // Grid lines are numbered from 0 at the lake's left and top edges. A square has the numbers of the
 // lines to its left and above it.
+import json { Json }
 import ./setup { max_side }
 
 pub type Line = Int where 0 <= it <= max_side
 
 pub data Square { column: Line, row: Line } where column < max_side and row < max_side
+
+pub Square is Json
 
 // A plate lies between four grid lines.
 pub data Plate { left: Line, top: Line, right: Line, bottom: Line }

@@ -1,4 +1,5 @@
 // What a host chooses when they open a lake.
+import ./plate { Plate }
 
 pub const min_side = 4
 pub const max_side = 12
@@ -10,3 +11,6 @@ pub type LakeName = Text
   where not it.is_blank() and it.char_count() <= 40, "Enter a name of up to 40 characters."
 
 pub data Setup { name: LakeName, width: Side, height: Side }
+
+// The one plate that covers a new lake.
+pub fn Setup.whole(self) -> Plate { Plate { left: 0, top: 0, right: @width, bottom: @height } }

@@ -1,6 +1,9 @@
 // Who may see and do what. Queries and mutations get their rows from these functions, and don't
 // test the user themselves.
 import calls
+import server/backend { User }
+import server/private_rows
+import ../share/plate { Square }
 import ./lake { Lake }
 import ./state { State }
 
@@ -27,3 +30,15 @@ pub fn hosted_lake(db: State, user_id: Str, id: Str) -> Lake {
 }
 
 pub fn is_host(lake: Lake, user_id: Str) -> Bool { lake.host_id == user_id }
+
+// ## Crystals
+
+// It's public that a player has hidden their crystals, but not where.
+pub fn is_ready(db: State, id: Str, player_id: Str) -> Bool { db.hoards.has((id, player_id)) }
+
+pub fn own_crystals(db: State, user: User, id: Str) -> List<Square> {
+  claim result.is_empty() or db.hoards.row((id, user.id))?.owner == user.id
+
+  stored = db.hoards.get((id, user.id)) else return []
+  stored.read(private_rows.read_as(user.id)) else return []
+}

@@ -1,17 +1,20 @@
 // What one person sees of a lake.
 import server/backend { User }
-import ../share/game { Seat }
+import server/private_rows { Private }
+import ../share/game { Hoard, Seat }
+import ../share/plate { Square }
 import ../share/setup { Setup }
 import ./access
 import ./state { State }
 
-pub data ShownPlayer { key id: Text, seat: Seat, name: Text }
+pub data ShownPlayer { key id: Text, seat: Seat, name: Text, is_ready: Bool }
 
 pub data ShownLake {
   id: Text,
   setup: Setup,
   players: List<ShownPlayer>,  // by seat
   own_seat: Seat?,             // none for someone who is watching
+  own_crystals: List<Square>,
   is_host: Bool,
 }
 
@@ -19,7 +22,12 @@ export query show(user: User, db: State, id: Text) -> ShownLake {
   lake = access.linked_lake(db, id)
   players = List.filled_by(lake.players.size, seat => {
     player = lake.players[seat]
-    ShownPlayer { id: player.id, seat, name: player.name }
+    ShownPlayer {
+      id: player.id,
+      seat,
+      name: player.name,
+      is_ready: access.is_ready(db, id, player.id),
+    }
   })
 
   ShownLake {
@@ -27,6 +35,33 @@ export query show(user: User, db: State, id: Text) -> ShownLake {
     setup: lake.setup,
     players,
     own_seat: lake.seat_of(user.id),
+    own_crystals: access.own_crystals(db, user, id),
     is_host: access.is_host(lake, user.id),
   }
+}
+
+// ## The proof that it keeps crystals secret
+
+// Moving someone else's hidden crystals, at any lake, makes no difference to what the user is shown
+// or told. Nothing calls this.
+pub fn keeps_secret(
+  edit db: State,
+  user: User,
+  id: Text,
+  rival: (Text, Text),
+  moved: Private<Hoard>,
+) -> ProofOnly<Bool> fails nothing {
+  claim result
+
+  if rival.1 == user.id or not db.hoards.has(rival) { return proof_only(true) }
+  before = answer(() => show(user, db, id))
+  db.hoards.put(rival, moved)
+  after = answer(() => show(user, db, id))
+  proof_only(identical(before, after))
+}
+
+type Answer<E> = shown(ShownLake) | refused(E)
+
+fn answer<E>(ask: fn() -> ShownLake fails E) -> Answer<E> {
+  :shown(ask() catch refusal { return :refused(refusal) })
 }

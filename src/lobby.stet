@@ -31,7 +31,8 @@ export mutation remove_player(edit db: State, edit tx: Tx, id: Text, player_id: 
 }
 
 export mutation close(edit db: State, edit tx: Tx, id: Text) {
-  _ = access.hosted_lake(db, tx.user_id, id)
+  lake = access.hosted_lake(db, tx.user_id, id)
+  for player in lake.players { db.hoards.remove((id, player.id)) }
   db.lakes.remove(id)
 }
 
@@ -50,5 +51,6 @@ fn free_seat(edit db: State, id: Str, take lake: Lake, player_id: Str) {
   }
 
   lake.players.retain(player => player.id != player_id)
+  db.hoards.remove((id, player_id))
   db.lakes.put(id, lake)
 }

@@ -3,6 +3,7 @@ import server/backend
 import server/http
 import ./account
 import ./account_mail
+import ./crystals
 import ./home
 import ./lakes
 import ./lobby
@@ -16,6 +17,7 @@ pub fn config() -> http.Config { http.Config {} }
 // A file's add_routes serves its queries and mutations.
 pub fn add(edit router: backend.Router) {
   account.add_routes(edit router)
+  crystals.add_routes(edit router)
   home.add_routes(edit router)
   lakes.add_routes(edit router)
   lobby.add_routes(edit router)

@@ -1,7 +1,9 @@
 // What the scenes share.
 import calls { ExportCall }
 import server/scenarios { TestClient }
+import ../share/plate { squares }
 import ../share/setup { Setup }
+import ./crystals
 import ./lakes { ShownLake }
 import ./lobby
 
@@ -13,6 +15,8 @@ pub fn lake_with(people: [TestClient]) -> Text {
   for friend in people[1..] { friend.send(Server.lobby.join(id)) }
   id
 }
+
+pub fn hide_at(id: Str, names: Str) -> ExportCall<()> { Server.crystals.hide(id, squares(names)) }
 
 pub fn seen_by(person: TestClient, id: Str) -> ShownLake { person.send(Server.lakes.show(id)) }
 

@@ -1,8 +1,10 @@
 // What the server saves, and the rules that it follows. Rows are held in memory, and each change is
 // synced to a log on disk before the reply is sent.
 import server/members
+import server/private_rows { Private }
 import server/saved_state
 import server/store
+import ../share/game { Hoard }
 import ./lake { Lake }
 import ./roles { Role }
 import ./rules
@@ -23,6 +25,8 @@ pub type State {
   // By user id. Show these to others, and not email addresses.
   pub names: store.Table<Text, UserName> = store.Table(),
   pub lakes: store.Table<Text, Lake, store.InMemory, LakeIndexes> = store.Table(),  // by id
+  // By lake and player. These are the game's only secrets.
+  pub hoards: store.Table<(Text, Text), Private<Hoard>> = store.Table(),
 }
 
 pub State is store.Tables
@@ -49,7 +53,7 @@ pub State is saved_state.Stored {
   // nothing is saved. state.tests breaks each one on purpose.
   fn rules(before: State, after: State, edit tx: saved_state.Tx) {
     // A new table won't compile until it's listed here. Give it a rule, or write `name: _`.
-    State { names, lakes } = after
+    State { names, lakes, hoards } = after
 
     only_own_name = names.all_changes(before.names, (member_id, _, _) => member_id == tx.user_id)
     tx.guard_rule(
@@ -79,5 +83,12 @@ pub State is saved_state.Stored {
     )
     kept_unseating = tx.keeps_rule("only the host removes another player", unseating)
     proved require kept_unseating
+
+    hiding = hoards.all_changes(before.hoards, ((_, player_id), _, now) => {
+      now is none or (player_id == tx.user_id and now?.owner == tx.user_id)
+    })
+
+    kept_hiding = tx.keeps_rule("a player hides only their own crystals", hiding)
+    proved require kept_hiding
   }
 }

@@ -1,9 +1,14 @@
 // These tests break each rule in `State.rules` on purpose. The mutations never do, so nothing else
 // would notice if a rule were weakened or removed.
+import ../share/plate { squares }
 import ./lake { Player }
 import ./scenes { etna }
 
 fn player(id: Str) -> Player { Player { id, name: id } }
+
+fn hide(edit db: State, player_id: Str, names: Str) {
+  db.hoards.put(("etna", player_id), Private(player_id, Hoard(squares(names))))
+}
 
 // Ann has opened a lake, and Bo has joined it.
 fn gathering() -> State {
@@ -60,4 +65,10 @@ test "only the host removes another player" {
   expect broken_at_lake(each("ann", "bo"), gathering(), lake => lake.players.truncate(1)) is none
   expect broken_at_lake("cy", gathering(), lake => lake.players.truncate(1))
     == "only the host removes another player"
+}
+
+test "a player hides only their own crystals" {
+  expect broken_by("bo", gathering(), db => hide(edit db, "bo", "A1 B1 C1")) is none
+  expect broken_by("ann", gathering(), db => hide(edit db, "bo", "A1 B1 C1"))
+    == "a player hides only their own crystals"
 }

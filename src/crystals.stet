@@ -1,0 +1,18 @@
+// Hiding crystals. Nothing here looks at a rival's, so no answer or refusal can give them away.
+import calls
+import server/backend { Tx }
+import server/private_rows { Private }
+import ../share/game { Hoard }
+import ./access
+import ./state { State }
+
+// Hiding them again moves them.
+// allow(mass-assignment): the player chooses both the column and the row.
+export mutation hide(edit db: State, edit tx: Tx, id: Text, squares: Hoard) {
+  lake = access.joined_lake(db, tx.user_id, id)
+  if not squares.all(square => lake.setup.whole().carries(square)) {
+    fail calls.invalid("Choose squares that are on the lake.")
+  }
+
+  db.hoards.put((id, tx.user_id), Private(tx.user_id, squares))
+}
