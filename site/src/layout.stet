@@ -2,11 +2,13 @@
 import icons { Icon }
 import router
 import ../../src/account
+import ./board { RockTexture }
 import ./sign_in { SignInAgain }
 
 // Goes around every screen.
 pub view Layout(children: view()) {
   <title>"The Biggest Plate Sinks"</title>
+  <RockTexture/>
   if Server.session_ended { <SignInAgain/> }
 
   // An invisible screen keeps its typing and its scroll position.

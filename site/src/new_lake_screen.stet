@@ -1,33 +1,46 @@
-// The form with which a host opens a lake.
+// The form with which a host opens a lake, beside a picture of it.
 import router
+import ../../share/plate { Plate }
 import ../../share/setup { max_side, min_side, Side }
 import ../../src/lobby
+import ./board { Board, Drawing, Rock }
 import ./layout { Field, Shell }
 
 view NewLakeScreen() at "/new" in Shell {
   var width: Side = 8
   var height: Side = 6
+  live whole = Plate { left: 0, top: 0, right: @width, bottom: @height }
 
   <title>"Open a lake"</title>
   <main class="flow">
-    <h1>"Open a lake"</h1>
-    <form
-      class="card"
-      on.submit={
-        _ = await Server.lobby.open(form)
-        router.push("/")
-      }
-    >
-      <Field label="Name" name="name" value="Cinder Lake" required autocomplete="off"/>
-      <label>
-        "Columns"
-        <input type="range" name="width" min={min_side} max={max_side} value={edit @width}/>
-      </label>
-      <label>
-        "Rows"
-        <input type="range" name="height" min={min_side} max={max_side} value={edit @height}/>
-      </label>
-      <button class="primary">"Open the lake"</button>
-    </form>
+    <hgroup>
+      <h1>"Open a lake"</h1>
+      <p>"You'll get a link to send to your friends."</p>
+    </hgroup>
+    <div class="lakeside">
+      <Board whole={@whole}>
+        <Drawing whole={@whole} aria-hidden="true"><Rock plate={@whole}/></Drawing>
+      </Board>
+      <form
+        class="card"
+        on.submit={
+          _ = await Server.lobby.open(form)
+          router.push("/")
+        }
+      >
+        <Field label="Name" name="name" value="Cinder Lake" required autocomplete="off"/>
+        <SideSlider label="Columns" name="width" side={edit @width}/>
+        <SideSlider label="Rows" name="height" side={edit @height}/>
+        <p class="muted">"{@whole.area()} squares. A bigger lake makes a longer game."</p>
+        <button class="primary">"Open the lake"</button>
+      </form>
+    </div>
   </main>
+}
+
+view SideSlider(label: Str, edit side: Side, ...input) {
+  <label>
+    <span class="row">{label} <b class="end">{@side}</b></span>
+    <input type="range" aria-label={label} min={min_side} max={max_side} value={edit @side} .../>
+  </label>
 }
