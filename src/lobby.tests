@@ -60,6 +60,8 @@ test "a host opens a lake, which only they find listed" with scenarios, test_tab
     expect tab.texts(css(".row-names span")) == ["1", "2", "3", "4", "5", "6"]
     expect tab.has_text(css("form"), "30 squares.")
     tab.click("Open the lake")
+    expect tab.title() == "Etna"
+    tab.click("Lakes")
     expect tab.texts(css("main li")) == ["Etna, 5 × 6"]
     expect joined("bo").open_tab("/").count(css("main li")) == 0
   })

@@ -1,5 +1,6 @@
 // What the scenes share.
 import calls { ExportCall }
+import test_tabs { BrowserTab, css }
 import server/scenarios { TestClient }
 import ../share/plate { squares }
 import ../share/setup { Setup }
@@ -24,4 +25,10 @@ pub fn seen_by(person: TestClient, id: Str) -> ShownLake { person.send(Server.la
 pub fn refusal<T: Owned>(person: TestClient, call: ExportCall<T>) -> Text {
   _ = person.send(call) catch error { return error.message }
   "It wasn't refused."
+}
+
+// The squares of Etna on which the tab draws crystals of this kind, in reading order.
+pub fn squares_with(tab: BrowserTab, selector: Str) -> Text {
+  names = etna.whole().squares().map(square => square.name())
+  names.filter(name => tab.count(css("[data-square={name}]{selector}")) > 0).join(" ")
 }

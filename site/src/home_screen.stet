@@ -18,7 +18,11 @@ view HomeScreen() at "/" in Shell {
     }
     <ul class="list">
       for lake in @lakes {
-        <li>"{lake.setup.name}, {lake.setup.width} × {lake.setup.height}"</li>
+        <li>
+          <a href="/lakes/{lake.id}">
+            "{lake.setup.name}, {lake.setup.width} × {lake.setup.height}"
+          </a>
+        </li>
       }
     </ul>
   </main>

@@ -1,6 +1,8 @@
 // What the screens share.
 import icons { Icon }
 import router
+import widgets/dialog
+import widgets/toasts
 import ../../src/account
 import ./board { RockTexture }
 import ./sign_in { SignInAgain }
@@ -38,6 +40,8 @@ pub view Shell(children: view()) in Layout {
     </header>
     children()
   </div>
+  <dialog.ConfirmDialog/>
+  <toasts.ToastList/>
 }
 
 view NavLink(section: Str?, children: view(), ...a) {

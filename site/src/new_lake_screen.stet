@@ -24,8 +24,8 @@ view NewLakeScreen() at "/new" in Shell {
       <form
         class="card"
         on.submit={
-          _ = await Server.lobby.open(form)
-          router.push("/")
+          id = await Server.lobby.open(form)
+          router.push("/lakes/{id}")
         }
       >
         <Field label="Name" name="name" value="Cinder Lake" required autocomplete="off"/>

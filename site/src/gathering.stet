@@ -1,0 +1,77 @@
+// The board before the game starts, where people take a seat and hide their crystals.
+import ../../share/game { crystals_each, Hoard, max_players, Seat }
+import ../../share/plate { Square }
+import ../../src/crystals
+import ../../src/lakes { ShownLake }
+import ../../src/lobby
+import ./board { Board, Drawing, Rock }
+import ./square_picker { SquarePicker }
+import ./words
+
+pub view Gathering(lake: ShownLake) {
+  <div class="stage">
+    if lake.own_seat is some(seat) {
+      <Hiding lake={lake} seat={seat}/>
+    } else {
+      <Arrival lake={lake}/>
+    }
+  </div>
+}
+
+view Arrival(lake: ShownLake) {
+  whole = lake.setup.whole()
+
+  <hgroup>
+    <h2>"{words.name_at(lake, 0)} has opened a lake"</h2>
+    <p>
+      "Hide three crystals, then take turns cracking the crust. Each round, the biggest plate sinks."
+    </p>
+  </hgroup>
+  <Board whole={whole}>
+    <Drawing whole={whole} aria-hidden="true"><Rock plate={whole}/></Drawing>
+  </Board>
+  <div class="controls">
+    if lake.players.size < max_players {
+      <p>"The last player with a crystal afloat wins."</p>
+      <button class="primary" on.click={await Server.lobby.join(lake.id)}>"Take a seat"</button>
+    } else {
+      <p>"Every seat is taken, but you can stay and watch."</p>
+    }
+  </div>
+}
+
+view Hiding(lake: ShownLake, seat: Seat) {
+  var unsaved: List<Square>? = none
+  live marked = @unsaved else lake.own_crystals
+  live is_hidden = not @marked.is_empty() and @marked == lake.own_crystals
+
+  fn save() {
+    squares = Hoard.of(@marked) else return
+    await Server.crystals.hide(lake.id, squares)
+    if @unsaved == squares { @unsaved = none }
+  }
+
+  <hgroup role="status">
+    if @is_hidden {
+      <h2>"Your crystals are hidden"</h2>
+      <p>"Only you can see them. You can move them until the game starts."</p>
+    } else {
+      <h2>"Mark three squares"</h2>
+      <p>"Close together, they're easy to guard but may all sink at once."</p>
+    }
+  </hgroup>
+  <SquarePicker whole={lake.setup.whole()} seat={seat} marked={@marked} on.mark={@unsaved = value}/>
+  <div class="controls">
+    if @is_hidden {
+      <p>{words.waiting_to_start(lake)}</p>
+    } else {
+      <p>"{@marked.size} of {crystals_each} marked"</p>
+      if not lake.own_crystals.is_empty() {
+        <button class="ghost" on.click={@unsaved = none}>"Leave them where they were"</button>
+      }
+      <button class="primary" disabled={@marked.size < crystals_each} on.click={await save()}>
+        "Hide my crystals"
+      </button>
+    }
+  </div>
+}
