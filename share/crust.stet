@@ -1,7 +1,10 @@
 // The plates that are afloat, and which of them sinks next.
+import json { Json }
 import ./plate { Cut, Plate, Square }
 
 pub data Crust { plates: List<Plate> }
+
+pub Crust is Json
 
 pub fn Crust.carries(self, square: Square) -> Bool { @plates.any(plate => plate.carries(square)) }
 pub fn Crust.cuts(self) -> List<Cut> { @plates.flat_map(plate => plate.cuts()) }

@@ -1,5 +1,6 @@
 // The rules of play. A Game holds only what everyone at the lake may know, so the page gets it
 // whole. The hidden crystals are passed to `play`, which keeps none but those that sink.
+import json { Json }
 import ./crust { Crust }
 import ./plate { Cut, Plate, Square }
 
@@ -27,6 +28,11 @@ pub data Game {
   turns: List<Turn> = [],  // this round's so far
   rounds: List<Round> = [],
 }
+
+pub Crystal is Json
+pub Turn is Json
+pub Round is Json
+pub Game is Json
 
 pub type Outcome = won(Seat) | drawn(List<Seat>)
 pub type Foul = game_over | out_of_turn | no_such_plate

@@ -15,12 +15,16 @@ pub Square is Json
 pub data Plate { left: Line, top: Line, right: Line, bottom: Line }
   where left < right and top < bottom
 
+pub Plate is Json
+
 // A cut runs down between two columns, or across between two rows.
 pub type Direction = down | across
 
 // A cut can't miss its plate or run along an edge, so it always leaves two plates.
 pub data Cut { plate: Plate, direction: Direction, line: Line }
   where crosses(plate, direction, line), "A cut has to cross its plate."
+
+pub Cut is Json
 
 fn crosses(plate: Plate, direction: Direction, line: Line) -> Bool {
   match direction {

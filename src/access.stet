@@ -3,6 +3,7 @@
 import calls
 import server/backend { User }
 import server/private_rows
+import ../share/game { Seat }
 import ../share/plate { Square }
 import ./lake { Lake }
 import ./state { State }
@@ -19,8 +20,12 @@ pub fn linked_lake(db: State, id: Str) -> Lake {
 
 pub fn joined_lake(db: State, user_id: Str, id: Str) -> Lake {
   lake = linked_lake(db, id)
-  if not lake.has_player(user_id) { fail calls.forbidden("You don't have a seat at this lake.") }
+  _ = own_seat(lake, user_id)
   lake
+}
+
+pub fn own_seat(lake: Lake, user_id: Str) -> Seat {
+  lake.seat_of(user_id) else fail calls.forbidden("You don't have a seat at this lake.")
 }
 
 pub fn hosted_lake(db: State, user_id: Str, id: Str) -> Lake {
@@ -30,6 +35,11 @@ pub fn hosted_lake(db: State, user_id: Str, id: Str) -> Lake {
 }
 
 pub fn is_host(lake: Lake, user_id: Str) -> Bool { lake.host_id == user_id }
+
+// Seats and crystals can only change before the game.
+pub fn check_gathering(lake: Lake) {
+  if lake.game is not none { fail calls.invalid("The game has already started.") }
+}
 
 // ## Crystals
 

@@ -5,7 +5,7 @@ import ../share/setup { Setup }
 import ./account { joined, signed_in }
 import ./main { play }
 import ./people { invited }
-import ./scenes { etna, hide_at, lake_with }
+import ./scenes { etna, hide_at, make_every_call }
 import ./lobby
 
 // This fails if a user can see or change what's another's, or use what's only for staff. It finds
@@ -27,7 +27,7 @@ test "only staff can tell what a member's email address is" with scenarios {
   set_time_limit(5m)
   two_worlds.run(play, worlds => {
     (admin, (bo, _)) = (signed_in("admin"), invited("bo"))
-    bo.send(hide_at(lake_with([bo]), "A1 A2 A3"))
+    make_every_call(bo, admin)
     _ = worlds.secretly_either(
       owner: admin,
       outsiders: [bo, anonymous()],
@@ -57,6 +57,7 @@ fn set_up_users(name: Str) -> Customer {
   friend.send(Server.lobby.leave(id))
   for guest in [copy friend, copy leaver] { guest.send(Server.lobby.join(id)) }
   user.send(hide_at(id, "A1 A2 A3"))
+  make_every_call(user, friend)
 
   Customer {
     people: [user, friend],

@@ -10,6 +10,7 @@ import ./state { State }
 // allow(mass-assignment): the player chooses both the column and the row.
 export mutation hide(edit db: State, edit tx: Tx, id: Text, squares: Hoard) {
   lake = access.joined_lake(db, tx.user_id, id)
+  access.check_gathering(lake)
   if not squares.all(square => lake.setup.whole().carries(square)) {
     fail calls.invalid("Choose squares that are on the lake.")
   }

@@ -5,7 +5,7 @@ import ./account { joined, signed_in }
 import ./lobby
 import ./main { play }
 import ./people { invited }
-import ./scenes { etna, hide_at, lake_with, refusal, seen_by }
+import ./scenes { hide_at, lake_with, make_every_call, refusal, seen_by }
 
 test "rivals may share squares, and each sees only their own" with scenarios {
   play(() => {
@@ -70,6 +70,6 @@ test "nobody can tell where Ann has hidden her crystals" with scenarios {
     )
 
     bo.send(hide_at(id, "A1 A2 A3"))
-    _ = admin.send(Server.lobby.open(etna))
+    make_every_call(bo, admin)
   })
 }

@@ -1,7 +1,7 @@
 // What one person sees of a lake.
 import server/backend { User }
 import server/private_rows { Private }
-import ../share/game { Hoard, Seat }
+import ../share/game { Game, Hoard, Seat }
 import ../share/plate { Square }
 import ../share/setup { Setup }
 import ./access
@@ -13,7 +13,8 @@ pub data ShownLake {
   id: Text,
   setup: Setup,
   players: List<ShownPlayer>,  // by seat
-  own_seat: Seat?,             // none for someone who is watching
+  game: Game?,
+  own_seat: Seat?,  // none for someone who is watching
   own_crystals: List<Square>,
   is_host: Bool,
 }
@@ -34,6 +35,7 @@ export query show(user: User, db: State, id: Text) -> ShownLake {
     id,
     setup: lake.setup,
     players,
+    game: lake.game,
     own_seat: lake.seat_of(user.id),
     own_crystals: access.own_crystals(db, user, id),
     is_host: access.is_host(lake, user.id),

@@ -32,6 +32,7 @@ export mutation remove_player(edit db: State, edit tx: Tx, id: Text, player_id: 
 
 export mutation close(edit db: State, edit tx: Tx, id: Text) {
   lake = access.hosted_lake(db, tx.user_id, id)
+  access.check_gathering(lake)
   for player in lake.players { db.hoards.remove((id, player.id)) }
   db.lakes.remove(id)
 }
@@ -41,11 +42,13 @@ fn person(db: State, user_id: Str) -> Player {
 }
 
 fn add_player(edit lake: Lake, player: Player) {
+  access.check_gathering(lake)
   if lake.players.size >= max_players { fail calls.invalid("Every seat at this lake is taken.") }
   lake.players.push(player)
 }
 
 fn free_seat(edit db: State, id: Str, take lake: Lake, player_id: Str) {
+  access.check_gathering(lake)
   if access.is_host(lake, player_id) {
     fail calls.invalid("The host can't leave, but can close the lake.")
   }

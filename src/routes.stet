@@ -10,6 +10,7 @@ import ./lobby
 import ./people
 import ./reset
 import ./state { database }
+import ./turns
 
 // No parameter is logged, since a lake's id is its invitation.
 pub fn config() -> http.Config { http.Config {} }
@@ -23,6 +24,7 @@ pub fn add(edit router: backend.Router) {
   lobby.add_routes(edit router)
   people.add_routes(edit router)
   reset.add_routes(edit router)
+  turns.add_routes(edit router)
   backend.add_sign_out(edit router, database)
   router.background(() => account_mail.send_codes(database))
   router.background(() => account_mail.send_links(database))

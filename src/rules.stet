@@ -16,3 +16,27 @@ pub fn only_host_unseats(was: Lake?, now: Lake?, user_id: Str) -> Bool {
   earlier.host_id == user_id
     or earlier.players.all(player => player.id == user_id or lake.has_player(player.id))
 }
+
+pub fn only_host_starts(was: Lake?, now: Lake?, user_id: Str) -> Bool {
+  was?.game is not none or now?.game is none or now?.host_id == user_id
+}
+
+pub fn stays_as_it_started(was: Lake?, now: Lake?) -> Bool {
+  earlier = was else return true
+  if earlier.game is none { return true }
+  lake = now else return false
+  lake.game is not none
+    and lake.setup == earlier.setup
+    and lake.players.map(player => player.id) == earlier.players.map(player => player.id)
+}
+
+pub fn only_cutter_cuts(was: Lake?, now: Lake?, user_id: Str) -> Bool {
+  (some(earlier), some(lake)) = (was, now) else return true
+  earlier.game is none or lake.game == earlier.game or earlier.cutter()?.id == user_id
+}
+
+pub fn cuts_only_add_up(was: Lake?, now: Lake?) -> Bool {
+  earlier = was?.game?.all_turns() else []
+  turns = now?.game?.all_turns() else []
+  turns == earlier or (turns.size == earlier.size + 1 and turns[..earlier.size] == earlier)
+}

@@ -2,11 +2,13 @@
 import calls { ExportCall }
 import test_tabs { BrowserTab, css }
 import server/scenarios { TestClient }
-import ../share/plate { squares }
+import ../share/game { Game }
+import ../share/plate { cut_at, squares }
 import ../share/setup { Setup }
 import ./crystals
 import ./lakes { ShownLake }
 import ./lobby
+import ./turns
 
 pub const etna = Setup { name: "Etna", width: 4, height: 4 }
 
@@ -17,9 +19,42 @@ pub fn lake_with(people: [TestClient]) -> Text {
   id
 }
 
+// The same, but each hides their crystals, and the game starts.
+pub fn game_with(people: [TestClient], hoards: [Str]) -> Text {
+  id = lake_with(people)
+  for seat, person in people { person.send(hide_at(id, hoards[seat])) }
+  people[0].send(Server.turns.start(id))
+  id
+}
+
+// Has each cut made by whoever's turn it is.
+pub fn make_cuts(people: [TestClient], id: Str, cuts: [Str]) {
+  for name in cuts {
+    game = game_seen_by(people[0], id)
+    people[game.cutter() else never].send(cut_along(id, game.all_turns().size, name))
+  }
+}
+
+// The tests of access and secrecy learn from this how to make each call work.
+pub fn make_every_call(host: TestClient, friend: TestClient) {
+  gathering = lake_with([host, friend])
+  host.send(Server.lobby.remove_player(gathering, seen_by(host, gathering).players[1].id))
+  friend.send(Server.lobby.join(gathering))
+  friend.send(Server.lobby.leave(gathering))
+
+  playing = game_with([host, friend], ["A1 A2 A3", "A1 A2 A3"])
+  make_cuts([host, friend], playing, ["A1:D4 A"])
+}
+
+pub fn cut_along(id: Str, cuts_seen: Int, name: Str) -> ExportCall<()> {
+  Server.turns.cut(id, cuts_seen, cut_at(name))
+}
+
 pub fn hide_at(id: Str, names: Str) -> ExportCall<()> { Server.crystals.hide(id, squares(names)) }
 
 pub fn seen_by(person: TestClient, id: Str) -> ShownLake { person.send(Server.lakes.show(id)) }
+
+pub fn game_seen_by(person: TestClient, id: Str) -> Game { seen_by(person, id).game else never }
 
 // What the person is told when the server refuses this call.
 pub fn refusal<T: Owned>(person: TestClient, call: ExportCall<T>) -> Text {

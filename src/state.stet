@@ -6,6 +6,7 @@ import server/saved_state
 import server/store
 import ../share/game { Hoard }
 import ./lake { Lake }
+import ./referee
 import ./roles { Role }
 import ./rules
 
@@ -90,5 +91,32 @@ pub State is saved_state.Stored {
 
     kept_hiding = tx.keeps_rule("a player hides only their own crystals", hiding)
     proved require kept_hiding
+
+    unmoved = hoards.all_changes(before.hoards, ((id, _), _, _) => lakes.get(id)?.game is none)
+    kept_unmoved = tx.keeps_rule("no crystal moves once the game has started", unmoved)
+    proved require kept_unmoved
+
+    starting =
+      lakes.all_changes(before.lakes, (_, was, now) => rules.only_host_starts(was, now, tx.user_id))
+    kept_starting = tx.keeps_rule("only the host starts a game", starting)
+    proved require kept_starting
+
+    settled = lakes.all_changes(before.lakes, (_, was, now) => rules.stays_as_it_started(was, now))
+    kept_settled = tx.keeps_rule("a game keeps its lake and its players", settled)
+    proved require kept_settled
+
+    cutting =
+      lakes.all_changes(before.lakes, (_, was, now) => rules.only_cutter_cuts(was, now, tx.user_id))
+    kept_cutting = tx.keeps_rule("a player cuts only on their own turn", cutting)
+    proved require kept_cutting
+
+    adding_up = lakes.all_changes(before.lakes, (_, was, now) => rules.cuts_only_add_up(was, now))
+    tx.guard_rule("cuts are made one at a time, and never taken back", adding_up)
+
+    is_fair = lakes.all_changes(before.lakes, (id, _, now) => {
+      referee.is_fair(after, id, now else return true)
+    })
+
+    tx.guard_rule("a game is just what its cuts lead to", is_fair)
   }
 }

@@ -1,6 +1,7 @@
 // These tests break each rule in `State.rules` on purpose. The mutations never do, so nothing else
 // would notice if a rule were weakened or removed.
-import ../share/plate { squares }
+import ../share/game { game_after }
+import ../share/plate { plate_at, squares }
 import ./lake { Player }
 import ./scenes { etna }
 
@@ -21,6 +22,25 @@ fn gathering() -> State {
 
   sample
 }
+
+const hoards: [Str] = ["A1 A2 D4", "B1 C3 D4"]
+
+fn ready() -> State {
+  var sample = gathering()
+  hide(edit sample, "ann", hoards[0])
+  hide(edit sample, "bo", hoards[1])
+  sample
+}
+
+// Ann has cut, and Bo's cut will end the round.
+fn playing() -> State {
+  var sample = ready()
+  _ = sample.lakes.update("etna", lake => { lake.game = game_after(hoards, ["A1:D4 A"]) })
+  sample
+}
+
+fn finish_round(edit lake: Lake) { lake.game = game_after(hoards, ["A1:D4 A", "B1:D4 1"]) }
+fn begin(edit lake: Lake) { lake.game = game_after(hoards, []) }
 
 // The name of the rule that `user_id` would break by making this edit.
 fn broken_by(user_id: Str, before: State, role: Int = 0, make_edit: fn(edit State)) -> Text? {
@@ -71,4 +91,54 @@ test "a player hides only their own crystals" {
   expect broken_by("bo", gathering(), db => hide(edit db, "bo", "A1 B1 C1")) is none
   expect broken_by("ann", gathering(), db => hide(edit db, "bo", "A1 B1 C1"))
     == "a player hides only their own crystals"
+}
+
+test "no crystal moves once the game has started" {
+  expect broken_by("bo", playing(), db => hide(edit db, "bo", "A1 B1 C1"))
+    == "no crystal moves once the game has started"
+}
+
+test "only the host starts a game" {
+  expect broken_at_lake("ann", ready(), begin) is none
+  expect broken_at_lake("bo", ready(), begin) == "only the host starts a game"
+}
+
+test "a game keeps its lake and its players" {
+  rule = "a game keeps its lake and its players"
+  expect broken_by("ann", playing(), db => db.lakes.remove("etna")) == rule
+  expect broken_at_lake("ann", playing(), lake => lake.players.reverse()) == rule
+  expect broken_at_lake("ann", playing(), lake => { lake.setup.width = 5 }) == rule
+  expect broken_at_lake("ann", playing(), lake => { lake.game = none }) == rule
+}
+
+test "a player cuts only on their own turn" {
+  expect broken_at_lake("bo", playing(), finish_round) is none
+  expect broken_at_lake(each("ann", ""), playing(), finish_round)
+    == "a player cuts only on their own turn"
+}
+
+test "cuts are made one at a time, and never taken back" {
+  cuts: List<Str> = each([], ["A1:D4 B"], ["A1:D4 A", "B1:D4 1", "A1:A4 1"])
+  expect broken_at_lake("bo", playing(), lake => { lake.game = game_after(hoards, cuts) })
+    == "cuts are made one at a time, and never taken back"
+}
+
+test "a game is just what its cuts lead to" {
+  rule = "a game is just what its cuts lead to"
+  expect broken_at_lake("ann", gathering(), begin) == rule
+
+  cheat = each(0..4)
+  broken = broken_at_lake("bo", playing(), lake => {
+    finish_round(edit lake)
+    if edit lake.game is some(game) {
+      match cheat {
+        0 => game.rounds[0].sunk = plate_at("A1:A4")
+        1 => game.rounds[0].exposed.truncate(1)
+        2 => game.crust.plates.truncate(1)
+        else => game.order.truncate(1)
+      }
+    }
+  })
+
+  expect broken == rule
 }

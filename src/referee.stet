@@ -1,0 +1,41 @@
+// The only code that sees everyone's crystals. Nothing here returns them.
+import server/private_rows
+import ../share/game { Crystal, crystals_each, Game, min_players, Turn }
+import ./lake { Lake }
+import ./state { State }
+
+// Plays a turn that's no foul, and saves the lake.
+pub fn play(edit db: State, id: Str, take lake: Lake, turn: Turn) {
+  hidden = hidden_crystals(db, id, lake)
+  if edit lake.game is some(game) { game.play(turn, hidden) }
+  db.lakes.put(id, lake)
+}
+
+// Whether a saved game is just what its cuts lead to, when they're played again from the start.
+pub fn is_fair(db: State, id: Str, lake: Lake) -> Bool {
+  saved = lake.game else return true
+  (whole, hidden) = (lake.setup.whole(), hidden_crystals(db, id, lake))
+  on_the_lake = hidden.count(crystal => whole.carries(crystal.square))
+  if lake.players.size < min_players or on_the_lake != lake.players.size * crystals_each {
+    return false
+  }
+
+  var game = Game(whole, lake.players.size)
+  for turn in saved.all_turns() {
+    if game.foul(turn) is not none { return false }
+    game.play(turn, hidden)
+  }
+
+  game == saved
+}
+
+fn hidden_crystals(db: State, id: Str, lake: Lake) -> List<Crystal> {
+  var hidden = List<Crystal>()
+  for seat, player in lake.players {
+    stored = db.hoards.get((id, player.id)) else continue
+    hoard = stored.read(private_rows.read_as(player.id)) else continue
+    for square in hoard { hidden.push(Crystal { seat, square }) }
+  }
+
+  hidden
+}

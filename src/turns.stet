@@ -1,0 +1,41 @@
+// Starting a game, and taking a turn in it.
+import calls
+import server/backend { Tx }
+import ../share/game { Foul, Game, min_players, Turn }
+import ../share/plate { Cut }
+import ./access
+import ./referee
+import ./state { State }
+
+export mutation start(edit db: State, edit tx: Tx, id: Text) {
+  var lake = access.hosted_lake(db, tx.user_id, id)
+  access.check_gathering(lake)
+  if lake.players.size < min_players { fail calls.invalid("A game needs at least two players.") }
+  if lake.players.first_where(player => not access.is_ready(db, id, player.id)) is some(slow) {
+    fail calls.invalid("{slow.name} hasn't hidden their crystals yet.")
+  }
+
+  lake.game = Game(lake.setup.whole(), lake.players.size)
+  db.lakes.put(id, lake)
+}
+
+// `cuts_seen` is how many cuts the player's screen showed. A player often has two turns in a row,
+// and a second device mustn't spend the later one on a cut that was meant for the earlier.
+// allow(mass-assignment): the player chooses all of a cut, and its plate is checked.
+export mutation cut(edit db: State, edit tx: Tx, id: Text, cuts_seen: Int, chosen: Cut) {
+  lake = access.linked_lake(db, id)
+  turn = Turn { seat: access.own_seat(lake, tx.user_id), cut: chosen }
+  game = lake.game else fail calls.invalid("The game hasn't started yet.")
+  if game.foul(turn) is some(foul) { fail calls.invalid(explanation(foul)) }
+  if cuts_seen != game.all_turns().size {
+    fail calls.invalid("The lake has changed since you chose that cut. Take another look.")
+  }
+
+  referee.play(edit db, id, lake, turn)
+}
+
+table explanation(foul: Foul) -> Str {
+  :game_over     => "The game is over."
+  :out_of_turn   => "It isn't your turn."
+  :no_such_plate => "That plate isn't on the lake any more."
+}
