@@ -19,7 +19,11 @@ import ./routes
 import ./state { database }
 
 // No other code can see where a crystal is hidden.
-claim never uses private_rows.read_as except [access.own_crystals, referee.play, state.State.rules]
+claim never uses private_rows.read_as except [
+  access.own_crystals,
+  referee.take_turn,
+  state.State.rules,
+]
 
 fn main() {
   system.private_file_modes()  // so that this machine's other users can't read what it saves

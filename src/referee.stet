@@ -5,7 +5,7 @@ import ./lake { Lake }
 import ./state { State }
 
 // Plays a turn that's no foul, and saves the lake.
-pub fn play(edit db: State, id: Str, take lake: Lake, turn: Turn) {
+pub fn take_turn(edit db: State, id: Str, take lake: Lake, turn: Turn) {
   hidden = hidden_crystals(db, id, lake)
   if edit lake.game is some(game) { game.play(turn, hidden) }
   db.lakes.put(id, lake)

@@ -31,7 +31,7 @@ export mutation cut(edit db: State, edit tx: Tx, id: Text, cuts_seen: Int, chose
     fail calls.invalid("The lake has changed since you chose that cut. Take another look.")
   }
 
-  referee.play(edit db, id, lake, turn)
+  referee.take_turn(edit db, id, lake, turn)
 }
 
 table explanation(foul: Foul) -> Str {

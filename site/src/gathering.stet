@@ -1,9 +1,10 @@
 // The board before the game starts, where people take a seat and hide their crystals.
-import ../../share/game { crystals_each, Hoard, max_players, Seat }
+import ../../share/game { crystals_each, Hoard, max_players, min_players, Seat }
 import ../../share/plate { Square }
 import ../../src/crystals
 import ../../src/lakes { ShownLake }
 import ../../src/lobby
+import ../../src/turns
 import ./board { Board, Drawing, Rock }
 import ./square_picker { SquarePicker }
 import ./words
@@ -64,6 +65,7 @@ view Hiding(lake: ShownLake, seat: Seat) {
   <div class="controls">
     if @is_hidden {
       <p>{words.waiting_to_start(lake)}</p>
+      if lake.is_host { <StartButton lake={lake}/> }
     } else {
       <p>"{@marked.size} of {crystals_each} marked"</p>
       if not lake.own_crystals.is_empty() {
@@ -74,4 +76,12 @@ view Hiding(lake: ShownLake, seat: Seat) {
       </button>
     }
   </div>
+}
+
+view StartButton(lake: ShownLake) {
+  is_ready = lake.players.size >= min_players and lake.players.all(player => player.is_ready)
+
+  <button class="primary" disabled={not is_ready} on.click={await Server.turns.start(lake.id)}>
+    "Start the game"
+  </button>
 }

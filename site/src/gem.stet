@@ -2,7 +2,7 @@
 // colors apart.
 import ../../share/game { Seat }
 import ../../share/plate { Square }
-import ./outline { unit }
+import ./outline
 
 const shapes: [Str] = [
   "0,-34 24,0 0,34 -24,0",
@@ -27,7 +27,7 @@ pub view Gem(seat: Seat, is_lost: Bool = false) {
 
 // The crystals on one square of a Drawing. If there are several, they stand in a ring.
 pub view GemsOn(square: Square, seats: [Seat], ...g) {
-  (x, y) = (square.column * unit + unit / 2, square.row * unit + unit / 2)
+  (x, y) = (outline.middle(square.column), outline.middle(square.row))
   (radius, scale) = if seats.size == 1 { (0, 1.0) } else { (24, 0.8 - 0.07 * F64(seats.size)) }
 
   <g transform="translate({x} {y})" data-square={square.name()} ...>

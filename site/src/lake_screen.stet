@@ -2,22 +2,37 @@
 import ../../src/lakes
 import ./gathering { Gathering }
 import ./layout { Shell }
+import ./playing { Playing }
+import ./scoreboard { Scoreboard }
 import ./seats { Invitation, Seats }
+import ./words
 
 view LakeScreen(id: Text) at "/lakes/{id}" in Shell {
   live lake = await Server.lakes.show(id)
 
-  <title>{@lake.setup.name}</title>
+  if @lake.game is some(game) {
+    <title>"{words.headline(@lake, game)} · {@lake.setup.name}"</title>
+  } else {
+    <title>{@lake.setup.name}</title>
+  }
   <main class="flow">
     <div class="lakeside">
-      <Gathering lake={@lake}/>
+      if @lake.game is some(game) {
+        <Playing lake={@lake} game={game}/>
+      } else {
+        <Gathering lake={@lake}/>
+      }
       <aside class="stack">
         <hgroup>
           <h1>{@lake.setup.name}</h1>
           <p>"{@lake.setup.width} × {@lake.setup.height}"</p>
         </hgroup>
-        <Seats lake={@lake}/>
-        <Invitation/>
+        if @lake.game is some(game) {
+          <Scoreboard lake={@lake} game={game}/>
+        } else {
+          <Seats lake={@lake}/>
+          <Invitation/>
+        }
       </aside>
     </div>
   </main>

@@ -1,5 +1,6 @@
 // The sentences in which the page tells of a game.
-import ../../share/game { min_players, Seat }
+import ../../share/crust { Crust }
+import ../../share/game { Game, min_players, Round, Seat, Turn }
 import ../../src/lakes { ShownLake }
 
 pub fn listed(items: [Text]) -> Text {
@@ -20,4 +21,51 @@ pub fn waiting_to_start(lake: ShownLake) -> Text {
   }
 
   if lake.is_host { "Everyone is ready." } else { "Waiting for {name_at(lake, 0)} to start." }
+}
+
+pub fn headline(lake: ShownLake, game: Game) -> Text {
+  if game.cutter() is some(seat) {
+    return if seat == lake.own_seat { "Your cut" } else { "{name_at(lake, seat)} is cutting" }
+  }
+
+  match game.outcome() else panic("it's someone's turn until the game is over") {
+    :won(seat) if seat == lake.own_seat => "You win!"
+    :won(seat) => "{name_at(lake, seat)} wins"
+    :drawn(seats) => "A draw between {listed(seats.map(seat => name_at(lake, seat)))}"
+  }
+}
+
+pub fn latest_news(lake: ShownLake, game: Game) -> Text {
+  if game.turns.last() is some(turn) { return of_turn(lake, turn) }
+  if game.rounds.last() is some(round) { return of_sinking(lake, round) }
+  "When everyone has cut, the biggest plate sinks."
+}
+
+pub fn of_turn(lake: ShownLake, turn: Turn) -> Text {
+  "{name_at(lake, turn.seat)} cut {turn.cut.name()}."
+}
+
+pub fn of_sinking(lake: ShownLake, round: Round) -> Text {
+  losses = lake.players.filter_map(player => {
+    lost = round.exposed.filter(crystal => crystal.seat == player.seat)
+    squares = listed(lost.map(crystal => crystal.square.name()))
+    if lost.is_empty() { none } else { some("{player.name} lost {squares}.") }
+  })
+
+  "{round.sunk.name()} sank. {if losses.is_empty() { "It was empty." } else { losses.join(" ") }}"
+}
+
+// Which plate sinks if the round ends with this crust, and what that costs the reader.
+pub fn forecast(lake: ShownLake, crust: Crust) -> Text {
+  doomed = crust.biggest() else return "nothing sinks"
+  is_tied = crust.plates.count(plate => plate.area() == doomed.area()) > 1
+  sinks: Text = "{doomed.name()} sinks{if is_tied { " on a tie" } else { "" }}"
+  afloat = lake.own_crystals.filter(square => crust.carries(square))
+  if afloat.is_empty() { return sinks }
+
+  match afloat.count(square => doomed.carries(square)) {
+    0 => "{sinks}, with none of your crystals"
+    count if count == afloat.size => "{sinks}, with every crystal that you have left"
+    count => "{sinks}, with {count} of your crystals"
+  }
 }

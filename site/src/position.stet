@@ -1,0 +1,82 @@
+// The picture of a game: its plates, the cracks between them, and the crystals that may be seen.
+import ../../share/game { Game, Seat }
+import ../../share/plate { Plate, Square }
+import ./board { Drawing, Rock }
+import ./gem { GemsOn }
+import ./outline { unit }
+
+pub view Position(whole: Plate, game: Game, own_seat: Seat?, own_crystals: [Square]) {
+  live doomed = if game.is_over() { none } else { game.crust.biggest() }
+  live exposed = game.exposed()
+
+  <Drawing whole={whole} role="img" aria-label={description(game, own_crystals)}>
+    if game.turns.is_empty() and game.rounds.last() is some(round) {
+      <Sinking plate={round.sunk} key={game.rounds.size}/>
+    }
+    for plate in game.crust.plates key plate.name() { <Rock plate={plate}/> }
+    if @doomed is some(plate) { <path class="doomed" d={outline.of_plate(plate)}/> }
+    <Cracks game={game}/>
+    for square in Set.of(@exposed.map(crystal => crystal.square)).keys() key square.name() {
+      owners = @exposed.filter(crystal => crystal.square == square).map(crystal => crystal.seat)
+      <circle
+        class="pit"
+        cx={outline.middle(square.column)}
+        cy={outline.middle(square.row)}
+        r="46"
+      />
+      <GemsOn class="exposed" square={square} seats={owners}/>
+    }
+    if own_seat is some(seat) {
+      for square in own_crystals.filter(it => game.crust.carries(it)) key square.name() {
+        <GemsOn class="own seat-{seat}" square={square} seats={[seat]}/>
+      }
+    }
+    for plate in game.crust.plates key plate.name() {
+      <AreaTag whole={whole} plate={plate} is_doomed={plate == @doomed}/>
+    }
+  </Drawing>
+}
+
+view Sinking(plate: Plate) {
+  <g class="sinking"><Rock plate={plate}/></g>
+}
+
+// Each cut glows in its maker's color, since it hints at what they're protecting.
+view Cracks(game: Game) {
+  turns = game.all_turns()
+
+  for i, turn in turns key i {
+    <path
+      class="crack seat-{turn.seat}"
+      class.newest={i == turns.size - 1}
+      pathLength="1"
+      d={outline.of_crack(turn.cut, game.crust)}
+    />
+  }
+}
+
+// It's in the corner that breaks ties, and grows with the lake so that it stays readable.
+view AreaTag(whole: Plate, plate: Plate, is_doomed: Bool) {
+  scale = 0.35 + F64(max(whole.width(), whole.height())) / 12.0
+
+  <g
+    class="area"
+    class.next={is_doomed}
+    data-plate={plate.name()}
+    transform="translate({plate.left * unit + 12} {plate.top * unit + 12}) scale({scale})"
+  >
+    <circle cx="16" cy="16" r="18"/>
+    <text x="16" y="23">{plate.area()}</text>
+  </g>
+}
+
+// The same picture, for a screen reader.
+fn description(game: Game, own_crystals: [Square]) -> Text {
+  plates = game.crust.plates.map(plate => {
+    carried = own_crystals.filter(square => plate.carries(square)).map(square => square.name())
+    cargo: Text = if carried.is_empty() { "" } else { ", with your {carried.join(", ")}" }
+    "{plate.name()}, area {plate.area()}{cargo}"
+  })
+
+  "Plates afloat: {plates.join("; ")}"
+}

@@ -1,0 +1,44 @@
+// The players, in the order that they cut this round, with the crystals that each has left.
+import ../../share/game { crystals_each, Game, Seat }
+import ../../src/lakes { ShownLake, ShownPlayer }
+import ./gem { Gem }
+import ./seats { PlayerName }
+
+pub view Scoreboard(lake: ShownLake, game: Game) {
+  players = lake.players.sorted_by(player => game.order.find(player.seat) else game.order.size)
+
+  <section class="card stack">
+    <h3>
+      if game.is_over() {
+        "After {game.rounds.size.with_noun("round", "rounds")}"
+      } else {
+        "Round {game.rounds.size + 1}"
+      }
+    </h3>
+    <ol class="players">
+      for player in players { <Score lake={lake} game={game} player={player}/> }
+    </ol>
+  </section>
+}
+
+view Score(lake: ShownLake, game: Game, player: ShownPlayer) {
+  seat = player.seat
+  left = game.crystals_left(seat)
+
+  <li class="seat-{seat}" class.cutting={game.cutter() == seat} class.muted={left == 0}>
+    <span class="gems" role="img" aria-label="{left.with_noun("crystal", "crystals")} afloat">
+      for i in 0..crystals_each { <Gem seat={seat} is_lost={i >= left}/> }
+    </span>
+    <PlayerName lake={lake} player={player}/>
+    <small class="standing">{standing(game, seat)}</small>
+  </li>
+}
+
+fn standing(game: Game, seat: Seat) -> Str {
+  if game.outcome() is some(:drawn(seats)) and seats.has(seat) { return "Drew" }
+  place = game.order.find(seat) else return "Out"
+  if game.is_over() { return "Winner" }
+  if place < game.turns.size { return "Has cut" }
+  if place == game.turns.size { return "Cutting" }
+  if place == game.order.size - 1 { "Cuts last" } else { "Waiting" }
+}

@@ -1,0 +1,81 @@
+// What each person's screen shows of a game, as the referee plays it.
+import test_tabs { BrowserTab, css }
+import server/scenarios { wait }
+import ./account { joined }
+import ./main { play }
+import ./scenes { game_with, hide_at, lake_with, make_cuts, squares_with }
+
+fn headline(tab: BrowserTab) -> List<Text> { tab.texts(css(".stage hgroup > *")) }
+fn forecast(tab: BrowserTab) -> Text { tab.texts(css(".controls > p")).join("") }
+fn doomed(tab: BrowserTab) -> Text? { tab.attribute(css(".area.next"), "data-plate") }
+
+test "the host can start once everyone is ready" with scenarios, test_tabs {
+  play(() => {
+    (ann, bo) = (joined("ann"), joined("bo"))
+    id = lake_with([ann, bo])
+    ann.send(hide_at(id, "A1 A2 D4"))
+    (host, friend) = (ann.open_tab("/lakes/{id}"), bo.open_tab("/lakes/{id}"))
+    expect host.is_disabled("Start the game")
+
+    bo.send(hide_at(id, "B1 C3 D4"))
+    wait(2s)
+    expect friend.is_visible("Waiting for ann to start.")
+      and not friend.is_visible("Start the game")
+    host.click("Start the game")
+    wait(1s)
+    expect host.title() == "Your cut · Etna" and friend.title() == "ann is cutting · Etna"
+  })
+}
+
+test "everyone sees the plates and what has sunk, and only their own crystals"
+    with scenarios, test_tabs {
+  play(() => {
+    (ann, bo, cy) = (joined("ann"), joined("bo"), joined("cy"))
+    id = game_with([ann, bo, cy], ["A1 A2 D4", "B2 C3 D4", "A4 B1 C1"])
+    (anns, bos, watchers) = (
+      ann.open_tab("/lakes/{id}"),
+      bo.open_tab("/lakes/{id}"),
+      joined("di").open_tab("/lakes/{id}"),
+    )
+    make_cuts([ann, bo, cy], id, ["A1:D4 A"])
+    wait(1s)
+    expect anns.texts(css(".area text")) == ["4", "12"] and doomed(anns) == "B1–D4"
+    expect anns.texts(css(".standing")) == ["Has cut", "Cutting", "Cuts last"]
+    expect forecast(anns) == "As things stand, B1–D4 sinks, with 1 of your crystals."
+    expect headline(watchers) == ["bo is cutting", "ann cut A1–D4 between A and B."]
+
+    make_cuts([ann, bo, cy], id, ["B1:D4 1", "A1:A4 3"])
+    wait(1s)
+    expect headline(bos) == ["cy is cutting", "B2–D4 sank. ann lost D4. bo lost B2, C3 and D4."]
+    expect forecast(anns)
+      == "As things stand, A1–A3 sinks on a tie, with every crystal that you have left."
+    expect forecast(bos) == "As things stand, A1–A3 sinks on a tie."
+    expect squares_with(anns, ".own") == "A1 A2" and squares_with(watchers, ".own") == ""
+    expect squares_with(watchers, ".exposed .seat-0") == "D4"
+    expect squares_with(watchers, ".exposed .seat-1") == "B2 C3 D4"
+    expect anns.attribute(css(".lava [role=img]"), "aria-label")
+      == "Plates afloat: A1–A3, area 3, with your A1, A2; B1–D1, area 3; A4, area 1"
+
+    expect watchers.texts(css(".player-name")) == ["cy", "ann", "bo"]
+    expect watchers.texts(css(".standing")) == ["Cutting", "Cuts last", "Out"]
+    expect [0, 1, 2].map(seat => watchers.count(css(".gems .seat-{seat}.lost"))) == [1, 3, 0]
+  })
+}
+
+test "the end of a game is told as a win or a draw" with scenarios, test_tabs {
+  play(() => {
+    (ann, bo) = (joined("ann"), joined("bo"))
+    won = game_with([ann, bo], ["B2 C3 D4", "A1 C3 D4"])
+    drawn = game_with([ann, bo], ["B2 C3 D4", "B3 C3 D4"])
+    for id in [copy won, copy drawn] { make_cuts([ann, bo], id, ["A1:D4 A", "B1:D4 1"]) }
+
+    expect bo.open_tab("/lakes/{won}").is_visible("You win!")
+    tab = ann.open_tab("/lakes/{won}")
+    expect tab.is_visible("bo wins") and tab.texts(css(".standing")) == ["Winner", "Out"]
+    expect squares_with(tab, "") == "B2 C3 D4" and tab.count(css(".doomed")) == 0
+
+    tab.visit("/lakes/{drawn}")
+    expect tab.is_visible("A draw between ann and bo")
+    expect tab.texts(css(".standing")) == ["Drew", "Drew"]
+  })
+}
