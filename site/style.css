@@ -18,6 +18,8 @@
 .stage > hgroup { text-align: center; overflow-wrap: anywhere }
 .stage > hgroup h2 { font-size: 1.75rem }
 .stage > hgroup p { margin-inline: auto; max-width: none }
+.own-turn > hgroup h2 { color: var(--primary-text) }
+.own-turn .controls { border-color: var(--primary) }
 .controls {
   display: flex;
   flex-wrap: wrap;

@@ -3,7 +3,7 @@ import test_tabs { BrowserTab, css }
 import server/scenarios { wait }
 import ./account { joined }
 import ./main { play }
-import ./scenes { game_with, hide_at, lake_with, make_cuts, squares_with }
+import ./scenes { game_seen_by, game_with, hide_at, lake_with, make_cuts, squares_with }
 
 fn headline(tab: BrowserTab) -> List<Text> { tab.texts(css(".stage hgroup > *")) }
 fn forecast(tab: BrowserTab) -> Text { tab.texts(css(".controls > p")).join("") }
@@ -77,5 +77,63 @@ test "the end of a game is told as a win or a draw" with scenarios, test_tabs {
     tab.visit("/lakes/{drawn}")
     expect tab.is_visible("A draw between ann and bo")
     expect tab.texts(css(".standing")) == ["Drew", "Drew"]
+  })
+}
+
+test "a player tries cuts on the board, and nobody sees one until it's made"
+    with scenarios, test_tabs {
+  play(() => {
+    (ann, bo) = (joined("ann"), joined("bo"))
+    id = game_with([ann, bo], ["A1 A2 A3", "B1 C3 D4"])
+    (anns, bos) = (ann.open_tab("/lakes/{id}"), bo.open_tab("/lakes/{id}"))
+    expect anns.count(css(".target")) == 6 and anns.is_disabled("Crack it")
+    expect bos.count(css(".target")) == 0 and not bos.is_visible("Crack it")
+
+    anns.hover(css("[data-cut='A1–D4 between 2 and 3']"))
+    expect anns.texts(css(".area text")) == ["8", "8"] and anns.is_disabled("Crack it")
+    expect forecast(anns)
+      == "If the round ends on this cut, A1–D2 sinks on a tie, with 2 of your crystals."
+
+    anns.click(css("[data-cut='A1–D4 between A and B']"))
+    wait(1s)
+    expect forecast(anns)
+      == "If the round ends on this cut, B1–D4 sinks, with none of your crystals."
+    expect doomed(bos) == "A1–D4"
+
+    anns.click("Crack it")
+    wait(1s)
+    expect doomed(bos) == "B1–D4" and bos.count(css(".crack.seat-0")) == 1
+    expect not anns.is_visible("Crack it")
+  })
+}
+
+test "a cut is made once, whatever the network does" with scenarios, test_tabs {
+  play(() => {
+    (ann, bo) = (joined("ann"), joined("bo"))
+    id = game_with([ann, bo], ["A1 A2 A3", "A1 C3 D4"])
+    make_cuts([ann, bo], id, ["A1:D4 A"])
+    tab = bo.open_tab("/lakes/{id}")
+    tab.type("Where to cut", "B1–D4 between 1 and 2")
+    tab.set_network(each(:lost_request(1), :lost_reply(1), :repeat(5s)))
+    tab.click("Crack it")
+    wait(15s)
+    expect game_seen_by(bo, id).all_turns().size == 2
+    expect tab.is_visible("Your cut") and tab.is_disabled("Crack it")
+  })
+}
+
+test "a screen that's out of date is told so, and catches up" with scenarios, test_tabs {
+  play(() => {
+    (ann, bo) = (joined("ann"), joined("bo"))
+    id = game_with([ann, bo], ["A1 A2 A3", "A1 C3 D4"])
+    make_cuts([ann, bo], id, ["A1:D4 A"])
+    tab = bo.open_tab("/lakes/{id}")
+    tab.type("Where to cut", "A1–A4 between 2 and 3")
+    tab.set_network(:late_request(1s))
+    tab.click("Crack it")
+    make_cuts([ann, bo], id, ["B1:D4 1"])  // This is Bo's other device, which gets there first.
+    wait(2s)
+    expect tab.screen().contains("The lake has changed since you chose that cut.")
+    expect doomed(tab) == "A1–A4" and tab.value("Where to cut") == ""
   })
 }

@@ -67,3 +67,20 @@ pub fn of_crack(cut: Cut, crust: Crust) -> Text {
 
   path
 }
+
+// A chain of diamonds, which covers the points that are nearer to this cut than to any other line.
+pub fn of_target(cut: Cut) -> Text {
+  (from, to) = ends(cut)
+  var path = ""
+  for at in from..to {
+    corners = [
+      (cut.line * unit, at * unit),
+      (middle(cut.line), middle(at)),
+      (cut.line * unit, (at + 1) * unit),
+      (middle(cut.line - 1), middle(at)),
+    ]
+    path.add("M{corners.map(((aside, along)) => point(cut.direction, aside, along)).join(" ")}Z")
+  }
+
+  path
+}

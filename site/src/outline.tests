@@ -16,3 +16,8 @@ test "a crack is drawn on its line, wherever crust is left beside it" {
   expect bounds(of_crack(cut_at("C1:D4 3"), crust)) == [2, 3, 4, 3]
   expect of_crack(cut_at("A2:B4 3"), crust) == ""
 }
+
+expect of_target(cut_at("B3:C3 B")) == "M200,200 250,250 200,300 150,250Z"
+
+expect of_target(cut_at("A3:B4 3"))
+  == "M0,300 50,350 100,300 50,250ZM100,300 150,350 200,300 150,250Z"

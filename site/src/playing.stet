@@ -1,28 +1,74 @@
-// The board once the game has started.
+// The board once the game has started. A player can try cuts on it before they make one.
 import ../../share/game { Game }
+import ../../share/plate { Cut }
 import ../../src/lakes { ShownLake }
+import ../../src/turns
 import ./board { Board }
+import ./cut_picker { CutList, CutTargets }
 import ./position { Position }
 import ./words
 
-pub view Playing(lake: ShownLake, game: Game) {
-  whole = lake.setup.whole()
+// A cut that's being tried. It lapses as soon as the game moves on.
+data Trial { cut: Cut? = none, cuts_seen: Int = 0 }
 
-  <div class="stage">
+fn Trial.at(self, cuts_made: Int) -> Cut? {
+  if @cuts_seen == cuts_made { @cut } else { none }
+}
+
+pub view Playing(lake: ShownLake, game: Game) {
+  var hovered = Trial {}
+  var clicked = Trial {}
+  live cuts_seen = game.all_turns().size
+  live chosen = @clicked.at(@cuts_seen)
+  live shown = @hovered.at(@cuts_seen) else @chosen
+  live crust = if @shown is some(cut) { game.crust.after(cut) } else { game.crust }
+  live is_own_turn = not game.is_over() and game.cutter() == lake.own_seat
+  live whole = lake.setup.whole()
+
+  fn crack() {
+    await Server.turns.cut(lake.id, @cuts_seen, @chosen else return)
+  }
+
+  <div class="stage" class.own-turn={@is_own_turn}>
     <hgroup role="status">
       <h2>{words.headline(lake, game)}</h2>
       <p>{words.latest_news(lake, game)}</p>
     </hgroup>
-    <Board whole={whole}>
+    <Board whole={@whole}>
       <Position
-        whole={whole}
-        game={game}
+        whole={@whole}
+        game={Game { ..game, crust: @crust }}
         own_seat={lake.own_seat}
         own_crystals={lake.own_crystals}
       />
+      if @is_own_turn and lake.own_seat is some(seat) {
+        <CutTargets
+          whole={@whole}
+          crust={game.crust}
+          seat={seat}
+          shown={@shown}
+          on.hover={@hovered = Trial { cut: value, cuts_seen: @cuts_seen }}
+          on.choose={@clicked = Trial { cut: value, cuts_seen: @cuts_seen }}
+        />
+      }
     </Board>
     if not game.is_over() {
-      <div class="controls"><p>"As things stand, {words.forecast(lake, game.crust)}."</p></div>
+      <div class="controls">
+        <p aria-live="polite">
+          if @shown is none { "As things stand, " } else { "If the round ends on this cut, " }
+          "{words.forecast(lake, @crust)}."
+        </p>
+        if @is_own_turn {
+          <CutList
+            crust={game.crust}
+            chosen={@chosen}
+            on.choose={@clicked = Trial { cut: value, cuts_seen: @cuts_seen }}
+          />
+          <button class="primary" disabled={@chosen is none} on.click={await crack()}>
+            "Crack it"
+          </button>
+        }
+      </div>
     }
   </div>
 }
