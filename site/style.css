@@ -16,7 +16,7 @@
 /* The board, with what's happening above it and what to do about it below. */
 .stage { display: grid; grid-template-columns: minmax(0, 1fr); gap: 0.9rem }
 .stage > hgroup { text-align: center; overflow-wrap: anywhere }
-.stage > hgroup h2 { font-size: 1.75rem }
+.stage > hgroup h2 { font-family: var(--font-heading); font-size: 1.9rem }
 .stage > hgroup p { margin-inline: auto; max-width: none }
 .own-turn > hgroup h2 { color: var(--primary-text) }
 .own-turn .controls { border-color: var(--primary) }
@@ -31,7 +31,7 @@
   border-radius: 0.75rem;
   background: var(--card);
 }
-.controls > p { flex: 1 1 14rem; max-width: none }
+.controls > p { flex: 1 1 14rem; margin: 0; max-width: none }
 
 .seat-0 { --seat: #4fe3ff }
 .seat-1 { --seat: #8df26a }

@@ -5,18 +5,22 @@ import ../../share/plate { Cut, Plate }
 import ./board { Drawing }
 import ./outline
 
-// This lies over the board. `shown` is the cut that's being tried.
+// This lies over the board.
 pub view CutTargets(
   whole: Plate,
   crust: Crust,
   seat: Seat,
-  shown: Cut?,
+  hovered: Cut?,
+  chosen: Cut?,
   on.hover: Cut?,
   on.choose: Cut,
 ) {
   <Drawing whole={whole} aria-hidden="true">
-    if shown is some(cut) {
-      <path class="trial seat-{seat}" d={outline.of_crack(cut, crust)}/>
+    if hovered is some(cut) {
+      <path class="hovered seat-{seat}" d={outline.of_crack(cut, crust)}/>
+    }
+    if chosen is some(cut) {
+      <path class="chosen seat-{seat}" d={outline.of_crack(cut, crust)}/>
     }
     for cut in crust.cuts() key cut.name() {
       <path
@@ -40,7 +44,7 @@ pub view CutList(crust: Crust, chosen: Cut?, on.choose: Cut?) {
     value={chosen?.name() else ""}
     on.change={on.choose(@cuts.first_where(cut => cut.name() == value))}
   >
-    <option value="">"Choose a line…"</option>
+    <option value="">"Pick a line on the lake…"</option>
     for cut in @cuts key cut.name() { <option value={cut.name()}>{cut.name()}</option> }
   </select>
 }

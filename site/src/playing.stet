@@ -20,7 +20,7 @@ pub view Playing(lake: ShownLake, game: Game) {
   var clicked = Trial {}
   live cuts_seen = game.all_turns().size
   live chosen = @clicked.at(@cuts_seen)
-  live shown = @hovered.at(@cuts_seen) else @chosen
+  live shown = @chosen else @hovered.at(@cuts_seen)
   live crust = if @shown is some(cut) { game.crust.after(cut) } else { game.crust }
   live is_own_turn = not game.is_over() and game.cutter() == lake.own_seat
   live whole = lake.setup.whole()
@@ -46,7 +46,8 @@ pub view Playing(lake: ShownLake, game: Game) {
           whole={@whole}
           crust={game.crust}
           seat={seat}
-          shown={@shown}
+          hovered={@hovered.at(@cuts_seen)}
+          chosen={@chosen}
           on.hover={@hovered = Trial { cut: value, cuts_seen: @cuts_seen }}
           on.choose={@clicked = Trial { cut: value, cuts_seen: @cuts_seen }}
         />

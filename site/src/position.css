@@ -7,6 +7,7 @@
 .area text { fill: #eadfd8; font-size: 21px; font-weight: 700; text-anchor: middle }
 .area.next circle { fill: #ffb02e }
 .area.next text { fill: #2a0c00 }
+@media (max-width: 36rem) { .area > * { scale: 1.35; translate: -8px -8px } }
 
 .own { filter: drop-shadow(0 0 10px var(--seat)) }
 .pit { fill: #4a0e04; opacity: 0.7 }

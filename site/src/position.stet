@@ -26,13 +26,13 @@ pub view Position(whole: Plate, game: Game, own_seat: Seat?, own_crystals: [Squa
       />
       <GemsOn class="exposed" square={square} seats={owners}/>
     }
+    for plate in game.crust.plates key plate.name() {
+      <AreaTag whole={whole} plate={plate} is_doomed={plate == @doomed}/>
+    }
     if own_seat is some(seat) {
       for square in own_crystals.filter(it => game.crust.carries(it)) key square.name() {
         <GemsOn class="own seat-{seat}" square={square} seats={[seat]}/>
       }
-    }
-    for plate in game.crust.plates key plate.name() {
-      <AreaTag whole={whole} plate={plate} is_doomed={plate == @doomed}/>
     }
   </Drawing>
 }
