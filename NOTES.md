@@ -8,6 +8,7 @@ The brief is silent on these. Each has the answer that the game gives today.
 - **Does "everyone has cut" include players who are out?** No. Only a player with a crystal afloat cuts.
 - **Who cuts first?** The host, and then the others in the order that they sat down. The last cut of a round is the strongest, so whoever began one round ends the next.
 - **Are the winner's crystals shown at the end?** No. They never sank, so they stay secret.
+- **What if a player stops playing?** Nobody resigns or forfeits, since only a crystal decides the game. The lake cuts for them, and they can still win.
 - **May a player put two of their own crystals on one square?** No. They mark three different squares.
 
 ## Rules that always hold
@@ -18,6 +19,7 @@ The brief is silent on these. Each has the answer that the game gives today.
 - Nobody is given a seat by someone else.
 - Only the host starts the game, removes another player or closes the lake.
 - A player hides only their own crystals, and cuts only on their own turn.
+- The lake cuts for a player only when their time is up or they are away, and no player can mark another as away.
 - Staff and admins manage accounts. They see no more of a lake than anyone else does.
 
 ### Crystals
@@ -37,3 +39,6 @@ The brief is silent on these. Each has the answer that the game gives today.
 
 ## Other rules
 - A lake is 4 to 12 squares each way, and has a name of up to 40 characters.
+- The host allows 30 seconds, 2 minutes or a day for each cut. When that runs out, the lake halves the biggest plate as evenly as it can, without regard to any crystals.
+- A player who steps away, or misses two turns in a row, is cut for within seconds until they say that they're back. Coming back doesn't restart their clock.
+- However long the server is down, at most one turn of each game is missed.

@@ -17,7 +17,9 @@ pub type Hoard = List<Square> where is_hoard(it), "Choose three different square
 fn is_hoard(squares: [Square]) -> Bool { squares is [a, b, c] and a != b and a != c and b != c }
 
 pub data Crystal { seat: Seat, square: Square }
-pub data Turn { seat: Seat, cut: Cut }
+
+// A turn is missed if the player didn't choose its cut.
+pub data Turn { seat: Seat, cut: Cut, is_missed: Bool = false }
 
 // A round that's over, with the one plate that sank and the crystals that went down on it.
 pub data Round { turns: List<Turn>, sunk: Plate, exposed: List<Crystal> }

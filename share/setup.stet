@@ -10,7 +10,14 @@ pub type Side = Int where min_side <= it <= max_side, "Choose from 4 to 12 squar
 pub type LakeName = Text
   where not it.is_blank() and it.char_count() <= 40, "Enter a name of up to 40 characters."
 
-pub data Setup { name: LakeName, width: Side, height: Side }
+// How long a player has for each cut.
+pub table Pace | label: Str   | limit: Duration {
+  quick        | "30 seconds" | 30s
+  steady       | "2 minutes"  | 2m
+  slow         | "1 day"      | 24h
+}
+
+pub data Setup { name: LakeName, width: Side, height: Side, pace: Pace }
 
 // The one plate that covers a new lake.
 pub fn Setup.whole(self) -> Plate { Plate { left: 0, top: 0, right: @width, bottom: @height } }

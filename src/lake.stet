@@ -2,13 +2,14 @@
 import ../share/game { Game, max_players, Seat }
 import ../share/setup { Setup }
 
-pub data Player { id: Text, name: Text }
+pub data Player { id: Text, name: Text, is_away: Bool = false }
 
 pub data Lake {
   setup: Setup,
   host_id: Text,
   players: List<Player>,  // by seat
   game: Game? = none,     // none until the host starts it
+  turn_began: Moment = Moment.epoch(),
 } where players.size <= max_players
 
 pub fn Lake.seat_of(self, player_id: Str) -> Seat? {
@@ -21,3 +22,19 @@ pub fn Lake.has_player(self, player_id: Str) -> Bool {
 
 // The player whose turn it is.
 pub fn Lake.cutter(self) -> Player? { @players.get(try (try @game).cutter()) }
+
+// When the lake will cut for the player whose turn it is.
+pub fn Lake.deadline(self) -> Moment? {
+  if not (try @cutter()).is_away { return @turn_began + @setup.pace.limit }
+
+  // This is long enough for the others to see what has just happened.
+  has_just_sunk = @game is some(game) and game.turns.is_empty()
+  @turn_began + (if has_just_sunk { 4s } else { 2s })
+}
+
+pub fn Lake.is_due(self, now: Moment) -> Bool {
+  // Nobody who is at the lake loses any of their time.
+  claim if result and @cutter()?.is_away == false { now >= @turn_began + @setup.pace.limit }
+
+  @deadline() is some(deadline) and now >= deadline
+}

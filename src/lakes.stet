@@ -7,13 +7,14 @@ import ../share/setup { Setup }
 import ./access
 import ./state { State }
 
-pub data ShownPlayer { key id: Text, seat: Seat, name: Text, is_ready: Bool }
+pub data ShownPlayer { key id: Text, seat: Seat, name: Text, is_ready: Bool, is_away: Bool }
 
 pub data ShownLake {
   id: Text,
   setup: Setup,
   players: List<ShownPlayer>,  // by seat
   game: Game?,
+  deadline: Moment?,
   own_seat: Seat?,  // none for someone who is watching
   own_crystals: List<Square>,
   is_host: Bool,
@@ -28,6 +29,7 @@ export query show(user: User, db: State, id: Text) -> ShownLake {
       seat,
       name: player.name,
       is_ready: access.is_ready(db, id, player.id),
+      is_away: player.is_away,
     }
   })
 
@@ -36,6 +38,7 @@ export query show(user: User, db: State, id: Text) -> ShownLake {
     setup: lake.setup,
     players,
     game: lake.game,
+    deadline: lake.deadline(),
     own_seat: lake.seat_of(user.id),
     own_crystals: access.own_crystals(db, user, id),
     is_host: access.is_host(lake, user.id),

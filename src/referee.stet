@@ -5,9 +5,10 @@ import ./lake { Lake }
 import ./state { State }
 
 // Plays a turn that's no foul, and saves the lake.
-pub fn take_turn(edit db: State, id: Str, take lake: Lake, turn: Turn) {
+pub fn take_turn(edit db: State, id: Str, take lake: Lake, turn: Turn, now: Moment) {
   hidden = hidden_crystals(db, id, lake)
   if edit lake.game is some(game) { game.play(turn, hidden) }
+  lake.turn_began = now
   db.lakes.put(id, lake)
 }
 

@@ -1,6 +1,7 @@
 // The server's routes.
 import server/backend
 import server/http
+import server/jobs
 import ./account
 import ./account_mail
 import ./crystals
@@ -10,6 +11,7 @@ import ./lobby
 import ./people
 import ./reset
 import ./state { database }
+import ./turn_clock
 import ./turns
 
 // No parameter is logged, since a lake's id is its invitation.
@@ -24,10 +26,14 @@ pub fn add(edit router: backend.Router) {
   lobby.add_routes(edit router)
   people.add_routes(edit router)
   reset.add_routes(edit router)
+  turn_clock.add_routes(edit router)
   turns.add_routes(edit router)
   backend.add_sign_out(edit router, database)
   router.background(() => account_mail.send_codes(database))
   router.background(() => account_mail.send_links(database))
+  router.background(() => {
+    jobs.when_due(database, db => db.lakes.times(it => it.deadline), turn_clock.cut_when_due)
+  })
 }
 
 // Says who sent each request.

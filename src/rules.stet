@@ -30,9 +30,24 @@ pub fn stays_as_it_started(was: Lake?, now: Lake?) -> Bool {
     and lake.players.map(player => player.id) == earlier.players.map(player => player.id)
 }
 
-pub fn only_cutter_cuts(was: Lake?, now: Lake?, user_id: Str) -> Bool {
+// The turn clock's changes have no user.
+fn is_the_clock(lake: Lake, user_id: Str, time: Moment) -> Bool {
+  user_id == "" and lake.is_due(time)
+}
+
+pub fn only_cutter_cuts(was: Lake?, now: Lake?, user_id: Str, time: Moment) -> Bool {
   (some(earlier), some(lake)) = (was, now) else return true
-  earlier.game is none or lake.game == earlier.game or earlier.cutter()?.id == user_id
+  if earlier.game is none or lake.game == earlier.game { return true }
+  earlier.cutter()?.id == user_id or is_the_clock(earlier, user_id, time)
+}
+
+pub fn players_step_away_themselves(was: Lake?, now: Lake?, user_id: Str, time: Moment) -> Bool {
+  (some(earlier), some(lake)) = (was, now) else return true
+  lake.players.all(player => {
+    if not player.is_away or earlier.players.has(player) { return true }
+    player.id == user_id
+      or (is_the_clock(earlier, user_id, time) and earlier.cutter()?.id == player.id)
+  })
 }
 
 pub fn cuts_only_add_up(was: Lake?, now: Lake?) -> Bool {

@@ -9,8 +9,9 @@ import ./crystals
 import ./lakes { ShownLake }
 import ./lobby
 import ./turns
+import ./turn_clock
 
-pub const etna = Setup { name: "Etna", width: 4, height: 4 }
+pub const etna = Setup { name: "Etna", width: 4, height: 4, pace: :steady }
 
 // The first of these people opens a lake, and the rest join it. Returns its id.
 pub fn lake_with(people: [TestClient]) -> Text {
@@ -44,6 +45,7 @@ pub fn make_every_call(host: TestClient, friend: TestClient) {
 
   playing = game_with([host, friend], ["A1 A2 A3", "A1 A2 A3"])
   make_cuts([host, friend], playing, ["A1:D4 A"])
+  friend.send(Server.turn_clock.set_away(playing, false))
 }
 
 pub fn cut_along(id: Str, cuts_seen: Int, name: Str) -> ExportCall<()> {

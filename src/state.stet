@@ -14,11 +14,12 @@ import ./rules
 pub type UserName = Text
   where not it.is_blank() and it.char_count() <= 100, "Enter a name of up to 100 characters."
 
-pub data LakeIndexes { player: store.Index<Text> }
+pub data LakeIndexes { player: store.Index<Text>, deadline: store.Due }
 
 pub LakeIndexes is store.Indexes<Text, Lake> {
   fn add_keys(edit self, _id: Text, lake: Lake) {
     for player in lake.players { @player.add(player.id) }
+    @deadline.add(lake.deadline())
   }
 }
 
@@ -105,10 +106,19 @@ pub State is saved_state.Stored {
     kept_settled = tx.keeps_rule("a game keeps its lake and its players", settled)
     proved require kept_settled
 
-    cutting =
-      lakes.all_changes(before.lakes, (_, was, now) => rules.only_cutter_cuts(was, now, tx.user_id))
+    cutting = lakes.all_changes(
+      before.lakes,
+      (_, was, now) => rules.only_cutter_cuts(was, now, tx.user_id, tx.now),
+    )
     kept_cutting = tx.keeps_rule("a player cuts only on their own turn", cutting)
     proved require kept_cutting
+
+    resting = lakes.all_changes(
+      before.lakes,
+      (_, was, now) => rules.players_step_away_themselves(was, now, tx.user_id, tx.now),
+    )
+    kept_resting = tx.keeps_rule("nobody marks another player as away", resting)
+    proved require kept_resting
 
     adding_up = lakes.all_changes(before.lakes, (_, was, now) => rules.cuts_only_add_up(was, now))
     tx.guard_rule("cuts are made one at a time, and never taken back", adding_up)

@@ -43,16 +43,27 @@ fn finish_round(edit lake: Lake) { lake.game = game_after(hoards, ["A1:D4 A", "B
 fn begin(edit lake: Lake) { lake.game = game_after(hoards, []) }
 
 // The name of the rule that `user_id` would break by making this edit.
-fn broken_by(user_id: Str, before: State, role: Int = 0, make_edit: fn(edit State)) -> Text? {
-  var after = copy before, tx = saved_state.fake_tx(user_id, Moment.epoch(), role)
+fn broken_by(
+  user_id: Str,
+  before: State,
+  role: Int = 0,
+  at: Duration = 0s,
+  make_edit: fn(edit State),
+) -> Text? {
+  var after = copy before, tx = saved_state.fake_tx(user_id, Moment.epoch() + at, role)
   make_edit(edit after)
   saved_state.run_rules(before, after, edit tx)
   tx.broken_rule.map(rule => "{rule.text()}")
 }
 
 // The same, for an edit of the lake.
-fn broken_at_lake(user_id: Str, before: State, make_edit: fn(edit Lake)) -> Text? {
-  broken_by(user_id, before, db => { _ = db.lakes.update("etna", make_edit) })
+fn broken_at_lake(
+  user_id: Str,
+  before: State,
+  at: Duration = 0s,
+  make_edit: fn(edit Lake),
+) -> Text? {
+  broken_by(user_id, before, 0, at, db => { _ = db.lakes.update("etna", make_edit) })
 }
 
 test "only staff can set someone else's name" {
@@ -115,6 +126,22 @@ test "a player cuts only on their own turn" {
   expect broken_at_lake("bo", playing(), finish_round) is none
   expect broken_at_lake(each("ann", ""), playing(), finish_round)
     == "a player cuts only on their own turn"
+}
+
+test "only the clock cuts for a player, and only once their time is up" {
+  expect broken_at_lake("", playing(), 120s, finish_round) is none
+  expect broken_at_lake("", playing(), 119s, finish_round) == "a player cuts only on their own turn"
+  expect broken_at_lake("ann", playing(), 1h, finish_round)
+    == "a player cuts only on their own turn"
+}
+
+fn send_bo_away(edit lake: Lake) { lake.players[1].is_away = true }
+
+test "nobody marks another player as away" {
+  expect broken_at_lake("bo", playing(), send_bo_away) is none
+  expect broken_at_lake("", playing(), 120s, send_bo_away) is none
+  expect broken_at_lake(each("ann", ""), playing(), send_bo_away)
+    == "nobody marks another player as away"
 }
 
 test "cuts are made one at a time, and never taken back" {

@@ -16,6 +16,7 @@ export mutation start(edit db: State, edit tx: Tx, id: Text) {
   }
 
   lake.game = Game(lake.setup.whole(), lake.players.size)
+  lake.turn_began = tx.now
   db.lakes.put(id, lake)
 }
 
@@ -26,12 +27,20 @@ export mutation cut(edit db: State, edit tx: Tx, id: Text, cuts_seen: Int, chose
   lake = access.linked_lake(db, id)
   turn = Turn { seat: access.own_seat(lake, tx.user_id), cut: chosen }
   game = lake.game else fail calls.invalid("The game hasn't started yet.")
-  if game.foul(turn) is some(foul) { fail calls.invalid(explanation(foul)) }
-  if cuts_seen != game.all_turns().size {
-    fail calls.invalid("The lake has changed since you chose that cut. Take another look.")
+  check_turn(game, turn, cuts_seen)
+  referee.take_turn(edit db, id, lake, turn, tx.now)
+}
+
+fn check_turn(game: Game, turn: Turn, cuts_seen: Int) {
+  turns = game.all_turns()
+  if turns.get(cuts_seen) is some(meant) and meant.seat == turn.seat and meant.is_missed {
+    fail calls.invalid("Your time ran out, so the lake cut for you.")
   }
 
-  referee.take_turn(edit db, id, lake, turn)
+  if game.foul(turn) is some(foul) { fail calls.invalid(explanation(foul)) }
+  if cuts_seen != turns.size {
+    fail calls.invalid("The lake has changed since you chose that cut. Take another look.")
+  }
 }
 
 table explanation(foul: Foul) -> Str {

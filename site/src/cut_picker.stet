@@ -25,6 +25,7 @@ pub view CutTargets(
     for cut in crust.cuts() key cut.name() {
       <path
         class="target"
+        role="presentation"
         data-cut={cut.name()}
         d={outline.of_target(cut)}
         on.pointerenter={on.hover(cut)}

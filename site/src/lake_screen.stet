@@ -25,7 +25,9 @@ view LakeScreen(id: Text) at "/lakes/{id}" in Shell {
       <aside class="stack">
         <hgroup>
           <h1>{@lake.setup.name}</h1>
-          <p>"{@lake.setup.width} × {@lake.setup.height}"</p>
+          <p>
+            "{@lake.setup.width} × {@lake.setup.height} squares · {@lake.setup.pace.label} a cut"
+          </p>
         </hgroup>
         if @lake.game is some(game) {
           <Scoreboard lake={@lake} game={game}/>

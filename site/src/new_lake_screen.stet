@@ -1,7 +1,7 @@
 // The form with which a host opens a lake, beside a picture of it.
 import router
 import ../../share/plate { Plate }
-import ../../share/setup { max_side, min_side, Side }
+import ../../share/setup { max_side, min_side, Pace, Side }
 import ../../src/lobby
 import ./board { Board, Drawing, Rock }
 import ./layout { Field, Shell }
@@ -32,6 +32,13 @@ view NewLakeScreen() at "/new" in Shell {
         <SideSlider label="Columns" name="width" side={edit @width}/>
         <SideSlider label="Rows" name="height" side={edit @height}/>
         <p class="muted">"{@whole.area()} squares. A bigger lake makes a longer game."</p>
+        <label>
+          "Time for each cut"
+          <select name="pace" value="steady">
+            for pace in Pace.all { <option value={pace.name}>{pace.label}</option> }
+          </select>
+          <small>"If it runs out, the lake cuts for that player."</small>
+        </label>
         <button class="primary">"Open the lake"</button>
       </form>
     </div>

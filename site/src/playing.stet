@@ -22,6 +22,7 @@ pub view Playing(lake: ShownLake, game: Game) {
   live chosen = @clicked.at(@cuts_seen)
   live shown = @chosen else @hovered.at(@cuts_seen)
   live crust = if @shown is some(cut) { game.crust.after(cut) } else { game.crust }
+  live preview = Game { ..copy game, crust: @crust }
   live is_own_turn = not game.is_over() and game.cutter() == lake.own_seat
   live whole = lake.setup.whole()
 
@@ -37,7 +38,7 @@ pub view Playing(lake: ShownLake, game: Game) {
     <Board whole={@whole}>
       <Position
         whole={@whole}
-        game={Game { ..game, crust: @crust }}
+        game={@preview}
         own_seat={lake.own_seat}
         own_crystals={lake.own_crystals}
       />

@@ -49,6 +49,7 @@ view Cracks(game: Game) {
     <path
       class="crack seat-{turn.seat}"
       class.newest={i == turns.size - 1}
+      class.missed={turn.is_missed}
       pathLength="1"
       d={outline.of_crack(turn.cut, game.crust)}
     />

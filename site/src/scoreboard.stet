@@ -1,6 +1,8 @@
 // The players, in the order that they cut this round, with the crystals that each has left.
-import ../../share/game { crystals_each, Game, Seat }
+import ../../share/game { crystals_each, Game }
 import ../../src/lakes { ShownLake, ShownPlayer }
+import ../../src/turn_clock
+import ./countdown { Countdown }
 import ./gem { Gem }
 import ./seats { PlayerName }
 
@@ -18,7 +20,29 @@ pub view Scoreboard(lake: ShownLake, game: Game) {
     <ol class="players">
       for player in players { <Score lake={lake} game={game} player={player}/> }
     </ol>
+    if lake.own_seat is some(seat) and game.order.has(seat) and not game.is_over() {
+      <AwayButton id={lake.id} is_away={lake.players[seat].is_away}/>
+    }
   </section>
+}
+
+view AwayButton(id: Str, is_away: Bool) {
+  <div class="away" class.warning={is_away}>
+    <small>
+      if is_away {
+        "You're away, so the lake cuts for you."
+      } else {
+        "Have to go? The lake can cut for you."
+      }
+    </small>
+    <button
+      class="small"
+      class.primary={is_away}
+      on.click={await Server.turn_clock.set_away(id, not is_away)}
+    >
+      if is_away { "I'm back" } else { "Step away" }
+    </button>
+  </div>
 }
 
 view Score(lake: ShownLake, game: Game, player: ShownPlayer) {
@@ -30,14 +54,19 @@ view Score(lake: ShownLake, game: Game, player: ShownPlayer) {
       for i in 0..crystals_each { <Gem seat={seat} is_lost={i >= left}/> }
     </span>
     <PlayerName lake={lake} player={player}/>
-    <small class="standing">{standing(game, seat)}</small>
+    <small class="standing">{standing(game, player)}</small>
+    if game.cutter() == seat and not player.is_away and lake.deadline is some(deadline) {
+      <Countdown deadline={deadline}/>
+    }
   </li>
 }
 
-fn standing(game: Game, seat: Seat) -> Str {
+fn standing(game: Game, player: ShownPlayer) -> Str {
+  seat = player.seat
   if game.outcome() is some(:drawn(seats)) and seats.has(seat) { return "Drew" }
   place = game.order.find(seat) else return "Out"
   if game.is_over() { return "Winner" }
+  if player.is_away { return "Away" }
   if place < game.turns.size { return "Has cut" }
   if place == game.turns.size { return "Cutting" }
   if place == game.order.size - 1 { "Cuts last" } else { "Waiting" }

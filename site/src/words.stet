@@ -42,7 +42,8 @@ pub fn latest_news(lake: ShownLake, game: Game) -> Text {
 }
 
 pub fn of_turn(lake: ShownLake, turn: Turn) -> Text {
-  "{name_at(lake, turn.seat)} cut {turn.cut.name()}."
+  (name, cut) = (name_at(lake, turn.seat), turn.cut.name())
+  if turn.is_missed { "The lake cut {cut} for {name}." } else { "{name} cut {cut}." }
 }
 
 pub fn of_sinking(lake: ShownLake, round: Round) -> Text {

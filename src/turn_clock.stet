@@ -1,0 +1,49 @@
+// Keeps a game moving when a player doesn't cut. Their crystals stay in play, and the lake cuts for
+// them.
+import calls
+import server/backend { Now, Tx, User }
+import ../share/crust { Crust }
+import ../share/game { Game, Seat, Turn }
+import ../share/plate { Cut }
+import ./access
+import ./referee
+import ./state { State }
+
+// The page counts down by this, since a device's own clock may be wrong.
+export query time(_user: User, now: Now) -> Moment { now }
+
+// Coming back doesn't restart the turn's clock, so nobody can stall a game this way.
+export mutation set_away(edit db: State, edit tx: Tx, id: Text, is_away: Bool) {
+  var lake = access.linked_lake(db, id)
+  seat = access.own_seat(lake, tx.user_id)
+  if lake.cutter() is none { fail calls.invalid("There's no game going on at this lake.") }
+  lake.players[seat].is_away = is_away
+  db.lakes.put(id, lake)
+}
+
+// This runs when a lake's deadline comes.
+pub fn cut_when_due(edit db: State, edit tx: Tx, id: Str) {
+  var lake = db.lakes.get(id) else return
+  if not lake.is_due(tx.now) { return }
+
+  game = copy lake.game else never
+  seat = game.cutter() else never
+  if missed_last_turn(game, seat) { lake.players[seat].is_away = true }
+  turn = Turn { seat, cut: even_cut(game.crust), is_missed: true }
+  referee.take_turn(edit db, id, lake, turn, tx.now)
+}
+
+fn missed_last_turn(game: Game, seat: Seat) -> Bool {
+  game.all_turns().last_where(turn => turn.seat == seat)?.is_missed == true
+}
+
+// Halves the biggest plate as evenly as it can. This knows of no crystals, so it hints at none.
+fn even_cut(crust: Crust) -> Cut {
+  cuts = crust.biggest()?.cuts() else []
+  best = cuts.min_by(cut => {
+    (first, second) = cut.pieces()
+    max(first.area(), second.area())
+  })
+
+  best else panic("nobody has a turn unless there's something to cut")
+}
