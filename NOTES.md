@@ -16,7 +16,7 @@ The brief is silent on these. Each has the answer that the game gives today.
 ### Who may see and do what
 - A visitor who hasn't signed in sees no lake.
 - A lake's link is its invitation. Anyone who is signed in and has the link may watch, and may take a free seat before the game starts. Nobody is shown a list of other people's lakes.
-- Nobody is given a seat by someone else.
+- Nobody is given a seat by someone else. The host may add salamanders, which are computer players.
 - Only the host starts the game, removes another player or closes the lake.
 - A player hides only their own crystals, and cuts only on their own turn.
 - The lake cuts for a player only when their time is up or they are away, and no player can mark another as away.
@@ -42,3 +42,4 @@ The brief is silent on these. Each has the answer that the game gives today.
 - The host allows 30 seconds, 2 minutes or a day for each cut. When that runs out, the lake halves the biggest plate as evenly as it can, without regard to any crystals.
 - A player who steps away, or misses two turns in a row, is cut for within seconds until they say that they're back. Coming back doesn't restart their clock.
 - However long the server is down, at most one turn of each game is missed.
+- A salamander hides its crystals at random, where not even the host sees them. It chooses its cuts knowing only the plates and its own crystals.

@@ -4,6 +4,13 @@ import ../share/setup { Setup }
 
 pub data Player { id: Text, name: Text, is_away: Bool = false }
 
+// The computer's players. Each one's name is also its id, which no account can have.
+pub const salamander_names: List<Text> = ["Ember", "Scoria", "Pumice", "Tuff", "Basalt"]
+
+pub fn is_salamander(player_id: Str) -> Bool { salamander_names.has(player_id) }
+
+pub fn Player.is_waited_for(self) -> Bool { not @is_away and not is_salamander(@id) }
+
 pub data Lake {
   setup: Setup,
   host_id: Text,
@@ -23,9 +30,9 @@ pub fn Lake.has_player(self, player_id: Str) -> Bool {
 // The player whose turn it is.
 pub fn Lake.cutter(self) -> Player? { @players.get(try (try @game).cutter()) }
 
-// When the lake will cut for the player whose turn it is.
+// When the server will cut for the player whose turn it is.
 pub fn Lake.deadline(self) -> Moment? {
-  if not (try @cutter()).is_away { return @turn_began + @setup.pace.limit }
+  if (try @cutter()).is_waited_for() { return @turn_began + @setup.pace.limit }
 
   // This is long enough for the others to see what has just happened.
   has_just_sunk = @game is some(game) and game.turns.is_empty()
@@ -34,7 +41,7 @@ pub fn Lake.deadline(self) -> Moment? {
 
 pub fn Lake.is_due(self, now: Moment) -> Bool {
   // Nobody who is at the lake loses any of their time.
-  claim if result and @cutter()?.is_away == false { now >= @turn_began + @setup.pace.limit }
+  claim if result and @cutter()?.is_waited_for() == true { now >= @turn_began + @setup.pace.limit }
 
   @deadline() is some(deadline) and now >= deadline
 }

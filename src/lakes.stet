@@ -5,9 +5,17 @@ import ../share/game { Game, Hoard, Seat }
 import ../share/plate { Square }
 import ../share/setup { Setup }
 import ./access
+import ./lake { is_salamander }
 import ./state { State }
 
-pub data ShownPlayer { key id: Text, seat: Seat, name: Text, is_ready: Bool, is_away: Bool }
+pub data ShownPlayer {
+  key id: Text,
+  seat: Seat,
+  name: Text,
+  is_ready: Bool,
+  is_away: Bool,
+  is_salamander: Bool,
+}
 
 pub data ShownLake {
   id: Text,
@@ -30,6 +38,7 @@ export query show(user: User, db: State, id: Text) -> ShownLake {
       name: player.name,
       is_ready: access.is_ready(db, id, player.id),
       is_away: player.is_away,
+      is_salamander: is_salamander(player.id),
     }
   })
 

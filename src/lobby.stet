@@ -41,7 +41,7 @@ fn person(db: State, user_id: Str) -> Player {
   Player { id: user_id, name: account.name_of(db, user_id) }
 }
 
-fn add_player(edit lake: Lake, player: Player) {
+pub fn add_player(edit lake: Lake, player: Player) {
   access.check_gathering(lake)
   if lake.players.size >= max_players { fail calls.invalid("Every seat at this lake is taken.") }
   lake.players.push(player)

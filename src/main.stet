@@ -22,6 +22,7 @@ import ./state { database }
 claim never uses private_rows.read_as except [
   access.own_crystals,
   referee.take_turn,
+  referee.take_salamanders_turn,
   state.State.rules,
 ]
 

@@ -1,7 +1,8 @@
 // The only code that sees everyone's crystals. Nothing here returns them.
 import server/private_rows
-import ../share/game { Crystal, crystals_each, Game, min_players, Turn }
-import ./lake { Lake }
+import ../share/game { Crystal, crystals_each, Game, min_players, Seat, Turn }
+import ./lake { is_salamander, Lake }
+import ./salamanders
 import ./state { State }
 
 // Plays a turn that's no foul, and saves the lake.
@@ -10,6 +11,16 @@ pub fn take_turn(edit db: State, id: Str, take lake: Lake, turn: Turn, now: Mome
   if edit lake.game is some(game) { game.play(turn, hidden) }
   lake.turn_began = now
   db.lakes.put(id, lake)
+}
+
+// A salamander is shown only its own crystals.
+pub fn take_salamanders_turn(edit db: State, id: Str, take lake: Lake, seat: Seat, now: Moment) {
+  require is_salamander(lake.players[seat].id)
+
+  own = hidden_crystals(db, id, lake).filter(crystal => crystal.seat == seat)
+  crust = lake.game?.crust else panic("a salamander only has a turn in a game")
+  cut = salamanders.choose_cut(crust, own.map(crystal => crystal.square))
+  take_turn(edit db, id, lake, Turn { seat, cut }, now)
 }
 
 // Whether a saved game is just what its cuts lead to, when they're played again from the start.

@@ -10,6 +10,7 @@ import ./lakes
 import ./lobby
 import ./people
 import ./reset
+import ./salamanders
 import ./state { database }
 import ./turn_clock
 import ./turns
@@ -26,6 +27,7 @@ pub fn add(edit router: backend.Router) {
   lobby.add_routes(edit router)
   people.add_routes(edit router)
   reset.add_routes(edit router)
+  salamanders.add_routes(edit router)
   turn_clock.add_routes(edit router)
   turns.add_routes(edit router)
   backend.add_sign_out(edit router, database)

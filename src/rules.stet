@@ -1,14 +1,21 @@
 // The tests behind `State.rules`. Each is given a row as it was and as it is now, which are none
 // before it's added and after it's removed.
-import ./lake { Lake }
+import ./lake { is_salamander, Lake }
 
 pub fn only_host_closes(was: Lake?, now: Lake?, user_id: Str) -> Bool {
   now is not none or (was?.host_id else user_id) == user_id
 }
 
+// People sit down and hide crystals for themselves, and a host does so for their salamanders.
+pub fn acts_for(user_id: Str, player_id: Str, lake: Lake?) -> Bool {
+  player_id == user_id or (is_salamander(player_id) and lake?.host_id == user_id)
+}
+
 pub fn players_seat_themselves(was: Lake?, now: Lake?, user_id: Str) -> Bool {
   lake = now else return true
-  lake.players.all(player => player.id == user_id or was?.has_player(player.id) == true)
+  lake.players.all(
+    player => acts_for(user_id, player.id, now) or was?.has_player(player.id) == true
+  )
 }
 
 pub fn only_host_unseats(was: Lake?, now: Lake?, user_id: Str) -> Bool {

@@ -10,6 +10,7 @@ import ./lakes { ShownLake }
 import ./lobby
 import ./turns
 import ./turn_clock
+import ./salamanders
 
 pub const etna = Setup { name: "Etna", width: 4, height: 4, pace: :steady }
 
@@ -42,6 +43,7 @@ pub fn make_every_call(host: TestClient, friend: TestClient) {
   host.send(Server.lobby.remove_player(gathering, seen_by(host, gathering).players[1].id))
   friend.send(Server.lobby.join(gathering))
   friend.send(Server.lobby.leave(gathering))
+  host.send(Server.salamanders.add(gathering))
 
   playing = game_with([host, friend], ["A1 A2 A3", "A1 A2 A3"])
   make_cuts([host, friend], playing, ["A1:D4 A"])

@@ -86,8 +86,9 @@ pub State is saved_state.Stored {
     kept_unseating = tx.keeps_rule("only the host removes another player", unseating)
     proved require kept_unseating
 
-    hiding = hoards.all_changes(before.hoards, ((_, player_id), _, now) => {
-      now is none or (player_id == tx.user_id and now?.owner == tx.user_id)
+    hiding = hoards.all_changes(before.hoards, ((id, player_id), _, now) => {
+      now is none
+        or (now?.owner == player_id and rules.acts_for(tx.user_id, player_id, lakes.get(id)))
     })
 
     kept_hiding = tx.keeps_rule("a player hides only their own crystals", hiding)

@@ -169,3 +169,11 @@ test "a game is just what its cuts lead to" {
 
   expect broken == rule
 }
+
+test "only the host seats a salamander, and hides its crystals" {
+  expect broken_at_lake("ann", gathering(), lake => lake.players.push(player("Ember"))) is none
+  expect broken_at_lake("bo", gathering(), lake => lake.players.push(player("Ember")))
+    == "nobody is given a seat by someone else"
+  expect broken_by("bo", gathering(), db => hide(edit db, "Ember", "A1 B1 C1"))
+    == "a player hides only their own crystals"
+}

@@ -6,6 +6,7 @@ import ../share/crust { Crust }
 import ../share/game { Game, Seat, Turn }
 import ../share/plate { Cut }
 import ./access
+import ./lake { is_salamander }
 import ./referee
 import ./state { State }
 
@@ -28,6 +29,10 @@ pub fn cut_when_due(edit db: State, edit tx: Tx, id: Str) {
 
   game = copy lake.game else never
   seat = game.cutter() else never
+  if is_salamander(lake.players[seat].id) {
+    return referee.take_salamanders_turn(edit db, id, lake, seat, tx.now)
+  }
+
   if missed_last_turn(game, seat) { lake.players[seat].is_away = true }
   turn = Turn { seat, cut: even_cut(game.crust), is_missed: true }
   referee.take_turn(edit db, id, lake, turn, tx.now)

@@ -48,6 +48,7 @@ view AwayButton(id: Str, is_away: Bool) {
 view Score(lake: ShownLake, game: Game, player: ShownPlayer) {
   seat = player.seat
   left = game.crystals_left(seat)
+  is_waited_for = not player.is_away and not player.is_salamander
 
   <li class="seat-{seat}" class.cutting={game.cutter() == seat} class.muted={left == 0}>
     <span class="gems" role="img" aria-label="{left.with_noun("crystal", "crystals")} afloat">
@@ -55,7 +56,7 @@ view Score(lake: ShownLake, game: Game, player: ShownPlayer) {
     </span>
     <PlayerName lake={lake} player={player}/>
     <small class="standing">{standing(game, player)}</small>
-    if game.cutter() == seat and not player.is_away and lake.deadline is some(deadline) {
+    if game.cutter() == seat and is_waited_for and lake.deadline is some(deadline) {
       <Countdown deadline={deadline}/>
     }
   </li>

@@ -7,9 +7,17 @@ import widgets/toasts
 import ../../share/game { max_players }
 import ../../src/lakes { ShownLake, ShownPlayer }
 import ../../src/lobby
+import ../../src/salamanders
 import ./gem { Gem }
 
 pub view Seats(lake: ShownLake) {
+  // Each press adds one, however quickly they come.
+  action add_salamander() {
+    queue if running
+
+    await Server.salamanders.add(lake.id)
+  }
+
   fn close() {
     detail = "Its link will stop working for everyone."
     if await dialog.confirm("Close this lake?", detail, accept: "Close it", is_destructive: true) {
@@ -25,6 +33,13 @@ pub view Seats(lake: ShownLake) {
     </ul>
     if lake.is_host {
       <div class="row">
+        <button
+          class="small"
+          disabled={lake.players.size >= max_players}
+          on.click={add_salamander()}
+        >
+          "Add a computer player"
+        </button>
         <button class="ghost small end" on.click={await close()}>"Close the lake"</button>
       </div>
     } else if lake.own_seat is not none {
@@ -58,6 +73,7 @@ pub view PlayerName(lake: ShownLake, player: ShownPlayer) {
   <span class="player-name">
     {player.name}
     if player.seat == lake.own_seat { <small>" (you)"</small> }
+    if player.is_salamander { <small>" (salamander)"</small> }
   </span>
 }
 

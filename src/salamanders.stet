@@ -1,0 +1,47 @@
+// Salamanders are the computer's players. One knows just what a person in its seat would.
+import calls
+import random
+import server/backend { After, Tx, User }
+import server/private_rows { Private }
+import ../share/crust { Crust }
+import ../share/game { crystals_each, Hoard }
+import ../share/plate { Cut, Square }
+import ./access
+import ./lake { Player, salamander_names }
+import ./lobby
+import ./state { State }
+
+// A transaction can't draw a random number, so that's done first.
+export mutation add(_user: User, id: Text) -> After<Arrival, ()> {
+  After(Arrival { id, seed: Random.bytes(8).load_le64(0) })
+}
+
+data Arrival { id: Text, seed: u64 }
+
+Arrival is backend.Change {
+  fn save(self, _user: User, edit db: State, edit tx: Tx) {
+    var lake = access.hosted_lake(db, tx.user_id, @id)
+    name = salamander_names.first_where(it => not lake.has_player(it))
+      else fail calls.invalid("Every seat at this lake is taken.")
+    lobby.add_player(edit lake, Player { id: name, name })
+
+    var rng = random.new(@seed)
+    hoard = Hoard(rng.sample(lake.setup.whole().squares(), crystals_each))
+    db.hoards.put((@id, name), Private(name, hoard))
+    db.lakes.put(@id, lake)
+  }
+}
+
+// It first keeps its crystals off the plate that would sink, and then leaves that plate as big as
+// it can, to catch more of everyone else's. After that, it prefers its own plates small.
+pub fn choose_cut(crust: Crust, own: [Square]) -> Cut {
+  best = crust.cuts().min_by(cut => {
+    after = crust.after(cut)
+    doomed = after.biggest() else never
+    lost = own.count(square => doomed.carries(square))
+    risk = after.plates.sum(plate => plate.area() * own.count(square => plate.carries(square)))
+    (lost, -doomed.area(), risk)
+  })
+
+  best else panic("nobody has a turn unless there's something to cut")
+}

@@ -1,0 +1,47 @@
+import test_tabs { css }
+import server/scenarios { wait }
+import ../share/plate { cut_at, plate_at, squares }
+import ../share/setup { Setup }
+import ./account { joined }
+import ./main { play }
+import ./scenes { etna, game_seen_by, hide_at, lake_with, refusal }
+import ./turn_clock
+import ./turns
+
+test "a salamander cuts its crystals free of the biggest plate, or else leaves that whole" {
+  crust = Crust { plates: [plate_at("A1:A4"), plate_at("B1:D4")] }
+  expect choose_cut(crust, squares("B4 C4 D4")) == cut_at("B1:D4 3")
+  expect choose_cut(crust, squares("A4")) == cut_at("A1:A4 3")
+}
+
+test "only the host adds a salamander, which is ready at once" with scenarios, test_tabs {
+  play(() => {
+    (ann, bo) = (joined("ann"), joined("bo"))
+    id = lake_with([ann, bo])
+    expect refusal(bo, Server.salamanders.add(id)) == "Only the host can do that."
+
+    ann.send(Server.salamanders.add(id))
+    tab = ann.open_tab("/lakes/{id}")
+    tab.click("Add a computer player")
+    tab.click("Remove Ember")
+    expect tab.texts(css(".player-name")) == ["ann (you)", "bo", "Scoria (salamander)"]
+    expect tab.texts(css(".players .badge")) == ["Choosing", "Choosing", "Ready"]
+  })
+}
+
+test "five salamanders play out a game on the largest lake" with scenarios {
+  set_time_limit(2m)
+  play(() => {
+    ann = joined("ann")
+    id = ann.send(Server.lobby.open(Setup { ..etna, width: 12, height: 12 }))
+    for _ in 0..5 { ann.send(Server.salamanders.add(id)) }
+    expect refusal(ann, Server.salamanders.add(id)) == "Every seat at this lake is taken."
+
+    ann.send(hide_at(id, "A1 F6 L12"))
+    ann.send(Server.turns.start(id))
+    ann.send(Server.turn_clock.set_away(id, true))
+    wait(10m)
+    game = game_seen_by(ann, id)
+    expect game.is_over() and game.all_turns().all(turn => turn.is_missed == (turn.seat == 0))
+  })
+}
