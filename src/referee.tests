@@ -137,3 +137,30 @@ test "a screen that's out of date is told so, and catches up" with scenarios, te
     expect doomed(tab) == "A1–A4" and tab.value("Where to cut") == ""
   })
 }
+
+test "the moves are listed, and each can be looked at again" with scenarios, test_tabs {
+  play(() => {
+    (ann, bo) = (joined("ann"), joined("bo"))
+    id = game_with([ann, bo], ["A1 A2 D4", "A1 B1 C1"])
+    make_cuts([ann, bo], id, ["A1:D4 A", "B1:D4 1", "A1:A4 1"])
+    tab = ann.open_tab("/lakes/{id}")
+    expect tab.texts(css(".moves li")) == [
+      "bo cut A1–A4 between 1 and 2.",
+      "B2–D4 sank. ann lost D4.",
+      "bo cut B1–D4 between 1 and 2.",
+      "ann cut A1–D4 between A and B.",
+    ]
+
+    tab.click("bo cut B1–D4 between 1 and 2.")
+    expect tab.is_visible("Move 2 of 4") and tab.texts(css(".area text")) == ["4", "3", "9"]
+    expect squares_with(tab, ".own") == "A1 A2 D4" and squares_with(tab, ".exposed") == ""
+    tab.click("Next move")
+    expect headline(tab) == ["Move 3 of 4", "B2–D4 sank. ann lost D4."]
+    expect tab.texts(css(".area text")) == ["4", "3"] and squares_with(tab, ".exposed") == "D4"
+    tab.type("Move", "0")
+    expect tab.texts(css(".area text")) == ["16"] and tab.is_disabled("Previous move")
+
+    tab.click("Back to your cut")
+    expect tab.is_visible("Crack it")
+  })
+}

@@ -3,12 +3,14 @@ import ../../src/lakes
 import ./gathering { Gathering }
 import ./layout { Shell }
 import ./playing { Playing }
+import ./replay { MoveList, Replay }
 import ./scoreboard { Scoreboard }
 import ./seats { Invitation, Seats }
 import ./words
 
 view LakeScreen(id: Text) at "/lakes/{id}" in Shell {
   live lake = await Server.lakes.show(id)
+  var replaying: Int? = none
 
   if @lake.game is some(game) {
     <title>"{words.headline(@lake, game)} · {@lake.setup.name}"</title>
@@ -18,7 +20,11 @@ view LakeScreen(id: Text) at "/lakes/{id}" in Shell {
   <main class="flow">
     <div class="lakeside">
       if @lake.game is some(game) {
-        <Playing lake={@lake} game={game}/>
+        if @replaying is some(position) {
+          <Replay lake={@lake} game={game} position={position} on.go={@replaying = value}/>
+        } else {
+          <Playing lake={@lake} game={game}/>
+        }
       } else {
         <Gathering lake={@lake}/>
       }
@@ -34,6 +40,9 @@ view LakeScreen(id: Text) at "/lakes/{id}" in Shell {
         } else {
           <Seats lake={@lake}/>
           <Invitation/>
+        }
+        if @lake.game is some(game) {
+          <MoveList lake={@lake} game={game} position={@replaying} on.go={@replaying = value}/>
         }
       </aside>
     </div>

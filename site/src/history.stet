@@ -1,0 +1,36 @@
+// A game as a row of moves, any of which can be gone back to.
+import ../../share/game { Game, Round, Turn }
+import ../../share/plate { Plate }
+
+pub type Move = cut(Turn) | sinking(Round)
+
+pub fn moves(game: Game) -> List<Move> {
+  var all = List<Move>()
+  for round in game.rounds {
+    for turn in round.turns { all.push(:cut(turn)) }
+    all.push(:sinking(round))
+  }
+
+  for turn in game.turns { all.push(:cut(turn)) }
+  all
+}
+
+// The board after these moves. It's only for drawing, so it doesn't follow whose turn it is.
+pub fn board_after(whole: Plate, player_count: Int, made: [Move]) -> Game {
+  var game = Game(whole, player_count)
+  for move in made {
+    match move {
+      :cut(turn) => {
+        game.crust = game.crust.after(turn.cut)
+        game.turns.push(turn)
+      }
+      :sinking(round) => {
+        game.crust.plates.retain(plate => plate != round.sunk)
+        game.turns.clear()
+        game.rounds.push(round)
+      }
+    }
+  }
+
+  game
+}
