@@ -20,6 +20,7 @@ The brief is silent on these. Each has the answer that the game gives today.
 - Only the host starts the game, removes another player or closes the lake.
 - A player hides only their own crystals, and cuts only on their own turn.
 - The lake cuts for a player only when their time is up or they are away, and no player can mark another as away.
+- Only players write table talk, each in their own name. Watchers can read it.
 - Staff and admins manage accounts. They see no more of a lake than anyone else does.
 
 ### Crystals
@@ -43,3 +44,4 @@ The brief is silent on these. Each has the answer that the game gives today.
 - A player who steps away, or misses two turns in a row, is cut for within seconds until they say that they're back. Coming back doesn't restart their clock.
 - However long the server is down, at most one turn of each game is missed.
 - A salamander hides its crystals at random, where not even the host sees them. It chooses its cuts knowing only the plates and its own crystals.
+- A lake keeps its last 100 remarks, of up to 200 characters each.

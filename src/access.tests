@@ -15,7 +15,8 @@ test "each route keeps users apart" with scenarios {
   access_test.run(play, set_up_users, [
     :shared("/_calls/account/join"),
     :shared("/_calls/reset/*"),
-    :shared_input("/_calls/lakes/show /_calls/lobby/join", "id"),  // The link is the invitation.
+    // The link is the invitation.
+    :shared_input("/_calls/lakes/show /_calls/talk/remarks /_calls/lobby/join", "id"),
     :grants_access("/_calls/lobby/join"),
   ])
 }

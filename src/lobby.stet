@@ -34,6 +34,7 @@ export mutation close(edit db: State, edit tx: Tx, id: Text) {
   lake = access.hosted_lake(db, tx.user_id, id)
   access.check_gathering(lake)
   for player in lake.players { db.hoards.remove((id, player.id)) }
+  for key in db.remarks.all().under(id).keys() { db.remarks.remove(key) }
   db.lakes.remove(id)
 }
 

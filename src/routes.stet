@@ -12,6 +12,7 @@ import ./people
 import ./reset
 import ./salamanders
 import ./state { database }
+import ./talk
 import ./turn_clock
 import ./turns
 
@@ -28,6 +29,7 @@ pub fn add(edit router: backend.Router) {
   people.add_routes(edit router)
   reset.add_routes(edit router)
   salamanders.add_routes(edit router)
+  talk.add_routes(edit router)
   turn_clock.add_routes(edit router)
   turns.add_routes(edit router)
   backend.add_sign_out(edit router, database)

@@ -11,6 +11,7 @@ import ./lobby
 import ./turns
 import ./turn_clock
 import ./salamanders
+import ./talk
 
 pub const etna = Setup { name: "Etna", width: 4, height: 4, pace: :steady }
 
@@ -48,6 +49,7 @@ pub fn make_every_call(host: TestClient, friend: TestClient) {
   playing = game_with([host, friend], ["A1 A2 A3", "A1 A2 A3"])
   make_cuts([host, friend], playing, ["A1:D4 A"])
   friend.send(Server.turn_clock.set_away(playing, false))
+  host.send(Server.talk.say(playing, "Good luck"))
 }
 
 pub fn cut_along(id: Str, cuts_seen: Int, name: Str) -> ExportCall<()> {

@@ -14,6 +14,11 @@ import ./rules
 pub type UserName = Text
   where not it.is_blank() and it.char_count() <= 100, "Enter a name of up to 100 characters."
 
+pub type RemarkText = Text
+  where not it.is_blank() and it.char_count() <= 200, "Say something, in up to 200 characters."
+
+pub data Remark { author_id: Text, text: RemarkText }
+
 pub data LakeIndexes { player: store.Index<Text>, deadline: store.Due }
 
 pub LakeIndexes is store.Indexes<Text, Lake> {
@@ -29,6 +34,7 @@ pub type State {
   pub lakes: store.Table<Text, Lake, store.InMemory, LakeIndexes> = store.Table(),  // by id
   // By lake and player. These are the game's only secrets.
   pub hoards: store.Table<(Text, Text), Private<Hoard>> = store.Table(),
+  pub remarks: store.Table<(Text, Text), Remark> = store.Table(),  // by lake and id
 }
 
 pub State is store.Tables
@@ -55,7 +61,7 @@ pub State is saved_state.Stored {
   // nothing is saved. state.tests breaks each one on purpose.
   fn rules(before: State, after: State, edit tx: saved_state.Tx) {
     // A new table won't compile until it's listed here. Give it a rule, or write `name: _`.
-    State { names, lakes, hoards } = after
+    State { names, lakes, hoards, remarks } = after
 
     only_own_name = names.all_changes(before.names, (member_id, _, _) => member_id == tx.user_id)
     tx.guard_rule(
@@ -129,5 +135,13 @@ pub State is saved_state.Stored {
     })
 
     tx.guard_rule("a game is just what its cuts lead to", is_fair)
+
+    talking = remarks.all_changes(before.remarks, ((id, _), _, now) => {
+      now is none
+        or (now?.author_id == tx.user_id and lakes.get(id)?.has_player(tx.user_id) == true)
+    })
+
+    kept_talking = tx.keeps_rule("only players talk, and in their own names", talking)
+    proved require kept_talking
   }
 }

@@ -177,3 +177,14 @@ test "only the host seats a salamander, and hides its crystals" {
   expect broken_by("bo", gathering(), db => hide(edit db, "Ember", "A1 B1 C1"))
     == "a player hides only their own crystals"
 }
+
+fn quote(edit db: State, author_id: Str) {
+  db.remarks.put(("etna", "1"), Remark { author_id, text: "Hello" })
+}
+
+test "only players talk, and in their own names" {
+  rule = "only players talk, and in their own names"
+  expect broken_by("bo", gathering(), db => quote(edit db, "bo")) is none
+  expect broken_by("bo", gathering(), db => quote(edit db, "ann")) == rule
+  expect broken_by("cy", gathering(), db => quote(edit db, "cy")) == rule
+}

@@ -1,15 +1,18 @@
 // One lake, from the gathering of its players to the end of its game.
 import ../../src/lakes
+import ../../src/talk
 import ./gathering { Gathering }
 import ./layout { Shell }
 import ./playing { Playing }
 import ./replay { MoveList, Replay }
 import ./scoreboard { Scoreboard }
 import ./seats { Invitation, Seats }
+import ./table_talk { TableTalk }
 import ./words
 
 view LakeScreen(id: Text) at "/lakes/{id}" in Shell {
   live lake = await Server.lakes.show(id)
+  live remarks = await Server.talk.remarks(id)
   var replaying: Int? = none
 
   if @lake.game is some(game) {
@@ -41,6 +44,7 @@ view LakeScreen(id: Text) at "/lakes/{id}" in Shell {
           <Seats lake={@lake}/>
           <Invitation/>
         }
+        <TableTalk lake={@lake} remarks={@remarks}/>
         if @lake.game is some(game) {
           <MoveList lake={@lake} game={game} position={@replaying} on.go={@replaying = value}/>
         }

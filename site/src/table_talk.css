@@ -1,0 +1,4 @@
+.remarks { max-height: 9rem; overflow-y: auto }
+.remarks p { margin: 0 0 0.2rem }
+.remarks b { color: var(--seat, var(--muted-foreground)) }
+form { display: grid; grid-template-columns: minmax(0, 1fr) auto; gap: 0.5rem; align-items: start }

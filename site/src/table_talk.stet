@@ -1,0 +1,45 @@
+// What the players say to each other.
+import icons { Icon }
+import ../../src/lakes { ShownLake }
+import ../../src/talk { ShownRemark }
+
+pub view TableTalk(lake: ShownLake, remarks: [ShownRemark]) {
+  var sent_count = 0
+
+  <section class="card stack">
+    <h3>"Table talk"</h3>
+    <div class="remarks" role="log" aria-label="Table talk" follow={@sent_count}>
+      if remarks.is_empty() { <span class="muted">"No bargains or bluffs so far."</span> }
+      for remark in remarks {
+        <p>
+          if remark.seat is some(seat) {
+            <b class="seat-{seat}">{remark.author}</b>
+          } else {
+            <b>{remark.author}</b>
+          }
+          " {remark.text}"
+        </p>
+      }
+    </div>
+    if lake.own_seat is not none {
+      <form
+        on.submit={
+          await Server.talk.say(lake.id, form)
+          form.reset()
+          @sent_count += 1
+        }
+      >
+        <div>
+          <input
+            name="text"
+            aria-label="Say something"
+            placeholder="Say something"
+            required
+            autocomplete="off"
+          />
+        </div>
+        <button class="icon" aria-label="Send"><Icon name={icons.send_horizontal}/></button>
+      </form>
+    }
+  </section>
+}

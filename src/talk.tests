@@ -1,0 +1,35 @@
+import test_tabs { css }
+import server/scenarios { wait }
+import ./account { joined }
+import ./main { play }
+import ./scenes { lake_with, refusal }
+
+test "players talk at their own lake, and a watcher can only read" with scenarios, test_tabs {
+  play(() => {
+    (ann, bo, cy) = (joined("ann"), joined("bo"), joined("cy"))
+    id = lake_with([ann, bo])
+    ann.send(Server.talk.say(lake_with([ann]), "This is somewhere else."))
+    (player, watcher) = (ann.open_tab("/lakes/{id}"), cy.open_tab("/lakes/{id}"))
+    player.type("Say something", "a".repeat(201))
+    player.click("Send")
+    expect player.is_visible("Say something, in up to 200 characters.")
+
+    player.type("Say something", "Leave the left alone?")
+    player.click("Send")
+    bo.send(Server.talk.say(id, "Never."))
+    wait(1s)
+    expect watcher.texts(css(".remarks p")) == ["ann Leave the left alone?", "bo Never."]
+    expect player.value("Say something") == "" and not watcher.is_visible("Send")
+    expect refusal(cy, Server.talk.say(id, "Try B2")) == "You don't have a seat at this lake."
+  })
+}
+
+test "a lake keeps its last hundred remarks" with scenarios {
+  play(() => {
+    ann = joined("ann")
+    id = lake_with([ann])
+    for number in 1..=102 { ann.send(Server.talk.say(id, "{number}")) }
+    kept = ann.send(Server.talk.remarks(id))
+    expect kept.size == 100 and kept[0].text == "3" and kept[99].text == "102"
+  })
+}
