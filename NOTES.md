@@ -45,3 +45,5 @@ The brief is silent on these. Each has the answer that the game gives today.
 - However long the server is down, at most one turn of each game is missed.
 - A salamander hides its crystals at random, where not even the host sees them. It chooses its cuts knowing only the plates and its own crystals.
 - A lake keeps its last 100 remarks, of up to 200 characters each.
+- The first player to press Play again hosts a rematch, with the same settings and as many salamanders. The others join by pressing it too, or watch if they're too late.
+- A player whom the host has removed can sit down again, since they still have the link. To keep them out, the host opens another lake.

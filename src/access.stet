@@ -36,6 +36,11 @@ pub fn hosted_lake(db: State, user_id: Str, id: Str) -> Lake {
 
 pub fn is_host(lake: Lake, user_id: Str) -> Bool { lake.host_id == user_id }
 
+// Only a game's players are told of its rematch.
+pub fn rematch(db: State, lake: Lake, user_id: Str) -> Lake? {
+  if lake.has_player(user_id) { db.lakes.get(try lake.rematch_id) } else { none }
+}
+
 // Seats and crystals can only change before the game.
 pub fn check_gathering(lake: Lake) {
   if lake.game is not none { fail calls.invalid("The game has already started.") }

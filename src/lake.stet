@@ -1,4 +1,4 @@
-// A lake as it's saved. Whoever has its link may know all of this.
+// A lake as it's saved. Its hidden crystals are kept apart from it.
 import ../share/game { Game, max_players, Seat }
 import ../share/setup { Setup }
 
@@ -17,6 +17,7 @@ pub data Lake {
   players: List<Player>,  // by seat
   game: Game? = none,     // none until the host starts it
   turn_began: Moment = Moment.epoch(),
+  rematch_id: Text? = none,  // only for its players
 } where players.size <= max_players
 
 pub fn Lake.seat_of(self, player_id: Str) -> Seat? {

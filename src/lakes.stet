@@ -26,6 +26,7 @@ pub data ShownLake {
   own_seat: Seat?,  // none for someone who is watching
   own_crystals: List<Square>,
   is_host: Bool,
+  rematch_host: Text?,
 }
 
 export query show(user: User, db: State, id: Text) -> ShownLake {
@@ -51,6 +52,7 @@ export query show(user: User, db: State, id: Text) -> ShownLake {
     own_seat: lake.seat_of(user.id),
     own_crystals: access.own_crystals(db, user, id),
     is_host: access.is_host(lake, user.id),
+    rematch_host: access.rematch(db, lake, user.id)?.players.first()?.name,
   }
 }
 

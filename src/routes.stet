@@ -9,6 +9,7 @@ import ./home
 import ./lakes
 import ./lobby
 import ./people
+import ./rematch
 import ./reset
 import ./salamanders
 import ./state { database }
@@ -27,6 +28,7 @@ pub fn add(edit router: backend.Router) {
   lakes.add_routes(edit router)
   lobby.add_routes(edit router)
   people.add_routes(edit router)
+  rematch.add_routes(edit router)
   reset.add_routes(edit router)
   salamanders.add_routes(edit router)
   talk.add_routes(edit router)

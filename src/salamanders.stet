@@ -11,24 +11,33 @@ import ./lake { Player, salamander_names }
 import ./lobby
 import ./state { State }
 
-// A transaction can't draw a random number, so that's done first.
 export mutation add(_user: User, id: Text) -> After<Arrival, ()> {
-  After(Arrival { id, seed: Random.bytes(8).load_le64(0) })
+  After(Arrival { id, seed: new_seed() })
 }
 
 data Arrival { id: Text, seed: u64 }
 
 Arrival is backend.Change {
   fn save(self, _user: User, edit db: State, edit tx: Tx) {
-    var lake = access.hosted_lake(db, tx.user_id, @id)
+    seat(edit db, tx.user_id, @id, 1, @seed)
+  }
+}
+
+// A transaction can't draw a random number, so that's done before it.
+pub fn new_seed() -> u64 { Random.bytes(8).load_le64(0) }
+
+// Seats some salamanders at the user's lake, and hides their crystals.
+pub fn seat(edit db: State, user_id: Str, id: Str, count: Int, seed: u64) {
+  var rng = random.new(seed)
+  for _ in 0..count {
+    var lake = access.hosted_lake(db, user_id, id)
     name = salamander_names.first_where(it => not lake.has_player(it))
       else fail calls.invalid("Every seat at this lake is taken.")
     lobby.add_player(edit lake, Player { id: name, name })
 
-    var rng = random.new(@seed)
     hoard = Hoard(rng.sample(lake.setup.whole().squares(), crystals_each))
-    db.hoards.put((@id, name), Private(name, hoard))
-    db.lakes.put(@id, lake)
+    db.hoards.put((id, name), Private(name, hoard))
+    db.lakes.put(id, lake)
   }
 }
 

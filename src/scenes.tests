@@ -12,6 +12,7 @@ import ./turns
 import ./turn_clock
 import ./salamanders
 import ./talk
+import ./rematch
 
 pub const etna = Setup { name: "Etna", width: 4, height: 4, pace: :steady }
 
@@ -27,6 +28,12 @@ pub fn game_with(people: [TestClient], hoards: [Str]) -> Text {
   id = lake_with(people)
   for seat, person in people { person.send(hide_at(id, hoards[seat])) }
   people[0].send(Server.turns.start(id))
+  id
+}
+
+pub fn won_game(winner: TestClient, loser: TestClient) -> Text {
+  id = game_with([winner, loser], ["A1 A2 A3", "B2 C3 D4"])
+  make_cuts([winner, loser], id, ["A1:D4 A", "B1:D4 1"])
   id
 }
 
@@ -50,6 +57,7 @@ pub fn make_every_call(host: TestClient, friend: TestClient) {
   make_cuts([host, friend], playing, ["A1:D4 A"])
   friend.send(Server.turn_clock.set_away(playing, false))
   host.send(Server.talk.say(playing, "Good luck"))
+  _ = host.send(Server.rematch.play_again(won_game(host, friend)))
 }
 
 pub fn cut_along(id: Str, cuts_seen: Int, name: Str) -> ExportCall<()> {

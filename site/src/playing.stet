@@ -1,7 +1,9 @@
 // The board once the game has started. A player can try cuts on it before they make one.
+import router
 import ../../share/game { Game }
 import ../../share/plate { Cut }
 import ../../src/lakes { ShownLake }
+import ../../src/rematch
 import ../../src/turns
 import ./board { Board }
 import ./cut_picker { CutList, CutTargets }
@@ -71,6 +73,26 @@ pub view Playing(lake: ShownLake, game: Game) {
           </button>
         }
       </div>
+    } else if lake.own_seat is not none {
+      <PlayAgain lake={lake}/>
     }
+  </div>
+}
+
+view PlayAgain(lake: ShownLake) {
+  fn go() {
+    id = await Server.rematch.play_again(lake.id)
+    router.push("/lakes/{id}")
+  }
+
+  <div class="controls">
+    <p>
+      if lake.rematch_host is some(host) {
+        "{host} has opened a rematch."
+      } else {
+        "Pick a move to see how it went, or start on fresh crust."
+      }
+    </p>
+    <button class="primary" on.click={await go()}>"Play again"</button>
   </div>
 }

@@ -1,0 +1,53 @@
+import tasks
+import test_tabs { css }
+import server/scenarios { wait }
+import ./account { joined }
+import ./main { play }
+import ./scenes { game_with, hide_at, lake_with, make_cuts, refusal, seen_by, won_game }
+import ./turns
+
+test "a rematch is offered to the other players, but not to a watcher" with scenarios, test_tabs {
+  play(() => {
+    (ann, bo, cy) = (joined("ann"), joined("bo"), joined("cy"))
+    id = won_game(ann, bo)
+    (anns, bos) = (ann.open_tab("/lakes/{id}"), bo.open_tab("/lakes/{id}"))
+    bos.click("Play again")
+    wait(2s)
+    expect anns.is_visible("bo has opened a rematch.")
+    anns.click("Play again")
+    expect anns.address() == bos.address()
+      and anns.texts(css(".player-name")) == ["bo", "ann (you)"]
+
+    expect not cy.open_tab("/lakes/{id}").is_visible("Play again")
+    expect refusal(cy, Server.rematch.play_again(id)) == "You don't have a seat at this lake."
+  })
+}
+
+test "two players who ask at once get one rematch, and another if it's closed" with scenarios {
+  play(() => {
+    people = [joined("ann"), joined("bo")]
+    id = game_with(people, ["A1 A2 A3", "B2 C3 D4"])
+    expect refusal(people[0], Server.rematch.play_again(id)) == "This game isn't over yet."
+
+    make_cuts(people, id, ["A1:D4 A", "B1:D4 1"])
+    ids = tasks.map_index(2, i => people[i].send(Server.rematch.play_again(id)))
+    expect ids[0] == ids[1] and seen_by(people[0], ids[0]).players.size == 2
+
+    host = people.first_where(person => seen_by(person, ids[0]).is_host) else never
+    host.send(Server.lobby.close(ids[0]))
+    expect host.send(Server.rematch.play_again(id)) != ids[0]
+  })
+}
+
+test "salamanders come to the rematch too" with scenarios {
+  play(() => {
+    ann = joined("ann")
+    id = lake_with([ann])
+    for _ in 0..2 { ann.send(Server.salamanders.add(id)) }
+    ann.send(hide_at(id, "A1 A2 A3"))
+    ann.send(Server.turns.start(id))
+    wait(10m)
+    players = seen_by(ann, ann.send(Server.rematch.play_again(id))).players
+    expect players.map(player => player.is_ready) == [false, true, true]
+  })
+}
