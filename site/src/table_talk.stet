@@ -4,29 +4,28 @@ import ../../src/lakes { ShownLake }
 import ../../src/talk { ShownRemark }
 
 pub view TableTalk(lake: ShownLake, remarks: [ShownRemark]) {
-  var sent_count = 0
-
   <section class="card stack">
     <h3>"Table talk"</h3>
-    <div class="remarks" role="log" aria-label="Table talk" follow={@sent_count}>
-      if remarks.is_empty() { <span class="muted">"No bargains or bluffs so far."</span> }
-      for remark in remarks {
-        <p>
-          if remark.seat is some(seat) {
-            <b class="seat-{seat}">{remark.author}</b>
-          } else {
-            <b>{remark.author}</b>
-          }
-          " {remark.text}"
-        </p>
-      }
+    <div class="remarks">
+      <div role="log" aria-label="Table talk">
+        if remarks.is_empty() { <span class="muted">"No bargains or bluffs so far."</span> }
+        for remark in remarks {
+          <p>
+            if remark.seat is some(seat) {
+              <b class="seat-{seat}">{remark.author}</b>
+            } else {
+              <b>{remark.author}</b>
+            }
+            " {remark.text}"
+          </p>
+        }
+      </div>
     </div>
     if lake.own_seat is not none {
       <form
         on.submit={
           await Server.talk.say(lake.id, form)
           form.reset()
-          @sent_count += 1
         }
       >
         <div>
