@@ -1,11 +1,83 @@
-// The lakes that someone has a seat at.
+// The lakes where someone has a seat, and how their games have gone.
+import fields
 import server/backend { User }
+import ../share/crust { Crust }
+import ../share/game { Seat }
 import ../share/setup { Setup }
 import ./access
+import ./lake { Lake }
 import ./state { State }
 
-pub data ListedLake { key id: Text, setup: Setup }
+// How a lake stands for one of its players.
+pub type Stage = own_turn | must_hide | playing | gathering | out | won | drawn | lost
 
-export query my_lakes(user: User, db: State) -> List<ListedLake> {
-  access.own_lakes(db, user.id).map(((id, lake)) => ListedLake { id, setup: lake.setup })
+pub data ListedLake { key id: Text, setup: Setup, crust: Crust, rivals: List<Text>, stage: Stage }
+
+// The finished games that the user has played with one rival. A third player may have won some.
+pub data Rivalry { id: Text, name: Text, games: Int = 0, own_wins: Int = 0, their_wins: Int = 0 }
+
+pub Rivalry is fields.Fields
+
+pub data Overview {
+  current: List<ListedLake>,   // those that wait for the user come first
+  finished: List<ListedLake>,  // the newest `limit` of them
+  played: Int,
+  won: Int,
+  drawn: Int,
+  rivalries: List<Rivalry>,
+}
+
+export query overview(user: User, db: State, limit: Size) -> Overview {
+  var current = List<ListedLake>(), finished = List<ListedLake>(), rivalries = Map<Text, Rivalry>()
+  for (id, lake) in access.own_lakes(db, user.id) {
+    seat = access.own_seat(lake, user.id)
+    if lake.game?.is_over() == true {
+      finished.push(listed(db, id, lake, seat))
+      count_game(edit rivalries, lake, seat)
+    } else {
+      current.push(listed(db, id, lake, seat))
+    }
+  }
+
+  Overview {
+    current: current.sorted_by(lake => Int(lake.stage)),
+    finished: finished[..min(limit, finished.size)],
+    played: finished.size,
+    won: finished.count(lake => lake.stage is :won),
+    drawn: finished.count(lake => lake.stage is :drawn),
+    rivalries: rivalries.values().sorted_by(rivalry => -rivalry.games),
+  }
+}
+
+fn listed(db: State, id: Str, lake: Lake, seat: Seat) -> ListedLake {
+  own_id = lake.players[seat].id
+  ListedLake {
+    id,
+    setup: lake.setup,
+    crust: lake.game?.crust else Crust { plates: [lake.setup.whole()] },
+    rivals: lake.players.filter(player => player.id != own_id).map(player => player.name),
+    stage: stage(lake, seat, is_ready: access.is_ready(db, id, own_id)),
+  }
+}
+
+fn stage(lake: Lake, seat: Seat, is_ready: Bool) -> Stage {
+  game = lake.game else return if is_ready { :gathering } else { :must_hide }
+  match game.outcome() {
+    some(:won(winner)) if winner == seat => :won
+    some(:drawn(seats)) if seats.has(seat) => :drawn
+    some(_) => :lost
+    none if game.cutter() == seat => :own_turn
+    none => if game.order.has(seat) { :playing } else { :out }
+  }
+}
+
+fn count_game(edit rivalries: Map<Text, Rivalry>, lake: Lake, own_seat: Seat) {
+  outcome = lake.game?.outcome()
+  for seat, rival in lake.players {
+    if seat == own_seat { continue }
+    edit rivalry = rivalries.get_or_insert(rival.id, Rivalry { id: rival.id, name: rival.name })
+    rivalry.games += 1
+    if outcome == some(:won(own_seat)) { rivalry.own_wins += 1 }
+    if outcome == some(:won(seat)) { rivalry.their_wins += 1 }
+  }
 }

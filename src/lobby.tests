@@ -56,13 +56,14 @@ test "a host opens a lake, which only they find listed" with scenarios, test_tab
 
     tab.type("Name", "Etna")
     tab.type("Columns", "5")
+    tab.type("Time for each cut", "1 day")
     expect tab.texts(css(".column-names span")) == ["A", "B", "C", "D", "E"]
     expect tab.texts(css(".row-names span")) == ["1", "2", "3", "4", "5", "6"]
     expect tab.has_text(css("form"), "30 squares.")
     tab.click("Open the lake")
-    expect tab.title() == "Etna"
+    expect tab.title() == "Etna" and tab.is_visible("5 × 6 squares · 1 day a cut")
     tab.click("Lakes")
-    expect tab.texts(css("main li")) == ["Etna, 5 × 6"]
+    expect tab.texts(css("main li h3")) == ["Etna"]
     expect joined("bo").open_tab("/").count(css("main li")) == 0
   })
 }

@@ -34,7 +34,7 @@ view NewLakeScreen() at "/new" in Shell {
         <p class="muted">"{@whole.area()} squares. A bigger lake makes a longer game."</p>
         <label>
           "Time for each cut"
-          <select name="pace" value="steady">
+          <select name="pace" aria-label="Time for each cut" value="steady">
             for pace in Pace.all { <option value={pace.name}>{pace.label}</option> }
           </select>
           <small>"If it runs out, the lake cuts for that player."</small>

@@ -1,0 +1,46 @@
+import test_tabs { css }
+import server/scenarios
+import ./account { joined }
+import ./main { play }
+import ./scenes { game_with, hide_at, lake_with, make_cuts, won_game }
+
+test "the lakes that wait for a player come first, and a stranger has none"
+    with scenarios, test_tabs {
+  play(() => {
+    (ann, bo, cy) = (joined("ann"), joined("bo"), joined("cy"))
+    _ = game_with([ann, bo], ["A1 A2 A3", "A1 A2 A3"])
+    ann.send(hide_at(lake_with([ann]), "A1 A2 A3"))
+    _ = lake_with([cy, ann])
+    _ = game_with([bo, ann], ["A1 A2 A3", "A1 A2 A3"])
+    sunk = game_with([ann, bo, cy], ["B2 C3 D4", "A1 A2 A3", "A1 A2 A3"])
+    make_cuts([ann, bo, cy], sunk, ["A1:D4 A", "B1:D4 1", "A1:A4 1"])
+
+    tab = ann.open_tab("/")
+    expect tab.texts(css(".current .badge"))
+      == ["Your cut", "Hide your crystals", "A rival's cut", "Not started", "You're out"]
+    expect tab.texts(css(".current small"))
+      == ["With bo", "With cy", "With bo", "No rivals yet", "With bo and cy"]
+    expect tab.count(css(".current .rock")) == 4 + 3 and not tab.is_visible("Your record")
+    expect joined("di").open_tab("/").has_text(css("main"), "You have no game going.")
+  })
+}
+
+test "a player's record counts each finished game, even those that aren't shown"
+    with scenarios, test_tabs {
+  play(() => {
+    (ann, bo, cy) = (joined("ann"), joined("bo"), joined("cy"))
+    for _ in 0..4 { _ = won_game(ann, bo) }
+    for _ in 0..2 { _ = won_game(bo, ann) }
+    make_cuts([ann, cy], game_with([ann, cy], ["B2 C3 D4", "B2 C3 D4"]), ["A1:D4 A", "B1:D4 1"])
+    won_by_cy = game_with([ann, bo, cy], ["B2 C3 D4", "B2 C3 D4", "A1 A2 A3"])
+    make_cuts([ann, bo, cy], won_by_cy, ["A1:D4 A", "B1:D4 1", "A1:A4 1"])
+    _ = game_with([ann, bo], ["A1 A2 A3", "A1 A2 A3"])
+
+    tab = ann.open_tab("/")
+    expect tab.texts(css(".stats dd")) == ["8", "4", "1"]
+    expect tab.texts(css("tbody th, tbody td")) == ["bo", "7", "4", "2", "cy", "2", "0", "1"]
+    expect tab.texts(css(".finished .badge")) == ["Lost", "Drew", "Lost", "Lost", "Won", "Won"]
+    tab.click("Show older games")
+    expect tab.count(css(".finished li")) == 8 and not tab.is_visible("Show older games")
+  })
+}
