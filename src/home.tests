@@ -1,4 +1,4 @@
-import test_tabs { css }
+import test_tabs { css, open_tab }
 import server/scenarios
 import ./account { joined }
 import ./main { play }
@@ -42,5 +42,15 @@ test "a player's record counts each finished game, even those that aren't shown"
     expect tab.texts(css(".finished .badge")) == ["Lost", "Drew", "Lost", "Lost", "Won", "Won"]
     tab.click("Show older games")
     expect tab.count(css(".finished li")) == 8 and not tab.is_visible("Show older games")
+  })
+}
+
+test "visitors and players are shown how to play, with a worked example" with scenarios, test_tabs {
+  play(() => {
+    player = joined("ann").open_tab("/")
+    player.click("How to play")
+    for tab in [open_tab("/"), player] {
+      expect tab.texts(css(".area text")) == ["24", "8", "4", "12", "4", "4", "4"]
+    }
   })
 }

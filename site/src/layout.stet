@@ -31,6 +31,7 @@ pub view Shell(children: view()) in Layout {
       <a class="brand" href="/"><Icon name={icons.gem}/>"The Biggest Plate Sinks"</a>
       <nav>
         <NavLink section={none} href="/"><Icon name={icons.flame}/>"Lakes"</NavLink>
+        <NavLink section="rules" href="/rules"><Icon name={icons.book_open}/>"How to play"</NavLink>
         <NavLink section="account" href="/account"><Icon name={icons.user}/>"Account"</NavLink>
       </nav>
       <div class="row">
