@@ -7,7 +7,10 @@
 
 /* A board, with a narrower column beside it, or below it on a phone. */
 .lakeside { display: grid; grid-template-columns: minmax(0, 1fr); gap: 1.5rem 2rem; align-items: start }
-@media (min-width: 56rem) { .lakeside { grid-template-columns: minmax(0, 1fr) 21rem } }
+@media (min-width: 56rem) {
+  .lakeside { grid-template-columns: minmax(0, 1fr) 21rem }
+  .lakeside > .stage { position: sticky; top: 4.5rem }
+}
 
 .lakeside aside { --gap: 1rem; overflow-wrap: anywhere }
 .lakeside aside .card { --gap: 0.6rem; padding: 1rem }

@@ -22,8 +22,8 @@ pub data ShownLake {
   setup: Setup,
   players: List<ShownPlayer>,  // by seat
   game: Game?,
-  deadline: Moment?,
-  own_seat: Seat?,  // none for someone who is watching
+  deadline: Moment?,  // none unless a person is being waited for
+  own_seat: Seat?,    // none for someone who is watching
   own_crystals: List<Square>,
   is_host: Bool,
   rematch_host: Text?,
@@ -48,7 +48,7 @@ export query show(user: User, db: State, id: Text) -> ShownLake {
     setup: lake.setup,
     players,
     game: lake.game,
-    deadline: lake.deadline(),
+    deadline: if lake.cutter()?.is_waited_for() == true { lake.deadline() } else { none },
     own_seat: lake.seat_of(user.id),
     own_crystals: access.own_crystals(db, user, id),
     is_host: access.is_host(lake, user.id),

@@ -14,12 +14,22 @@ view RulesScreen() at "/rules" in Shell {
     <section>
       <h2>"The finer points"</h2>
       <ul>
-        <li>"The number on a plate is its area. The plate that glows red would sink if the round ended now."</li>
-        <li>"If plates tie, the one whose top left corner is highest sinks, and then the one furthest left."</li>
-        <li>"The last cut of a round is the strongest, so whoever began one round ends the next."</li>
-        <li>"A player with no crystal afloat is out, and cuts no more. If the last players sink together, they draw."</li>
+        <li>
+          "The number on a plate is its area. The plate that glows red would sink if the round ended now."
+        </li>
+        <li>
+          "If plates tie, the one whose top left corner is highest sinks, and then the one furthest left."
+        </li>
+        <li>
+          "The last cut of a round is the strongest, so whoever began one round ends the next."
+        </li>
+        <li>
+          "A player with no crystal afloat is out, and cuts no more. If the last players sink together, they draw."
+        </li>
         <li>"Once nothing is left to cut, single squares go on sinking, one in each round."</li>
-        <li>"If your time runs out, the lake halves the biggest plate for you. Miss two turns in a row, and it stops waiting until you say you're back."</li>
+        <li>
+          "If your time runs out, the lake halves the biggest plate for you. Miss two turns in a row, and it stops waiting until you say you're back."
+        </li>
         <li>"A crystal that never sinks is never shown, even after the game."</li>
       </ul>
     </section>
@@ -32,7 +42,9 @@ pub view Welcome() {
     <div class="welcome">
       <hgroup>
         <h1>"The Biggest Plate Sinks"</h1>
-        <p>"A cutting game on a lava lake, for two to six friends. Split the crust to keep your hidden crystals afloat, without giving away where they are."</p>
+        <p>
+          "A cutting game on a lava lake, for two to six friends. Split the crust to keep your hidden crystals afloat, without giving away where they are."
+        </p>
       </hgroup>
       <SignInForm/>
     </div>

@@ -46,7 +46,16 @@ view LakeScreen(id: Text) at "/lakes/{id}" in Shell {
         }
         <TableTalk lake={@lake} remarks={@remarks}/>
         if @lake.game is some(game) {
-          <MoveList lake={@lake} game={game} position={@replaying} on.go={@replaying = value}/>
+          <MoveList
+            lake={@lake}
+            game={game}
+            position={@replaying}
+            on.go={
+              @replaying = value
+              await next_draw()
+              Window.scroll_into_view("replay")
+            }
+          />
         }
       </aside>
     </div>

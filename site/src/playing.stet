@@ -6,6 +6,7 @@ import ../../src/lakes { ShownLake }
 import ../../src/rematch
 import ../../src/turns
 import ./board { Board }
+import ./countdown { Countdown }
 import ./cut_picker { CutList, CutTargets }
 import ./position { Position }
 import ./words
@@ -58,6 +59,7 @@ pub view Playing(lake: ShownLake, game: Game) {
     </Board>
     if not game.is_over() {
       <div class="controls">
+        if lake.deadline is some(deadline) { <Countdown deadline={deadline}/> }
         <p aria-live="polite">
           if @shown is none { "As things stand, " } else { "If the round ends on this cut, " }
           "{words.forecast(lake, @crust)}."

@@ -14,7 +14,9 @@ pub view Position(whole: Plate, game: Game, own_seat: Seat?, own_crystals: [Squa
       <Sinking plate={round.sunk} key={game.rounds.size}/>
     }
     for plate in game.crust.plates key plate.name() { <Rock plate={plate}/> }
-    if @doomed is some(plate) { <path class="doomed" d={outline.of_plate(plate)}/> }
+    if @doomed is some(plate) and plate != whole {
+      <path class="doomed" d={outline.of_plate(plate)}/>
+    }
     <Cracks game={game}/>
     for square in Set.of(@exposed.map(crystal => crystal.square)).keys() key square.name() {
       owners = @exposed.filter(crystal => crystal.square == square).map(crystal => crystal.seat)
@@ -27,6 +29,7 @@ pub view Position(whole: Plate, game: Game, own_seat: Seat?, own_crystals: [Squa
       <GemsOn class="exposed" square={square} seats={owners}/>
     }
     for plate in game.crust.plates key plate.name() {
+      if plate.area() == 1 and plate != @doomed { continue }
       <AreaTag whole={whole} plate={plate} is_doomed={plate == @doomed}/>
     }
     if own_seat is some(seat) {

@@ -15,7 +15,7 @@ pub view Replay(lake: ShownLake, game: Game, position: Int, on.go: Int?) {
   live board = history.board_after(@whole, lake.players.size, @moves[..position])
   live is_own_turn = not game.is_over() and game.cutter() == lake.own_seat
 
-  <div class="stage">
+  <div class="stage" id="replay">
     <hgroup role="status">
       <h2>"Move {position} of {@moves.size}"</h2>
       <p>

@@ -2,7 +2,6 @@
 import ../../share/game { crystals_each, Game }
 import ../../src/lakes { ShownLake, ShownPlayer }
 import ../../src/turn_clock
-import ./countdown { Countdown }
 import ./gem { Gem }
 import ./seats { PlayerName }
 
@@ -27,13 +26,9 @@ pub view Scoreboard(lake: ShownLake, game: Game) {
 }
 
 view AwayButton(id: Str, is_away: Bool) {
-  <div class="away" class.warning={is_away}>
+  <div class="away" class.muted={not is_away} class.warning={is_away}>
     <small>
-      if is_away {
-        "You're away, so the lake cuts for you."
-      } else {
-        "Have to go? The lake can cut for you."
-      }
+      if is_away { "You're away, so the lake cuts for you." } else { "The lake can cut for you." }
     </small>
     <button
       class="small"
@@ -48,7 +43,6 @@ view AwayButton(id: Str, is_away: Bool) {
 view Score(lake: ShownLake, game: Game, player: ShownPlayer) {
   seat = player.seat
   left = game.crystals_left(seat)
-  is_waited_for = not player.is_away and not player.is_salamander
 
   <li class="seat-{seat}" class.cutting={game.cutter() == seat} class.muted={left == 0}>
     <span class="gems" role="img" aria-label="{left.with_noun("crystal", "crystals")} afloat">
@@ -56,9 +50,6 @@ view Score(lake: ShownLake, game: Game, player: ShownPlayer) {
     </span>
     <PlayerName lake={lake} player={player}/>
     <small class="standing">{standing(game, player)}</small>
-    if game.cutter() == seat and is_waited_for and lake.deadline is some(deadline) {
-      <Countdown deadline={deadline}/>
-    }
   </li>
 }
 
