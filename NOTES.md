@@ -5,6 +5,7 @@ The brief is silent on these. Each has the answer that the game gives today.
 
 - **What if the last players lose their last crystals on the same plate?** Nobody wins. It's a draw between those players.
 - **What if every plate is a single square, so that nobody can cut?** The round ends there. Later rounds have no cuts, and one plate sinks in each until the game is decided.
+- **Is it meant that low squares are safer?** Ties go by reading order, so once only single squares are left, the crystal nearest the bottom right wins. The game keeps the rule as the brief gives it.
 - **Does "everyone has cut" include players who are out?** No. Only a player with a crystal afloat cuts.
 - **Who cuts first?** The host, and then the others in the order that they sat down. The last cut of a round is the strongest, so whoever began one round ends the next.
 - **Are the winner's crystals shown at the end?** No. They never sank, so they stay secret.

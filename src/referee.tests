@@ -164,3 +164,20 @@ test "the moves are listed, and each can be looked at again" with scenarios, tes
     expect tab.is_visible("Crack it")
   })
 }
+
+test "players are warned when the cuts are about to run out, and told afterward"
+    with scenarios, test_tabs {
+  play(() => {
+    (ann, bo) = (joined("ann"), joined("bo"))
+    id = game_with([ann, bo], ["B1 C3 D4", "D1 C3 D4"])
+    make_cuts([ann, bo], id, ["A1:D4 1", "A1:D1 A", "B1:D1 B"])
+    tab = ann.open_tab("/lakes/{id}")
+    tab.type("Where to cut", "C1–D1 between C and D")
+    expect forecast(tab).contains("A1 sinks, and then single squares in reading order")
+    tab.click("Crack it")
+    expect headline(tab) == [
+      "bo wins",
+      "With nothing left to cut, squares went under in reading order until B1 sank. ann lost B1.",
+    ]
+  })
+}

@@ -37,8 +37,9 @@ pub fn headline(lake: ShownLake, game: Game) -> Text {
 
 pub fn latest_news(lake: ShownLake, game: Game) -> Text {
   if game.turns.last() is some(turn) { return of_turn(lake, turn) }
-  if game.rounds.last() is some(round) { return of_sinking(lake, round) }
-  "When everyone has cut, the biggest plate sinks."
+  round = game.rounds.last() else return "When everyone has cut, the biggest plate sinks."
+  if not round.turns.is_empty() { return of_sinking(lake, round) }
+  "With nothing left to cut, squares went under in reading order until {of_sinking(lake, round)}"
 }
 
 pub fn of_turn(lake: ShownLake, turn: Turn) -> Text {
@@ -58,7 +59,11 @@ pub fn of_sinking(lake: ShownLake, round: Round) -> Text {
 
 // Which plate sinks if the round ends with this crust, and what that costs the reader.
 pub fn forecast(lake: ShownLake, crust: Crust) -> Text {
-  doomed = crust.biggest() else return "nothing sinks"
+  doomed = crust.biggest() else panic("a game ends before its crust runs out")
+  if crust.plates.all(plate => plate == doomed or plate.area() == 1) {
+    return "{doomed.name()} sinks, and then single squares in reading order until the game is decided"
+  }
+
   is_tied = crust.plates.count(plate => plate.area() == doomed.area()) > 1
   sinks: Text = "{doomed.name()} sinks{if is_tied { " on a tie" } else { "" }}"
   afloat = lake.own_crystals.filter(square => crust.carries(square))
