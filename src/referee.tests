@@ -181,3 +181,16 @@ test "players are warned when the cuts are about to run out, and told afterward"
     ]
   })
 }
+
+test "a hidden tab's title says when it's that player's cut" with scenarios, test_tabs {
+  play(() => {
+    (ann, bo) = (joined("ann"), joined("bo"))
+    id = game_with([ann, bo], ["A1 A2 A3", "A1 A2 A3"])
+    tab = bo.open_tab("/lakes/{id}")
+    tab.hide()
+    wait(1m)
+    make_cuts([ann, bo], id, ["A1:D4 A"])
+    wait(6s)
+    expect tab.title() == "Your cut · Etna"
+  })
+}

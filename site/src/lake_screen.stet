@@ -1,4 +1,5 @@
 // One lake, from the gathering of its players to the end of its game.
+import tab
 import ../../src/lakes
 import ../../src/talk
 import ./gathering { Gathering }
@@ -14,6 +15,22 @@ view LakeScreen(id: Text) at "/lakes/{id}" in Shell {
   live lake = await Server.lakes.show(id)
   live remarks = await Server.talk.remarks(id)
   var replaying: Int? = none
+
+  // A hidden tab isn't sent changes, but its title should still say when it's this player's cut.
+  task refresh_while_hidden {
+    run while not tab.visible and @lake.game?.is_over() != true
+
+    loop {
+      await sleep(5s)
+      Server.refresh()
+    }
+  }
+
+  fn replay_from(position: Int?) {
+    @replaying = position
+    await next_draw()
+    Window.scroll_into_view("replay")
+  }
 
   if @lake.game is some(game) {
     <title>"{words.headline(@lake, game)} · {@lake.setup.name}"</title>
@@ -46,16 +63,7 @@ view LakeScreen(id: Text) at "/lakes/{id}" in Shell {
         }
         <TableTalk lake={@lake} remarks={@remarks}/>
         if @lake.game is some(game) {
-          <MoveList
-            lake={@lake}
-            game={game}
-            position={@replaying}
-            on.go={
-              @replaying = value
-              await next_draw()
-              Window.scroll_into_view("replay")
-            }
-          />
+          <MoveList lake={@lake} game={game} position={@replaying} on.go={await replay_from(value)}/>
         }
       </aside>
     </div>
