@@ -90,6 +90,10 @@ pub fn Game.play(edit self, turn: Turn, hidden: [Crystal]) {
     @rounds.size > old @rounds.size
   }
 
+  // One plate sinks for each round that ends, and no round is skipped while there's crust to cut.
+  claim @crust.plates.size + @rounds.size == old @crust.plates.size + old @rounds.size + 1
+  claim if @crust.can_be_cut() { @rounds.size <= old @rounds.size + 1 }
+
   @crust = @crust.after(turn.cut)
   @turns.push(turn)
   if @turns.size < @order.size and @crust.can_be_cut() { return }

@@ -48,6 +48,11 @@ pub fn only_cutter_cuts(was: Lake?, now: Lake?, user_id: Str, time: Moment) -> B
   earlier.cutter()?.id == user_id or is_the_clock(earlier, user_id, time)
 }
 
+pub fn clock_starts_with_turn(was: Lake?, now: Lake?, time: Moment) -> Bool {
+  (some(earlier), some(lake)) = (was, now) else return true
+  lake.turn_began == if lake.game == earlier.game { earlier.turn_began } else { time }
+}
+
 pub fn players_step_away_themselves(was: Lake?, now: Lake?, user_id: Str, time: Moment) -> Bool {
   (some(earlier), some(lake)) = (was, now) else return true
   lake.players.all(player => {

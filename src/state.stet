@@ -69,6 +69,8 @@ pub State is saved_state.Stored {
       only_own_name or tx.role >= Role.staff.rank(),
     )
 
+    // ## Lakes and seats
+
     is_host = lakes.all_new_values(before.lakes, lake => lake.host_id, id => id == tx.user_id)
     kept_hosts = tx.keeps_rule("nobody opens a lake in someone else's name", is_host)
     proved require kept_hosts
@@ -92,6 +94,8 @@ pub State is saved_state.Stored {
     kept_unseating = tx.keeps_rule("only the host removes another player", unseating)
     proved require kept_unseating
 
+    // ## Crystals
+
     hiding = hoards.all_changes(before.hoards, ((id, player_id), _, now) => {
       now is none
         or (now?.owner == player_id and rules.acts_for(tx.user_id, player_id, lakes.get(id)))
@@ -103,6 +107,8 @@ pub State is saved_state.Stored {
     unmoved = hoards.all_changes(before.hoards, ((id, _), _, _) => lakes.get(id)?.game is none)
     kept_unmoved = tx.keeps_rule("no crystal moves once the game has started", unmoved)
     proved require kept_unmoved
+
+    // ## Games
 
     starting =
       lakes.all_changes(before.lakes, (_, was, now) => rules.only_host_starts(was, now, tx.user_id))
@@ -120,6 +126,13 @@ pub State is saved_state.Stored {
     kept_cutting = tx.keeps_rule("a player cuts only on their own turn", cutting)
     proved require kept_cutting
 
+    timing = lakes.all_changes(
+      before.lakes,
+      (_, was, now) => rules.clock_starts_with_turn(was, now, tx.now),
+    )
+    kept_timing = tx.keeps_rule("a turn's clock runs from when the turn began", timing)
+    proved require kept_timing
+
     resting = lakes.all_changes(
       before.lakes,
       (_, was, now) => rules.players_step_away_themselves(was, now, tx.user_id, tx.now),
@@ -135,6 +148,8 @@ pub State is saved_state.Stored {
     })
 
     tx.guard_rule("a game is just what its cuts lead to", is_fair)
+
+    // ## Table talk
 
     talking = remarks.all_changes(before.remarks, ((id, _), _, now) => {
       now is none

@@ -128,8 +128,19 @@ test "a player cuts only on their own turn" {
     == "a player cuts only on their own turn"
 }
 
+fn finish_late(edit lake: Lake) {
+  finish_round(edit lake)
+  lake.turn_began += 120s
+}
+
+test "a turn's clock runs from when the turn began" {
+  rule = "a turn's clock runs from when the turn began"
+  expect broken_at_lake("bo", playing(), 10s, finish_round) == rule
+  expect broken_at_lake("bo", playing(), 10s, lake => { lake.turn_began += 10s }) == rule
+}
+
 test "only the clock cuts for a player, and only once their time is up" {
-  expect broken_at_lake("", playing(), 120s, finish_round) is none
+  expect broken_at_lake("", playing(), 120s, finish_late) is none
   expect broken_at_lake("", playing(), 119s, finish_round) == "a player cuts only on their own turn"
   expect broken_at_lake("ann", playing(), 1h, finish_round)
     == "a player cuts only on their own turn"

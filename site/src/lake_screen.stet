@@ -63,7 +63,12 @@ view LakeScreen(id: Text) at "/lakes/{id}" in Shell {
         }
         <TableTalk lake={@lake} remarks={@remarks}/>
         if @lake.game is some(game) {
-          <MoveList lake={@lake} game={game} position={@replaying} on.go={await replay_from(value)}/>
+          <MoveList
+            lake={@lake}
+            game={game}
+            position={@replaying}
+            on.go={await replay_from(value)}
+          />
         }
       </aside>
     </div>
