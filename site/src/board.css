@@ -31,8 +31,20 @@
 
 .board .lava {
   grid-area: lava;
-  box-shadow: inset 0 0 1rem #5c0d00, 0 0 4rem -0.5rem #ff50104d;
-  animation: drift 160s linear infinite;
+  position: relative;
+  isolation: isolate;
+  overflow: clip;
+  box-shadow: 0 0 4rem -0.5rem #ff50104d;
+}
+
+/* The lava drifts on a layer of its own, so the board isn't painted again for each frame. */
+.board .lava::before {
+  content: "";
+  position: absolute;
+  inset: -60px 0 0 -90px;
+  z-index: -1;
+  background: inherit;
+  animation: drift 20s ease-in-out infinite alternate;
 }
 
 .thumbnail {
@@ -43,5 +55,5 @@
 
 .rock { fill: url(#rock); stroke: #4a1508; stroke-width: 2; stroke-linejoin: round }
 
-@keyframes drift { to { background-position: 640px 640px } }
-@media (prefers-reduced-motion: reduce) { .board .lava { animation: none } }
+@keyframes drift { to { transform: translate(90px, 60px) } }
+@media (prefers-reduced-motion: reduce) { .board .lava::before { animation: none } }

@@ -22,3 +22,5 @@
 
 /* The whole card is its link. */
 .lakes a::after { content: ""; position: absolute; inset: 0 }
+
+.stats { grid-template-columns: repeat(3, 1fr) }

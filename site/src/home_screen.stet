@@ -72,7 +72,7 @@ table badge(stage: Stage) -> (Str, Literal) {
 view Record(overview: Overview) {
   live columns = [
     data_table.column("name", "Rival"),
-    data_table.column("games", "Games together", numeric: true),
+    data_table.column("games", "Games", numeric: true),
     data_table.column("own_wins", "You won", numeric: true),
     data_table.column("their_wins", "They won", numeric: true),
   ]
@@ -86,6 +86,6 @@ view Record(overview: Overview) {
       <div><dt>"Won"</dt><dd>{overview.won}</dd></div>
       <div><dt>"Drawn"</dt><dd>{overview.drawn}</dd></div>
     </dl>
-    <data_table.Table table={@rivals} label="Rivals" style.max-height="30rem"/>
+    <data_table.Table table={@rivals} label="Rivals" cards={false} style.max-height="30rem"/>
   </section>
 }

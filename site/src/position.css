@@ -16,7 +16,7 @@
 .sinking { opacity: 0; transform-box: fill-box; transform-origin: center }
 
 @media (prefers-reduced-motion: no-preference) {
-  .doomed { animation: smolder 1.6s ease-in-out infinite alternate }
+  .doomed { animation: smolder 1.2s ease-in-out 4 alternate }
   .crack { stroke-dasharray: 1; animation: crack 0.35s ease-out }
   .sinking { animation: sink 1.8s ease-in }
   .pit, .exposed { animation: surface 1s ease-in }

@@ -30,7 +30,7 @@ pub view Position(whole: Plate, game: Game, own_seat: Seat?, own_crystals: [Squa
     }
     for plate in game.crust.plates key plate.name() {
       if plate.area() == 1 and plate != @doomed { continue }
-      <AreaTag whole={whole} plate={plate} is_doomed={plate == @doomed}/>
+      <AreaTag whole={whole} plate={plate} is_doomed={plate == @doomed} taken={own_crystals}/>
     }
     if own_seat is some(seat) {
       for square in own_crystals.filter(it => game.crust.carries(it)) key square.name() {
@@ -59,15 +59,17 @@ view Cracks(game: Game) {
   }
 }
 
-// It's in the corner that breaks ties, and grows with the lake so that it stays readable.
-view AreaTag(whole: Plate, plate: Plate, is_doomed: Bool) {
+// It's on the plate's first square that has no crystal, and grows with the lake to stay readable.
+view AreaTag(whole: Plate, plate: Plate, is_doomed: Bool, taken: [Square]) {
+  spot = plate.squares().first_where(square => not taken.has(square))
+    else Square { column: plate.left, row: plate.top }
   scale = 0.35 + F64(max(whole.width(), whole.height())) / 12.0
 
   <g
     class="area"
     class.next={is_doomed}
     data-plate={plate.name()}
-    transform="translate({plate.left * unit + 12} {plate.top * unit + 12}) scale({scale})"
+    transform="translate({spot.column * unit + 12} {spot.row * unit + 12}) scale({scale})"
   >
     <circle cx="16" cy="16" r="18"/>
     <text x="16" y="23">{plate.area()}</text>
