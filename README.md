@@ -28,7 +28,7 @@ Fetching the right crystals for those rules, choosing who cuts first, and naming
 
 **Checked on every change, but not proved:** no cut is taken back, and a saved game is just what its cuts lead to when they're played again from the start.
 
-**Secrecy.** It's proved that the query for a lake answers the same wherever other players' hidden crystals are, and the compiler lets only four functions, listed in src/main.stet, look at them. That no other call gives them away, before or after a game, is tested. That a computer player goes only by its own crystals is neither proved nor tested, though the function that picks its cut is given no others.
+**Secrecy.** It's proved that the query for a lake answers the same wherever other players' hidden crystals are, and the compiler lets only four functions, listed in src/main.stet, look at them. That no other call gives them away, before or after a game, is tested. So is that a computer player goes only by its own.
 
 **Only tested:** everything on the page, the cuts that the clock and the computer choose, rematches, records, and that fair calls are accepted. The tests include races, stale screens, lost replies, crashes and the largest game.
 
@@ -37,7 +37,7 @@ Fetching the right crystals for those rules, choosing who cuts first, and naming
 - src/ is the server. state.stet and rules.stet have what's saved and how it may change, access.stet says who may do what, and referee.stet plays each turn against the hidden crystals.
 - site/src/ is the page, whose main screen is lake_screen.stet.
 
-The page uses Stet's look, icons, dialog, toasts and data_table. It leaves out relative_time, since a turn's countdown needs seconds, and tabs, so that table talk is never out of sight.
+The page uses Stet's look, icons, dialog, toasts and data_table. It leaves out relative_time, since a turn's countdown needs seconds; tabs, so that table talk is never out of sight; and zoomable, since choosing a cut means comparing all the plates at once.
 
 ## Putting it online
 Stet's pages are experimental. Finished games are kept for good, and nothing limits how many lakes a member opens, so on a public site read `stet doc OVERLOAD`, or close joining in share/joining.stet.

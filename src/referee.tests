@@ -194,3 +194,31 @@ test "a hidden tab's title says when it's that player's cut" with scenarios, tes
     expect tab.title() == "Your cut · Etna"
   })
 }
+
+// The middle of what's drawn, in half squares from the lake's top left corner.
+fn middle_of(tab: BrowserTab, selector: Str) -> (F64, F64) {
+  (lake, box) = (tab.bounding_box(css(".lava [role=img]")), tab.bounding_box(css(selector)))
+  (x, y) = (box.x + box.width / 2.0 - lake.x, box.y + box.height / 2.0 - lake.y)
+  ((x * 8.0 / lake.width).round(), (y * 8.0 / lake.height).round())
+}
+
+test "a real browser draws each thing in its place, and a click picks the nearest line"
+    with scenarios, test_tabs {
+  set_time_limit(2m)
+  play(() => {
+    (ann, bo) = (joined("ann"), joined("bo"))
+    id = game_with([ann, bo], ["A1 A2 D3", "A4 B1 C1"])
+    make_cuts([ann, bo], id, ["A1:D4 A", "B1:D4 1", "A1:A4 2"])
+    tab = ann.open_tab("/lakes/{id}")
+    expect middle_of(tab, ".own[data-square=A2]") == (1.0, 3.0)
+    expect middle_of(tab, ".exposed") == (7.0, 5.0)
+    expect middle_of(tab, ".doomed") == (5.0, 1.0)
+    expect middle_of(tab, ".crack.seat-0") == (2.0, 4.0)
+    expect middle_of(tab, ".crack.seat-1.newest") == (1.0, 4.0)
+
+    tab.point_at(css(".lava svg:last-child"), 280.0, 50.0)
+    tab.pointer_down()
+    tab.pointer_up()
+    expect tab.value("Where to cut") == "B1–D1 between C and D"
+  })
+}

@@ -1,9 +1,12 @@
 import test_tabs { css }
 import server/scenarios { wait }
+import ../share/game { Game }
 import ../share/plate { cut_at, plate_at, squares }
 import ../share/setup { Setup }
 import ./account { joined }
+import ./lake { Lake }
 import ./main { play }
+import ./referee
 import ./scenes { etna, game_seen_by, hide_at, lake_with, refusal }
 import ./turn_clock
 import ./turns
@@ -12,6 +15,18 @@ test "a salamander cuts its crystals free of the biggest plate, or else leaves t
   crust = Crust { plates: [plate_at("A1:A4"), plate_at("B1:D4")] }
   expect choose_cut(crust, squares("B4 C4 D4")) == cut_at("B1:D4 3")
   expect choose_cut(crust, squares("A4")) == cut_at("A1:A4 3")
+}
+
+test "a salamander goes by its own crystals, wherever its rival's are" {
+  var db = State {}
+  for (id, names) in [("Ember", "A4 B4 C4"), ("ann", each("A1 A2 A3", "D1 D2 D3", "A4 B4 C4"))] {
+    db.hoards.put(("etna", id), Private(id, Hoard(squares(names))))
+  }
+
+  players = ["Ember", "ann"].map(id => Player { id, name: id })
+  lake = Lake { setup: etna, host_id: "ann", players, game: Game(etna.whole(), 2) }
+  referee.take_salamanders_turn(edit db, "etna", lake, 0, Moment.epoch())
+  expect db.lakes.get("etna")?.game?.turns.first()?.cut == cut_at("A1:D4 3")
 }
 
 test "only the host adds a salamander, which is ready at once" with scenarios, test_tabs {
