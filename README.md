@@ -18,7 +18,7 @@ Anyone can make an account, with a code that's mailed to them. The built server 
 - Nothing sinks while someone still has a cut to make. Then exactly one plate sinks for each round. It's the biggest, and a tie goes by reading order.
 - A sinking exposes every crystal on that plate and no other, and a player stays in exactly as long as they have one afloat.
 
-Fetching the right crystals for those rules, choosing who cuts first, and naming the winner or a draw are only tested. Random games are compared with a plain model.
+Telling which squares a plate covers, fetching the right crystals for those rules, choosing who cuts first, and naming the winner or a draw are only tested. Random games are compared with a plain model.
 
 **Proved of every change that the server makes,** in `State.rules`:
 - Only the host starts a game, closes a lake or removes another player.
@@ -30,7 +30,7 @@ Fetching the right crystals for those rules, choosing who cuts first, and naming
 
 **Secrecy.** It's proved that the query for a lake answers the same wherever other players' hidden crystals are, and the compiler lets only four functions, listed in src/main.stet, look at them. That no other call gives them away, before or after a game, is tested. So is that a computer player goes only by its own.
 
-**Only tested:** everything on the page, the cuts that the clock and the computer choose, rematches, records, and that fair calls are accepted. The tests include races, stale screens, lost replies, crashes and the largest game.
+**Only tested:** everything on the page, how long each deadline is, the cuts that the clock and the computer choose, rematches, records, and that fair calls are accepted. The tests include races, stale screens, lost replies, crashes and the largest game.
 
 ## Finding your way
 - share/ has the rules of play, which both sides use. Start with game.stet.

@@ -8,7 +8,13 @@ pub Crust is Json
 
 pub fn Crust.carries(self, square: Square) -> Bool { @plates.any(plate => plate.carries(square)) }
 pub fn Crust.cuts(self) -> List<Cut> { @plates.flat_map(plate => plate.cuts()) }
-pub fn Crust.can_be_cut(self) -> Bool { @plates.any(plate => plate.area() > 1) }
+
+pub fn Crust.can_be_cut(self) -> Bool {
+  claim result
+    == any plate in @plates { plate.left + 1 < plate.right or plate.top + 1 < plate.bottom }
+
+  @plates.any(plate => plate.area() > 1)
+}
 
 // The crust that a cut leaves. Its plate has to be afloat.
 pub fn Crust.after(self, cut: Cut) -> Crust {
