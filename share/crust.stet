@@ -6,7 +6,12 @@ pub data Crust { plates: List<Plate> }
 
 pub Crust is Json
 
-pub fn Crust.carries(self, square: Square) -> Bool { @plates.any(plate => plate.carries(square)) }
+pub fn Crust.carries(self, square: Square) -> Bool {
+  claim result == (@layers(square) > 0)
+
+  @plates.any(plate => plate.carries(square))
+}
+
 pub fn Crust.cuts(self) -> List<Cut> { @plates.flat_map(plate => plate.cuts()) }
 
 pub fn Crust.can_be_cut(self) -> Bool {
@@ -21,6 +26,9 @@ pub fn Crust.after(self, cut: Cut) -> Crust {
   // No crust is made or lost, and no plates come to overlap.
   claim every square: Square { result.layers(square) == @layers(square) }
   claim result.plates.size == @plates.size + 1
+
+  // The two pieces take their plate's place, and no other plate changes.
+  claim is_permutation(result.plates + [cut.plate], @plates + [cut.pieces().0, cut.pieces().1])
 
   at = @plates.find(cut.plate) else panic("only a plate that's afloat is cut")
   (first, second) = cut.pieces()
@@ -42,6 +50,7 @@ pub fn Crust.biggest(self) -> Plate? {
 pub fn Crust.sink(edit self) -> Plate {
   claim (old self).is_biggest(result)
   claim @plates.size == old @plates.size - 1
+  claim is_permutation(@plates + [result], old @plates)
 
   // No square goes under unless it was on that plate.
   claim every square: Square {

@@ -38,11 +38,16 @@ pub fn Plate.height(self) -> Int { @bottom - @top }
 pub fn Plate.area(self) -> Int { @width() * @height() }
 
 pub fn Plate.carries(self, square: Square) -> Bool {
+  // All four of the square's edges are within the plate's.
+  claim result == (@left <= square.column and square.column + 1 <= @right and @top <= square.row and square.row + 1 <= @bottom)
+
   @left <= square.column < @right and @top <= square.row < @bottom
 }
 
 // Its squares, in reading order.
 pub fn Plate.squares(self) -> List<Square> {
+  claim every square: Square { result.has(square) == @carries(square) }
+
   var squares = List<Square>()
   for row in @top..@bottom {
     for column in @left..@right { squares.push(Square { column, row }) }
@@ -53,6 +58,8 @@ pub fn Plate.squares(self) -> List<Square> {
 
 // Every way to cut it. A single square has none.
 pub fn Plate.cuts(self) -> List<Cut> {
+  claim every cut: Cut { result.has(cut) == (cut.plate == self) }
+
   var cuts = List<Cut>()
   for line in @left + 1..@right { cuts.push(Cut { plate: self, direction: :down, line }) }
   for line in @top + 1..@bottom { cuts.push(Cut { plate: self, direction: :across, line }) }
@@ -66,6 +73,9 @@ pub fn Cut.pieces(self) -> (Plate, Plate) {
     @plate.carries(square) == (result.0.carries(square) or result.1.carries(square))
       and not (result.0.carries(square) and result.1.carries(square))
   }
+
+  // They part along the line that was chosen.
+  claim @line == if @direction is :down { result.0.right } else { result.0.bottom }
 
   match @direction {
     :down => (Plate { ..@plate, right: @line }, Plate { ..@plate, left: @line })
