@@ -70,7 +70,7 @@ pub spec fn Crust.is_biggest(self, plate: Plate) -> Bool {
   @plates.has(plate) and every other in @plates { sinks_no_later(plate, other) }
 }
 
-spec fn sinks_no_later(a: Plate, b: Plate) -> Bool {
+pub spec fn sinks_no_later(a: Plate, b: Plate) -> Bool {
   area_a = (a.right - a.left) * (a.bottom - a.top)
   area_b = (b.right - b.left) * (b.bottom - b.top)
   is_read_first = a.top < b.top or (a.top == b.top and a.left <= b.left)

@@ -2,6 +2,7 @@
 // whole. The hidden crystals are passed to `play`, which keeps none but those that sink.
 import json { Json }
 import ./crust { Crust }
+import ./fair_play
 import ./plate { Cut, Plate, Square }
 
 pub const min_players = 2
@@ -94,14 +95,31 @@ pub fn Game.play(edit self, turn: Turn, hidden: [Crystal]) {
   claim @crust.plates.size + @rounds.size == old @crust.plates.size + old @rounds.size + 1
   claim if @crust.can_be_cut() { @rounds.size <= old @rounds.size + 1 }
 
+  // Earlier rounds stay as they were.
+  claim (old @rounds).is_prefix_of(@rounds)
+
+  claim fair_play.accounts_for_plates(old self, turn.cut, self)
+  claim fair_play.sinks_biggest(old self, self)
+  claim every i in old @rounds.size..@rounds.size {
+    fair_play.exposes_what_it_carried(@rounds[i], hidden)
+  }
+
   @crust = @crust.after(turn.cut)
   @turns.push(turn)
   if @turns.size < @order.size and @crust.can_be_cut() { return }
 
+  spec cut_plates = @crust.plates
   @end_round(hidden)
 
   // Once only single squares are left, rounds pass without cuts.
-  while not @is_over() and not @crust.can_be_cut() { @end_round(hidden) }
+  while not @is_over() and not @crust.can_be_cut() {
+    invariant (old @rounds).is_prefix_of(@rounds)
+    invariant is_permutation(@crust.plates + fair_play.sunk_since(old self, self), cut_plates)
+
+    spec sunk_before = fair_play.sunk_since(old self, self)
+    @end_round(hidden)
+    prove fair_play.sunk_since(old self, self) == sunk_before + [@rounds[@rounds.size - 1].sunk]
+  }
 }
 
 fn Game.end_round(edit self, hidden: [Crystal]) {
@@ -112,6 +130,12 @@ fn Game.end_round(edit self, hidden: [Crystal]) {
     and every crystal: Crystal {
       round.exposed.has(crystal) == (hidden.has(crystal) and round.sunk.carries(crystal.square))
     }
+
+  // The plate that's recorded is the one that left the crust, and earlier rounds stay as they were.
+  claim @rounds.last() is some(round)
+    and is_permutation(@crust.plates + [round.sunk], old @crust.plates)
+    and @rounds == old @rounds + [round]
+    and fair_play.exposes_what_it_carried(round, hidden)
 
   // Nobody is put out while they have a crystal afloat, or stays in without one.
   claim every seat: Seat {
