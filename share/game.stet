@@ -95,7 +95,8 @@ pub fn Game.play(edit self, turn: Turn, hidden: [Crystal]) {
   claim @crust.plates.size + @rounds.size == old @crust.plates.size + old @rounds.size + 1
   claim if @crust.can_be_cut() { @rounds.size <= old @rounds.size + 1 }
 
-  // Earlier rounds stay as they were.
+  // Earlier rounds stay as they were, and the cut is recorded after all the earlier ones.
+  claim @all_turns() == (old self).all_turns() + [turn]
   claim (old @rounds).is_prefix_of(@rounds)
 
   claim fair_play.accounts_for_plates(old self, turn.cut, self)
@@ -114,6 +115,8 @@ pub fn Game.play(edit self, turn: Turn, hidden: [Crystal]) {
   // Once only single squares are left, rounds pass without cuts.
   while not @is_over() and not @crust.can_be_cut() {
     invariant (old @rounds).is_prefix_of(@rounds)
+    invariant @rounds.flat_map(round => round.turns) + @turns
+      == (old @rounds).flat_map(round => round.turns) + old @turns + [turn]
     invariant is_permutation(@crust.plates + fair_play.sunk_since(old self, self), cut_plates)
 
     spec sunk_before = fair_play.sunk_since(old self, self)
@@ -136,6 +139,8 @@ fn Game.end_round(edit self, hidden: [Crystal]) {
     and is_permutation(@crust.plates + [round.sunk], old @crust.plates)
     and @rounds == old @rounds + [round]
     and fair_play.exposes_what_it_carried(round, hidden)
+
+  claim @rounds.last()?.turns == old @turns and @turns.is_empty()
 
   // Nobody is put out while they have a crystal afloat, or stays in without one.
   claim every seat: Seat {

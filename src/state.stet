@@ -141,7 +141,8 @@ pub State is saved_state.Stored {
     proved require kept_resting
 
     adding_up = lakes.all_changes(before.lakes, (_, was, now) => rules.cuts_only_add_up(was, now))
-    tx.guard_rule("cuts are made one at a time, and never taken back", adding_up)
+    kept_adding_up = tx.keeps_rule("cuts are made one at a time, and never taken back", adding_up)
+    proved require kept_adding_up
 
     is_fair = lakes.all_changes(before.lakes, (id, _, now) => {
       referee.is_fair(after, id, now else return true)
