@@ -43,6 +43,11 @@ pub type Foul = game_over | out_of_turn | no_such_plate
 pub fn Game.new(whole: Plate, player_count: Int) -> Game {
   require min_players <= player_count <= max_players
 
+  // The host cuts first, and then the others in the order that they sat down.
+  claim result.order.size == player_count
+    and every seat in 0..player_count { result.order[seat] == seat }
+  claim fair_play.tiles_lake(result, whole)
+
   Game { crust: Crust { plates: [whole] }, order: List.filled_by(player_count, seat => Seat(seat)) }
 }
 
@@ -105,8 +110,20 @@ pub fn Game.play(edit self, turn: Turn, hidden: [Crystal]) {
     fair_play.exposes_what_it_carried(@rounds[i], hidden)
   }
 
+  claim if @rounds.size == old @rounds.size + 1 {
+    fair_play.passes_first_cut(old @order, self, hidden)
+  }
+
+  claim every whole: Plate {
+    if fair_play.tiles_lake(old self, whole) { fair_play.tiles_lake(self, whole) }
+  }
+
+  claim if fair_play.keeps_order(old self, hidden) { fair_play.keeps_order(self, hidden) }
+  claim fair_play.can_go_on(self)
+
   @crust = @crust.after(turn.cut)
   @turns.push(turn)
+  prove if fair_play.keeps_order(old self, hidden) { fair_play.keeps_order(self, hidden) }
   if @turns.size < @order.size and @crust.can_be_cut() { return }
 
   spec cut_plates = @crust.plates
@@ -117,10 +134,14 @@ pub fn Game.play(edit self, turn: Turn, hidden: [Crystal]) {
     invariant (old @rounds).is_prefix_of(@rounds)
     invariant @rounds.flat_map(round => round.turns) + @turns
       == (old @rounds).flat_map(round => round.turns) + old @turns + [turn]
+    invariant if fair_play.keeps_order(old self, hidden) { fair_play.keeps_order(self, hidden) }
+    invariant fair_play.sinks_biggest(old self, self)
     invariant is_permutation(@crust.plates + fair_play.sunk_since(old self, self), cut_plates)
 
     spec sunk_before = fair_play.sunk_since(old self, self)
+    spec afloat_before = @crust.plates
     @end_round(hidden)
+    prove every plate in @crust.plates { afloat_before.has(plate) }
     prove fair_play.sunk_since(old self, self) == sunk_before + [@rounds[@rounds.size - 1].sunk]
   }
 }
@@ -148,6 +169,13 @@ fn Game.end_round(edit self, hidden: [Crystal]) {
       == ((old @order).has(seat)
         and any crystal in hidden { crystal.seat == seat and @crust.carries(crystal.square) })
   }
+
+  claim every whole: Plate {
+    if fair_play.tiles_lake(old self, whole) { fair_play.tiles_lake(self, whole) }
+  }
+
+  claim fair_play.passes_first_cut(old @order, self, hidden)
+  claim if fair_play.keeps_order(old self, hidden) { fair_play.keeps_order(self, hidden) }
 
   sunk = @crust.sink()
   exposed = hidden.filter(crystal => sunk.carries(crystal.square))
