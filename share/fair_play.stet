@@ -34,7 +34,8 @@ pub spec fn exposes_what_it_carried(round: Round, hidden: [Crystal]) -> Bool {
 
 // Whoever began a round ends the next, and the others who are still in keep their order.
 pub spec fn passes_first_cut(earlier: [Seat], game: Game, hidden: [Crystal]) -> Bool {
-  earlier.size > 0 and game.order == (earlier[1..] + earlier[..1]).filter(seat => is_afloat(game, hidden, seat))
+  earlier.size > 0
+    and game.order == (earlier[1..] + earlier[..1]).filter(seat => is_afloat(game, hidden, seat))
 }
 
 // ## What's true between turns
@@ -61,4 +62,101 @@ pub spec fn keeps_order(game: Game, hidden: [Crystal]) -> Bool {
 // While two players are in, it's someone's turn, and they have something to cut.
 pub spec fn can_go_on(game: Game) -> Bool {
   game.order.size < 2 or (game.turns.size < game.order.size and game.crust.can_be_cut())
+}
+
+spec fn sank_last(game: Game, hidden: [Crystal], seat: Seat) -> Bool {
+  game.rounds.last() is some(round)
+    and any crystal in hidden { crystal.seat == seat and round.sunk.carries(crystal.square) }
+}
+
+pub spec fn was_in(game: Game, hidden: [Crystal], seat: Seat) -> Bool {
+  is_afloat(game, hidden, seat) or sank_last(game, hidden, seat)
+}
+
+// No plate sinks once the game is decided, so two players were still in when the latest one did.
+pub spec fn stops_in_time(game: Game, hidden: [Crystal]) -> Bool {
+  any a: Seat {
+    any b: Seat {
+      a != b and was_in(game, hidden, a) and was_in(game, hidden, b)
+    }
+  }
+}
+
+// A game starts out like this, and each turn leaves it so.
+pub spec fn is_sound(game: Game, whole: Plate, hidden: [Crystal]) -> Bool {
+  tiles_lake(game, whole)
+    and keeps_order(game, hidden)
+    and can_go_on(game)
+    and stops_in_time(game, hidden)
+    and every round in game.rounds { exposes_what_it_carried(round, hidden) }
+}
+
+// All the crystals are on the lake, and each player has some.
+pub spec fn is_set_up(whole: Plate, player_count: Int, hidden: [Crystal]) -> Bool {
+  (every crystal in hidden {
+    crystal.seat < player_count and whole.carries(crystal.square)
+  })
+    and every seat in 0..player_count {
+      any crystal in hidden { crystal.seat == seat }
+    }
+}
+
+pub proof fn starts_sound(whole: Plate, player_count: Int, hidden: [Crystal]) {
+  require whole.area() > 1 and 2 <= player_count <= 6 and is_set_up(whole, player_count, hidden)
+  claim is_sound(Game(whole, player_count), whole, hidden)
+
+  game = Game(whole, player_count)
+  prove was_in(game, hidden, 0) and was_in(game, hidden, 1)
+}
+
+// No crystal that still floats is ever shown, and none goes under unseen.
+pub proof fn shows_just_the_sunken(game: Game, whole: Plate, hidden: [Crystal], crystal: Crystal) {
+  require is_sound(game, whole, hidden) and whole.carries(crystal.square)
+  claim game.exposed().has(crystal)
+    == (hidden.has(crystal) and not game.crust.carries(crystal.square))
+}
+
+// ## How a game ends
+
+pub proof fn last_afloat_wins(game: Game, whole: Plate, hidden: [Crystal], winner: Seat) {
+  require is_sound(game, whole, hidden)
+  claim (game.outcome() == some(:won(winner)))
+    == every seat: Seat { is_afloat(game, hidden, seat) == (seat == winner) }
+
+  prove is_afloat(game, hidden, winner) == game.order.has(winner)
+
+  if game.order.size >= 1 { prove is_afloat(game, hidden, game.order[0]) }
+  if game.order.size >= 2 {
+    prove is_afloat(game, hidden, game.order[1]) and game.order[0] != game.order[1]
+  }
+}
+
+pub proof fn last_to_sink_draw(game: Game, whole: Plate, hidden: [Crystal]) {
+  require is_sound(game, whole, hidden)
+  claim (game.outcome() is some(:drawn(_)))
+    == every seat: Seat { not is_afloat(game, hidden, seat) }
+  claim if game.outcome() is some(:drawn(seats)) {
+    every seat: Seat { seats.has(seat) == sank_last(game, hidden, seat) }
+  }
+
+  // Someone who outlasted all the others is never given a mere draw.
+  claim if game.outcome() is some(:drawn(seats)) {
+    seats.size >= 2 and seats.all_distinct(seat => seat)
+  }
+}
+
+// Nobody is robbed of the rest of a game.
+pub proof fn goes_on_while_two_float(
+  game: Game,
+  whole: Plate,
+  hidden: [Crystal],
+  a: Seat,
+  b: Seat,
+) {
+  require is_sound(game, whole, hidden)
+  require a != b and is_afloat(game, hidden, a) and is_afloat(game, hidden, b)
+  claim game.outcome() is none and game.crust.can_be_cut()
+  claim game.cutter() is some(seat)
+    and is_afloat(game, hidden, seat)
+    and every turn in game.turns { turn.seat != seat }
 }

@@ -115,11 +115,8 @@ pub fn Game.play(edit self, turn: Turn, hidden: [Crystal]) {
   }
 
   claim every whole: Plate {
-    if fair_play.tiles_lake(old self, whole) { fair_play.tiles_lake(self, whole) }
+    if fair_play.is_sound(old self, whole, hidden) { fair_play.is_sound(self, whole, hidden) }
   }
-
-  claim if fair_play.keeps_order(old self, hidden) { fair_play.keeps_order(self, hidden) }
-  claim fair_play.can_go_on(self)
 
   @crust = @crust.after(turn.cut)
   @turns.push(turn)
@@ -134,7 +131,10 @@ pub fn Game.play(edit self, turn: Turn, hidden: [Crystal]) {
     invariant (old @rounds).is_prefix_of(@rounds)
     invariant @rounds.flat_map(round => round.turns) + @turns
       == (old @rounds).flat_map(round => round.turns) + old @turns + [turn]
-    invariant if fair_play.keeps_order(old self, hidden) { fair_play.keeps_order(self, hidden) }
+    invariant if fair_play.keeps_order(old self, hidden) {
+      fair_play.keeps_order(self, hidden) and fair_play.stops_in_time(self, hidden)
+    }
+
     invariant fair_play.sinks_biggest(old self, self)
     invariant is_permutation(@crust.plates + fair_play.sunk_since(old self, self), cut_plates)
 
@@ -176,6 +176,12 @@ fn Game.end_round(edit self, hidden: [Crystal]) {
 
   claim fair_play.passes_first_cut(old @order, self, hidden)
   claim if fair_play.keeps_order(old self, hidden) { fair_play.keeps_order(self, hidden) }
+  claim if fair_play.keeps_order(old self, hidden) and old @order.size >= 2 {
+    fair_play.stops_in_time(self, hidden)
+  } by {
+    prove fair_play.was_in(self, hidden, (old @order)[0])
+      and fair_play.was_in(self, hidden, (old @order)[1])
+  }
 
   sunk = @crust.sink()
   exposed = hidden.filter(crystal => sunk.carries(crystal.square))
