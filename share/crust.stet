@@ -63,7 +63,9 @@ pub fn Crust.sink(edit self) -> Plate {
 }
 
 // How many plates lie on a square.
-pub spec fn Crust.layers(self, square: Square) -> Int { @plates.count(plate => plate.carries(square)) }
+pub spec fn Crust.layers(self, square: Square) -> Int {
+  @plates.count(plate => plate.carries(square))
+}
 
 // The brief's rule, written without the code's helpers.
 pub spec fn Crust.is_biggest(self, plate: Plate) -> Bool {

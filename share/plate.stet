@@ -39,7 +39,11 @@ pub fn Plate.area(self) -> Int { @width() * @height() }
 
 pub fn Plate.carries(self, square: Square) -> Bool {
   // All four of the square's edges are within the plate's.
-  claim result == (@left <= square.column and square.column + 1 <= @right and @top <= square.row and square.row + 1 <= @bottom)
+  claim result
+    == (@left <= square.column
+      and square.column + 1 <= @right
+      and @top <= square.row
+      and square.row + 1 <= @bottom)
 
   @left <= square.column < @right and @top <= square.row < @bottom
 }

@@ -6,6 +6,7 @@ import server/private_rows
 import ../share/game { Seat }
 import ../share/plate { Square }
 import ./lake { Lake }
+import ./soundness
 import ./state { State }
 
 // The lakes where the user has a seat, with their ids, newest first.
@@ -53,6 +54,7 @@ pub fn is_ready(db: State, id: Str, player_id: Str) -> Bool { db.hoards.has((id,
 
 pub fn own_crystals(db: State, user: User, id: Str) -> List<Square> {
   claim result.is_empty() or db.hoards.row((id, user.id))?.owner == user.id
+  claim result == soundness.hoard_of(db, id, user.id)
 
   stored = db.hoards.get((id, user.id)) else return []
   stored.read(private_rows.read_as(user.id)) else return []

@@ -3,6 +3,7 @@ import server/private_rows
 import ../share/game { Crystal, crystals_each, Game, min_players, Seat, Turn }
 import ./lake { is_salamander, Lake }
 import ./salamanders
+import ./soundness
 import ./state { State }
 
 // Plays a turn that's no foul, and saves the lake.
@@ -42,11 +43,40 @@ pub fn is_fair(db: State, id: Str, lake: Lake) -> Bool {
 }
 
 fn hidden_crystals(db: State, id: Str, lake: Lake) -> List<Crystal> {
+  claim result == soundness.crystals_at(db, id, lake)
+
+  // Each seat gets the squares that its own player chose at this lake, and no others.
+  claim every crystal: Crystal {
+    result.has(crystal)
+      == (lake.players.get(crystal.seat) is some(player)
+        and soundness.hoard_of(db, id, player.id).has(crystal.square))
+  }
+
+  claim every seat in 0..lake.players.size {
+    player_id = lake.players[seat].id
+    if db.hoards.row((id, player_id))?.owner == player_id {
+      result.count(crystal => crystal.seat == seat) == 3
+    }
+  }
+
   var hidden = List<Crystal>()
   for seat, player in lake.players {
+    invariant hidden
+      == range_list(0, seat).flat_map(earlier => soundness.crystals_of(db, id, lake, earlier))
+    invariant every crystal: Crystal {
+      hidden.has(crystal)
+        == (crystal.seat < seat
+          and soundness.hoard_of(db, id, lake.players[crystal.seat].id).has(crystal.square))
+    }
+
+    invariant every other in 0..lake.players.size {
+      hidden.count(crystal => crystal.seat == other)
+        == if other < seat { soundness.hoard_of(db, id, lake.players[other].id).size } else { 0 }
+    }
+
     stored = db.hoards.get((id, player.id)) else continue
     hoard = stored.read(private_rows.read_as(player.id)) else continue
-    for square in hoard { hidden.push(Crystal { seat, square }) }
+    hidden += hoard.map(square => Crystal { seat, square })
   }
 
   hidden
