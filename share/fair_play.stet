@@ -1,7 +1,7 @@
 // The rules of play in the words that claims use. None of this runs. It's written from the brief
 // and NOTES.md, so keep it apart from the code in game.stet that it judges.
 import ./crust { sinks_no_later }
-import ./game { Crystal, Game, Round, Seat }
+import ./game { Crystal, Game, Round, Seat, Turn }
 import ./plate { Cut, Plate, Square }
 
 // ## What one turn does
@@ -114,6 +114,33 @@ pub proof fn shows_just_the_sunken(game: Game, whole: Plate, hidden: [Crystal], 
   require is_sound(game, whole, hidden) and whole.carries(crystal.square)
   claim game.exposed().has(crystal)
     == (hidden.has(crystal) and not game.crust.carries(crystal.square))
+}
+
+// ## How a game may change
+
+pub spec fn is_opening(game: Game, whole: Plate, player_count: Int) -> Bool {
+  2 <= player_count <= 6
+    and game.crust.plates == [whole]
+    and game.turns.is_empty()
+    and game.rounds.is_empty()
+    and game.order.size == player_count
+    and every seat in 0..player_count { game.order[seat] == seat }
+}
+
+pub spec fn is_fair_turn(before: Game, turn: Turn, after: Game, hidden: [Crystal]) -> Bool {
+  opaque
+  before.order.size >= 2
+    and before.order.get(before.turns.size) == turn.seat
+    and before.rounds.is_prefix_of(after.rounds)
+    and accounts_for_plates(before, turn.cut, after)
+    and sinks_biggest(before, after)
+    and every whole: Plate {
+      if is_sound(before, whole, hidden) { is_sound(after, whole, hidden) }
+    }
+}
+
+pub spec fn follows(before: Game, after: Game, hidden: [Crystal]) -> Bool {
+  any turn: Turn { is_fair_turn(before, turn, after, hidden) }
 }
 
 // ## How a game ends

@@ -118,6 +118,8 @@ pub fn Game.play(edit self, turn: Turn, hidden: [Crystal]) {
     if fair_play.is_sound(old self, whole, hidden) { fair_play.is_sound(self, whole, hidden) }
   }
 
+  claim fair_play.is_fair_turn(old self, turn, self, hidden)
+
   @crust = @crust.after(turn.cut)
   @turns.push(turn)
   prove if fair_play.keeps_order(old self, hidden) { fair_play.keeps_order(self, hidden) }

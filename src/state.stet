@@ -9,6 +9,7 @@ import ./lake { Lake }
 import ./referee
 import ./roles { Role }
 import ./rules
+import ./soundness
 
 // A form shows the message that follows each `where`.
 pub type UserName = Text
@@ -108,6 +109,11 @@ pub State is saved_state.Stored {
     kept_unmoved = tx.keeps_rule("no crystal moves once the game has started", unmoved)
     proved require kept_unmoved
 
+    // Only a test skips a proof, which package.stet sees to.
+    if not tx.skips_proof {
+      proved require soundness.keeps_hoards(before, after)
+    }
+
     // ## Games
 
     starting =
@@ -143,6 +149,10 @@ pub State is saved_state.Stored {
     adding_up = lakes.all_changes(before.lakes, (_, was, now) => rules.cuts_only_add_up(was, now))
     kept_adding_up = tx.keeps_rule("cuts are made one at a time, and never taken back", adding_up)
     proved require kept_adding_up
+
+    if not tx.skips_proof {
+      proved require every id: Text { soundness.moves_fairly(before, after, id) }
+    }
 
     is_fair = lakes.all_changes(before.lakes, (id, _, now) => {
       referee.is_fair(after, id, now else return true)
