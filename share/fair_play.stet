@@ -28,6 +28,28 @@ pub spec fn sinks_biggest(before: Game, after: Game) -> Bool {
   }
 }
 
+// A round ends when everyone has cut, or when only single squares are left, and never otherwise.
+pub spec fn sinks_when_due(before: Game, after: Game) -> Bool {
+  has_everyone_cut = before.turns.size + 1 >= before.order.size
+  is_due = has_everyone_cut
+    or every plate in after.crust.plates + sunk_since(before, after) { is_single(plate) }
+  (after.rounds.size > before.rounds.size) == is_due
+    and every i in before.rounds.size + 1..after.rounds.size { is_single(after.rounds[i].sunk) }
+}
+
+pub spec fn is_single(plate: Plate) -> Bool {
+  plate.right == plate.left + 1 and plate.bottom == plate.top + 1
+}
+
+// The turn joins its own round's cuts, and a new round has none yet.
+pub spec fn records_turn(before: Game, turn: Turn, after: Game) -> Bool {
+  if after.rounds.get(before.rounds.size) is some(round) {
+    round.turns == before.turns + [turn] and after.turns.is_empty()
+  } else {
+    after.turns == before.turns + [turn] and after.order == before.order
+  }
+}
+
 pub spec fn exposes_what_it_carried(round: Round, hidden: [Crystal]) -> Bool {
   round.exposed == hidden.filter(crystal => round.sunk.carries(crystal.square))
 }
@@ -133,7 +155,14 @@ pub spec fn is_fair_turn(before: Game, turn: Turn, after: Game, hidden: [Crystal
     and before.order.get(before.turns.size) == turn.seat
     and before.rounds.is_prefix_of(after.rounds)
     and accounts_for_plates(before, turn.cut, after)
+    and records_turn(before, turn, after)
+    and sinks_when_due(before, after)
     and sinks_biggest(before, after)
+    and (every i in before.rounds.size..after.rounds.size {
+      exposes_what_it_carried(after.rounds[i], hidden)
+    })
+    and (after.rounds.size != before.rounds.size + 1
+      or passes_first_cut(before.order, after, hidden))
     and every whole: Plate {
       if is_sound(before, whole, hidden) { is_sound(after, whole, hidden) }
     }

@@ -105,6 +105,8 @@ pub fn Game.play(edit self, turn: Turn, hidden: [Crystal]) {
   claim (old @rounds).is_prefix_of(@rounds)
 
   claim fair_play.accounts_for_plates(old self, turn.cut, self)
+  claim fair_play.records_turn(old self, turn, self)
+  claim fair_play.sinks_when_due(old self, self)
   claim fair_play.sinks_biggest(old self, self)
   claim every i in old @rounds.size..@rounds.size {
     fair_play.exposes_what_it_carried(@rounds[i], hidden)
@@ -118,6 +120,7 @@ pub fn Game.play(edit self, turn: Turn, hidden: [Crystal]) {
     if fair_play.is_sound(old self, whole, hidden) { fair_play.is_sound(self, whole, hidden) }
   }
 
+  // This sums those up. The server proves it of each change to a saved game.
   claim fair_play.is_fair_turn(old self, turn, self, hidden)
 
   @crust = @crust.after(turn.cut)
