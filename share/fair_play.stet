@@ -113,24 +113,6 @@ pub spec fn is_sound(game: Game, whole: Plate, hidden: [Crystal]) -> Bool {
     and every round in game.rounds { exposes_what_it_carried(round, hidden) }
 }
 
-// All the crystals are on the lake, and each player has some.
-pub spec fn is_set_up(whole: Plate, player_count: Int, hidden: [Crystal]) -> Bool {
-  (every crystal in hidden {
-    crystal.seat < player_count and whole.carries(crystal.square)
-  })
-    and every seat in 0..player_count {
-      any crystal in hidden { crystal.seat == seat }
-    }
-}
-
-pub proof fn starts_sound(whole: Plate, player_count: Int, hidden: [Crystal]) {
-  require whole.area() > 1 and 2 <= player_count <= 6 and is_set_up(whole, player_count, hidden)
-  claim is_sound(Game(whole, player_count), whole, hidden)
-
-  game = Game(whole, player_count)
-  prove was_in(game, hidden, 0) and was_in(game, hidden, 1)
-}
-
 // No crystal that still floats is ever shown, and none goes under unseen.
 pub proof fn shows_just_the_sunken(game: Game, whole: Plate, hidden: [Crystal], crystal: Crystal) {
   require is_sound(game, whole, hidden) and whole.carries(crystal.square)
@@ -147,6 +129,24 @@ pub spec fn is_opening(game: Game, whole: Plate, player_count: Int) -> Bool {
     and game.rounds.is_empty()
     and game.order.size == player_count
     and every seat in 0..player_count { game.order[seat] == seat }
+}
+
+// All the crystals are on the lake, and each player has some.
+pub spec fn is_set_up(whole: Plate, player_count: Int, hidden: [Crystal]) -> Bool {
+  (every crystal in hidden {
+    crystal.seat < player_count and whole.carries(crystal.square)
+  })
+    and every seat in 0..player_count {
+      any crystal in hidden { crystal.seat == seat }
+    }
+}
+
+pub proof fn starts_sound(game: Game, whole: Plate, player_count: Int, hidden: [Crystal]) {
+  require is_opening(game, whole, player_count) and not is_single(whole)
+  require is_set_up(whole, player_count, hidden)
+  claim is_sound(game, whole, hidden)
+
+  prove was_in(game, hidden, 0) and was_in(game, hidden, 1)
 }
 
 pub spec fn is_fair_turn(before: Game, turn: Turn, after: Game, hidden: [Crystal]) -> Bool {

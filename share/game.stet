@@ -44,9 +44,7 @@ pub fn Game.new(whole: Plate, player_count: Int) -> Game {
   require min_players <= player_count <= max_players
 
   // The host cuts first, and then the others in the order that they sat down.
-  claim result.order.size == player_count
-    and every seat in 0..player_count { result.order[seat] == seat }
-  claim fair_play.tiles_lake(result, whole)
+  claim fair_play.is_opening(result, whole, player_count)
 
   Game { crust: Crust { plates: [whole] }, order: List.filled_by(player_count, seat => Seat(seat)) }
 }

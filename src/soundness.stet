@@ -39,24 +39,91 @@ pub spec fn has_sound_hoards(db: State, id: Str) -> Bool {
   }
 }
 
-pub proof fn new_server_is_sound(id: Text) { claim has_sound_hoards(State {}, id) }
-
 pub spec fn keeps_hoards(before: State, after: State) -> Bool {
   every id: Text {
     if has_sound_hoards(before, id) { has_sound_hoards(after, id) }
   }
 }
 
-// A game starts on a whole lake, once its players have all hidden their crystals. After that it
-// changes only by a fair turn against those crystals.
+spec fn is_everyone_ready(db: State, id: Str, lake: Lake) -> Bool {
+  every player in lake.players { db.hoards.row((id, player.id)) is not none }
+}
+
+// A game starts on a whole lake, once its players have all hidden their crystals. After that they
+// and their crystals are fixed, and it changes only by a fair turn against those crystals.
 pub spec fn moves_fairly(before: State, after: State, id: Str) -> Bool {
   lake = after.lakes.row(id) else return true
   game = lake.game else return true
   was = before.lakes.row(id) else return false
-  if was.game is some(earlier) {
-    return game == earlier or fair_play.follows(earlier, game, crystals_at(before, id, lake))
+  earlier = was.game
+    else return fair_play.is_opening(game, lake.setup.whole(), lake.players.size)
+      and is_everyone_ready(after, id, lake)
+
+  lake.setup == was.setup
+    and lake.players.map(player => player.id) == was.players.map(player => player.id)
+    and (every player_id: Text {
+      identical(after.hoards.row((id, player_id)), before.hoards.row((id, player_id)))
+    })
+    and (game == earlier or fair_play.follows(earlier, game, crystals_at(before, id, lake)))
+}
+
+// ## Every saved game is sound
+// So what fair_play.stet proves of a sound game, such as who wins it, is true of each of them.
+
+spec fn is_sound_at(db: State, id: Str) -> Bool {
+  has_sound_hoards(db, id)
+    and if db.lakes.row(id) is some(lake) and lake.game is some(game) {
+      is_everyone_ready(db, id, lake)
+        and fair_play.is_sound(game, lake.setup.whole(), crystals_at(db, id, lake))
+    }
+}
+
+pub proof fn new_server_is_sound(id: Text) { claim is_sound_at(State {}, id) }
+
+pub proof fn changes_keep_it_sound(before: State, after: State, id: Text) {
+  require is_sound_at(before, id)
+
+  // `State.rules` proves these of every change.
+  require keeps_hoards(before, after) and moves_fairly(before, after, id)
+  claim is_sound_at(after, id)
+
+  prove has_sound_hoards(after, id)
+
+  if after.lakes.row(id) is some(lake)
+      and lake.game is some(game)
+      and before.lakes.row(id) is some(was) {
+    if was.game is none {
+      ready_players_are_set_up(after, id, lake)
+      fair_play.starts_sound(
+        game,
+        lake.setup.whole(),
+        lake.players.size,
+        crystals_at(after, id, lake),
+      )
+    } else {
+      same_crystals(before, after, id, was, lake)
+      same_crystals(before, before, id, was, lake)
+    }
+  }
+}
+
+proof fn ready_players_are_set_up(db: State, id: Text, lake: Lake) {
+  require db.lakes.row(id) == lake and has_sound_hoards(db, id) and is_everyone_ready(db, id, lake)
+  claim fair_play.is_set_up(lake.setup.whole(), lake.players.size, crystals_at(db, id, lake))
+
+  prove every seat in 0..lake.players.size {
+    crystals_of(db, id, lake, seat).first() is some(crystal)
+      and crystal.seat == seat
+      and crystals_at(db, id, lake).has(crystal)
+  }
+}
+
+proof fn same_crystals(before: State, after: State, id: Text, was: Lake, lake: Lake) {
+  require lake.players.map(player => player.id) == was.players.map(player => player.id)
+  require every player_id: Text {
+    identical(after.hoards.row((id, player_id)), before.hoards.row((id, player_id)))
   }
 
-  fair_play.is_opening(game, lake.setup.whole(), lake.players.size)
-    and every player in lake.players { after.hoards.row((id, player.id)) is not none }
+  claim crystals_at(after, id, lake) == crystals_at(before, id, was)
+  claim is_everyone_ready(after, id, lake) == is_everyone_ready(before, id, was)
 }
