@@ -1,5 +1,7 @@
 // The rules of play. A Game holds only what everyone at the lake may know, so the page gets it
 // whole. The hidden crystals are passed to `play`, which keeps none but those that sink.
+part secrecy
+
 import json { Json }
 import ./crust { Crust }
 import ./fair_play

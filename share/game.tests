@@ -60,6 +60,16 @@ test "when nothing is left to cut, squares sink in reading order, one in each ro
   expect game.outcome() == some(:won(0))
 }
 
+// The proof in secrecy.stet would say nothing if its two games were the same whatever was moved.
+test "moving a crystal changes a game only if it sinks in one of them" {
+  game = game_after(["A1 A2 D4", "A1 A2 D4"], ["A1:D4 A"])
+  turn = Turn { seat: 1, cut: cut_at("B1:D4 1") }
+  (moved, is_same) = each(("C1 A4 D4", true), ("A1 A2 D3", false), ("A1 B2 D4", false))
+  (real, other) =
+    play_both(game, turn, crystals_at(["A1 A2 D4", "A1 A2 D4"]), crystals_at(["A1 A2 D4", moved]))
+  expect (real == other) == is_same
+}
+
 // ## A plain model
 // It knows nothing of rectangles. It labels each square with its plate, or none once it has sunk.
 
