@@ -28,14 +28,20 @@ pub data Overview {
 }
 
 export query overview(user: User, db: State, limit: Size) -> Overview {
+  lakes = access.own_lakes(db, user.id)
+  summed_up(user.id, lakes, lakes.map(((id, _)) => access.is_ready(db, id, user.id)), limit)
+}
+
+// `is_ready` says, for each lake, whether the user has hidden their crystals there.
+fn summed_up(user_id: Str, lakes: [(Text, Lake)], is_ready: [Bool], limit: Size) -> Overview {
   var current = List<ListedLake>(), finished = List<ListedLake>(), rivalries = Map<Text, Rivalry>()
-  for (id, lake) in access.own_lakes(db, user.id) {
-    seat = access.own_seat(lake, user.id)
+  for i, (id, lake) in lakes {
+    seat = access.own_seat(lake, user_id)
     if lake.game?.is_over() == true {
-      finished.push(listed(db, id, lake, seat))
+      finished.push(listed(id, lake, seat, is_ready[i]))
       count_game(edit rivalries, lake, seat)
     } else {
-      current.push(listed(db, id, lake, seat))
+      current.push(listed(id, lake, seat, is_ready[i]))
     }
   }
 
@@ -49,14 +55,14 @@ export query overview(user: User, db: State, limit: Size) -> Overview {
   }
 }
 
-fn listed(db: State, id: Str, lake: Lake, seat: Seat) -> ListedLake {
+fn listed(id: Str, lake: Lake, seat: Seat, is_ready: Bool) -> ListedLake {
   own_id = lake.players[seat].id
   ListedLake {
     id,
     setup: lake.setup,
     crust: lake.game?.crust else Crust { plates: [lake.setup.whole()] },
     rivals: lake.players.filter(player => player.id != own_id).map(player => player.name),
-    stage: stage(lake, seat, is_ready: access.is_ready(db, id, own_id)),
+    stage: stage(lake, seat, is_ready),
   }
 }
 

@@ -1,7 +1,6 @@
 // What one person sees of a lake.
 import server/backend { User }
-import server/private_rows { Private }
-import ../share/game { Game, Hoard, Seat }
+import ../share/game { Game, Seat }
 import ../share/plate { Square }
 import ../share/setup { Setup }
 import ./access
@@ -54,30 +53,4 @@ export query show(user: User, db: State, id: Text) -> ShownLake {
     is_host: access.is_host(lake, user.id),
     rematch_host: access.rematch(db, lake, user.id)?.players.first()?.name,
   }
-}
-
-// ## The proof that it keeps crystals secret
-
-// Moving someone else's hidden crystals, at any lake, makes no difference to what the user is shown
-// or told. Nothing calls this.
-pub fn keeps_secret(
-  edit db: State,
-  user: User,
-  id: Text,
-  rival: (Text, Text),
-  moved: Private<Hoard>,
-) -> ProofOnly<Bool> fails nothing {
-  claim result
-
-  if rival.1 == user.id or not db.hoards.has(rival) { return proof_only(true) }
-  before = answer(() => show(user, db, id))
-  db.hoards.put(rival, moved)
-  after = answer(() => show(user, db, id))
-  proof_only(identical(before, after))
-}
-
-type Answer<E> = shown(ShownLake) | refused(E)
-
-fn answer<E>(ask: fn() -> ShownLake fails E) -> Answer<E> {
-  :shown(ask() catch refusal { return :refused(refusal) })
 }

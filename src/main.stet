@@ -16,6 +16,7 @@ import ./access
 import ./people
 import ./referee
 import ./routes
+import ./secrecy  // so that it's proved
 import ./state { database }
 
 // No other code can see where a crystal is hidden.
