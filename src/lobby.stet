@@ -7,6 +7,7 @@ import ./access
 import ./account
 import ./lake { Lake, Player }
 import ./state { State }
+import ./talk
 
 // Returns the new lake's id, which can't be guessed, and so serves as its invitation.
 export mutation open(edit db: State, edit tx: Tx, setup: Setup) -> Text {
@@ -33,9 +34,21 @@ export mutation remove_player(edit db: State, edit tx: Tx, id: Text, player_id: 
 export mutation close(edit db: State, edit tx: Tx, id: Text) {
   lake = access.hosted_lake(db, tx.user_id, id)
   access.check_gathering(lake)
-  for player in lake.players { db.hoards.remove((id, player.id)) }
-  for key in db.remarks.all().under(id).keys() { db.remarks.remove(key) }
+  clear_crystals(edit db, id, lake)
+  talk.clear(edit db.remarks, id)
   db.lakes.remove(id)
+}
+
+fn clear_crystals(edit db: State, id: Str, lake: Lake) {
+  claim every key: (Text, Text) {
+    if key.0 == id and lake.has_player(key.1) {
+      db.hoards.row(key) is none
+    } else {
+      identical(db.hoards.row(key), (old db).hoards.row(key))
+    }
+  }
+
+  for player in lake.players { db.hoards.remove((id, player.id)) }
 }
 
 fn person(db: State, user_id: Str) -> Player {

@@ -13,9 +13,9 @@ export mutation play_again(_user: User, id: Text) -> After<Request, Text> {
   After(Request { id, seed: salamanders.new_seed() })
 }
 
-data Request { id: Text, seed: u64 }
+pub data Request { id: Text, seed: u64 }
 
-Request is backend.Change {
+pub Request is backend.Change {
   fn save(self, _user: User, edit db: State, edit tx: Tx) -> Text {
     var lake = access.joined_lake(db, tx.user_id, @id)
     if lake.game?.is_over() != true { fail calls.invalid("This game isn't over yet.") }

@@ -5,9 +5,9 @@ import server/backend { After, Tx, User }
 import server/private_rows { Private }
 import ../share/crust { Crust }
 import ../share/game { crystals_each, Hoard }
-import ../share/plate { Cut, Square }
+import ../share/plate { Cut, Plate, Square }
 import ./access
-import ./lake { Player, salamander_names }
+import ./lake { is_salamander, Lake, Player, salamander_names }
 import ./lobby
 import ./soundness
 import ./state { State }
@@ -16,9 +16,9 @@ export mutation add(_user: User, id: Text) -> After<Arrival, ()> {
   After(Arrival { id, seed: new_seed() })
 }
 
-data Arrival { id: Text, seed: u64 }
+pub data Arrival { id: Text, seed: u64 }
 
-Arrival is backend.Change {
+pub Arrival is backend.Change {
   fn save(self, _user: User, edit db: State, edit tx: Tx) {
     seat(edit db, tx.user_id, @id, 1, @seed)
   }
@@ -29,27 +29,46 @@ pub fn new_seed() -> u64 { Random.bytes(8).load_le64(0) }
 
 // Seats some salamanders at the user's lake, and hides their crystals.
 pub fn seat(edit db: State, user_id: Str, id: Str, count: Int, seed: u64) {
-  claim soundness.keeps_hoards(old db, db)
-  claim db.lakes.differs_only_at(old db.lakes, id)
+  var lake = access.hosted_lake(db, user_id, id)
+  names = take_seats(edit lake, count)
+  hide_at_random(edit db, id, names, lake.setup.whole(), seed)
+  db.lakes.put(id, lake)
+}
 
-  var rng = random.new(seed)
+// Returns the newcomers' names.
+fn take_seats(edit lake: Lake, count: Int) -> List<Text> {
+  claim if succeeds {
+    identical(lake, Lake { ..old lake, players: lake.players })
+      and lake.players == old lake.players + result.map(name => Player { id: name, name })
+      and (result.is_empty() or lake.game is none)
+      and every name in result { is_salamander(name) and lake.has_player(name) }
+  }
+
+  var names = List<Text>()
   for _ in 0..count {
-    invariant soundness.keeps_hoards(old db, db)
-
-    var lake = access.hosted_lake(db, user_id, id)
     name = salamander_names.first_where(it => not lake.has_player(it))
       else fail calls.invalid("Every seat at this lake is taken.")
     lobby.add_player(edit lake, Player { id: name, name })
+    names.push(name)
+  }
 
-    hoard = Hoard(rng.sample(lake.setup.whole().squares(), crystals_each))
-    prove every square in hoard { lake.setup.whole().carries(square) }
-    spec before = db
-    spec squares = hoard
-    db.hoards.put((id, name), Private(name, hoard))
-    db.lakes.put(id, lake)
-    prove soundness.hoard_of(db, id, name) == squares
-    prove if soundness.has_sound_hoards(before, id) { soundness.has_sound_hoards(db, id) }
-    prove soundness.keeps_hoards(before, db)
+  names
+}
+
+fn hide_at_random(edit db: State, id: Str, names: [Text], whole: Plate, seed: u64) {
+  claim every key: (Text, Text) {
+    if key.0 == id and names.has(key.1) {
+      db.hoards.row(key) is some(stored) and soundness.lies_on(whole, stored, key.1)
+    } else {
+      identical(db.hoards.row(key), (old db).hoards.row(key))
+    }
+  }
+
+  var rng = random.new(seed)
+  for name in names {
+    hoard = Private(name, Hoard(rng.sample(whole.squares(), crystals_each)))
+    prove soundness.lies_on(whole, hoard, name)
+    db.hoards.put((id, name), hoard)
   }
 }
 

@@ -1,8 +1,8 @@
 // What claims say of the saved lakes and their crystals. None of this runs.
-import server/private_rows
+import server/private_rows { Private }
 import ../share/fair_play
-import ../share/game { Crystal }
-import ../share/plate { Square }
+import ../share/game { Crystal, Hoard }
+import ../share/plate { Plate, Square }
 import ./lake { Lake }
 import ./state { State }
 
@@ -25,16 +25,19 @@ pub spec fn crystals_of(db: State, id: Str, lake: Lake, seat: Int) -> [Crystal] 
 
 // ## What every change keeps true
 
+// The hoard is this player's, and all its squares are on the plate.
+pub spec fn lies_on(whole: Plate, stored: Private<Hoard>, player_id: Str) -> Bool {
+  stored.read(private_rows.read_as(player_id)) is some(hoard)
+    and every square in hoard { whole.carries(square) }
+}
+
 // Only a lake's players have crystals there, and those are on the lake.
-pub spec fn has_sound_hoards(db: State, id: Str) -> Bool {
+spec fn has_sound_hoards(db: State, id: Str) -> Bool {
   every player_id: Text {
     if db.hoards.row((id, player_id)) is some(stored) {
-      stored.owner == player_id
-        and db.lakes.row(id) is some(lake)
+      db.lakes.row(id) is some(lake)
         and lake.has_player(player_id)
-        and every square in hoard_of(db, id, player_id) {
-          square.column < lake.setup.width and square.row < lake.setup.height
-        }
+        and lies_on(lake.setup.whole(), stored, player_id)
     }
   }
 }

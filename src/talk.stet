@@ -1,11 +1,14 @@
 // Table talk, for bargains and bluffs. Players write it, and whoever can see the lake reads it.
 import server/backend { Tx, User }
+import server/store
 import ../share/game { Seat }
 import ./access
 import ./account
 import ./state { Remark, RemarkText, State }
 
 const remarks_kept = 100
+
+pub type Remarks = store.Table<(Text, Text), Remark>
 
 // `seat` is none if its author has since left.
 pub data ShownRemark { key id: Text, author: Text, seat: Seat?, text: Text }
@@ -22,7 +25,15 @@ export query remarks(_user: User, db: State, id: Text) -> List<ShownRemark> {
 
 export mutation say(edit db: State, edit tx: Tx, id: Text, text: RemarkText) {
   _ = access.joined_lake(db, tx.user_id, id)
-  keys = db.remarks.all().under(id).keys()
-  if keys.size >= remarks_kept { db.remarks.remove(keys[0]) }
-  db.remarks.insert((id, tx.new_id()), Remark { author_id: tx.user_id, text })
+  add(edit db.remarks, id, tx.new_id(), Remark { author_id: tx.user_id, text })
+}
+
+fn add(edit saved: Remarks, id: Str, remark_id: Str, remark: Remark) {
+  keys = saved.all().under(id).keys()
+  if keys.size >= remarks_kept { saved.remove(keys[0]) }
+  saved.insert((id, remark_id), remark)
+}
+
+pub fn clear(edit saved: Remarks, id: Str) {
+  for key in saved.all().under(id).keys() { saved.remove(key) }
 }
