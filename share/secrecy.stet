@@ -12,9 +12,14 @@ pub spec fn differ_only_on(crust: Crust, hidden: [Crystal], moved: [Crystal]) ->
   }
 }
 
-// No plates overlap, as in any sound game.
+// No plates overlap.
 pub spec fn is_flat(crust: Crust) -> Bool {
   every square: Square { crust.layers(square) <= 1 }
+}
+
+pub proof fn sound_games_are_flat(game: Game, whole: Plate, hidden: [Crystal]) {
+  require fair_play.is_sound(game, whole, hidden)
+  claim is_flat(game.crust)
 }
 
 // Two games that differ only in where the surviving crystals lie come out just the same.

@@ -1,6 +1,7 @@
 // The only code that sees everyone's crystals. Nothing here returns them.
 import server/private_rows
-import ../share/game { Crystal, crystals_each, Game, min_players, Seat, Turn }
+import ../share/game { Crystal, crystals_each, Game, min_players, play_both, Seat, Turn }
+import ../share/plate { Square }
 import ./lake { is_salamander, Lake }
 import ./salamanders
 import ./soundness
@@ -18,9 +19,8 @@ pub fn take_turn(edit db: State, id: Str, take lake: Lake, turn: Turn, now: Mome
 pub fn take_salamanders_turn(edit db: State, id: Str, take lake: Lake, seat: Seat, now: Moment) {
   require is_salamander(lake.players[seat].id)
 
-  own = hidden_crystals(db, id, lake).filter(crystal => crystal.seat == seat)
   crust = lake.game?.crust else panic("a salamander only has a turn in a game")
-  cut = salamanders.choose_cut(crust, own.map(crystal => crystal.square))
+  cut = salamanders.choose_cut(crust, hidden_by(db, id, lake.players[seat].id))
   take_turn(edit db, id, lake, Turn { seat, cut }, now)
 }
 
@@ -40,6 +40,19 @@ pub fn is_fair(db: State, id: Str, lake: Lake) -> Bool {
   }
 
   game == saved
+}
+
+// Only secrecy.stet's proofs call this, to learn what `play_both` claims of two servers' crystals.
+pub fn compare_turn(here: State, there: State, id: Str, lake: Lake, turn: Turn) {
+  game = lake.game else return
+  _ = play_both(game, turn, hidden_crystals(here, id, lake), hidden_crystals(there, id, lake))
+}
+
+fn hidden_by(db: State, id: Str, player_id: Str) -> List<Square> {
+  claim result == soundness.hoard_of(db, id, player_id)
+
+  stored = db.hoards.get((id, player_id)) else return []
+  stored.read(private_rows.read_as(player_id)) else return []
 }
 
 fn hidden_crystals(db: State, id: Str, lake: Lake) -> List<Crystal> {
@@ -74,9 +87,7 @@ fn hidden_crystals(db: State, id: Str, lake: Lake) -> List<Crystal> {
         == if other < seat { soundness.hoard_of(db, id, lake.players[other].id).size } else { 0 }
     }
 
-    stored = db.hoards.get((id, player.id)) else continue
-    hoard = stored.read(private_rows.read_as(player.id)) else continue
-    hidden += hoard.map(square => Crystal { seat, square })
+    hidden += hidden_by(db, id, player.id).map(square => Crystal { seat, square })
   }
 
   hidden

@@ -3,16 +3,19 @@
 // calls these. Add each new export of the game's to them.
 import server/backend { Tx, User }
 import server/private_rows { Private }
-import ../share/game { Hoard }
+import ../share/game { differ_only_on, Hoard, is_flat, Turn }
+import ../share/plate { Cut, Square }
 import ../share/setup { Setup }
 import ./account
 import ./crystals
 import ./home
-import ./lake { is_salamander }
+import ./lake { is_salamander, Lake }
 import ./lakes
 import ./lobby
+import ./referee
 import ./rematch
 import ./salamanders
+import ./soundness { crystals_at, hoard_of }
 import ./state { RemarkText, State }
 import ./talk
 import ./turn_clock
@@ -182,4 +185,98 @@ pub fn hiding_elsewhere(edit twins: Twins, id: Text, choices: (Hoard, Hoard)) ->
   first = answer(() => crystals.hide(edit twins.here, edit twins.tx, id, choices.0))
   second = answer(() => crystals.hide(edit twins.there, edit twins.same_tx, id, choices.1))
   proof_only(if were_alike and first is :given(_) and second is :given(_) { twins.are_alike() })
+}
+
+// ## Cuts
+
+// Each crystal that's in different places on the two is still afloat in both of those places.
+spec fn Twins.sank_nothing_moved(self, id: Str, was: Lake) -> Bool {
+  earlier = was.game else return true
+  lake = @here.lakes.row(id) else return true
+  game = lake.game else return true
+  is_flat(earlier.crust)
+    and differ_only_on(game.crust, crystals_at(@here, id, lake), crystals_at(@there, id, lake))
+}
+
+// A cut's answer or refusal never differs, and nothing else does until such a crystal sinks.
+pub fn cutting(edit twins: Twins, id: Text, cuts_seen: Int, chosen: Cut) -> ProofOnly<Bool>
+    fails nothing {
+  claim result
+
+  before = copy twins
+  spec were_alike = twins.are_alike()
+  first = answer(() => turns.cut(edit twins.here, edit twins.tx, id, cuts_seen, chosen))
+  second = answer(() => turns.cut(edit twins.there, edit twins.same_tx, id, cuts_seen, chosen))
+  found = before.here.lakes.get(id)
+  if first is :given(_) and found is some(lake) and lake.seat_of(before.tx.user_id) is some(seat) {
+    expected = before.after_turn(id, lake, Turn { seat, cut: chosen })
+    prove if were_alike { identical(expected, twins) }
+  }
+
+  proof_only(
+    if were_alike {
+      identical(first, second)
+        and (twins.are_alike() or (found is some(was) and not twins.sank_nothing_moved(id, was)))
+    }
+  )
+}
+
+// The same goes for the clock's cuts. A salamander's hints at its own crystals, as anyone's does,
+// so if it's a salamander's turn, those have to be `own` on both servers.
+pub fn clock_cutting(edit twins: Twins, id: Text, own: List<Square>) -> ProofOnly<Bool>
+    fails nothing {
+  claim result
+
+  before = copy twins
+  turn_clock.cut_when_due(edit twins.here, edit twins.tx, id)
+  turn_clock.cut_when_due(edit twins.there, edit twins.same_tx, id)
+  found = before.here.lakes.get(id)
+  if found is some(lake)
+      and lake.is_due(before.tx.now)
+      and lake.game is some(game)
+      and game.cutter() is some(seat)
+      and twins.here.lakes.get(id) is some(saved) {
+    cutter_id = lake.players[seat].id
+    is_missed = not is_salamander(cutter_id)
+    spec were_alike = before.are_alike() and (is_missed or before.have_hoard(id, cutter_id, own))
+    cut = if is_missed {
+      turn_clock.even_cut(game.crust)
+    } else {
+      salamanders.choose_cut(game.crust, own)
+    }
+
+    expected = before.after_turn(
+      id,
+      Lake { ..copy lake, players: saved.players },
+      Turn { seat, cut, is_missed },
+    )
+    prove if were_alike and is_missed { identical(expected, twins) }
+    prove if were_alike and not is_missed { identical(expected, twins) }
+    return proof_only(if were_alike and twins.sank_nothing_moved(id, lake) { twins.are_alike() })
+  }
+
+  proof_only(if before.are_alike() { twins.are_alike() })
+}
+
+spec fn Twins.have_hoard(self, id: Str, player_id: Str, squares: [Square]) -> Bool {
+  hoard_of(@here, id, player_id) == squares and hoard_of(@there, id, player_id) == squares
+}
+
+// A lemma for those two, which both come down to this.
+fn Twins.after_turn(take self, id: Str, lake: Lake, turn: Turn) -> Twins {
+  claim if (old self).are_alike() and result.sank_nothing_moved(id, lake) { result.are_alike() }
+
+  spec hidden = crystals_at(@here, id, lake)
+  spec moved = crystals_at(@there, id, lake)
+  referee.compare_turn(@here, @there, id, lake, turn)
+  referee.take_turn(edit @here, id, copy lake, turn, @tx.now)
+  referee.take_turn(edit @there, id, copy lake, turn, @same_tx.now)
+  prove @here.lakes.row(id) is some(saved)
+    and crystals_at(@here, id, saved) == hidden
+    and crystals_at(@there, id, saved) == moved
+  prove if @sank_nothing_moved(id, lake) {
+    identical(@here.lakes.row(id)?.game, @there.lakes.row(id)?.game)
+  }
+
+  self
 }

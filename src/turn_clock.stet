@@ -43,7 +43,7 @@ fn missed_last_turn(game: Game, seat: Seat) -> Bool {
 }
 
 // Halves the biggest plate as evenly as it can. This knows of no crystals, so it hints at none.
-fn even_cut(crust: Crust) -> Cut {
+pub fn even_cut(crust: Crust) -> Cut {
   cuts = crust.biggest()?.cuts() else []
   best = cuts.min_by(cut => {
     (first, second) = cut.pieces()
