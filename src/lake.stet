@@ -21,15 +21,32 @@ pub data Lake {
 } where players.size <= max_players
 
 pub fn Lake.seat_of(self, player_id: Str) -> Seat? {
+  claim (result is none) == every player in @players { player.id != player_id }
+  claim if result is some(seat) { @players.get(seat)?.id == player_id }
+
   @players.find_where(player => player.id == player_id)
 }
 
 pub fn Lake.has_player(self, player_id: Str) -> Bool {
+  // The rules and the mutations both call this, so a slip here would agree with itself.
+  claim result == (@seat_of(player_id) is not none)
+
   @players.any(player => player.id == player_id)
 }
 
 // The player whose turn it is.
-pub fn Lake.cutter(self) -> Player? { @players.get(try (try @game).cutter()) }
+pub fn Lake.cutter(self) -> Player? {
+  claim result
+    == if @game is some(game)
+        and game.order.size >= 2
+        and game.order.get(game.turns.size) is some(seat) {
+          @players.get(seat)
+        } else {
+          none
+        }
+
+  @players.get(try (try @game).cutter())
+}
 
 // When the server will cut for the player whose turn it is.
 pub fn Lake.deadline(self) -> Moment? {

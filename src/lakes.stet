@@ -5,6 +5,7 @@ import ../share/plate { Square }
 import ../share/setup { Setup }
 import ./access
 import ./lake { is_salamander }
+import ./soundness
 import ./state { State }
 
 pub data ShownPlayer {
@@ -29,6 +30,19 @@ pub data ShownLake {
 }
 
 export query show(user: User, db: State, id: Text) -> ShownLake {
+  // Whoever has the link gets the saved game, with each player in their seat, and their own
+  // crystals.
+  claim succeeds == (db.lakes.row(id) is not none)
+  claim if succeeds and db.lakes.row(id) is some(saved) {
+    result.game == saved.game
+      and result.players.size == saved.players.size
+      and (every seat, shown in result.players {
+        shown.seat == seat and shown.name == saved.players[seat].name
+      })
+      and result.own_seat == saved.seat_of(user.id)
+      and result.own_crystals == soundness.hoard_of(db, id, user.id)
+  }
+
   lake = access.linked_lake(db, id)
   players = List.filled_by(lake.players.size, seat => {
     player = lake.players[seat]

@@ -17,6 +17,11 @@ export mutation open(edit db: State, edit tx: Tx, setup: Setup) -> Text {
 }
 
 export mutation join(edit db: State, edit tx: Tx, id: Text) {
+  claim succeeds
+    == ((old db).lakes.row(id) is some(was)
+      and (was.has_player(tx.user_id) or (was.game is none and was.players.size < 6)))
+  claim if succeeds { db.lakes.row(id)?.has_player(tx.user_id) == true }
+
   var lake = access.linked_lake(db, id)
   if lake.has_player(tx.user_id) { return }
   add_player(edit lake, person(db, tx.user_id))

@@ -8,6 +8,14 @@ import ./referee
 import ./state { State }
 
 export mutation start(edit db: State, edit tx: Tx, id: Text) {
+  claim succeeds
+    == ((old db).lakes.row(id) is some(was)
+      and was.host_id == tx.user_id
+      and was.game is none
+      and was.players.size >= 2
+      and every player in was.players { (old db).hoards.row((id, player.id)) is not none })
+  claim if succeeds { db.lakes.row(id)?.game is not none }
+
   var lake = access.hosted_lake(db, tx.user_id, id)
   access.check_gathering(lake)
   if lake.players.size < min_players { fail calls.invalid("A game needs at least two players.") }
@@ -24,6 +32,19 @@ export mutation start(edit db: State, edit tx: Tx, id: Text) {
 // and a second device mustn't spend the later one on a cut that was meant for the earlier.
 // allow(mass-assignment): the player chooses all of a cut, and its plate is checked.
 export mutation cut(edit db: State, edit tx: Tx, id: Text, cuts_seen: Int, chosen: Cut) {
+  // A fair cut is accepted, and it's saved just as the player chose it.
+  claim if (old db).lakes.row(id) is some(was)
+      and was.game is some(earlier)
+      and was.seat_of(tx.user_id) is some(seat) {
+    made = Turn { seat, cut: chosen, is_missed: false }
+    succeeds == (earlier.foul(made) is none and cuts_seen == earlier.all_turns().size)
+      and if succeeds {
+        db.lakes.row(id)?.game?.all_turns() == earlier.all_turns() + [made]
+      }
+  } else {
+    fails
+  }
+
   lake = access.linked_lake(db, id)
   turn = Turn { seat: access.own_seat(lake, tx.user_id), cut: chosen }
   game = lake.game else fail calls.invalid("The game hasn't started yet.")
