@@ -18,6 +18,22 @@ pub fn players_seat_themselves(was: Lake?, now: Lake?, user_id: Str) -> Bool {
   )
 }
 
+// A second seat would give its player two cuts in each round.
+pub fn nobody_sits_twice(was: Lake?, now: Lake?) -> Bool {
+  has_distinct_players(now) or not has_distinct_players(was)
+}
+
+fn has_distinct_players(lake: Lake?) -> Bool {
+  claim result == if lake is some(found) { found.players.all_distinct(player => player.id) }
+
+  players = lake?.players else return true
+  for seat, player in players {
+    if players[..seat].any(earlier => earlier.id == player.id) { return false }
+  }
+
+  true
+}
+
 pub fn only_host_unseats(was: Lake?, now: Lake?, user_id: Str) -> Bool {
   (some(earlier), some(lake)) = (was, now) else return true
   earlier.host_id == user_id

@@ -88,6 +88,10 @@ pub State is saved_state.Stored {
     kept_seating = tx.keeps_rule("nobody is given a seat by someone else", seating)
     proved require kept_seating
 
+    sitting = lakes.all_changes(before.lakes, (_, was, now) => rules.nobody_sits_twice(was, now))
+    kept_sitting = tx.keeps_rule("nobody takes a second seat", sitting)
+    proved require kept_sitting
+
     unseating = lakes.all_changes(
       before.lakes,
       (_, was, now) => rules.only_host_unseats(was, now, tx.user_id),
@@ -108,6 +112,13 @@ pub State is saved_state.Stored {
     unmoved = hoards.all_changes(before.hoards, ((id, _), _, _) => lakes.get(id)?.game is none)
     kept_unmoved = tx.keeps_rule("no crystal moves once the game has started", unmoved)
     proved require kept_unmoved
+
+    removing = hoards.all_changes(before.hoards, ((id, player_id), _, now) => {
+      now is not none or lakes.get(id)?.has_player(player_id) != true
+    })
+
+    kept_removing = tx.keeps_rule("crystals are taken away only with their seat", removing)
+    proved require kept_removing
 
     // Only a test skips a proof, which package.stet sees to.
     if not tx.skips_proof {

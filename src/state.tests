@@ -92,6 +92,11 @@ test "nobody is given a seat by someone else" {
     == "nobody is given a seat by someone else"
 }
 
+test "nobody takes a second seat" {
+  expect broken_at_lake("bo", gathering(), lake => lake.players.push(player("bo")))
+    == "nobody takes a second seat"
+}
+
 test "only the host removes another player" {
   expect broken_at_lake(each("ann", "bo"), gathering(), lake => lake.players.truncate(1)) is none
   expect broken_at_lake("cy", gathering(), lake => lake.players.truncate(1))
@@ -107,6 +112,11 @@ test "a player hides only their own crystals" {
 test "no crystal moves once the game has started" {
   expect broken_by("bo", playing(), db => hide(edit db, "bo", "A1 B1 C1"))
     == "no crystal moves once the game has started"
+}
+
+test "crystals are taken away only with their seat" {
+  expect broken_by(each("ann", "cy"), ready(), db => db.hoards.remove(("etna", "bo")))
+    == "crystals are taken away only with their seat"
 }
 
 test "only the host starts a game" {
