@@ -1,11 +1,44 @@
 import test_tabs { css }
 import server/scenarios { kill, start, wait }
+import ../share/game { game_after }
 import ../share/plate { cut_at, plate_at }
+import ../share/setup { Pace, Setup }
 import ./account { joined }
+import ./lake { Lake, Player }
 import ./main { play }
-import ./scenes { cut_along, game_seen_by, game_with, lake_with, make_cuts, refusal, seen_by }
+import ./scenes { cut_along, etna, game_seen_by, game_with, lake_with, make_cuts, refusal, seen_by }
 
 expect even_cut(Crust { plates: [plate_at("A1:B1"), plate_at("A2:E3")] }) == cut_at("A2:E3 2")
+
+// How long the lake waits for its second player after these cuts.
+fn time_allowed(pace: Pace, player: Player, cuts: [Str]) -> Duration? {
+  lake = Lake {
+    setup: Setup { ..etna, pace },
+    host_id: "ann",
+    players: [Player { id: "ann", name: "Ann" }, player],
+    game: game_after(["A1 A2 A3", "A1 A2 A3"], cuts),
+    turn_began: Moment.epoch() + 1h,
+  }
+
+  lake.deadline().map(deadline => deadline - lake.turn_began)
+}
+
+test "a player gets the time that the host chose, and a finished game has no deadline" {
+  bo = Player { id: "bo", name: "Bo" }
+  expect Pace.all.map(pace => pace.label) == ["30 seconds", "2 minutes", "1 day"]
+  expect Pace.all.filter_map(pace => time_allowed(pace, bo, ["A1:D4 A"])) == [30s, 120s, 24h]
+  expect time_allowed(:quick, bo, ["A1:D4 C", "D1:D4 1"]) is none
+}
+
+test "a salamander or an absent player is given two seconds, or four after a sinking" {
+  player = each(Player { id: "bo", name: "Bo", is_away: true }, Player { id: "Tuff", name: "Tuff" })
+  expect time_allowed(:slow, player, ["A1:D4 A"]) == 2s
+  expect time_allowed(:slow, player, ["A1:D4 A", "B1:D4 1"]) == 4s
+}
+
+test "a person who has a salamander's name is still waited for" {
+  expect time_allowed(:quick, Player { id: "bo", name: "Ember" }, ["A1:D4 A"]) == 30s
+}
 
 test "when a player's time runs out, and not before, the lake cuts for them"
     with scenarios, test_tabs {
@@ -33,6 +66,42 @@ test "someone who misses two turns in a row isn't waited for again" with scenari
     expect not seen_by(ann, id).players[1].is_away
     wait(121s)
     expect seen_by(ann, id).players.map(player => player.is_away) == [false, true]
+  })
+}
+
+test "missed turns don't make a player away if they cut in between, or a rival missed one"
+    with scenarios {
+  play(() => {
+    (ann, bo) = (joined("ann"), joined("bo"))
+    id = game_with([ann, bo], ["A1 A4 D4", "A1 D1 D4"])
+    wait(242s)  // Ann misses a turn, and then Bo does.
+    make_cuts([ann, bo], id, ["B1:B4 1", "A1:A4 2"])
+    wait(121s)
+    expect game_seen_by(ann, id).all_turns().filter(turn => turn.is_missed).map(turn => turn.seat)
+      == [0, 1, 0]
+    expect seen_by(ann, id).players.all(player => not player.is_away)
+  })
+}
+
+test "a cut that races the clock takes the turn or is refused, and never spends the next"
+    with scenarios {
+  play(() => {
+    (ann, bo) = (joined("ann"), joined("bo"))
+    id = game_with([ann, bo], ["A1 A4 D4", "A1 D1 D4"])
+    make_cuts([ann, bo], id, ["A1:D4 A"])  // Bo now has two turns in a row.
+    deadline = seen_by(bo, id).deadline else never
+    lead = each(1s, 1ms, 0s, -1ms, -1s)
+    wait(deadline - Clock.now() - lead)
+    told = refusal(bo, cut_along(id, 1, "A1:A4 1"))
+    wait(5s)
+
+    [_, turn] = game_seen_by(ann, id).all_turns() else panic("there should be just two cuts")
+    if lead == 1s or lead == -1s { expect turn.is_missed == (lead == -1s) }
+    if turn.is_missed {
+      expect turn.cut == cut_at("B1:D4 2") and told == "Your time ran out, so the lake cut for you."
+    } else {
+      expect turn.cut == cut_at("A1:A4 1") and told == "It wasn't refused."
+    }
   })
 }
 
