@@ -105,8 +105,7 @@ test "random games go as the plain model says" (seed: u32, columns: u8, rows: u8
   var rng = random.new(seed)
   whole = Plate { left: 0, top: 0, right: 4 + Int(columns) % 5, bottom: 4 + Int(rows) % 5 }
   var game = Game(whole, 2 + Int(players) % 5), hidden = List<Crystal>()
-  var order = copy game.order
-  for seat in order {
+  for seat in game.order {
     for place in rng.sample(whole.squares(), 3) { hidden.push(Crystal { seat, square: place }) }
   }
 
@@ -115,6 +114,12 @@ test "random games go as the plain model says" (seed: u32, columns: u8, rows: u8
     game.play(Turn { seat, cut }, hidden)
   }
 
+  expect_as_modeled(game, whole, hidden)
+}
+
+// Plays a finished game's cuts on the model, and compares each round and the outcome.
+pub fn expect_as_modeled(game: Game, whole: Plate, take hidden: List<Crystal>) {
+  var order = List.filled_by(hidden.size / 3, seat => Seat(seat)), last_in = copy order
   var model = Model { width: whole.width(), labels: List.filled(whole.area(), some(0)) }
   for round in game.rounds {
     expect order.size >= 2 and round.turns.map(turn => turn.seat) == order[..round.turns.size]
@@ -124,11 +129,14 @@ test "random games go as the plain model says" (seed: u32, columns: u8, rows: u8
     model.sink()
     expect round.exposed == hidden.filter(crystal => model.label(crystal.square) is none)
     hidden.retain(crystal => model.label(crystal.square) is not none)
+    last_in = order.sorted()
     first = order.remove(0)
     order.push(first)
     order.retain(seat => hidden.any(crystal => crystal.seat == seat))
   }
 
   expect order.size <= 1 and game.order == order
+  expect game.outcome()
+    == some(if order is [winner] { Outcome.won(winner) } else { :drawn(last_in) })
   expect whole.squares().all(place => game.crust.carries(place) == (model.label(place) is not none))
 }

@@ -1,13 +1,17 @@
+import random
 import tasks
-import server/scenarios { anonymous, kill }
+import server/scenarios { anonymous, kill, wait }
 import server/two_worlds
-import ../share/game { crystals_at }
+import ../share/game { Crystal, crystals_at, expect_as_modeled }
+import ../share/plate { squares }
+import ../share/setup { Setup }
 import ./account { joined, signed_in }
+import ./crystals
 import ./lobby
 import ./main { play }
 import ./people { invited }
 import ./scenes {
-  cut_along, game_seen_by, game_with, hide_at, lake_with, make_cuts, make_every_call, refusal,
+  cut_along, etna, game_seen_by, game_with, hide_at, lake_with, make_cuts, make_every_call, refusal,
   seen_by,
 }
 import ./turns
@@ -61,6 +65,69 @@ test "a game is played to its end, through mistakes and a restart" with scenario
     make_cuts([ann, bo], id, ["B1:D1 B", "C1:D1 C"])
     expect game_seen_by(cy, id).outcome() == some(:won(1))
     expect refusal(bo, cut_along(id, 4, "A1:A4 1")) == "The game is over."
+  })
+}
+
+// The first guest hides crystals and leaves, so that the seats shift. Everyone also has crystals at
+// another lake, which mustn't get into this game.
+test "random games on the server go as the plain model says" (seed: u32) with scenarios {
+  set_time_limit(5m)
+  play(() => {
+    var rng = random.new(seed)
+    people = ["ann", "bo", "cy", "di"][..rng.between(2, 4)].map(name => joined(name))
+    _ = game_with(people, people.map(_ => "A1 A2 A3"))
+
+    setup = Setup { ..etna, width: rng.between(4, 5), height: rng.between(4, 5), pace: :quick }
+    (id, leaver) = (people[0].send(Server.lobby.open(setup)), joined("ed"))
+    leaver.send(Server.lobby.join(id))
+    leaver.send(hide_at(id, "B1 C1 D1"))
+    var hidden = List<Crystal>()
+    for seat, person in people {
+      chosen = rng.sample(setup.whole().squares(), 3)
+      hidden += chosen.map(square => Crystal { seat, square })
+      person.send(Server.lobby.join(id))
+      person.send(Server.crystals.hide(id, chosen))
+    }
+
+    leaver.send(Server.lobby.leave(id))
+    people[0].send(Server.turns.start(id))
+    var game = game_seen_by(leaver, id)
+    while game.cutter() is some(seat) {
+      cuts_seen = game.all_turns().size
+      if rng.below(5) == 0 {
+        wait(31s)
+      } else {
+        people[seat].send(Server.turns.cut(id, cuts_seen, rng.choice(game.crust.cuts()) else never))
+      }
+
+      game = game_seen_by(leaver, id)
+      expect game.all_turns().size > cuts_seen
+    }
+
+    expect_as_modeled(game, setup.whole(), hidden)
+  })
+}
+
+test "crystals that are moved as the game starts are either played with or refused" with scenarios {
+  play(() => {
+    (ann, bo) = (joined("ann"), joined("bo"))
+    id = lake_with([ann, bo])
+    ann.send(hide_at(id, "A1 A2 A3"))
+    bo.send(hide_at(id, "B2 C2 D2"))
+    replies = simulate(only: [], () => tasks.map_index(2, i => {
+      if i == 0 {
+        bo.post_call(hide_at(id, "B3 C3 D3"))
+      } else {
+        ann.post_call(Server.turns.start(id))
+      }
+    }))
+
+    has_moved = replies[0].status() == 200
+    expect replies[1].status() == 200
+    expect has_moved or replies[0].contains("The game has already started.")
+    make_cuts([ann, bo], id, ["A1:D4 A", "B1:D4 1"])
+    expect game_seen_by(ann, id).exposed().map(crystal => crystal.square)
+      == squares(if has_moved { "B3 C3 D3" } else { "B2 C2 D2" })
   })
 }
 
