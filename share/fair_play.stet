@@ -145,8 +145,6 @@ pub proof fn starts_sound(game: Game, whole: Plate, player_count: Int, hidden: [
   require is_opening(game, whole, player_count) and not is_single(whole)
   require is_set_up(whole, player_count, hidden)
   claim is_sound(game, whole, hidden)
-
-  prove was_in(game, hidden, 0) and was_in(game, hidden, 1)
 }
 
 pub spec fn is_fair_turn(before: Game, turn: Turn, after: Game, hidden: [Crystal]) -> Bool {
@@ -179,9 +177,6 @@ pub proof fn last_afloat_wins(game: Game, whole: Plate, hidden: [Crystal], winne
   claim (game.outcome() == some(:won(winner)))
     == every seat: Seat { is_afloat(game, hidden, seat) == (seat == winner) }
 
-  prove is_afloat(game, hidden, winner) == game.order.has(winner)
-
-  if game.order.size >= 1 { prove is_afloat(game, hidden, game.order[0]) }
   if game.order.size >= 2 {
     prove is_afloat(game, hidden, game.order[1]) and game.order[0] != game.order[1]
   }

@@ -98,6 +98,7 @@ proof fn same_round(before: Game, real: Game, other: Game, hidden: [Crystal], mo
   require real.crust == other.crust and real.rounds.last()?.sunk == other.rounds.last()?.sunk
   claim real == other
 
+  // The crystals decide only who stays in, and what's exposed.
   same_afloat(real, hidden, moved)
   if real.rounds.last() is some(round) { same_exposed(real.crust, round.sunk, hidden, moved) }
   filter_same(

@@ -90,8 +90,6 @@ pub proof fn changes_keep_it_sound(before: State, after: State, id: Text) {
   require keeps_hoards(before, after) and moves_fairly(before, after, id)
   claim is_sound_at(after, id)
 
-  prove has_sound_hoards(after, id)
-
   if after.lakes.row(id) is some(lake)
       and lake.game is some(game)
       and before.lakes.row(id) is some(was) {
