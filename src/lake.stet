@@ -61,5 +61,16 @@ pub fn Lake.is_due(self, now: Moment) -> Bool {
   // Nobody who is at the lake loses any of their time.
   claim if result and @cutter()?.is_waited_for() == true { now >= @turn_began + @setup.pace.limit }
 
+  // Nor can anyone hold up a game. Those who aren't waited for get a few seconds at most.
+  claim if @cutter() is some(player) {
+    if player.is_away or salamander_names.has(player.id) {
+      result or now < @turn_began + 4s
+    } else {
+      result == (now >= @turn_began + @setup.pace.limit)
+    }
+  } else {
+    not result
+  }
+
   @deadline() is some(deadline) and now >= deadline
 }

@@ -7,6 +7,7 @@ import ./account { joined }
 import ./lake { Lake }
 import ./main { play }
 import ./referee
+import ./rematch
 import ./scenes { etna, game_seen_by, hide_at, lake_with, refusal }
 import ./turn_clock
 import ./turns
@@ -41,6 +42,27 @@ test "only the host adds a salamander, which is ready at once" with scenarios, t
     tab.click("Remove Ember")
     expect tab.texts(css(".player-name")) == ["ann (you)", "bo", "Scoria (salamander)"]
     expect tab.texts(css(".players .badge")) == ["Choosing", "Choosing", "Ready"]
+  })
+}
+
+// All else is the same in these games, so they'd come out alike if a host could learn where a
+// salamander always hides.
+test "a salamander hides in new places at each lake, and in each rematch" with scenarios {
+  play(() => {
+    ann = joined("ann")
+    var ids = List.filled_by(4, _ => lake_with([ann]))
+    for id in ids { ann.send(Server.salamanders.add(id)) }
+    for _ in 0..2 {
+      for id in ids {
+        ann.send(hide_at(id, "A4 C4 D4"))
+        ann.send(Server.turns.start(id))
+      }
+
+      wait(10m)
+      games = ids.map(id => game_seen_by(ann, id))
+      expect games.any(game => game != games[0])
+      ids = ids.map(id => ann.send(Server.rematch.play_again(id)))
+    }
   })
 }
 
