@@ -17,7 +17,7 @@ The brief is silent on these. Each has the answer that the game gives today.
 ### Who may see and do what
 - A visitor who hasn't signed in sees no lake.
 - A lake's link is its invitation. Anyone who is signed in and has the link may watch, and may take a free seat before the game starts. Nobody is shown a list of other people's lakes.
-- Nobody is given a seat by someone else. The host may add salamanders, which are computer players.
+- Nobody is given a seat by someone else, or has two at one lake. The host may add salamanders, which are computer players.
 - Only the host starts the game, removes another player or closes the lake.
 - A player hides only their own crystals, and cuts only on their own turn.
 - The lake cuts for a player only when their time is up or they are away, and no player can mark another as away.
@@ -27,6 +27,7 @@ The brief is silent on these. Each has the answer that the game gives today.
 ### Crystals
 - Nobody but its owner learns where a crystal is until it sinks.
 - Each player has three crystals, on three different squares of the lake.
+- A player's crystals are taken away only if they lose their seat, or the lake is closed.
 - Rivals may share a square, and nothing tells them so until it sinks.
 - Once the game has started, no crystal moves, nobody joins or leaves, and the lake can't be closed.
 
@@ -37,7 +38,7 @@ The brief is silent on these. Each has the answer that the game gives today.
 - Exactly one plate sinks each round. It's the one with the greatest area, and a tie goes to the plate whose top left corner comes first in reading order.
 - A plate that sinks exposes every crystal that it carried, and no other.
 - The last player with a crystal afloat wins.
-- A cut is never taken back.
+- A cut is never taken back, and a finished round never changes.
 
 ## Other rules
 - A lake is 4 to 12 squares each way, and has a name of up to 40 characters.

@@ -13,28 +13,50 @@ Anyone can make an account, with a code that's mailed to them. The built server 
 
 ## What's proved, and what's tested
 
-**Proved of the rules of play,** in share/:
-- A cut makes two plates of one, and no crust is made or lost. It's a foul unless it's that player's turn and the plate is afloat.
-- Nothing sinks while someone still has a cut to make. Then exactly one plate sinks for each round. It's the biggest, and a tie goes by reading order.
-- A sinking exposes every crystal on that plate and no other, and a player stays in exactly as long as they have one afloat.
+**Proved of every turn,** in the words of share/fair_play.stet:
+- A cut makes two plates of one along the chosen line, and no crust is made or lost. It's a foul unless it's that player's turn and the plate is afloat.
+- Each player with a crystal afloat cuts once in a round, and whoever began one round ends the next. Nothing sinks until they all have, or until only single squares are left.
+- Exactly one plate sinks in each round. It's the biggest then afloat, a tie goes by reading order, and it's the one that the round records.
+- A sinking exposes every crystal on that plate and no other. Earlier cuts and rounds stay as they were.
+- A player wins exactly when they alone have a crystal afloat. If nobody has one, it's a draw between just those who lost a crystal on the last plate, and there are at least two of them.
+- While two players are afloat, it's someone's turn, and there's something to cut.
 
-Telling which squares a plate covers, fetching the right crystals for those rules, choosing who cuts first, and naming the winner or a draw are only tested. Random games are compared with a plain model.
-
-**Proved of every change that the server makes,** in `State.rules`:
+**Proved of every change that the server makes,** in `State.rules` and src/soundness.stet:
 - Only the host starts a game, closes a lake or removes another player.
-- People take seats, hide crystals and talk only for themselves. A host also seats the computer's players.
-- Once a game has started, its lake, its players and their crystals are fixed.
+- People take seats, hide crystals and talk only for themselves, and nobody takes a second seat. A host also seats the computer's players.
+- A player's crystals lie on the lake, and are taken away only with their seat.
+- A game starts on a whole lake, with two to six players who have all hidden their crystals, and who cut in the order of their seats. From then on its lake, its players and their crystals are fixed.
+- It changes only by one such turn at a time, played against the three crystals that each seat's own player hid at that lake. No cut is taken back.
 - A game moves on only by the player whose turn it is, or by the clock once that turn's deadline has passed. Nobody resets that clock, and no player marks another as away.
 
-**Checked on every change, but not proved:** no cut is taken back, and a saved game is just what its cuts lead to when they're played again from the start.
+So the first list is true of every game on a server that started empty. The proofs don't cover rows that another release saved, and a start doesn't test those.
 
-**Secrecy.** It's proved that the query for a lake answers the same wherever other players' hidden crystals are, and the compiler lets only four functions, listed in src/main.stet, look at them. That no other call gives them away, before or after a game, is tested. So is that a computer player goes only by its own.
+**Proved of single calls:** joining, hiding, starting and cutting are refused just when the rules say so. Crystals and cuts are saved as they were chosen, and the query for a lake gives its saved game.
 
-**Only tested:** everything on the page, how long each deadline is, the cuts that the clock and the computer choose, rematches, records, and that fair calls are accepted. The tests include races, stale screens, lost replies, crashes and the largest game.
+**Proved of secrecy,** in src/secrecy.stet. Take two servers that differ only in where other players' crystals are.
+- The queries for a lake, its table talk and a player's games answer the same on both.
+- Each of the game's mutations gives the same answer or refusal on both, and afterward they still differ in nothing else. For a cut, that last part holds as long as the crystals that differ are still afloat on both.
+- The clock's cuts depend on no crystals, and a computer player's depend only on its own.
+
+Those proofs cover the calls that are listed in that file, and say nothing of how long a reply takes. That the account routes give nothing away, or any route that's added later, is only tested. The compiler also lets only four functions, listed in src/main.stet, look at hidden crystals.
+
+**Checked on every change, but not proved:** that replaying a saved game's cuts from the start gives that very game, and that only staff set someone else's name.
+
+**Only tested:**
+- Everything on the page, including its words for a win, its forecasts and its count of crystals left.
+- Signing in, so every proof takes it on trust who the caller is.
+- That the host has the first seat, and that the others are in the order that they sat down.
+- How long each pace is, that the clock does cut when a turn is due, and when it marks a player as away.
+- Which cuts the clock and the computer choose, and that the computer hides its crystals at random.
+- Rematches, records, how much talk is kept, and that the other fair calls are accepted.
+- That no call panics. The proofs are about calls that return, and one that panics saves nothing.
+
+Random games are compared with a plain model, both by themselves and through the server. The tests also include races, stale screens, lost replies, crashes and the largest game.
 
 ## Finding your way
 - share/ has the rules of play, which both sides use. Start with game.stet.
 - src/ is the server. state.stet and rules.stet have what's saved and how it may change, access.stet says who may do what, and referee.stet plays each turn against the hidden crystals.
+- share/fair_play.stet, src/soundness.stet and the two files called secrecy.stet are only for proofs.
 - site/src/ is the page, whose main screen is lake_screen.stet.
 
 The page uses Stet's look, icons, dialog, toasts and data_table. It leaves out relative_time, since a turn's countdown needs seconds; tabs, so that table talk is never out of sight; and zoomable, since choosing a cut means comparing all the plates at once.
