@@ -182,6 +182,21 @@ test "players are warned when the cuts are about to run out, and told afterward"
   })
 }
 
+test "the forecast counts a player's crystals when one plate is all that can be cut"
+    with scenarios, test_tabs {
+  play(() => {
+    (ann, bo) = (joined("ann"), joined("bo"))
+    id = game_with([ann, bo], ["A1 A2 A3", "A1 C1 D4"])
+    tab = ann.open_tab("/lakes/{id}")
+    expect forecast(tab) == "As things stand, A1–D4 sinks, with every crystal that you have left."
+
+    make_cuts([ann, bo], id, ["A1:D4 A", "B1:D4 1", "B1:D1 B"])
+    wait(1s)
+    tab.type("Where to cut", "C1–D1 between C and D")
+    expect forecast(tab).contains("A1–A4 sinks, with every crystal that you have left")
+  })
+}
+
 test "a hidden tab's title says when it's that player's cut" with scenarios, test_tabs {
   play(() => {
     (ann, bo) = (joined("ann"), joined("bo"))
