@@ -101,7 +101,10 @@ fn Model.sink(edit self) {
   @labels = @labels.map(label => if label == biggest { none } else { label })
 }
 
-test "random games go as the plain model says" (seed: u32, columns: u8, rows: u8, players: u8) {
+// `stages` has the game as it opened, and after each cut.
+pub data RandomGame { whole: Plate, hidden: List<Crystal>, stages: List<Game> }
+
+pub fn random_game(seed: u32, columns: u8, rows: u8, players: u8) -> RandomGame {
   var rng = random.new(seed)
   whole = Plate { left: 0, top: 0, right: 4 + Int(columns) % 5, bottom: 4 + Int(rows) % 5 }
   var game = Game(whole, 2 + Int(players) % 5), hidden = List<Crystal>()
@@ -109,12 +112,19 @@ test "random games go as the plain model says" (seed: u32, columns: u8, rows: u8
     for place in rng.sample(whole.squares(), 3) { hidden.push(Crystal { seat, square: place }) }
   }
 
+  var stages: List<Game> = [game]
   while game.cutter() is some(seat) {
     cut = rng.choice(game.crust.cuts()) else panic("a player has a turn, but nothing to cut")
     game.play(Turn { seat, cut }, hidden)
+    stages.push(game)
   }
 
-  expect_as_modeled(game, whole, hidden)
+  RandomGame { whole, hidden, stages }
+}
+
+test "random games go as the plain model says" (seed: u32, columns: u8, rows: u8, players: u8) {
+  RandomGame { whole, hidden, stages } = random_game(seed, columns, rows, players)
+  expect_as_modeled(stages.last() else never, whole, hidden)
 }
 
 // Plays a finished game's cuts on the model, and compares each round and the outcome.
