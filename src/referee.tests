@@ -173,7 +173,9 @@ test "players are warned when the cuts are about to run out, and told afterward"
     make_cuts([ann, bo], id, ["A1:D4 1", "A1:D1 A", "B1:D1 B"])
     tab = ann.open_tab("/lakes/{id}")
     tab.type("Where to cut", "C1–D1 between C and D")
-    expect forecast(tab).contains("A1 sinks, and then single squares in reading order")
+    expect forecast(tab).contains(
+      "A1 sinks on a tie, with none of your crystals, and then single squares in reading order"
+    )
     tab.click("Crack it")
     expect headline(tab) == [
       "bo wins",

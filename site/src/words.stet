@@ -1,6 +1,7 @@
 // The sentences in which the page tells of a game.
 import ../../share/crust { Crust }
 import ../../share/game { Game, min_players, Round, Seat, Turn }
+import ../../share/plate { Plate }
 import ../../src/lakes { ShownLake }
 
 pub fn listed(items: [Text]) -> Text {
@@ -60,18 +61,20 @@ pub fn of_sinking(lake: ShownLake, round: Round) -> Text {
 // Which plate sinks if the round ends with this crust, and what that costs the reader.
 pub fn forecast(lake: ShownLake, crust: Crust) -> Text {
   doomed = crust.biggest() else panic("a game ends before its crust runs out")
-  if crust.plates.all(plate => plate == doomed or plate.area() == 1) {
-    return "{doomed.name()} sinks, and then single squares in reading order until the game is decided"
-  }
+  others = crust.plates.filter(plate => plate != doomed)
+  tie = if others.any(plate => plate.area() == doomed.area()) { " on a tie" } else { "" }
+  sinks: Text = "{doomed.name()} sinks{tie}{cost(lake, crust, doomed)}"
+  if others.is_empty() or others.any(plate => plate.area() > 1) { return sinks }
+  "{sinks}, and then single squares in reading order until the game is decided"
+}
 
-  is_tied = crust.plates.count(plate => plate.area() == doomed.area()) > 1
-  sinks: Text = "{doomed.name()} sinks{if is_tied { " on a tie" } else { "" }}"
+fn cost(lake: ShownLake, crust: Crust, doomed: Plate) -> Text {
   afloat = lake.own_crystals.filter(square => crust.carries(square))
-  if afloat.is_empty() { return sinks }
+  if afloat.is_empty() { return "" }
 
   match afloat.count(square => doomed.carries(square)) {
-    0 => "{sinks}, with none of your crystals"
-    count if count == afloat.size => "{sinks}, with every crystal that you have left"
-    count => "{sinks}, with {count} of your crystals"
+    0 => ", with none of your crystals"
+    count if count == afloat.size => ", with every crystal that you have left"
+    count => ", with {count} of your crystals"
   }
 }
