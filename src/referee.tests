@@ -3,7 +3,7 @@ import test_tabs { BrowserTab, css }
 import server/scenarios { wait }
 import ./account { joined }
 import ./main { play }
-import ./scenes { game_seen_by, game_with, hide_at, lake_with, make_cuts, squares_with }
+import ./scenes { game_seen_by, game_with, hide_at, lake_with, make_cuts, squares_with, won_game }
 
 fn headline(tab: BrowserTab) -> List<Text> { tab.texts(css(".stage hgroup > *")) }
 fn forecast(tab: BrowserTab) -> Text { tab.texts(css(".controls > p")).join("") }
@@ -162,6 +162,18 @@ test "the moves are listed, and each can be looked at again" with scenarios, tes
 
     tab.click("Back to your cut")
     expect tab.is_visible("Crack it")
+  })
+}
+
+test "a replay marks no plate as next to sink once the game has been won"
+    with scenarios, test_tabs {
+  play(() => {
+    (ann, bo) = (joined("ann"), joined("bo"))
+    tab = ann.open_tab("/lakes/{won_game(ann, bo)}")
+    tab.click("bo cut B1–D4 between 1 and 2.")
+    expect doomed(tab) == "B2–D4"
+    tab.click("Next move")
+    expect tab.is_visible("Move 3 of 3") and tab.count(css(".doomed, .area.next")) == 0
   })
 }
 
