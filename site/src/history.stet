@@ -15,7 +15,7 @@ pub fn moves(game: Game) -> List<Move> {
   all
 }
 
-// The board after these moves. It's only for drawing, so it doesn't follow whose turn it is.
+// The board after these moves. It's only for drawing, so it has who is in, but not their order.
 pub fn board_after(whole: Plate, player_count: Int, made: [Move]) -> Game {
   var game = Game(whole, player_count)
   for move in made {
@@ -28,6 +28,7 @@ pub fn board_after(whole: Plate, player_count: Int, made: [Move]) -> Game {
         game.crust.plates.retain(plate => plate != round.sunk)
         game.turns.clear()
         game.rounds.push(round)
+        game.order = game.order.filter(seat => game.crystals_left(seat) > 0)
       }
     }
   }
