@@ -24,6 +24,15 @@ test "players talk at their own lake, and a watcher can only read" with scenario
   })
 }
 
+// The older remarks scroll out of sight, and not every browser lets Tab stop at a box that scrolls.
+test "the keyboard can reach the box that table talk scrolls in" with scenarios, test_tabs {
+  play(() => {
+    ann = joined("ann")
+    tab = ann.open_tab("/lakes/{lake_with([ann])}")
+    expect tab.attribute(css(".remarks"), "tabindex") == "0"
+  })
+}
+
 test "a lake keeps its last hundred remarks" with scenarios {
   play(() => {
     ann = joined("ann")
