@@ -6,8 +6,8 @@ import ../../src/talk { ShownRemark }
 pub view TableTalk(lake: ShownLake, remarks: [ShownRemark]) {
   <section class="card stack">
     <h3>"Table talk"</h3>
-    <div class="remarks">
-      <div role="log" aria-label="Table talk">
+    <div class="remarks" role="log" aria-label="Table talk" tabindex="0">
+      <div>
         if remarks.is_empty() { <span class="muted">"No bargains or bluffs so far."</span> }
         for remark in remarks {
           <p>
