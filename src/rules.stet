@@ -6,6 +6,12 @@ pub fn only_host_closes(was: Lake?, now: Lake?, user_id: Str) -> Bool {
   now is not none or (was?.host_id else user_id) == user_id
 }
 
+// The other rules trust whoever a lake calls its host.
+pub fn keeps_its_host(was: Lake?, now: Lake?, user_id: Str) -> Bool {
+  (some(earlier), some(lake)) = (was, now) else return true
+  lake.host_id == earlier.host_id and (lake.setup == earlier.setup or earlier.host_id == user_id)
+}
+
 // People sit down and hide crystals for themselves, and a host does so for their salamanders.
 pub fn acts_for(user_id: Str, player_id: Str, lake: Lake?) -> Bool {
   player_id == user_id or (is_salamander(player_id) and lake?.host_id == user_id)
@@ -20,6 +26,8 @@ pub fn players_seat_themselves(was: Lake?, now: Lake?, user_id: Str) -> Bool {
 
 // A second seat would give its player two cuts in each round.
 pub fn nobody_sits_twice(was: Lake?, now: Lake?) -> Bool {
+  claim if now?.players.size == 1 { result }  // The proof for a new lake needs this.
+
   has_distinct_players(now) or not has_distinct_players(was)
 }
 

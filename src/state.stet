@@ -76,6 +76,12 @@ pub State is saved_state.Stored {
     kept_hosts = tx.keeps_rule("nobody opens a lake in someone else's name", is_host)
     proved require kept_hosts
 
+    hosting =
+      lakes.all_changes(before.lakes, (_, was, now) => rules.keeps_its_host(was, now, tx.user_id))
+    kept_hosting =
+      tx.keeps_rule("nobody takes over a lake, or changes its host's settings", hosting)
+    proved require kept_hosting
+
     closing =
       lakes.all_changes(before.lakes, (_, was, now) => rules.only_host_closes(was, now, tx.user_id))
     kept_closing = tx.keeps_rule("only the host closes a lake", closing)

@@ -80,6 +80,13 @@ test "nobody opens a lake in someone else's name" {
     == "nobody opens a lake in someone else's name"
 }
 
+test "nobody takes over a lake, or changes its host's settings" {
+  rule = "nobody takes over a lake, or changes its host's settings"
+  expect broken_at_lake("bo", gathering(), lake => { lake.host_id = "bo" }) == rule
+  expect broken_at_lake("bo", gathering(), lake => { lake.setup.pace = :quick }) == rule
+  expect broken_at_lake("ann", gathering(), lake => { lake.setup.pace = :quick }) is none
+}
+
 test "only the host closes a lake" {
   expect broken_by("ann", gathering(), db => db.lakes.remove("etna")) is none
   expect broken_by("bo", gathering(), db => db.lakes.remove("etna"))
