@@ -42,6 +42,27 @@ fn has_distinct_players(lake: Lake?) -> Bool {
   true
 }
 
+// The page takes whoever has the first seat to be the host. Here and in the next rule, a game that
+// has started is left to `stays_as_it_started`.
+pub fn host_sits_first(was: Lake?, now: Lake?) -> Bool {
+  was?.game is not none or has_host_first(now) or not has_host_first(was)
+}
+
+fn has_host_first(lake: Lake?) -> Bool {
+  found = lake else return true
+  found.players.first()?.id == found.host_id
+}
+
+// Seats give the order of cuts. Those who stay keep theirs, and a newcomer sits behind them.
+pub fn seats_keep_their_order(was: Lake?, now: Lake?) -> Bool {
+  claim if was is some(shorter) and now is some(longer) and shorter.players.is_prefix_of(longer.players) { result }
+
+  (some(earlier), some(lake)) = (was, now) else return true
+  if earlier.game is not none { return true }
+  stayed = earlier.players.filter(player => lake.has_player(player.id))
+  stayed.size <= lake.players.size and lake.players[..stayed.size] == stayed
+}
+
 pub fn only_host_unseats(was: Lake?, now: Lake?, user_id: Str) -> Bool {
   (some(earlier), some(lake)) = (was, now) else return true
   earlier.host_id == user_id

@@ -98,6 +98,15 @@ pub State is saved_state.Stored {
     kept_sitting = tx.keeps_rule("nobody takes a second seat", sitting)
     proved require kept_sitting
 
+    leading = lakes.all_changes(before.lakes, (_, was, now) => rules.host_sits_first(was, now))
+    kept_leading = tx.keeps_rule("the host has the first seat", leading)
+    proved require kept_leading
+
+    queuing =
+      lakes.all_changes(before.lakes, (_, was, now) => rules.seats_keep_their_order(was, now))
+    kept_queuing = tx.keeps_rule("players sit in the order that they came", queuing)
+    proved require kept_queuing
+
     unseating = lakes.all_changes(
       before.lakes,
       (_, was, now) => rules.only_host_unseats(was, now, tx.user_id),

@@ -104,6 +104,18 @@ test "nobody takes a second seat" {
     == "nobody takes a second seat"
 }
 
+test "the host has the first seat" {
+  rule = "the host has the first seat"
+  expect broken_at_lake("ann", gathering(), lake => { _ = lake.players.remove(0) }) == rule
+  expect broken_at_lake("bo", gathering(), lake => lake.players.reverse()) == rule
+}
+
+test "players sit in the order that they came" {
+  rule = "players sit in the order that they came"
+  expect broken_at_lake("cy", gathering(), lake => lake.players.insert(1, player("cy"))) == rule
+  expect broken_at_lake("ann", gathering(), lake => { lake.players[1].name = "Loser" }) == rule
+}
+
 test "only the host removes another player" {
   expect broken_at_lake(each("ann", "bo"), gathering(), lake => lake.players.truncate(1)) is none
   expect broken_at_lake("cy", gathering(), lake => lake.players.truncate(1))
