@@ -114,6 +114,16 @@ pub State is saved_state.Stored {
     kept_unseating = tx.keeps_rule("only the host removes another player", unseating)
     proved require kept_unseating
 
+    // Play again hands out this id, which is an invitation.
+    inviting = lakes.all_changes(before.lakes, (_, was, now) => {
+      next_id = now?.rematch_id else return true
+      next_id == was?.rematch_id
+        or (was?.has_player(tx.user_id) == true and not before.lakes.has(next_id))
+    })
+
+    kept_inviting = tx.keeps_rule("a rematch is a new lake, opened by a player", inviting)
+    proved require kept_inviting
+
     // ## Crystals
 
     hiding = hoards.all_changes(before.hoards, ((id, player_id), _, now) => {

@@ -122,6 +122,23 @@ test "only the host removes another player" {
     == "only the host removes another player"
 }
 
+// The user opens a lake, and makes `next_id` Etna's rematch.
+fn broken_by_rematch(user_id: Str, next_id: Str) -> Text? {
+  var sample = playing()
+  sample.lakes.put("private", Lake { setup: etna, host_id: "di", players: [player("di")] })
+  broken_by(user_id, sample, db => {
+    db.lakes.put("new", Lake { setup: etna, host_id: user_id, players: [player(user_id)] })
+    _ = db.lakes.update("etna", lake => { lake.rematch_id = next_id })
+  })
+}
+
+test "a rematch is a new lake, opened by a player" {
+  rule = "a rematch is a new lake, opened by a player"
+  expect broken_by_rematch("bo", "new") is none
+  expect broken_by_rematch("bo", "private") == rule
+  expect broken_by_rematch("cy", "new") == rule
+}
+
 test "a player hides only their own crystals" {
   expect broken_by("bo", gathering(), db => hide(edit db, "bo", "A1 B1 C1")) is none
   expect broken_by("ann", gathering(), db => hide(edit db, "bo", "A1 B1 C1"))
