@@ -112,3 +112,8 @@ pub fn cuts_only_add_up(was: Lake?, now: Lake?) -> Bool {
   turns = now?.game?.all_turns() else []
   turns == earlier or (turns.size == earlier.size + 1 and turns[..earlier.size] == earlier)
 }
+
+// A player's remark can push out the oldest, and a host who closes their lake clears them all.
+pub fn is_at_table(user_id: Str, lake: Lake?) -> Bool {
+  lake?.has_player(user_id) == true or lake?.host_id == user_id
+}

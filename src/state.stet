@@ -205,5 +205,12 @@ pub State is saved_state.Stored {
 
     kept_talking = tx.keeps_rule("only players talk, and in their own names", talking)
     proved require kept_talking
+
+    erasing = remarks.all_changes(before.remarks, ((id, _), was, now) => {
+      was is none or (now is none and rules.is_at_table(tx.user_id, before.lakes.get(id)))
+    })
+
+    kept_erasing = tx.keeps_rule("no remark is rewritten, or removed by an outsider", erasing)
+    proved require kept_erasing
   }
 }

@@ -245,3 +245,12 @@ test "only players talk, and in their own names" {
   expect broken_by("bo", gathering(), db => quote(edit db, "ann")) == rule
   expect broken_by("cy", gathering(), db => quote(edit db, "cy")) == rule
 }
+
+test "no remark is rewritten, or removed by an outsider" {
+  rule = "no remark is rewritten, or removed by an outsider"
+  var sample = gathering()
+  quote(edit sample, "ann")
+  expect broken_by("bo", sample, db => db.remarks.remove(("etna", "1"))) is none
+  expect broken_by("cy", sample, db => db.remarks.remove(("etna", "1"))) == rule
+  expect broken_by("bo", sample, db => quote(edit db, "bo")) == rule
+}

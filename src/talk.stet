@@ -30,8 +30,8 @@ export mutation say(edit db: State, edit tx: Tx, id: Text, text: RemarkText) {
 
 fn add(edit saved: Remarks, id: Str, remark_id: Str, remark: Remark) {
   keys = saved.all().under(id).keys()
-  if keys.size >= remarks_kept { saved.remove(keys[0]) }
   saved.insert((id, remark_id), remark)
+  if keys.size >= remarks_kept { saved.remove(keys[0]) }
 }
 
 pub fn clear(edit saved: Remarks, id: Str) {
