@@ -18,6 +18,8 @@ import ./referee
 import ./routes
 import ./secrecy  // so that it's proved
 import ./state { database }
+import ./turn_clock
+import ./turns
 
 // No other code can see where a crystal is hidden.
 claim never uses private_rows.read_as except [
@@ -26,6 +28,9 @@ claim never uses private_rows.read_as except [
   referee.take_salamanders_turn,
   state.State.rules,
 ]
+
+// Playing a turn on a copy of the store would show what a plate carries, without sinking it.
+claim never uses referee.take_turn except [turns.cut, turn_clock.cut_when_due]
 
 fn main() {
   system.private_file_modes()  // so that this machine's other users can't read what it saves

@@ -55,7 +55,11 @@ fn has_host_first(lake: Lake?) -> Bool {
 
 // Seats give the order of cuts. Those who stay keep theirs, and a newcomer sits behind them.
 pub fn seats_keep_their_order(was: Lake?, now: Lake?) -> Bool {
-  claim if was is some(shorter) and now is some(longer) and shorter.players.is_prefix_of(longer.players) { result }
+  claim if was is some(shorter)
+      and now is some(longer)
+      and shorter.players.is_prefix_of(longer.players) {
+    result
+  }
 
   (some(earlier), some(lake)) = (was, now) else return true
   if earlier.game is not none { return true }
