@@ -3,6 +3,7 @@
 // calls these. Add each new export of the game's to them.
 import server/backend { Tx, User }
 import server/private_rows { Private }
+import ../share/fair_play
 import ../share/game { differ_only_on, Hoard, is_flat, Turn }
 import ../share/plate { Cut, Square }
 import ../share/setup { Setup }
@@ -222,7 +223,8 @@ pub fn cutting(edit twins: Twins, id: Text, cuts_seen: Int, chosen: Cut) -> Proo
 }
 
 // The same goes for the clock's cuts. A salamander's hints at its own crystals, as anyone's does,
-// so if it's a salamander's turn, those have to be `own` on both servers.
+// so if it's a salamander's turn, those have to be `own` on both servers. The cut itself is the
+// same even if it sinks a crystal that was moved, so it can't have been aimed at one.
 pub fn clock_cutting(edit twins: Twins, id: Text, own: List<Square>) -> ProofOnly<Bool>
     fails nothing {
   claim result
@@ -245,17 +247,28 @@ pub fn clock_cutting(edit twins: Twins, id: Text, own: List<Square>) -> ProofOnl
       salamanders.choose_cut(game.crust, own)
     }
 
-    expected = before.after_turn(
-      id,
-      Lake { ..copy lake, players: saved.players },
-      Turn { seat, cut, is_missed },
-    )
+    (marked, turn) = (Lake { ..copy lake, players: saved.players }, Turn { seat, cut, is_missed })
+    expected = before.after_turn(id, marked, turn)
     prove if were_alike and is_missed { identical(expected, twins) }
     prove if were_alike and not is_missed { identical(expected, twins) }
-    return proof_only(if were_alike and twins.sank_nothing_moved(id, lake) { twins.are_alike() })
+    return proof_only(
+      if were_alike {
+        twins.both_played(id, marked, turn)
+          and if twins.sank_nothing_moved(id, lake) { twins.are_alike() }
+      }
+    )
   }
 
   proof_only(if before.are_alike() { twins.are_alike() })
+}
+
+spec fn Twins.both_played(self, id: Str, was: Lake, turn: Turn) -> Bool {
+  opaque
+  earlier = was.game else return true
+  @here.lakes.row(id)?.game is some(game)
+    and fair_play.records_turn(earlier, turn, game)
+    and @there.lakes.row(id)?.game is some(other)
+    and fair_play.records_turn(earlier, turn, other)
 }
 
 spec fn Twins.have_hoard(self, id: Str, player_id: Str, squares: [Square]) -> Bool {
@@ -265,6 +278,7 @@ spec fn Twins.have_hoard(self, id: Str, player_id: Str, squares: [Square]) -> Bo
 // A lemma for those two, which both come down to this.
 fn Twins.after_turn(take self, id: Str, lake: Lake, turn: Turn) -> Twins {
   claim if (old self).are_alike() and result.sank_nothing_moved(id, lake) { result.are_alike() }
+  claim result.both_played(id, lake, turn)
 
   spec hidden = crystals_at(@here, id, lake)
   spec moved = crystals_at(@there, id, lake)
