@@ -26,7 +26,7 @@ claim never uses private_rows.read_as except [
   access.own_crystals,
   referee.take_turn,
   referee.take_salamanders_turn,
-  state.State.rules,
+  state.State.invariants,
 ]
 
 // Playing a turn on a copy of the store would show what a plate carries, without sinking it.

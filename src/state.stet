@@ -190,12 +190,6 @@ pub State is saved_state.Stored {
       proved require every id: Text { soundness.moves_fairly(before, after, id) }
     }
 
-    is_fair = lakes.all_changes(before.lakes, (id, _, now) => {
-      referee.is_fair(after, id, now else return true)
-    })
-
-    tx.guard_rule("a game is just what its cuts lead to", is_fair)
-
     // ## Table talk
 
     talking = remarks.all_changes(before.remarks, ((id, _), _, now) => {
@@ -212,5 +206,15 @@ pub State is saved_state.Stored {
 
     kept_erasing = tx.keeps_rule("no remark is rewritten, or removed by an outsider", erasing)
     proved require kept_erasing
+  }
+
+  // This runs after every change too, and on all the rows that another release has saved. So one
+  // that plays by other rules won't start, where it would otherwise refuse every cut in old games.
+  fn invariants(before: State, after: State, edit checks: saved_state.Checks) {
+    is_fair = after.lakes.all_changes(before.lakes, (id, _, now) => {
+      referee.is_fair(after, id, now else return true)
+    })
+
+    checks.guard_rule("a game is just what its cuts lead to", is_fair)
   }
 }
