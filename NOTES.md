@@ -3,6 +3,10 @@
 ## Open questions
 The brief is silent on these. Each has the answer that the game gives today.
 
+- **Should there be a limit on what one member may store?** There's none. Anyone can join and open any number of lakes, and finished games are kept for good with their talk. Two scripted accounts filled a server with 256 MB in under a minute. A cap on unfinished lakes wouldn't be enough, so the choices are to delete old games, to cap each member's games, or to admit people by invitation only.
+- **Should a player whom the host has removed be kept out?** They aren't. They still have the link, so they can sit down again and hold up the start, and the host's only remedy is to open another lake. A lake could remember whom it has removed, but then a removal by mistake would need undoing.
+- **Does a turn that the lake cut while a player was away count as missed?** Yes. So someone who comes back, and then runs out of time on their very next turn, is away again. The count could start afresh when they come back.
+- **May two players have the same name?** Yes, so one can pose as another. Only the color and shape of their seats tell them apart. Names could be made unique.
 - **What if the last players lose their last crystals on the same plate?** Nobody wins. It's a draw between those players.
 - **What if every plate is a single square, so that nobody can cut?** The round ends there. Later rounds have no cuts, and one plate sinks in each until the game is decided.
 - **Is it meant that low squares are safer?** Ties go by reading order, so once only single squares are left, the crystal nearest the bottom right wins. The game keeps the rule as the brief gives it.
@@ -18,10 +22,10 @@ The brief is silent on these. Each has the answer that the game gives today.
 - A visitor who hasn't signed in sees no lake.
 - A lake's link is its invitation. Anyone who is signed in and has the link may watch, and may take a free seat before the game starts. Nobody is shown a list of other people's lakes.
 - Nobody is given a seat by someone else, or has two at one lake. The host may add salamanders, which are computer players.
-- Only the host starts the game, removes another player or closes the lake.
+- Only the host starts the game, removes another player or closes the lake. Whoever opened a lake stays its host, in the first seat.
 - A player hides only their own crystals, and cuts only on their own turn.
 - The lake cuts for a player only when their time is up or they are away, and no player can mark another as away.
-- Only players write table talk, each in their own name. Watchers can read it.
+- Only players write table talk, each in their own name. Watchers can read it. No remark is ever rewritten.
 - Staff and admins manage accounts. They see no more of a lake than anyone else does.
 
 ### Crystals
@@ -48,4 +52,3 @@ The brief is silent on these. Each has the answer that the game gives today.
 - A salamander hides its crystals at random, where not even the host sees them. It chooses its cuts knowing only the plates and its own crystals.
 - A lake keeps its last 100 remarks, of up to 200 characters each.
 - The first player to press Play again hosts a rematch, with the same settings and as many salamanders. The others join by pressing it too, or watch if they're too late.
-- A player whom the host has removed can sit down again, since they still have the link. To keep them out, the host opens another lake.

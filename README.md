@@ -22,36 +22,37 @@ Anyone can make an account, with a code that's mailed to them. The built server 
 - While two players are afloat, it's someone's turn, and there's something to cut.
 
 **Proved of every change that the server makes,** in `State.rules` and src/soundness.stet:
-- Only the host starts a game, closes a lake or removes another player.
+- Only the host starts a game, closes a lake, changes its settings or removes another player, and a lake never changes hosts.
+- The host has the first seat, and the others sit in the order that they came.
 - People take seats, hide crystals and talk only for themselves, and nobody takes a second seat. A host also seats the computer's players.
+- No remark is rewritten, and only someone at its lake removes one. A rematch leads only to a new lake, and only a player of the old game opens it.
 - A player's crystals lie on the lake, and are taken away only with their seat.
 - A game starts on a whole lake, with two to six players who have all hidden their crystals, and who cut in the order of their seats. From then on its lake, its players and their crystals are fixed.
 - It changes only by one such turn at a time, played against the three crystals that each seat's own player hid at that lake. No cut is taken back.
 - A game moves on only by the player whose turn it is, or by the clock once that turn's deadline has passed. Nobody resets that clock, and no player marks another as away.
 
-So the first list is true of every game on a server that started empty. The proofs don't cover rows that another release saved, and a start doesn't test those.
+So the first list is true of every game on a server that started empty. The proofs don't cover rows that another release saved. A new release replays the saved games as it starts, and tests nothing else about those rows.
 
 **Proved of single calls:** joining, hiding, starting and cutting are refused just when the rules say so. Crystals and cuts are saved as they were chosen, and the query for a lake gives its saved game.
 
 **Proved of secrecy,** in src/secrecy.stet. Take two servers that differ only in where other players' crystals are.
 - The queries for a lake, its table talk and a player's games answer the same on both.
-- Each of the game's mutations gives the same answer or refusal on both, and afterward they still differ in nothing else. For a cut, that last part holds as long as the crystals that differ are still afloat on both.
+- Each of the game's mutations gives the same answer or refusal on both, and afterward they still differ in nothing else. For a cut, that last part holds as long as the crystals that differ are still afloat on both. Each player's three are compared in the order that they were marked, and those that sink together are listed in that order.
 - The clock's cuts depend on no crystals, and a computer player's depend only on its own.
 
-Those proofs cover the calls that are listed in that file, and say nothing of how long a reply takes. That the account routes give nothing away, or any route that's added later, is only tested. The compiler also lets only four functions, listed in src/main.stet, look at hidden crystals.
+Those proofs cover the calls that are listed in that file, and say nothing of how long a reply takes. That the account routes give nothing away, or any route that's added later, is only tested. The compiler also lets only four functions, listed in src/main.stet, look at hidden crystals, and lets only a cut and the clock play a turn against them. It wouldn't stop a new mutation from calling one of those two on a copy of the store.
 
 **Checked on every change, but not proved:** that replaying a saved game's cuts from the start gives that very game, and that only staff set someone else's name.
 
 **Only tested:**
 - Everything on the page, including its words for a win, its forecasts and its count of crystals left.
 - Signing in, so every proof takes it on trust who the caller is.
-- That the host has the first seat, and that the others are in the order that they sat down.
 - How long each pace is, that the clock does cut when a turn is due, and when it marks a player as away.
 - Which cuts the clock and the computer choose, and that the computer hides its crystals at random.
-- Rematches, records, how much talk is kept, and that the other fair calls are accepted.
+- A rematch's settings and players, records, how much talk is kept, and that the other fair calls are accepted.
 - That no call panics. The proofs are about calls that return, and one that panics saves nothing.
 
-Random games are compared with a plain model, both by themselves and through the server. The tests also include races, stale screens, lost replies, crashes and the largest game.
+Random games are compared with a plain model, both by themselves and through the server, and with the page's forecasts and replays. The tests also include races, stale screens, lost replies, crashes and the largest game.
 
 ## Finding your way
 - share/ has the rules of play, which both sides use. Start with game.stet.
@@ -62,7 +63,7 @@ Random games are compared with a plain model, both by themselves and through the
 The page uses Stet's look, icons, dialog, toasts and data_table. It leaves out relative_time, since a turn's countdown needs seconds; tabs, so that table talk is never out of sight; and zoomable, since choosing a cut means comparing all the plates at once.
 
 ## Putting it online
-Stet's pages are experimental. Finished games are kept for good, and nothing limits how many lakes a member opens, so on a public site read `stet doc OVERLOAD`, or close joining in share/joining.stet.
+Stet's pages are experimental. Finished games are kept for good, and nothing limits how many lakes a member opens, so on a public site read `stet doc OVERLOAD` and the first question in NOTES.md, or close joining in share/joining.stet. A release that changes the rules of play won't start on games that it would have played differently (`stet doc STORE-RULES.invariants`).
 
 For a hosting service, run `stet release --verify --target x86_64-linux-gnu` and then `stet deploy docker`, which adds a Dockerfile and out/backup. Ship everything in out/, and give it these settings. `stet doc DEPLOY BACKUPS` has the rest.
 - HOST=0.0.0.0 serves other machines, and PORT is 8080 by default. HOSTS lists the names that people call it by, separated by commas, such as notes.example.com or a router's nas.lan or nas.fritz.box. The server refuses any other, apart from an address or a local name such as localhost.
