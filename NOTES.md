@@ -1,35 +1,27 @@
 # Notes
 
-## Open questions
-The brief is silent on these. Each has the answer that the game gives today.
-
-- **Should there be a limit on what one member may store?** There's none. Anyone can join and open any number of lakes, and finished games are kept for good with their talk. Two scripted accounts filled a server with 256 MB in under a minute. A cap on unfinished lakes wouldn't be enough, so the choices are to delete old games, to cap each member's games, or to admit people by invitation only.
-- **Should a player whom the host has removed be kept out?** They aren't. They still have the link, so they can sit down again and hold up the start, and the host's only remedy is to open another lake. A lake could remember whom it has removed, but then a removal by mistake would need undoing.
-- **Does a turn that the lake cut while a player was away count as missed?** Yes. So someone who comes back, and then runs out of time on their very next turn, is away again. The count could start afresh when they come back.
-- **May two players have the same name?** Yes, so one can pose as another. Only the color and shape of their seats tell them apart. Names could be made unique.
-- **What if the last players lose their last crystals on the same plate?** Nobody wins. It's a draw between those players.
-- **What if every plate is a single square, so that nobody can cut?** The round ends there. Later rounds have no cuts, and one plate sinks in each until the game is decided.
-- **Is it meant that low squares are safer?** Ties go by reading order, so once only single squares are left, the crystal nearest the bottom right wins. The game keeps the rule as the brief gives it.
-- **Does "everyone has cut" include players who are out?** No. Only a player with a crystal afloat cuts.
-- **Who cuts first?** The host, and then the others in the order that they sat down. The last cut of a round is the strongest, so whoever began one round ends the next.
-- **Are the winner's crystals shown at the end?** No. They never sank, so they stay secret.
-- **What if a player stops playing?** Nobody resigns or forfeits, since only a crystal decides the game. The lake cuts for them, and they can still win.
-- **May a player put two of their own crystals on one square?** No. They mark three different squares.
-
 ## Rules that always hold
 
 ### Who may see and do what
 - A visitor who hasn't signed in sees no lake.
-- A lake's link is its invitation. Anyone who is signed in and has the link may watch, and may take a free seat before the game starts. Nobody is shown a list of other people's lakes.
+- A lake's link is its invitation. Anyone who is signed in and has the link may watch, and may take a free seat before the game starts, unless the host has removed them. Nobody is shown a list of other people's lakes.
 - Nobody is given a seat by someone else, or has two at one lake. The host may add salamanders, which are computer players.
 - Only the host starts the game, removes another player or closes the lake. Whoever opened a lake stays its host, in the first seat.
+- Someone whom the host removed has no seat at that lake, by its link or by Play again, until the host lets them back in.
+- Only the host sees whom they've removed, or lets anyone back in, and only until the game starts.
 - A player hides only their own crystals, and cuts only on their own turn.
 - The lake cuts for a player only when their time is up or they are away, and no player can mark another as away.
 - Only players write table talk, each in their own name. Watchers can read it. No remark is ever rewritten.
 - Staff and admins manage accounts. They see no more of a lake than anyone else does.
 
+### What a member may store
+- Nobody opens a lake while they host 20 unfinished ones, started or not, or have opened 100 in the last 24 hours, even from two devices at once. Hosting a rematch is opening a lake.
+- Whatever one member sends adds no more than 20 MB in a day to what the server holds.
+- Finished games and records are kept for good, and someone who is over a limit loses nothing.
+- Every game that an earlier release saved still opens, and plays on.
+
 ### Crystals
-- Nobody but its owner learns where a crystal is until it sinks.
+- Nobody but its owner learns where a crystal is until it sinks. So the winner's stay secret after the game.
 - Each player has three crystals, on three different squares of the lake.
 - A player's crystals are taken away only if they lose their seat, or the lake is closed.
 - Rivals may share a square, and nothing tells them so until it sinks.
@@ -38,17 +30,29 @@ The brief is silent on these. Each has the answer that the game gives today.
 ### Rounds
 - A game starts with two to six players, who have all hidden their crystals.
 - A cut splits one floating plate in two, from edge to edge along a grid line. No crust is made or lost by it.
-- In a round, each player with a crystal afloat cuts once, in turn.
-- Exactly one plate sinks each round. It's the one with the greatest area, and a tie goes to the plate whose top left corner comes first in reading order.
+- In a round, each player with a crystal afloat cuts once, in turn. Those who are out don't cut.
+- Exactly one plate sinks each round. It's the one with the greatest area, and a tie goes to the plate whose top left corner comes first in reading order, although that makes low squares safer.
 - A plate that sinks exposes every crystal that it carried, and no other.
-- The last player with a crystal afloat wins.
+- The last player with a crystal afloat wins. If the last players lose their last crystals on the same plate, it's a draw between them.
 - A cut is never taken back, and a finished round never changes.
 
 ## Other rules
+- Two players may have the same name. The color and shape of their seats tell them apart.
 - A lake is 4 to 12 squares each way, and has a name of up to 40 characters.
+- The host cuts first, and then the others in the order that they sat down. Whoever began one round ends the next.
+- Once every plate is a single square, the round ends there. Later rounds have no cuts, and one plate sinks in each until the game is decided.
+- Marks that a player hasn't yet saved by hiding their crystals may be lost on a reload.
 - The host allows 30 seconds, 2 minutes or a day for each cut. When that runs out, the lake halves the biggest plate as evenly as it can, without regard to any crystals.
-- A player who steps away, or misses two turns in a row, is cut for within seconds until they say that they're back. Coming back doesn't restart their clock.
+- Nobody resigns or forfeits. The lake cuts for a player who stops playing, and they can still win.
+- A player is away once they step away, or when two of their turns in a row have run out, both since they last came back. The lake then cuts for them within seconds, until they say that they're back.
+- Coming back doesn't restart the turn's clock, and that turn counts if it runs out. Saying so while they aren't away changes nothing.
 - However long the server is down, at most one turn of each game is missed.
 - A salamander hides its crystals at random, where not even the host sees them. It chooses its cuts knowing only the plates and its own crystals.
 - A lake keeps its last 100 remarks, of up to 200 characters each.
-- The first player to press Play again hosts a rematch, with the same settings and as many salamanders. The others join by pressing it too, or watch if they're too late.
+- The first player to press Play again hosts a rematch, with the same settings and as many salamanders. The others join by pressing it too, or watch if they're too late or its host has removed them. If a limit stops one player from hosting it, another still may.
+- A removed player may still watch, and the page tells them why they have no seat. A removal holds at that lake only.
+- Being let back in gives no seat. The person takes the last one for themselves, and hides their crystals afresh.
+- Someone who gave up their own seat may return, and a removed salamander can be added again. Removing someone who has no seat does nothing.
+- A lake that was closed, and a seat at someone else's, count toward neither limit on lakes. One that was saved before there were limits counts toward the 20, but not the 100.
+- A refusal to open a lake saves nothing, and says which limits were met and what the member can do.
+- Once a member has made 10,000 changes in 24 hours, their next is refused until the first of those is a day old. They can still sign in and look at their games, and the clock still cuts for them.
