@@ -2,7 +2,12 @@
 import ../share/game { Game, max_players, Seat }
 import ../share/setup { Setup }
 
-pub data Player { id: Text, name: Text, is_away: Bool = false }
+pub data Player {
+  id: Text,
+  name: Text,
+  is_away: Bool = false,
+  cuts_at_return: Size = 0,  // how many cuts had been made when they last came back
+}
 
 // The computer's players. Each one's name is also its id, which no account can have.
 pub const salamander_names: List<Text> = ["Ember", "Scoria", "Pumice", "Tuff", "Basalt"]

@@ -3,7 +3,7 @@
 import calls
 import server/backend { Now, Tx, User }
 import ../share/crust { Crust }
-import ../share/game { Game, Seat, Turn }
+import ../share/game { Seat, Turn }
 import ../share/plate { Cut }
 import ./access
 import ./lake { is_salamander }
@@ -18,6 +18,10 @@ export mutation set_away(edit db: State, edit tx: Tx, id: Text, is_away: Bool) {
   var lake = access.linked_lake(db, id)
   seat = access.own_seat(lake, tx.user_id)
   if lake.cutter() is none { fail calls.invalid("There's no game going on at this lake.") }
+  if lake.players[seat].is_away and not is_away {
+    lake.players[seat].cuts_at_return = lake.game?.all_turns().size else never
+  }
+
   lake.players[seat].is_away = is_away
   db.lakes.put(id, lake)
 }
@@ -33,13 +37,14 @@ pub fn cut_when_due(edit db: State, edit tx: Tx, id: Str) {
     return referee.take_salamanders_turn(edit db, id, lake, seat, tx.now)
   }
 
-  if missed_last_turn(game, seat) { lake.players[seat].is_away = true }
+  since_return = game.all_turns()[lake.players[seat].cuts_at_return..]
+  if missed_last_turn(since_return, seat) { lake.players[seat].is_away = true }
   turn = Turn { seat, cut: even_cut(game.crust), is_missed: true }
   referee.take_turn(edit db, id, lake, turn, tx.now)
 }
 
-fn missed_last_turn(game: Game, seat: Seat) -> Bool {
-  game.all_turns().last_where(turn => turn.seat == seat)?.is_missed == true
+fn missed_last_turn(turns: [Turn], seat: Seat) -> Bool {
+  turns.last_where(turn => turn.seat == seat)?.is_missed == true
 }
 
 // Halves the biggest plate as evenly as it can. This knows of no crystals, so it hints at none.

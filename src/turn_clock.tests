@@ -1,12 +1,18 @@
 import test_tabs { css }
+import server/private_rows { Private }
+import server/saved_state
 import server/scenarios { kill, start, wait }
-import ../share/game { game_after }
-import ../share/plate { cut_at, plate_at }
+import ../share/game { Game, game_after, Hoard }
+import ../share/plate { cut_at, plate_at, squares }
 import ../share/setup { Pace, Setup }
 import ./account { joined }
 import ./lake { Lake, Player }
+import ./lobby
 import ./main { play }
-import ./scenes { cut_along, etna, game_seen_by, game_with, lake_with, make_cuts, refusal, seen_by }
+import ./scenes {
+  cut_along, etna, game_seen_by, game_with, hide_at, lake_with, make_cuts, refusal, seen_by,
+}
+import ./turns
 
 expect even_cut(Crust { plates: [plate_at("A1:B1"), plate_at("A2:E3")] }) == cut_at("A2:E3 2")
 
@@ -81,6 +87,78 @@ test "missed turns don't make a player away if they cut in between, or a rival m
       == [0, 1, 0]
     expect seen_by(ann, id).players.all(player => not player.is_away)
   })
+}
+
+test "someone who comes back is away again only after two more timeouts" with scenarios {
+  play(() => {
+    (ann, bo) = (joined("ann"), joined("bo"))
+    id = ann.send(Server.lobby.open(Setup { ..etna, pace: :quick }))
+    bo.send(Server.lobby.join(id))
+    for person in [copy ann, copy bo] { person.send(hide_at(id, "A1 A4 D4")) }
+    ann.send(Server.turns.start(id))
+    ann.send(Server.turn_clock.set_away(id, true))
+    wait(5s)
+    ann.send(Server.turn_clock.set_away(id, false))
+    make_cuts([ann, bo], id, ["A1:B4 1", "A2:B4 2"])
+
+    wait(30.5s)  // Her time runs out in round 2, and she begins round 3.
+    game = game_seen_by(ann, id)
+    expect game.all_turns().map(turn => turn.is_missed) == [true, false, false, true]
+    expect game.rounds.size == 2 and game.cutter() == 0
+    wait(29s)
+    expect game_seen_by(ann, id) == game and not seen_by(ann, id).players[0].is_away
+    wait(1s)
+    expect game_seen_by(ann, id).all_turns().size == 5 and seen_by(ann, id).players[0].is_away
+  })
+}
+
+type Step = cut | time_out | step_away(Bool) | come_back(Bool)  // The Bool is whether it's Bo.
+
+// The model keeps a tally of each player's timeouts, where the server looks back at their turns.
+test "players are away just when a tally of their timeouts says so" (steps: List<Step>) {
+  var db = State {}, now = Moment.epoch()
+  ids: [Str] = ["ann", "bo"]
+  setup = Setup { ..etna, width: 12, height: 12 }
+  db.lakes.put("etna", Lake {
+    setup,
+    host_id: "ann",
+    players: ids.map(id => Player { id, name: id }),
+    game: Game(setup.whole(), 2),
+  })
+
+  for id in ids {
+    db.hoards.put(("etna", id), Private(id, Hoard(squares("A12 L1 L12"))))
+  }
+
+  var timeouts = [0, 0], is_away = [false, false]
+  for step in steps {
+    lake = copy db.lakes.get("etna") else never
+    game = lake.game else never
+    cutter = game.cutter() else return
+    match step {
+      :cut => {
+        var tx = saved_state.fake_tx(ids[cutter], now)
+        turns.cut(edit db, edit tx, "etna", game.all_turns().size, even_cut(game.crust))
+        timeouts[cutter] = 0
+      }
+      :time_out => {
+        now = lake.deadline() else never
+        var tx = saved_state.fake_tx("", now)
+        cut_when_due(edit db, edit tx, "etna")
+        timeouts[cutter] += 1
+        if timeouts[cutter] == 2 { is_away[cutter] = true }
+      }
+      :step_away(is_bo) | :come_back(is_bo) => {
+        (seat, leaves) = (if is_bo { 1 } else { 0 }, step is :step_away(_))
+        var tx = saved_state.fake_tx(ids[seat], now)
+        set_away(edit db, edit tx, "etna", leaves)
+        if is_away[seat] and not leaves { timeouts[seat] = 0 }
+        is_away[seat] = leaves
+      }
+    }
+
+    expect db.lakes.get("etna")?.players.map(player => player.is_away) == is_away[..]
+  }
 }
 
 test "a cut that races the clock takes the turn or is refused, and never spends the next"
