@@ -37,6 +37,13 @@ pub fn hosted_lake(db: State, user_id: Str, id: Str) -> Lake {
 
 pub fn is_host(lake: Lake, user_id: Str) -> Bool { lake.host_id == user_id }
 
+pub fn is_removed(lake: Lake, user_id: Str) -> Bool { lake.removed_ids.has(user_id) }
+
+// Only the host is told whom they've removed, and only while they can let them back in.
+pub fn removed_ids(lake: Lake, user_id: Str) -> List<Text> {
+  if is_host(lake, user_id) and lake.game is none { lake.removed_ids.keys() } else { [] }
+}
+
 // Only a game's players are told of its rematch.
 pub fn rematch(db: State, lake: Lake, user_id: Str) -> Lake? {
   if lake.has_player(user_id) { db.lakes.get(try lake.rematch_id) } else { none }

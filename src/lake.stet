@@ -22,7 +22,8 @@ pub data Lake {
   players: List<Player>,  // by seat
   game: Game? = none,     // none until the host starts it
   turn_began: Moment = Moment.epoch(),
-  rematch_id: Text? = none,  // only for its players
+  rematch_id: Text? = none,        // only for its players
+  removed_ids: Set<Text> = Set(),  // whom the host keeps out, which only the host is shown
 } where players.size <= max_players
 
 pub fn Lake.seat_of(self, player_id: Str) -> Seat? {

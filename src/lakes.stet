@@ -4,6 +4,7 @@ import ../share/game { Game, Seat }
 import ../share/plate { Square }
 import ../share/setup { Setup }
 import ./access
+import ./account
 import ./lake { is_salamander }
 import ./soundness
 import ./state { State }
@@ -17,6 +18,8 @@ pub data ShownPlayer {
   is_salamander: Bool,
 }
 
+pub data RemovedPerson { key id: Text, name: Text }
+
 pub data ShownLake {
   id: Text,
   setup: Setup,
@@ -26,6 +29,8 @@ pub data ShownLake {
   own_seat: Seat?,    // none for someone who is watching
   own_crystals: List<Square>,
   is_host: Bool,
+  is_removed: Bool,
+  removed: List<RemovedPerson>,  // empty except for the host, before the game
   rematch_host: Text?,
 }
 
@@ -41,6 +46,11 @@ export query show(user: User, db: State, id: Text) -> ShownLake {
       })
       and result.own_seat == saved.seat_of(user.id)
       and result.own_crystals == soundness.hoard_of(db, id, user.id)
+  }
+
+  // Nobody but the host learns who was removed, and nobody at all once the game has started.
+  claim if succeeds and db.lakes.row(id) is some(saved) {
+    result.removed.is_empty() or (saved.host_id == user.id and saved.game is none)
   }
 
   lake = access.linked_lake(db, id)
@@ -65,6 +75,9 @@ export query show(user: User, db: State, id: Text) -> ShownLake {
     own_seat: lake.seat_of(user.id),
     own_crystals: access.own_crystals(db, user, id),
     is_host: access.is_host(lake, user.id),
+    is_removed: access.is_removed(lake, user.id),
+    removed: access.removed_ids(lake, user.id)
+      .map(removed_id => RemovedPerson { id: removed_id, name: account.name_of(db, removed_id) }),
     rematch_host: access.rematch(db, lake, user.id)?.players.first()?.name,
   }
 }

@@ -5,7 +5,7 @@ import ../share/game { max_players }
 import ../share/setup { Setup }
 import ./access
 import ./account
-import ./lake { Lake, Player }
+import ./lake { is_salamander, Lake, Player }
 import ./state { State }
 import ./talk
 
@@ -19,11 +19,16 @@ export mutation open(edit db: State, edit tx: Tx, setup: Setup) -> Text {
 export mutation join(edit db: State, edit tx: Tx, id: Text) {
   claim succeeds
     == ((old db).lakes.row(id) is some(was)
-      and (was.has_player(tx.user_id) or (was.game is none and was.players.size < 6)))
+      and (was.has_player(tx.user_id)
+        or (was.game is none and was.players.size < 6 and not was.removed_ids.has(tx.user_id))))
   claim if succeeds { db.lakes.row(id)?.has_player(tx.user_id) == true }
 
   var lake = access.linked_lake(db, id)
   if lake.has_player(tx.user_id) { return }
+  if access.is_removed(lake, tx.user_id) {
+    fail calls.forbidden("The host has removed you from this lake.")
+  }
+
   add_player(edit lake, person(db, tx.user_id))
   db.lakes.put(id, lake)
 }
@@ -33,7 +38,21 @@ export mutation leave(edit db: State, edit tx: Tx, id: Text) {
 }
 
 export mutation remove_player(edit db: State, edit tx: Tx, id: Text, player_id: Text) {
-  free_seat(edit db, id, access.hosted_lake(db, tx.user_id, id), player_id)
+  var lake = access.hosted_lake(db, tx.user_id, id)
+  if lake.has_player(player_id) and not is_salamander(player_id) { lake.removed_ids.add(player_id) }
+  free_seat(edit db, id, lake, player_id)
+}
+
+// This gives no seat. It only lets the person take one.
+export mutation let_back_in(edit db: State, edit tx: Tx, id: Text, player_id: Text) {
+  claim succeeds
+    == ((old db).lakes.row(id) is some(was) and was.host_id == tx.user_id and was.game is none)
+  claim if succeeds { db.lakes.row(id)?.removed_ids.has(player_id) == false }
+
+  var lake = access.hosted_lake(db, tx.user_id, id)
+  access.check_gathering(lake)
+  lake.removed_ids.swap_remove(player_id)
+  db.lakes.put(id, lake)
 }
 
 export mutation close(edit db: State, edit tx: Tx, id: Text) {

@@ -1,10 +1,12 @@
 import tasks
 import test_tabs { css }
-import server/scenarios { anonymous }
+import server/scenarios { anonymous, kill, start }
 import ./account { joined }
-import ./lakes
+import ./lakes { RemovedPerson }
 import ./main { play }
-import ./scenes { lake_with, refusal, seen_by }
+import ./scenes { hide_at, lake_with, refusal, seen_by }
+import ./salamanders
+import ./turns
 
 test "friends sit down in order, once each, and those behind move up when one leaves"
     with scenarios {
@@ -32,6 +34,89 @@ test "only the host removes a player or closes the lake" with scenarios {
     ann.send(Server.lobby.close(id))
     expect refusal(cy, Server.lobby.join(id))
       == "There's no lake here. Its host may have closed it."
+  })
+}
+
+const kept_out = "The host has removed you from this lake."
+
+test "someone who was removed can only watch, until the host lets them back in" with scenarios {
+  play(() => {
+    (ann, bo, cy) = (joined("ann"), joined("bo"), joined("cy"))
+    id = lake_with([ann, bo, cy])
+    bo.send(hide_at(id, "A1 B2 C3"))
+    bo_id = copy seen_by(ann, id).players[1].id
+    ann.send(Server.lobby.remove_player(id, bo_id))
+    for _ in 0..2 {
+      expect seen_by(bo, id).is_removed and seen_by(bo, id).own_seat is none
+      expect refusal(bo, Server.lobby.join(id)) == kept_out
+      for call in [hide_at(id, "A1 B2 C3"), Server.talk.say(id, "Why?")] {
+        expect refusal(bo, call) == "You don't have a seat at this lake."
+      }
+
+      kill()
+      start([])
+    }
+
+    for other in [copy bo, copy cy] {
+      expect refusal(other, Server.lobby.let_back_in(id, bo_id)) == "Only the host can do that."
+      expect not other.post_call(Server.lakes.show(id)).contains(bo_id)
+    }
+
+    expect seen_by(ann, id).removed == [RemovedPerson { id: bo_id, name: "bo" }]
+    ann.send(Server.lobby.let_back_in(id, bo_id))
+    expect seen_by(ann, id).removed.is_empty() and seen_by(bo, id).own_seat is none
+    bo.send(Server.lobby.join(id))
+    back = seen_by(bo, id)
+    expect back.own_seat == 2 and back.own_crystals.is_empty() and not back.is_removed
+
+    cy.send(Server.lobby.leave(id))
+    cy.send(Server.lobby.join(id))
+    expect seen_by(cy, id).players.map(player => player.name) == ["ann", "bo", "cy"]
+  })
+}
+
+test "removing a salamander, or someone who has no seat, keeps nobody out" with scenarios {
+  play(() => {
+    (ann, bo) = (joined("ann"), joined("bo"))
+    id = lake_with([ann, bo])
+    ann.send(Server.salamanders.add(id))
+    players = seen_by(ann, id).players
+    bo.send(Server.lobby.leave(id))
+    for player in players[1..] { ann.send(Server.lobby.remove_player(id, player.id)) }
+    expect seen_by(ann, id).removed.is_empty()
+
+    bo.send(Server.lobby.join(id))
+    ann.send(Server.salamanders.add(id))
+    expect seen_by(ann, id).players == players
+  })
+}
+
+test "once the game starts, nobody is shown who was removed, or lets them back in" with scenarios {
+  play(() => {
+    (ann, bo) = (joined("ann"), joined("bo"))
+    id = lake_with([ann, bo])
+    bo_id = copy seen_by(ann, id).players[1].id
+    ann.send(Server.lobby.remove_player(id, bo_id))
+    ann.send(Server.salamanders.add(id))
+    ann.send(hide_at(id, "A1 B2 C3"))
+    ann.send(Server.turns.start(id))
+    expect seen_by(ann, id).removed.is_empty() and seen_by(bo, id).is_removed
+    expect refusal(ann, Server.lobby.let_back_in(id, bo_id)) == "The game has already started."
+  })
+}
+
+test "someone who asks for their seat as they're removed ends up without one" with scenarios {
+  play(() => {
+    (ann, bo) = (joined("ann"), joined("bo"))
+    id = lake_with([ann, bo])
+    removal = Server.lobby.remove_player(id, seen_by(ann, id).players[1].id)
+    replies = simulate(only: [], () => tasks.map_index(2, i => {
+      if i == 0 { ann.post_call(removal) } else { bo.post_call(Server.lobby.join(id)) }
+    }))
+
+    expect replies[0].status() == 200
+      and (replies[1].status() == 200 or replies[1].contains(kept_out))
+    expect seen_by(bo, id).own_seat is none and seen_by(bo, id).is_removed
   })
 }
 

@@ -21,9 +21,12 @@ pub Request is backend.Change {
     if lake.game?.is_over() != true { fail calls.invalid("This game isn't over yet.") }
 
     if lake.rematch_id is some(next_id) and db.lakes.get(next_id) is some(next) {
-      // Someone who is too late for a seat goes there to watch.
+      // Someone who is too late for a seat, or has been removed, goes there to watch.
       has_room = next.game is none and next.players.size < max_players
-      if has_room { lobby.join(edit db, edit tx, next_id) }
+      if has_room and not access.is_removed(next, tx.user_id) {
+        lobby.join(edit db, edit tx, next_id)
+      }
+
       return next_id
     }
 

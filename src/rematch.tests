@@ -51,3 +51,16 @@ test "salamanders come to the rematch too" with scenarios {
     expect players.map(player => player.is_ready) == [false, true, true]
   })
 }
+
+test "someone who was removed from a rematch goes there to watch" with scenarios {
+  play(() => {
+    (ann, bo) = (joined("ann"), joined("bo"))
+    again = Server.rematch.play_again(won_game(ann, bo))
+    id = ann.send(again)
+    expect bo.send(again) == id
+    ann.send(Server.lobby.remove_player(id, seen_by(ann, id).players[1].id))
+    expect bo.send(again) == id
+    expect seen_by(bo, id).own_seat is none and seen_by(bo, id).players.size == 1
+    expect seen_by(bo, lake_with([ann, bo])).own_seat == 1
+  })
+}

@@ -73,6 +73,41 @@ pub fn only_host_unseats(was: Lake?, now: Lake?, user_id: Str) -> Bool {
     or earlier.players.all(player => player.id == user_id or lake.has_player(player.id))
 }
 
+// A person whose seat is taken from them is kept out, and nobody else ever is.
+pub fn keeps_out_the_removed(was: Lake?, now: Lake?, user_id: Str) -> Bool {
+  lake = now else return true
+  earlier = was else return lake.removed_ids.is_empty()
+  earlier.players.all(player => {
+    not is_unseated(earlier, lake, player.id, user_id) or lake.removed_ids.has(player.id)
+  })
+    and lake.removed_ids.all(id => {
+      earlier.removed_ids.has(id) or is_unseated(earlier, lake, id, user_id)
+    })
+}
+
+fn is_unseated(earlier: Lake, lake: Lake, player_id: Str, user_id: Str) -> Bool {
+  earlier.has_player(player_id)
+    and not lake.has_player(player_id)
+    and player_id != user_id
+    and not is_salamander(player_id)
+}
+
+// A salamander is never kept out, as the last rule sees to.
+pub fn removed_take_no_seat(was: Lake?, now: Lake?) -> Bool {
+  (some(earlier), some(lake)) = (was, now) else return true
+  lake.players.all(player => {
+    earlier.has_player(player.id)
+      or is_salamander(player.id)
+      or not earlier.removed_ids.has(player.id)
+  })
+}
+
+pub fn only_host_lets_back_in(was: Lake?, now: Lake?, user_id: Str) -> Bool {
+  (some(earlier), some(lake)) = (was, now) else return true
+  (earlier.host_id == user_id and earlier.game is none)
+    or earlier.removed_ids.all(id => lake.removed_ids.has(id))
+}
+
 pub fn only_host_starts(was: Lake?, now: Lake?, user_id: Str) -> Bool {
   was?.game is not none or now?.game is none or now?.host_id == user_id
 }

@@ -48,7 +48,9 @@ pub fn make_cuts(people: [TestClient], id: Str, cuts: [Str]) {
 // The tests of access and secrecy learn from this how to make each call work.
 pub fn make_every_call(host: TestClient, friend: TestClient) {
   gathering = lake_with([host, friend])
-  host.send(Server.lobby.remove_player(gathering, seen_by(host, gathering).players[1].id))
+  friend_id = copy seen_by(host, gathering).players[1].id
+  host.send(Server.lobby.remove_player(gathering, friend_id))
+  host.send(Server.lobby.let_back_in(gathering, friend_id))
   friend.send(Server.lobby.join(gathering))
   friend.send(Server.lobby.leave(gathering))
   host.send(Server.salamanders.add(gathering))

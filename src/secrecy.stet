@@ -135,6 +135,12 @@ pub fn removing(edit twins: Twins, id: Text, player_id: Text) -> ProofOnly<Bool>
   twins.agree_on((db, tx, _) => lobby.remove_player(edit db, edit tx, id, player_id))
 }
 
+pub fn letting_back_in(edit twins: Twins, id: Text, player_id: Text) -> ProofOnly<Bool> {
+  claim result
+
+  twins.agree_on((db, tx, _) => lobby.let_back_in(edit db, edit tx, id, player_id))
+}
+
 pub fn closing(edit twins: Twins, id: Text) -> ProofOnly<Bool> {
   claim result
 

@@ -114,6 +114,25 @@ pub State is saved_state.Stored {
     kept_unseating = tx.keeps_rule("only the host removes another player", unseating)
     proved require kept_unseating
 
+    barring = lakes.all_changes(
+      before.lakes,
+      (_, was, now) => rules.keeps_out_the_removed(was, now, tx.user_id),
+    )
+    kept_barring = tx.keeps_rule("a lake keeps out just those whom its host removed", barring)
+    proved require kept_barring
+
+    staying_out =
+      lakes.all_changes(before.lakes, (_, was, now) => rules.removed_take_no_seat(was, now))
+    kept_staying_out = tx.keeps_rule("someone who was removed takes no seat", staying_out)
+    proved require kept_staying_out
+
+    admitting = lakes.all_changes(
+      before.lakes,
+      (_, was, now) => rules.only_host_lets_back_in(was, now, tx.user_id),
+    )
+    kept_admitting = tx.keeps_rule("only the host lets someone back in, before the game", admitting)
+    proved require kept_admitting
+
     // Play again hands out this id, which is an invitation.
     inviting = lakes.all_changes(before.lakes, (_, was, now) => {
       next_id = now?.rematch_id else return true

@@ -117,9 +117,44 @@ test "players sit in the order that they came" {
 }
 
 test "only the host removes another player" {
-  expect broken_at_lake(each("ann", "bo"), gathering(), lake => lake.players.truncate(1)) is none
+  expect broken_at_lake("ann", gathering(), remove_bo) is none
+  expect broken_at_lake("bo", gathering(), lake => lake.players.truncate(1)) is none
   expect broken_at_lake("cy", gathering(), lake => lake.players.truncate(1))
     == "only the host removes another player"
+}
+
+fn remove_bo(edit lake: Lake) {
+  lake.players.truncate(1)
+  lake.removed_ids.add("bo")
+}
+
+test "a lake keeps out just those whom its host removed" {
+  rule = "a lake keeps out just those whom its host removed"
+  expect broken_at_lake("ann", gathering(), lake => lake.players.truncate(1)) == rule
+  expect broken_at_lake("bo", gathering(), remove_bo) == rule
+  outsider = each("bo", "cy")
+  expect broken_at_lake("ann", gathering(), lake => { lake.removed_ids.add(outsider) }) == rule
+}
+
+fn without_cy(take sample: State) -> State {
+  _ = sample.lakes.update("etna", lake => { lake.removed_ids.add("cy") })
+  sample
+}
+
+test "someone who was removed takes no seat" {
+  sample = without_cy(gathering())
+  expect broken_at_lake("di", sample, lake => lake.players.push(player("di"))) is none
+  expect broken_at_lake("cy", sample, lake => lake.players.push(player("cy")))
+    == "someone who was removed takes no seat"
+}
+
+fn let_all_in(edit lake: Lake) { lake.removed_ids.clear() }
+
+test "only the host lets someone back in, before the game" {
+  rule = "only the host lets someone back in, before the game"
+  expect broken_at_lake("ann", without_cy(gathering()), let_all_in) is none
+  expect broken_at_lake(each("bo", "cy", ""), without_cy(gathering()), let_all_in) == rule
+  expect broken_at_lake("ann", without_cy(playing()), let_all_in) == rule
 }
 
 // The user opens a lake, and makes `next_id` Etna's rematch.

@@ -13,6 +13,8 @@ fn seen_with(own_crystals: List<Square>) -> ShownLake {
     own_seat: 0,
     own_crystals,
     is_host: true,
+    is_removed: false,
+    removed: [],
     rematch_host: none,
   }
 }
