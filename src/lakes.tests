@@ -5,6 +5,7 @@ import ../share/plate { squares }
 import ./account { join_by_form, joined }
 import ./main { play }
 import ./scenes { hide_at, lake_with, seen_by, squares_with }
+import ./turns
 
 fn mark(tab: BrowserTab, names: Str) {
   for name in names.split(' ') { tab.click(name) }
@@ -57,6 +58,8 @@ test "a player marks, unmarks and moves their crystals, by pointer or keys"
   })
 }
 
+const why_no_seat = "The host has removed you from this lake. You can watch, but can't take a seat unless they let you back in."
+
 test "a player sees that the host has removed them, and then closed the lake"
     with scenarios, test_tabs {
   play(() => {
@@ -66,12 +69,43 @@ test "a player sees that the host has removed them, and then closed the lake"
     (host, friend) = (ann.open_tab("/lakes/{id}"), bo.open_tab("/lakes/{id}"))
     host.click("Remove bo")
     wait(1s)
-    expect friend.is_visible("Take a seat") and squares_with(friend, ".own") == ""
+    expect friend.is_visible(why_no_seat) and not friend.is_visible("Take a seat")
+    expect squares_with(friend, ".own") == ""
 
     host.click("Close the lake")
     host.click("Close it")
     wait(1s)
     expect host.address() == "/"
     expect friend.is_visible("There's no lake here. Its host may have closed it.")
+  })
+}
+
+test "the host alone sees whom they removed, and lets one of them back in"
+    with scenarios, test_tabs {
+  play(() => {
+    (ann, bo, cy) = (joined("ann"), joined("bo"), joined("cy"))
+    id = lake_with([ann, bo, cy])
+    (host, bos, cys) =
+      (ann.open_tab("/lakes/{id}"), bo.open_tab("/lakes/{id}"), cy.open_tab("/lakes/{id}"))
+    expect not host.is_visible("Removed")
+    for name in ["bo", "cy"] {
+      host.click("Remove {name}")
+      wait(1s)
+      expect not cys.is_visible("Removed")
+    }
+
+    expect host.texts(css(".removed .player-name")) == ["bo", "cy"]
+    host.click("Let back in: bo")
+    wait(1s)
+    expect host.texts(css(".removed .player-name")) == ["cy"]
+    expect cys.is_visible(why_no_seat) and not bos.is_visible(why_no_seat)
+    bos.click("Take a seat")
+    expect bos.texts(css(".player-name")) == ["ann", "bo (you)"]
+
+    for person in [copy ann, copy bo] { person.send(hide_at(id, "A1 B2 C3")) }
+    ann.send(Server.turns.start(id))
+    wait(1s)
+    told = "The host removed you before this game started, so you can only watch."
+    expect cys.is_visible(told) and not bos.is_visible(told) and not host.is_visible("Removed")
   })
 }

@@ -32,7 +32,11 @@ view Arrival(lake: ShownLake) {
     <Drawing whole={whole} aria-hidden="true"><Rock plate={whole}/></Drawing>
   </Board>
   <div class="controls">
-    if lake.players.size < max_players {
+    if lake.is_removed {
+      <p role="status">
+        "The host has removed you from this lake. You can watch, but can't take a seat unless they let you back in."
+      </p>
+    } else if lake.players.size < max_players {
       <p>"The last player with a crystal afloat wins."</p>
       <button class="primary" on.click={await Server.lobby.join(lake.id)}>"Take a seat"</button>
     } else {

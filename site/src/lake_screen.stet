@@ -7,7 +7,7 @@ import ./layout { Shell }
 import ./playing { Playing }
 import ./replay { MoveList, Replay }
 import ./scoreboard { Scoreboard }
-import ./seats { Invitation, Seats }
+import ./seats { Invitation, RemovedPeople, Seats }
 import ./table_talk { TableTalk }
 import ./words
 
@@ -59,6 +59,7 @@ view LakeScreen(id: Text) at "/lakes/{id}" in Shell {
           <Scoreboard lake={@lake} game={game}/>
         } else {
           <Seats lake={@lake}/>
+          <RemovedPeople lake={@lake}/>
           <Invitation/>
         }
         <TableTalk lake={@lake} remarks={@remarks}/>

@@ -22,6 +22,9 @@ pub view Scoreboard(lake: ShownLake, game: Game) {
     if lake.own_seat is some(seat) and game.order.has(seat) and not game.is_over() {
       <AwayButton id={lake.id} is_away={lake.players[seat].is_away}/>
     }
+    if lake.is_removed {
+      <p class="muted">"The host removed you before this game started, so you can only watch."</p>
+    }
   </section>
 }
 

@@ -69,6 +69,30 @@ view SeatRow(lake: ShownLake, player: ShownPlayer) {
   </li>
 }
 
+// Only the host is sent anyone to list here.
+pub view RemovedPeople(lake: ShownLake) {
+  if not lake.removed.is_empty() {
+    <section class="card stack">
+      <h3>"Removed"</h3>
+      <p class="muted">"They can watch, but can't take a seat. Only you see this list."</p>
+      <ul class="players removed">
+        for person in lake.removed {
+          <li>
+            <span class="player-name">{person.name}</span>
+            <button
+              class="small"
+              aria-label="Let back in: {person.name}"
+              on.click={await Server.lobby.let_back_in(lake.id, person.id)}
+            >
+              "Let back in"
+            </button>
+          </li>
+        }
+      </ul>
+    </section>
+  }
+}
+
 pub view PlayerName(lake: ShownLake, player: ShownPlayer) {
   <span class="player-name">
     {player.name}
