@@ -24,6 +24,7 @@ pub data Lake {
   turn_began: Moment = Moment.epoch(),
   rematch_id: Text? = none,        // only for its players
   removed_ids: Set<Text> = Set(),  // whom the host keeps out, which only the host is shown
+  opened_at: Moment? = none,       // none if it was saved before there were limits
 } where players.size <= max_players
 
 pub fn Lake.seat_of(self, player_id: Str) -> Seat? {

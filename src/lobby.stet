@@ -6,13 +6,15 @@ import ../share/setup { Setup }
 import ./access
 import ./account
 import ./lake { is_salamander, Lake, Player }
+import ./limits
 import ./state { State }
 import ./talk
 
 // Returns the new lake's id, which can't be guessed, and so serves as its invitation.
 export mutation open(edit db: State, edit tx: Tx, setup: Setup) -> Text {
-  id = tx.new_id()
-  db.lakes.insert(id, Lake { setup, host_id: tx.user_id, players: [person(db, tx.user_id)] })
+  limits.check_may_open(db, tx.user_id, tx.now)
+  (id, players) = (tx.new_id(), [person(db, tx.user_id)])
+  db.lakes.insert(id, Lake { setup, host_id: tx.user_id, players, opened_at: tx.now })
   id
 }
 

@@ -12,6 +12,12 @@ pub fn keeps_its_host(was: Lake?, now: Lake?, user_id: Str) -> Bool {
   lake.host_id == earlier.host_id and (lake.setup == earlier.setup or earlier.host_id == user_id)
 }
 
+// The limit on a day's lakes goes by this.
+pub fn keeps_its_date(was: Lake?, now: Lake?, time: Moment) -> Bool {
+  lake = now else return true
+  lake.opened_at == if was is some(earlier) { earlier.opened_at } else { some(time) }
+}
+
 // People sit down and hide crystals for themselves, and a host does so for their salamanders.
 pub fn acts_for(user_id: Str, player_id: Str, lake: Lake?) -> Bool {
   player_id == user_id or (is_salamander(player_id) and lake?.host_id == user_id)

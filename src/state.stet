@@ -6,6 +6,7 @@ import server/saved_state
 import server/store
 import ../share/game { Hoard }
 import ./lake { Lake }
+import ./limits
 import ./referee
 import ./roles { Role }
 import ./rules
@@ -20,12 +21,19 @@ pub type RemarkText = Text
 
 pub data Remark { author_id: Text, text: RemarkText }
 
-pub data LakeIndexes { player: store.Index<Text>, deadline: store.Due }
+pub data LakeIndexes {
+  player: store.Index<Text>,
+  deadline: store.Due,
+  unfinished_host: store.Index<Text>,
+  opening: store.Index<(Text, Moment)>,  // by host and time
+}
 
 pub LakeIndexes is store.Indexes<Text, Lake> {
   fn add_keys(edit self, _id: Text, lake: Lake) {
     for player in lake.players { @player.add(player.id) }
     @deadline.add(lake.deadline())
+    if lake.game?.is_over() != true { @unfinished_host.add(lake.host_id) }
+    if lake.opened_at is some(time) { @opening.add((lake.host_id, time)) }
   }
 }
 
@@ -142,6 +150,28 @@ pub State is saved_state.Stored {
 
     kept_inviting = tx.keeps_rule("a rematch is a new lake, opened by a player", inviting)
     proved require kept_inviting
+
+    // ## Limits
+    // These look only at new lakes, so that someone who is over a limit can play on.
+
+    dating =
+      lakes.all_changes(before.lakes, (_, was, now) => rules.keeps_its_date(was, now, tx.now))
+    kept_dating = tx.keeps_rule("a lake is dated when it's opened", dating)
+    proved require kept_dating
+
+    few_unfinished = lakes.all_changes(before.lakes, (_, was, _) => {
+      was is not none or limits.unfinished_lakes(after, tx.user_id) <= 20
+    })
+
+    kept_few_unfinished = tx.keeps_rule("nobody opens a 21st unfinished lake", few_unfinished)
+    proved require kept_few_unfinished
+
+    few_recent = lakes.all_changes(before.lakes, (_, was, _) => {
+      was is not none or limits.recent_lakes(after, tx.user_id, tx.now) <= 100
+    })
+
+    kept_few_recent = tx.keeps_rule("nobody opens a 101st lake in 24 hours", few_recent)
+    proved require kept_few_recent
 
     // ## Crystals
 

@@ -3,6 +3,7 @@
 import ../share/game { game_after }
 import ../share/plate { plate_at, squares }
 import ./lake { Player }
+import ./limits { hosting }
 import ./scenes { etna }
 
 fn player(id: Str) -> Player { Player { id, name: id } }
@@ -73,8 +74,12 @@ test "only staff can set someone else's name" {
     == "only staff can set someone else's name"
 }
 
+fn new_lake(host_id: Str) -> Lake {
+  Lake { setup: etna, host_id, players: [player(host_id)], opened_at: Moment.epoch() }
+}
+
 test "nobody opens a lake in someone else's name" {
-  lake = Lake { setup: etna, host_id: "ann", players: [player("ann")] }
+  lake = new_lake("ann")
   expect broken_by("ann", State {}, db => db.lakes.put("etna", lake)) is none
   expect broken_by("bo", State {}, db => db.lakes.put("etna", lake))
     == "nobody opens a lake in someone else's name"
@@ -162,7 +167,7 @@ fn broken_by_rematch(user_id: Str, next_id: Str) -> Text? {
   var sample = playing()
   sample.lakes.put("private", Lake { setup: etna, host_id: "di", players: [player("di")] })
   broken_by(user_id, sample, db => {
-    db.lakes.put("new", Lake { setup: etna, host_id: user_id, players: [player(user_id)] })
+    db.lakes.put("new", new_lake(user_id))
     _ = db.lakes.update("etna", lake => { lake.rematch_id = next_id })
   })
 }
@@ -172,6 +177,34 @@ test "a rematch is a new lake, opened by a player" {
   expect broken_by_rematch("bo", "new") is none
   expect broken_by_rematch("bo", "private") == rule
   expect broken_by_rematch("cy", "new") == rule
+}
+
+fn open_anns(edit db: State) { db.lakes.put("new", new_lake("ann")) }
+
+test "a lake is dated when it's opened" {
+  rule = "a lake is dated when it's opened"
+  expect broken_by("ann", State {}, at: 1h, open_anns) == rule
+  expect broken_by("ann", State {}, db => db.lakes.put("new", Lake {
+    ..new_lake("ann"),
+    opened_at: none,
+  })) == rule
+
+  expect broken_at_lake("ann", gathering(), lake => { lake.opened_at = Moment.epoch() }) == rule
+}
+
+test "nobody opens a 21st unfinished lake, but someone who has more may play on" {
+  expect broken_by("ann", hosting(19, none), open_anns) is none
+  expect broken_by("ann", hosting(20, none), open_anns) == "nobody opens a 21st unfinished lake"
+  expect broken_by("ann", hosting(30, none), db => {
+    db.lakes.remove("0")
+    _ = db.lakes.update("1", remove_bo)
+  }) is none
+}
+
+test "nobody opens a 101st lake in 24 hours" {
+  expect broken_by("ann", hosting(99, Moment.epoch(), is_finished: true), open_anns) is none
+  expect broken_by("ann", hosting(100, Moment.epoch(), is_finished: true), open_anns)
+    == "nobody opens a 101st lake in 24 hours"
 }
 
 test "a player hides only their own crystals" {

@@ -1,0 +1,32 @@
+// How many lakes one member may host. A closed lake has no row, so it counts toward neither limit.
+import calls
+import ./state { State }
+
+const max_unfinished = 20
+const max_recent = 100
+
+pub fn unfinished_lakes(db: State, host_id: Str) -> Int {
+  db.lakes.count_by(it => it.unfinished_host, host_id)
+}
+
+// How many they've opened in the last 24 hours.
+pub fn recent_lakes(db: State, host_id: Str, now: Moment) -> Int {
+  db.lakes.all_by(it => it.opening).under(host_id).after((host_id, now - 24h)).count()
+}
+
+// If both limits are met, this names both, since the remedy for one may not do for the other.
+pub fn check_may_open(db: State, host_id: Str, now: Moment) {
+  var reasons = List<Text>()
+  unfinished = unfinished_lakes(db, host_id)
+  if unfinished >= max_unfinished {
+    reasons.push("You host {unfinished} unfinished lakes, and the limit is {max_unfinished}.")
+    reasons.push("To open another, close or finish {unfinished - max_unfinished + 1} of them.")
+  }
+
+  if recent_lakes(db, host_id, now) >= max_recent {
+    reasons.push("You've opened {max_recent} lakes in the last 24 hours, which is the limit.")
+    reasons.push("Wait until the first of those is a day old, or close one that hasn't started.")
+  }
+
+  if not reasons.is_empty() { fail calls.invalid(reasons.join(" ")) }
+}

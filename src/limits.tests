@@ -1,0 +1,149 @@
+import tasks
+import test_tabs
+import server/scenarios { kill, start, stored_rows, StoredRow, wait }
+import ../share/game { game_after }
+import ./account { joined, signed_in }
+import ./home
+import ./lake { Lake, Player }
+import ./lobby
+import ./main { play }
+import ./rematch
+import ./scenes { etna, game_with, lake_with, make_cuts, refusal, seen_by, won_game }
+
+const hosts_too_many =
+  "You host 20 unfinished lakes, and the limit is 20. To open another, close or finish 1 of them."
+
+const opened_too_many = "You've opened 100 lakes in the last 24 hours, which is the limit. Wait until the first of those is a day old, or close one that hasn't started."
+
+// The server library keeps any refusal for ten minutes, to answer a repeat of that request.
+fn lasting_rows() -> List<StoredRow> {
+  stored_rows().filter(row => not row.table.starts_with("kit_keys_"))
+}
+
+test "a member hosts at most 20 unfinished lakes, started or not" with scenarios {
+  play(() => {
+    (ann, bo, open) = (joined("ann"), joined("bo"), Server.lobby.open(etna))
+    started = List.filled_by(5, _ => game_with([ann, bo], ["A1 A2 A3", "B2 C3 D4"]))
+    gathering = List.filled_by(15, _ => lake_with([ann]))
+    saved = lasting_rows()
+    expect refusal(ann, open) == hosts_too_many and lasting_rows() == saved
+    expect ann.send(Server.home.overview(0)).current.size == 20
+    expect seen_by(ann, lake_with([bo, ann])).own_seat == 1
+
+    ann.send(Server.lobby.close(gathering[0]))
+    _ = ann.send(open)
+    expect refusal(ann, open) == hosts_too_many
+
+    make_cuts([ann, bo], started[0], ["A1:D4 A", "B1:D4 1"])
+    _ = ann.send(open)
+    expect refusal(ann, open) == hosts_too_many
+  })
+}
+
+test "two devices that ask for the last lake at once get one between them" with scenarios {
+  play(() => {
+    devices = [joined("ann"), signed_in("ann")]
+    for _ in 0..19 { _ = lake_with([devices[0]]) }
+    replies = simulate(
+      only: [],
+      () => tasks.map_index(2, i => devices[i].post_call(Server.lobby.open(etna))),
+    )
+    expect replies.count(reply => reply.status() == 200) == 1
+    expect replies.count(reply => reply.contains(hosts_too_many)) == 1
+    expect devices[0].send(Server.home.overview(0)).current.size == 20
+  })
+}
+
+// A scene begins just after 09:00.
+test "a member opens at most 100 lakes in any 24 hours, besides those they close" with scenarios {
+  set_time_limit(5m)
+  play(() => {
+    (ann, bo, open) = (joined("ann"), joined("bo"), Server.lobby.open(etna))
+    nine = Clock.now()
+    first = won_game(ann, bo)
+    wait(1h)
+    for _ in 0..99 {
+      ann.send(Server.lobby.close(ann.send(open)))
+      _ = won_game(ann, bo)
+      wait(6m)
+    }
+
+    kill()
+    start([])
+    wait(nine + 24h - 1m - Clock.now())
+    expect refusal(ann, open) == opened_too_many
+    expect refusal(ann, Server.rematch.play_again(first)) == opened_too_many
+    _ = lake_with([bo, ann])
+
+    wait(2m)
+    answers = tasks.map_index(2, _ => refusal(ann, open))
+    expect answers.sorted() == ["It wasn't refused.", opened_too_many]
+    expect ann.send(Server.home.overview(0)).played == 100
+  })
+}
+
+test "a rematch that one player can't host is left for another" with scenarios, test_tabs {
+  play(() => {
+    (ann, bo, cy) = (joined("ann"), joined("bo"), joined("cy"))
+    id = game_with([ann, bo, cy], ["A1 A2 A3", "B2 C3 D4", "B2 C3 D4"])
+    make_cuts([ann, bo, cy], id, ["A1:D4 A", "B1:D4 1", "B1:D1 B"])
+    for _ in 0..20 { _ = lake_with([ann]) }
+    tab = ann.open_tab("/lakes/{id}")
+    tab.click("Play again")
+    expect tab.screen().contains(hosts_too_many) and seen_by(bo, id).rematch_host is none
+
+    next_id = bo.send(Server.rematch.play_again(id))
+    wait(2s)
+    tab.click("Play again")
+    expect tab.address() == "/lakes/{next_id}"
+    expect seen_by(cy, next_id).players.map(player => player.name) == ["bo", "ann"]
+
+    tab.visit("/new")
+    tab.click("Open the lake")
+    expect tab.is_visible(hosts_too_many)
+  })
+}
+
+// A store in which Ann has opened some lakes, with no date if that was before there were limits.
+pub fn hosting(count: Int, opened_at: Moment?, is_finished: Bool = false) -> State {
+  var db = State {}
+  game = if is_finished {
+    some(game_after(["A1 A2 A3", "B2 C3 D4"], ["A1:D4 A", "B1:D4 1"]))
+  } else {
+    none
+  }
+
+  players = ["ann", "bo"].map(id => Player { id, name: id })
+  for i in 0..count {
+    db.lakes.put("{i}", Lake { setup: etna, host_id: "ann", players, game, opened_at })
+  }
+
+  db
+}
+
+fn why_not(db: State, host_id: Str, after: Duration = 0s) -> Text? {
+  check_may_open(db, host_id, Moment.epoch() + after) catch error { return error.message }
+  none
+}
+
+test "lakes from before the limits count toward the 20, but not the 100" {
+  expect why_not(hosting(150, none, is_finished: true), "ann") is none
+  expect why_not(hosting(150, none), "ann")
+    == "You host 150 unfinished lakes, and the limit is 20. To open another, close or finish 131 of them."
+}
+
+test "a lake counts for just 24 hours, and only against its host" {
+  db = hosting(100, Moment.epoch(), is_finished: true)
+  expect why_not(db, "ann", after: each(-1h, 0s, 24h - 1ms)) == opened_too_many
+  expect why_not(db, "ann", after: 24h) is none
+  expect why_not(db, each("an", "anna", "bo")) is none
+}
+
+test "someone who has met both limits is told of both" {
+  var db = hosting(100, Moment.epoch(), is_finished: true)
+  for i in 0..20 {
+    _ = db.lakes.update("{i}", lake => { lake.game = none })
+  }
+
+  expect why_not(db, "ann") == "{hosts_too_many} {opened_too_many}"
+}
