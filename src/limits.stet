@@ -1,6 +1,10 @@
-// How many lakes one member may host. A closed lake has no row, so it counts toward neither limit.
+// How much one member may store.
 import calls
+import server/store
 import ./state { State }
+
+// ## Lakes
+// A closed lake has no row, so it counts toward neither limit.
 
 const max_unfinished = 20
 const max_recent = 100
@@ -29,4 +33,20 @@ pub fn check_may_open(db: State, host_id: Str, now: Moment) {
   }
 
   if not reasons.is_empty() { fail calls.invalid(reasons.join(" ")) }
+}
+
+// ## Changes
+
+pub const max_changes = 10_000
+
+// A row for each change, by member and time. The number tells apart those of one millisecond.
+pub type Changes = store.Table<(Text, Moment, Int), ()>
+
+// Afterward, the member's rows are just their changes of the last 24 hours.
+pub fn count_change(edit changes: Changes, member_id: Str, now: Moment) {
+  for key in changes.all().under(member_id).through((member_id, now - 24h)).keys() {
+    changes.remove(key)
+  }
+
+  changes.insert((member_id, now, changes.count_under((member_id, now))), ())
 }

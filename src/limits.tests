@@ -8,12 +8,16 @@ import ./lake { Lake, Player }
 import ./lobby
 import ./main { play }
 import ./rematch
-import ./scenes { etna, game_with, lake_with, make_cuts, refusal, seen_by, won_game }
+import ./scenes { etna, game_with, hide_at, lake_with, make_cuts, refusal, seen_by, won_game }
+import ./talk
+import ./turns
 
 const hosts_too_many =
   "You host 20 unfinished lakes, and the limit is 20. To open another, close or finish 1 of them."
 
 const opened_too_many = "You've opened 100 lakes in the last 24 hours, which is the limit. Wait until the first of those is a day old, or close one that hasn't started."
+
+const changed_too_much = "You've made 10,000 changes in the last 24 hours, which is the limit. You can make more once the first of those is a day old."
 
 // The server library keeps any refusal for ten minutes, to answer a repeat of that request.
 fn lasting_rows() -> List<StoredRow> {
@@ -146,4 +150,48 @@ test "someone who has met both limits is told of both" {
   }
 
   expect why_not(db, "ann") == "{hosts_too_many} {opened_too_many}"
+}
+
+type Hours = Int where 0 <= it <= 25
+
+test "a member's count is of just their own changes in the last 24 hours" (
+  steps: List<(Bool, Hours)>,
+) {
+  var changes: Changes = store.Table(), made = List<(Text, Moment)>(), now = Moment.epoch()
+  for (is_ann, hours) in steps {
+    member_id: Text = if is_ann { "ann" } else { "anna" }
+    now += 1h * hours
+    count_change(edit changes, member_id, now)
+    made.push((member_id, now))
+    expect changes.count_under(member_id)
+      == made.count(((id, time)) => id == member_id and now - time < 24h)
+  }
+}
+
+test "after 10,000 changes a member can only look, while the clock cuts for them"
+    with scenarios, test_tabs {
+  set_time_limit(10m)
+  play(() => {
+    (ann, bo) = (joined("ann"), joined("bo"))
+    id = lake_with([ann, bo])  // This is Ann's first change.
+    wait(1h)
+    for person in [copy bo, copy ann] { person.send(hide_at(id, "A1 A4 D4")) }
+    for _ in 2..9_999 { ann.send(hide_at(id, "A1 A4 D4")) }
+    ann.send(Server.turns.start(id))
+
+    tab = signed_in("ann").open_tab("/lakes/{id}")
+    tab.click("Step away")
+    expect tab.screen().contains(changed_too_much)
+    wait(121s)
+    expect tab.is_visible("The lake cut A1–D4 between B and C for ann.")
+    tab.close()
+    make_cuts([ann, bo], id, ["A1:B4 1"])
+
+    kill()
+    start([])
+    expect refusal(ann, Server.talk.say(id, "Hello?")) == changed_too_much
+    wait(23h)
+    ann.send(Server.talk.say(id, "I'm back."))
+    expect refusal(ann, Server.talk.say(id, "Hello?")) == changed_too_much
+  })
 }

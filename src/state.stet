@@ -44,6 +44,7 @@ pub type State {
   // By lake and player. These are the game's only secrets.
   pub hoards: store.Table<(Text, Text), Private<Hoard>> = store.Table(),
   pub remarks: store.Table<(Text, Text), Remark> = store.Table(),  // by lake and id
+  pub changes: limits.Changes = store.Table(),
 }
 
 pub State is store.Tables
@@ -52,6 +53,10 @@ pub const database = saved_state.Database<State>.new()
 
 // Users sign in with an email address that they've shown is theirs. Their session is in a cookie.
 pub const store_options: saved_state.Options = saved_state.Options {
+  // The library keeps a key for each change, but also for a while for a refusal. This bounds the
+  // memory that those take, and leaves room for all of a member's changes. It can't stand in for
+  // counting them, since a call needn't have a key.
+  max_idempotency_keys_per_caller: 2 * limits.max_changes,
   members: members.Options {
     token_transport: :cookie,
     names: :confirmed_emails,
@@ -66,11 +71,18 @@ pub State is saved_state.Stored {
   keeps_jobs = true
   staff_role = Role.staff.rank()  // The lowest rank for an export that takes `Staff`.
 
+  // Here no mutation can forget to count itself. The clock's cuts have no caller.
+  fn add_to_change(_before: State, edit after: State, edit tx: saved_state.Tx) {
+    if tx.caller_id != "" {
+      limits.count_change(edit after.changes, tx.caller_id, tx.now)
+    }
+  }
+
   // This runs after every change, whichever mutation, job or sign-up made it. If a rule is broken,
   // nothing is saved. state.tests breaks each one on purpose.
   fn rules(before: State, after: State, edit tx: saved_state.Tx) {
     // A new table won't compile until it's listed here. Give it a rule, or write `name: _`.
-    State { names, lakes, hoards, remarks } = after
+    State { names, lakes, hoards, remarks, changes } = after
 
     only_own_name = names.all_changes(before.names, (member_id, _, _) => member_id == tx.user_id)
     tx.guard_rule(
@@ -152,7 +164,7 @@ pub State is saved_state.Stored {
     proved require kept_inviting
 
     // ## Limits
-    // These look only at new lakes, so that someone who is over a limit can play on.
+    // Those on lakes look only at new ones, so that someone who is over a limit can play on.
 
     dating =
       lakes.all_changes(before.lakes, (_, was, now) => rules.keeps_its_date(was, now, tx.now))
@@ -172,6 +184,19 @@ pub State is saved_state.Stored {
 
     kept_few_recent = tx.keeps_rule("nobody opens a 101st lake in 24 hours", few_recent)
     proved require kept_few_recent
+
+    // No mutation tests this first, so the member is shown its message.
+    tx.guard_rule(
+      "nobody makes over 10,000 changes in 24 hours",
+      changes.count_under(tx.caller_id) <= limits.max_changes,
+      message: "You've made 10,000 changes in the last 24 hours, which is the limit. You can make more once the first of those is a day old.",
+    )
+
+    counting = changes.all_changes(before.changes, ((member_id, time, _), was, _) => {
+      member_id == tx.caller_id and (was is none or time <= tx.now - 24h)
+    })
+
+    tx.guard_rule("a change counts against its maker for 24 hours", counting)
 
     // ## Crystals
 

@@ -207,6 +207,29 @@ test "nobody opens a 101st lake in 24 hours" {
     == "nobody opens a 101st lake in 24 hours"
 }
 
+fn count_anns(edit db: State) { limits.count_change(edit db.changes, "ann", Moment.epoch()) }
+
+// `add_to_change` counts the change itself, even though it edits nothing.
+test "nobody makes over 10,000 changes in 24 hours" {
+  var sample = State {}
+  for _ in 0..9_999 { count_anns(edit sample) }
+  expect broken_by("ann", sample, _ => {}) is none
+  count_anns(edit sample)
+  expect broken_by("ann", sample, _ => {})?.starts_with("You've made 10,000 changes") == true
+  expect broken_by(each("bo", ""), sample, _ => {}) is none
+}
+
+fn forget_anns(edit db: State) { db.changes.remove(("ann", Moment.epoch(), 0)) }
+
+test "a change counts against its maker for 24 hours" {
+  rule = "a change counts against its maker for 24 hours"
+  var sample = State {}
+  count_anns(edit sample)
+  expect broken_by("bo", sample, count_anns) == rule
+  expect broken_by("ann", sample, at: 24h - 1ms, forget_anns) == rule
+  expect broken_by("ann", sample, at: 24h, forget_anns) is none
+}
+
 test "a player hides only their own crystals" {
   expect broken_by("bo", gathering(), db => hide(edit db, "bo", "A1 B1 C1")) is none
   expect broken_by("ann", gathering(), db => hide(edit db, "bo", "A1 B1 C1"))
