@@ -1,5 +1,6 @@
 // How much one member may store.
 import calls
+import server/backend { Tx }
 import server/store
 import ./state { State }
 
@@ -19,7 +20,7 @@ pub fn recent_lakes(db: State, host_id: Str, now: Moment) -> Int {
 }
 
 // If both limits are met, this names both, since the remedy for one may not do for the other.
-pub fn check_may_open(db: State, host_id: Str, now: Moment) {
+pub fn why_not_open(db: State, host_id: Str, now: Moment) -> Text? {
   var reasons = List<Text>()
   unfinished = unfinished_lakes(db, host_id)
   if unfinished >= max_unfinished {
@@ -32,7 +33,7 @@ pub fn check_may_open(db: State, host_id: Str, now: Moment) {
     reasons.push("Wait until the first of those is a day old, or close one that hasn't started.")
   }
 
-  if not reasons.is_empty() { fail calls.invalid(reasons.join(" ")) }
+  if reasons.is_empty() { none } else { reasons.join(" ") }
 }
 
 // ## Changes
@@ -49,4 +50,11 @@ pub fn count_change(edit changes: Changes, member_id: Str, now: Moment) {
   }
 
   changes.insert((member_id, now, changes.count_under((member_id, now))), ())
+}
+
+// The server library keeps up to 10,000 of a member's refusals for ten minutes, to answer repeats.
+// Long ones would take a member over their 20 MB, so this leaves no such record.
+pub fn refuse_unrecorded(edit tx: Tx, reason: Text) {
+  tx.rollback()
+  fail calls.invalid(reason)
 }

@@ -1,6 +1,6 @@
 import tasks
 import test_tabs
-import server/scenarios { kill, start, stored_rows, StoredRow, wait }
+import server/scenarios { kill, start, stored_rows, wait }
 import ../share/game { game_after }
 import ./account { joined, signed_in }
 import ./home
@@ -19,18 +19,13 @@ const opened_too_many = "You've opened 100 lakes in the last 24 hours, which is 
 
 const changed_too_much = "You've made 10,000 changes in the last 24 hours, which is the limit. You can make more once the first of those is a day old."
 
-// The server library keeps any refusal for ten minutes, to answer a repeat of that request.
-fn lasting_rows() -> List<StoredRow> {
-  stored_rows().filter(row => not row.table.starts_with("kit_keys_"))
-}
-
 test "a member hosts at most 20 unfinished lakes, started or not" with scenarios {
   play(() => {
     (ann, bo, open) = (joined("ann"), joined("bo"), Server.lobby.open(etna))
     started = List.filled_by(5, _ => game_with([ann, bo], ["A1 A2 A3", "B2 C3 D4"]))
     gathering = List.filled_by(15, _ => lake_with([ann]))
-    saved = lasting_rows()
-    expect refusal(ann, open) == hosts_too_many and lasting_rows() == saved
+    saved = stored_rows()
+    expect refusal(ann, open) == hosts_too_many and stored_rows() == saved
     expect ann.send(Server.home.overview(0)).current.size == 20
     expect seen_by(ann, lake_with([bo, ann])).own_seat == 1
 
@@ -126,8 +121,7 @@ pub fn hosting(count: Int, opened_at: Moment?, is_finished: Bool = false) -> Sta
 }
 
 fn why_not(db: State, host_id: Str, after: Duration = 0s) -> Text? {
-  check_may_open(db, host_id, Moment.epoch() + after) catch error { return error.message }
-  none
+  why_not_open(db, host_id, Moment.epoch() + after)
 }
 
 test "lakes from before the limits count toward the 20, but not the 100" {
@@ -193,5 +187,15 @@ test "after 10,000 changes a member can only look, while the clock cuts for them
     wait(23h)
     ann.send(Server.talk.say(id, "I'm back."))
     expect refusal(ann, Server.talk.say(id, "Hello?")) == changed_too_much
+  })
+}
+
+test "a refusal that quotes someone's name isn't kept" with scenarios {
+  play(() => {
+    ann = joined("ann")
+    id = lake_with([ann, joined("bo")])
+    saved = stored_rows()
+    expect refusal(ann, Server.turns.start(id)) == "ann hasn't hidden their crystals yet."
+    expect stored_rows() == saved
   })
 }

@@ -12,7 +12,10 @@ import ./talk
 
 // Returns the new lake's id, which can't be guessed, and so serves as its invitation.
 export mutation open(edit db: State, edit tx: Tx, setup: Setup) -> Text {
-  limits.check_may_open(db, tx.user_id, tx.now)
+  if limits.why_not_open(db, tx.user_id, tx.now) is some(reason) {
+    limits.refuse_unrecorded(edit tx, reason)
+  }
+
   (id, players) = (tx.new_id(), [person(db, tx.user_id)])
   db.lakes.insert(id, Lake { setup, host_id: tx.user_id, players, opened_at: tx.now })
   id

@@ -4,6 +4,7 @@ import server/backend { Tx }
 import ../share/game { Foul, Game, min_players, Turn }
 import ../share/plate { Cut }
 import ./access
+import ./limits
 import ./referee
 import ./state { State }
 
@@ -20,7 +21,7 @@ export mutation start(edit db: State, edit tx: Tx, id: Text) {
   access.check_gathering(lake)
   if lake.players.size < min_players { fail calls.invalid("A game needs at least two players.") }
   if lake.players.first_where(player => not access.is_ready(db, id, player.id)) is some(slow) {
-    fail calls.invalid("{slow.name} hasn't hidden their crystals yet.")
+    limits.refuse_unrecorded(edit tx, "{slow.name} hasn't hidden their crystals yet.")
   }
 
   lake.game = Game(lake.setup.whole(), lake.players.size)
