@@ -2,38 +2,7 @@
 // Six people play the largest lake through the built server, down to its very last square. Each
 // cut makes the server replay the whole game, so this prints how long the slowest took.
 import assert from "node:assert/strict";
-import { spawn } from "node:child_process";
-import { setTimeout as sleep } from "node:timers/promises";
-
-const { PROGRAM, URL } = process.env;
-const env = { ...process.env, SMTP: "log" };
-const server = spawn(PROGRAM, { env, timeout: 120_000 });
-let log = "";
-for (const stream of [server.stdout, server.stderr]) stream.on("data", (text) => (log += text));
-
-async function logged(pattern) {
-  for (let tries = 0; tries < 600 && !pattern.test(log); tries++) await sleep(50);
-  return log.match(pattern) ?? assert.fail(`The server never logged ${pattern}:\n${log}`);
-}
-
-async function call(cookie, name, args) {
-  const reply = await fetch(`${URL}/_calls/${name}`, {
-    method: "POST",
-    headers: { cookie, "content-type": "application/json", "idempotency-key": crypto.randomUUID() },
-    body: JSON.stringify(args),
-  });
-  if (!reply.ok) assert.fail(`${name} was refused: ${await reply.text()}`);
-  return reply;
-}
-
-async function join(name) {
-  const details = { name, email: `${name}@example.com`, password: "a-password" };
-  log = "";
-  await call("", "account/join", { ...details, code: null });
-  const [, code] = await logged(/mail: +(\w{4}-\w{4}-\w{4})\n/);
-  const reply = await call("", "account/join", { ...details, code });
-  return reply.headers.getSetCookie().map((cookie) => cookie.split(";")[0]).join("; ");
-}
+import { call, join, server } from "./built_server.mjs";
 
 async function startGame(people) {
   const setup = { name: "Caldera", width: 12, height: 12, pace: "slow" };
@@ -57,7 +26,6 @@ function halveBiggest(plates) {
 }
 
 try {
-  await logged(/ready \d+/);
   const people = [];
   for (const name of ["ann", "bo", "cy", "di", "ed", "flo"]) people.push(await join(name));
   const id = await startGame(people);

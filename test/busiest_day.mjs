@@ -1,0 +1,18 @@
+#!/usr/bin/env node
+// A member gets exactly 10,000 changes from the built server, however many they send at once,
+// whether or not those have idempotency keys, and however many refusals came first.
+import assert from "node:assert/strict";
+import { call, flood, inColumn, join, openLake, post, server } from "./built_server.mjs";
+
+try {
+  for (const [name, key] of [["ann", undefined], ["bo", null]]) {
+    const member = await join(name);
+    const id = await openLake(member);
+    const hide = (at) => (i) => post(member, "crystals/hide", { id: at, squares: inColumn(i % 4) }, key);
+    assert.deepEqual(await flood(11_000, hide("nowhere")), { 404: 11_000 });
+    assert.deepEqual(await flood(10_100, hide(id)), { 200: 9_999, 409: 101 });
+    await call(member, "lakes/show", { id });
+  }
+} finally {
+  server.kill();
+}
