@@ -32,6 +32,12 @@ claim never uses private_rows.read_as except [
 // Playing a turn on a copy of the store would show what a plate carries, without sinking it.
 claim never uses referee.take_turn except [turns.cut, turn_clock.cut_when_due]
 
+// So only the server library may call those two, and it gives them the real store. The first claim
+// lets off every export in turns.stet, so turns.tests keeps those to the two that secrecy.stet
+// covers.
+claim never uses turns.cut except [turns.add_routes]
+claim never uses turn_clock.cut_when_due except [turn_clock.keep_time]
+
 fn main() {
   system.private_file_modes()  // so that this machine's other users can't read what it saves
   host = settings.host("HOST") else "127.0.0.1"

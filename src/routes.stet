@@ -1,7 +1,6 @@
 // The server's routes.
 import server/backend
 import server/http
-import server/jobs
 import ./account
 import ./account_mail
 import ./crystals
@@ -37,9 +36,7 @@ pub fn add(edit router: backend.Router) {
   backend.add_sign_out(edit router, database)
   router.background(() => account_mail.send_codes(database))
   router.background(() => account_mail.send_links(database))
-  router.background(() => {
-    jobs.when_due(database, db => db.lakes.times(it => it.deadline), turn_clock.cut_when_due)
-  })
+  router.background(() => turn_clock.keep_time())
 }
 
 // Says who sent each request.

@@ -2,13 +2,14 @@
 // them.
 import calls
 import server/backend { Now, Tx, User }
+import server/jobs
 import ../share/crust { Crust }
 import ../share/game { Seat, Turn }
 import ../share/plate { Cut }
 import ./access
 import ./lake { is_salamander }
 import ./referee
-import ./state { State }
+import ./state { database, State }
 
 // The page counts down by this, since a device's own clock may be wrong.
 export query time(_user: User, now: Now) -> Moment { now }
@@ -24,6 +25,11 @@ export mutation set_away(edit db: State, edit tx: Tx, id: Text, is_away: Bool) {
 
   lake.players[seat].is_away = is_away
   db.lakes.put(id, lake)
+}
+
+// Runs until the server stops.
+pub fn keep_time() {
+  jobs.when_due(database, db => db.lakes.times(it => it.deadline), cut_when_due)
 }
 
 // This runs when a lake's deadline comes.

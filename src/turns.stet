@@ -1,4 +1,4 @@
-// Starting a game, and taking a turn in it.
+// Starting a game, and taking a turn in it. Add no other export here, as main.stet explains.
 import calls
 import server/backend { Tx }
 import ../share/game { Foul, Game, min_players, Turn }

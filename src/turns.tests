@@ -178,3 +178,13 @@ test "crystals that never sink stay secret, even after the game" with scenarios 
     make_every_call(bo, admin)
   })
 }
+
+// Any export in turns.stet could call `cut` on a copy of the store, and say what sank. So put a new
+// one in another file, where the compiler stops that, and don't add it to this list.
+test "turns.stet serves only the calls that secrecy.stet covers" with scenarios {
+  play(() => {
+    paths = scenarios.served_routes().map(((_, path)) => path)
+    expect paths.filter(path => path.starts_with("/_calls/turns/"))
+      == ["/_calls/turns/start", "/_calls/turns/cut"]
+  })
+}
