@@ -12,6 +12,10 @@ import ./talk
 
 // Returns the new lake's id, which can't be guessed, and so serves as its invitation.
 export mutation open(edit db: State, edit tx: Tx, setup: Setup) -> Text {
+  claim succeeds
+    == (limits.unfinished_lakes(old db, tx.user_id) < 20
+      and limits.recent_lakes(old db, tx.user_id, tx.now) < 100)
+
   if limits.why_not_open(db, tx.user_id, tx.now) is some(reason) {
     limits.refuse_unrecorded(edit tx, reason)
   }

@@ -30,6 +30,12 @@ pub data LakeIndexes {
 
 pub LakeIndexes is store.Indexes<Text, Lake> {
   fn add_keys(edit self, _id: Text, lake: Lake) {
+    claim every id: Text {
+      @unfinished_host.has(id)
+        == ((old self).unfinished_host.has(id)
+          or (id == lake.host_id and lake.game?.is_over() != true))
+    }
+
     for player in lake.players { @player.add(player.id) }
     @deadline.add(lake.deadline())
     if lake.game?.is_over() != true { @unfinished_host.add(lake.host_id) }
@@ -182,8 +188,8 @@ pub State is saved_state.Stored {
       was is not none or limits.recent_lakes(after, tx.user_id, tx.now) <= 100
     })
 
-    kept_few_recent = tx.keeps_rule("nobody opens a 101st lake in 24 hours", few_recent)
-    proved require kept_few_recent
+    // A proof can't follow a range of this table's index, since its `add_keys` has a loop.
+    tx.guard_rule("nobody opens a 101st lake in 24 hours", few_recent)
 
     // No mutation tests this first, so the member is shown its message.
     tx.guard_rule(
