@@ -46,6 +46,7 @@
 - Nobody resigns or forfeits. The lake cuts for a player who stops playing, and they can still win.
 - A player is away once they step away, or when two of their turns in a row have run out, both since they last came back. The lake then cuts for them within seconds, until they say that they're back.
 - Coming back doesn't restart the turn's clock, and that turn counts if it runs out. Saying so while they aren't away changes nothing.
+- Releases before the limits didn't record a return or a removal. So a turn that was missed before such a return still counts, and someone removed then isn't kept out.
 - However long the server is down, at most one turn of each game is missed.
 - A salamander hides its crystals at random, where not even the host sees them. It chooses its cuts knowing only the plates and its own crystals.
 - A lake keeps its last 100 remarks, of up to 200 characters each.
@@ -55,4 +56,4 @@
 - Someone who gave up their own seat may return, and a removed salamander can be added again. Removing someone who has no seat does nothing.
 - A lake that was closed, and a seat at someone else's, count toward neither limit on lakes. One that was saved before there were limits counts toward the 20, but not the 100.
 - A refusal to open a lake saves nothing, and says which limits were met and what the member can do.
-- Once a member has made 10,000 changes in 24 hours, their next is refused until the first of those is a day old. They can still sign in and look at their games, and the clock still cuts for them.
+- Once a member has made 10,000 changes in 24 hours, their next is refused until the first of those is a day old. Each accepted call counts, even if it alters nothing, and a refused one doesn't. They can still sign in and look at their games, and the clock still cuts for them.

@@ -7,9 +7,18 @@ A host opens a lake and sends its link to friends, or fills seats with computer 
     stet run --watch                  # serves it at http://127.0.0.1:8081, and prints the codes that it would mail
     stet prove --thorough             # proves the claims
     stet test --thorough --scripts    # runs the tests, which need Node 22.15 or later, and Chromium
+    stet build && slow/floods.mjs     # floods the built server, which takes minutes
+    slow/planted_peeks.sh             # plants calls that peek at crystals, and sees that each is caught
     stet accept                       # records the saved types, after they change
 
 Anyone can make an account, with a code that's mailed to them. The built server starts with no settings, but nobody can join until it can send mail, or SMTP=log has it print mail instead. Admins give roles, and can demote or disable each other. Staff can invite members and disable them.
+
+## Limits
+- A member may host at most 20 unfinished lakes, and open at most 100 in any 24 hours. A rematch counts, and a lake that they've closed doesn't.
+- A member may make 10,000 changes in any 24 hours. After that they can still look at their games, and the clock still cuts for them.
+- So one member adds under 20 MB in a day to what the server stores in memory. The heaviest day that we could find added about 17 MB. That's besides the server's own working memory, which grows by some 10 MB the first time that it's busy, and by what open connections need.
+
+**These limits don't stop someone with many accounts,** since joining is open to anyone. Nor does the 20 MB cover the accounts that staff invite. Finished games are kept for good, so memory still grows from day to day.
 
 ## What's proved, and what's tested
 
@@ -23,6 +32,8 @@ Anyone can make an account, with a code that's mailed to them. The built server 
 
 **Proved of every change that the server makes,** in `State.rules` and src/soundness.stet:
 - Only the host starts a game, closes a lake, changes its settings or removes another player, and a lake never changes hosts.
+- A lake keeps out each person whom its host removes, and nobody else. They take no seat there until the host lets them back in, which only the host can do, and only before the game.
+- Nobody opens a lake that would be their 21st unfinished one. A lake is dated when it's opened, and keeps that date.
 - The host has the first seat, and the others sit in the order that they came.
 - People take seats, hide crystals and talk only for themselves, and nobody takes a second seat. A host also seats the computer's players.
 - No remark is rewritten, and only someone at its lake removes one. A rematch leads only to a new lake, and only a player of the old game opens it.
@@ -33,37 +44,38 @@ Anyone can make an account, with a code that's mailed to them. The built server 
 
 So the first list is true of every game on a server that started empty. The proofs don't cover rows that another release saved. A new release replays the saved games as it starts, and tests nothing else about those rows.
 
-**Proved of single calls:** joining, hiding, starting and cutting are refused just when the rules say so. Crystals and cuts are saved as they were chosen, and the query for a lake gives its saved game.
+**Proved of single calls:** joining, letting someone back in, hiding, starting and cutting are refused just when the rules say so. Opening a lake is refused just when its host's counts have reached 20 or 100, though the counting of the last 24 hours is only tested. Any of these may also be refused by the limit on changes. Crystals and cuts are saved as they were chosen. The query for a lake gives its saved game, and lists whom the host removed for nobody but the host, and only before the game.
 
 **Proved of secrecy,** in src/secrecy.stet. Take two servers that differ only in where other players' crystals are.
 - The queries for a lake, its table talk and a player's games answer the same on both.
 - Each of the game's mutations gives the same answer or refusal on both, and afterward they still differ in nothing else. For a cut, that last part holds as long as the crystals that differ are still afloat on both. Each player's three are compared in the order that they were marked, and those that sink together are listed in that order.
 - The clock's cuts depend on no crystals, and a computer player's depend only on its own.
 
-Those proofs cover the calls that are listed in that file, and say nothing of how long a reply takes. That the account routes give nothing away, or any route that's added later, is only tested. The compiler also lets only four functions, listed in src/main.stet, look at hidden crystals, and lets only a cut and the clock play a turn against them. It wouldn't stop a new mutation from calling one of those two on a copy of the store.
+Those proofs cover the calls that are listed in that file, and say nothing of how long a reply takes. That the account routes give nothing away, or any route that's added later, is only tested. The compiler also lets only four functions, listed in src/main.stet, look at hidden crystals, and lets only a cut and the clock play a turn against them. It lets no other mutation or query call either of those two, as one might on a copy of the store. The one exception would be a new export in src/turns.stet calling `cut`, so a test fails if that file gains one.
 
-**Checked on every change, but not proved:** that replaying a saved game's cuts from the start gives that very game, and that only staff set someone else's name.
+**Checked on every change, but not proved:** that replaying a saved game's cuts from the start gives that very game, that nobody opens a 101st lake or makes a 10,001st change in 24 hours, and that only staff set someone else's name.
 
 **Only tested:**
 - Everything on the page, including its words for a win, its forecasts and its count of crystals left.
 - Signing in, so every proof takes it on trust who the caller is.
-- How long each pace is, that the clock does cut when a turn is due, and when it marks a player as away.
+- How long each pace is, that the clock does cut when a turn is due, and when it marks a player as away, including after they come back.
+- That each change is counted, and how much memory a member can take. slow/floods.mjs measures that, and isn't part of `stet test`.
 - Which cuts the clock and the computer choose, and that the computer hides its crystals at random.
-- A rematch's settings and players, records, how much talk is kept, and that the other fair calls are accepted.
+- A rematch's settings and players, that a removed player is sent there to watch, records, how much talk is kept, and that the other fair calls are accepted.
 - That no call panics. The proofs are about calls that return, and one that panics saves nothing.
 
 Random games are compared with a plain model, both by themselves and through the server, and with the page's forecasts and replays. The tests also include races, stale screens, lost replies, crashes and the largest game.
 
 ## Finding your way
 - share/ has the rules of play, which both sides use. Start with game.stet.
-- src/ is the server. state.stet and rules.stet have what's saved and how it may change, access.stet says who may do what, and referee.stet plays each turn against the hidden crystals.
+- src/ is the server. state.stet and rules.stet have what's saved and how it may change, access.stet says who may do what, limits.stet how much, and referee.stet plays each turn against the hidden crystals.
 - share/fair_play.stet, src/soundness.stet and the two files called secrecy.stet are only for proofs.
 - site/src/ is the page, whose main screen is lake_screen.stet.
 
 The page uses Stet's look, icons, dialog, toasts and data_table. It leaves out relative_time, since a turn's countdown needs seconds; tabs, so that table talk is never out of sight; and zoomable, since choosing a cut means comparing all the plates at once.
 
 ## Putting it online
-Stet's pages are experimental. Finished games are kept for good, and nothing limits how many lakes a member opens, so on a public site read `stet doc OVERLOAD` and the first question in NOTES.md, or close joining in share/joining.stet. A release that changes the rules of play won't start on games that it would have played differently (`stet doc STORE-RULES.invariants`).
+Stet's pages are experimental. On a public site, read Limits above and watch the server's memory. Back up before you deploy the release that added those limits, since an earlier one won't open what it saves. A release that changes the rules of play won't start on games that it would have played differently (`stet doc STORE-RULES.invariants`).
 
 For a hosting service, run `stet release --verify --target x86_64-linux-gnu` and then `stet deploy docker`, which adds a Dockerfile and out/backup. Ship everything in out/, and give it these settings. `stet doc DEPLOY BACKUPS` has the rest.
 - HOST=0.0.0.0 serves other machines, and PORT is 8080 by default. HOSTS lists the names that people call it by, separated by commas, such as notes.example.com or a router's nas.lan or nas.fritz.box. The server refuses any other, apart from an address or a local name such as localhost.
