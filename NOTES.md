@@ -56,4 +56,4 @@
 - Someone who gave up their own seat may return, and a removed salamander can be added again. Removing someone who has no seat does nothing.
 - A lake that was closed, and a seat at someone else's, count toward neither limit on lakes. One that was saved before there were limits counts toward the 20, but not the 100.
 - A refusal to open a lake saves nothing, and says which limits were met and what the member can do.
-- Once a member has made 10,000 changes in 24 hours, their next is refused until the first of those is a day old. Each accepted call counts, even if it alters nothing, and a refused one doesn't. They can still sign in and look at their games, and the clock still cuts for them.
+- Once a member has made 10,000 changes in 24 hours, their next is refused until the first of those is a day old. One that is accepted counts even if it alters nothing, and one that is refused doesn't. They can still sign in and look at their games, and the clock still cuts for them.

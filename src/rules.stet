@@ -98,7 +98,7 @@ fn is_unseated(earlier: Lake, lake: Lake, player_id: Str, user_id: Str) -> Bool 
     and not is_salamander(player_id)
 }
 
-// A salamander is never kept out, as the last rule sees to.
+// A salamander is never kept out, which `keeps_out_the_removed` sees to.
 pub fn removed_take_no_seat(was: Lake?, now: Lake?) -> Bool {
   (some(earlier), some(lake)) = (was, now) else return true
   lake.players.all(player => {
