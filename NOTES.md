@@ -18,10 +18,10 @@
 - Nobody opens a lake while they host 20 unfinished ones, started or not, or have opened 100 in the last 24 hours, even from two devices at once. Hosting a rematch is opening a lake.
 - Whatever one member sends adds no more than 20 MB in a day to what the server holds.
 - Finished games and records are kept for good, and someone who is over a limit loses nothing.
-- Every game that an earlier release saved still opens, and plays on.
+- Every game that an earlier release saved still opens, and plays on as it would have.
 
 ### Crystals
-- Nobody but its owner learns where a crystal is until it sinks. So the winner's stay secret after the game.
+- Nobody but its owner learns where a crystal is until it sinks, whatever is quenched or refused. So the winner's stay secret after the game.
 - Each player has three crystals, on three different squares of the lake.
 - A player's crystals are taken away only if they lose their seat, or the lake is closed.
 - Rivals may share a square, and nothing tells them so until it sinks.
@@ -30,25 +30,36 @@
 ### Rounds
 - A game starts with two to six players, who have all hidden their crystals.
 - A cut splits one floating plate in two, from edge to edge along a grid line. No crust is made or lost by it.
-- In a round, each player with a crystal afloat cuts once, in turn. Those who are out don't cut.
+- In a round, each player with a crystal afloat cuts once, in turn, as long as there's something to cut. Those who are out don't cut.
 - Exactly one plate sinks each round. It's the one with the greatest area, and a tie goes to the plate whose top left corner comes first in reading order, although that makes low squares safer.
 - A plate that sinks exposes every crystal that it carried, and no other.
 - The last player with a crystal afloat wins. If the last players lose their last crystals on the same plate, it's a draw between them.
 - A cut is never taken back, and a finished round never changes.
 
+### Quenching
+- A lake gives every player 0 to 3 quenches, and that number never changes. Nobody quenches more often than it allows.
+- A quench goes with a cut, as one move. If either isn't allowed, the move is refused with the reason, and nothing changes.
+- It takes one plate that's afloat after that cut and isn't yet quenched, with an area from 2 to a quarter of the whole lake's, rounded down.
+- A quenched plate is never cut. It sinks, and exposes its crystals, just when any other plate would.
+- The clock never quenches.
+
 ## Other rules
+- The form for a new lake starts at 2 quenches. A lake that was saved before there were any has 0, and so does its rematch.
 - Two players may have the same name. The color and shape of their seats tell them apart.
 - A lake is 4 to 12 squares each way, and has a name of up to 40 characters.
 - The host cuts first, and then the others in the order that they sat down. Whoever began one round ends the next.
-- Once every plate is a single square, the round ends there. Later rounds have no cuts, and one plate sinks in each until the game is decided.
+- If a move ends the round, its quench comes before the sinking, so a player may quench the plate that then sinks.
+- Once every plate afloat is quenched or a single square, the round ends there. Later rounds have no cuts, and one plate sinks in each until the game is decided.
+- When a game ends with several plates sinking in a row, those who have its page open see them go one at a time, in ten seconds at most, and only then the result. They can skip that. Someone who opens a finished game, or prefers reduced motion, gets the result at once.
+- A player chooses their cut before their quench. If they then choose another cut, the quench stays chosen only if it's still allowed.
 - Marks that a player hasn't yet saved by hiding their crystals may be lost on a reload.
-- The host allows 30 seconds, 2 minutes or a day for each cut. When that runs out, the lake halves the biggest plate as evenly as it can, without regard to any crystals.
+- The host allows 30 seconds, 2 minutes or a day for each cut. When that runs out, the lake halves the biggest plate that can still be cut, with ties in reading order, as evenly as it can and without regard to any crystals.
 - Nobody resigns or forfeits. The lake cuts for a player who stops playing, and they can still win.
 - A player is away once they step away, or when two of their turns in a row have run out, both since they last came back. The lake then cuts for them within seconds, until they say that they're back.
 - Coming back doesn't restart the turn's clock, and that turn counts if it runs out. Saying so while they aren't away changes nothing.
 - Releases before the limits didn't record a return or a removal. So a turn that was missed before such a return still counts, and someone removed then isn't kept out.
 - However long the server is down, at most one turn of each game is missed.
-- A salamander hides its crystals at random, where not even the host sees them. It chooses its cuts knowing only the plates and its own crystals.
+- A salamander hides its crystals at random, where not even the host sees them. It chooses its moves knowing only what a watcher sees and its own crystals, and spends its quenches on plates that a rival's cuts seem to be guarding.
 - A lake keeps its last 100 remarks, of up to 200 characters each.
 - The first player to press Play again hosts a rematch, with the same settings and as many salamanders. The others join by pressing it too, or watch if they're too late or its host has removed them. If a limit stops one player from hosting it, another still may.
 - A removed player may still watch, and the page tells them why they have no seat. A removal holds at that lake only.
