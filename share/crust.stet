@@ -2,7 +2,10 @@
 import json { Json }
 import ./plate { Cut, Plate, Square }
 
-pub data Crust { plates: List<Plate> }
+pub data Crust {
+  plates: List<Plate>,
+  quenched: List<Plate> = [],  // the plates that were turned to glass, even if they've since sunk
+}
 
 pub Crust is Json
 
@@ -12,30 +15,40 @@ pub fn Crust.carries(self, square: Square) -> Bool {
   @plates.any(plate => plate.carries(square))
 }
 
-pub fn Crust.cuts(self) -> List<Cut> { @plates.flat_map(plate => plate.cuts()) }
+// The plates that can still be cut.
+pub fn Crust.cuttable(self) -> List<Plate> {
+  claim every plate: Plate {
+    result.has(plate) == (@plates.has(plate) and not @is_final(plate))
+  }
 
-pub fn Crust.can_be_cut(self) -> Bool {
-  claim result
-    == any plate in @plates { plate.left + 1 < plate.right or plate.top + 1 < plate.bottom }
-
-  @plates.any(plate => plate.area() > 1)
+  @plates.filter(plate => plate.area() > 1 and not @quenched.has(plate))
 }
 
-// The crust that a cut leaves. Its plate has to be afloat.
-pub fn Crust.after(self, cut: Cut) -> Crust {
+pub fn Crust.cuts(self) -> List<Cut> { @cuttable().flat_map(plate => plate.cuts()) }
+
+pub fn Crust.can_be_cut(self) -> Bool {
+  claim result == any plate in @plates { not @is_final(plate) }
+
+  @plates.any(plate => plate.area() > 1 and not @quenched.has(plate))
+}
+
+// The crust that a cut leaves, along with any quench. The cut's plate has to be afloat.
+pub fn Crust.after(self, cut: Cut, quench: Plate? = none) -> Crust {
   // No crust is made or lost, and no plates come to overlap.
   claim every square: Square { result.layers(square) == @layers(square) }
   claim result.plates.size == @plates.size + 1
 
   // The two pieces take their plate's place, and no other plate changes.
   claim is_permutation(result.plates + [cut.plate], @plates + [cut.pieces().0, cut.pieces().1])
+  claim result.quenched == if quench is some(glass) { @quenched + [glass] } else { @quenched }
 
   at = @plates.find(cut.plate) else panic("only a plate that's afloat is cut")
   (first, second) = cut.pieces()
-  var plates = copy @plates
+  var plates = copy @plates, quenched = copy @quenched
   plates[at] = first
   plates.push(second)
-  Crust { plates }
+  if quench is some(glass) { quenched.push(glass) }
+  Crust { plates, quenched }
 }
 
 // The plate that would sink if the round ended now.
@@ -51,6 +64,7 @@ pub fn Crust.sink(edit self) -> Plate {
   claim (old self).is_biggest(result)
   claim @plates.size == old @plates.size - 1
   claim is_permutation(@plates + [result], old @plates)
+  claim @quenched == old @quenched
 
   // No square goes under unless it was on that plate.
   claim every square: Square {
@@ -65,6 +79,11 @@ pub fn Crust.sink(edit self) -> Plate {
 // How many plates lie on a square.
 pub spec fn Crust.layers(self, square: Square) -> Int {
   @plates.count(plate => plate.carries(square))
+}
+
+// It's quenched or a single square, so it stays as it is until it sinks.
+pub spec fn Crust.is_final(self, plate: Plate) -> Bool {
+  @quenched.has(plate) or (plate.right == plate.left + 1 and plate.bottom == plate.top + 1)
 }
 
 // The brief's rule, written without the code's helpers.

@@ -19,6 +19,23 @@ pub spec fn accounts_for_plates(before: Game, cut: Cut, after: Game) -> Bool {
   )
 }
 
+// Any quench is within the player's allowance, and takes a plate that's afloat after their cut,
+// isn't yet quenched, and is neither too small nor too big.
+pub spec fn may_quench(game: Game, turn: Turn) -> Bool {
+  glass = turn.quench else return true
+  allowance = game.allowance else return false
+  (first, second) = turn.cut.pieces()
+  quenches_made(game, turn.seat) < allowance.quenches
+    and (game.crust.plates + [first, second]).count(plate => plate == glass)
+      > (if glass == turn.cut.plate { 1 } else { 0 })
+    and not game.crust.quenched.has(glass)
+    and 2 <= (glass.right - glass.left) * (glass.bottom - glass.top) <= allowance.max_area
+}
+
+pub spec fn quenches_made(game: Game, seat: Seat) -> Int {
+  game.all_turns().count(turn => turn.seat == seat and turn.quench is not none)
+}
+
 // Each new round's plate was the biggest then afloat. The others sank after it, or still float.
 pub spec fn sinks_biggest(before: Game, after: Game) -> Bool {
   every i in before.rounds.size..after.rounds.size {
@@ -28,13 +45,16 @@ pub spec fn sinks_biggest(before: Game, after: Game) -> Bool {
   }
 }
 
-// A round ends when everyone has cut, or when only single squares are left, and never otherwise.
+// A round ends when everyone has cut, or when only glass and single squares are left, and never
+// otherwise. Further rounds follow it at once only if it left nothing to cut.
 pub spec fn sinks_when_due(before: Game, after: Game) -> Bool {
   has_everyone_cut = before.turns.size + 1 >= before.order.size
   is_due = has_everyone_cut
-    or every plate in after.crust.plates + sunk_since(before, after) { is_single(plate) }
+    or every plate in after.crust.plates + sunk_since(before, after) { after.crust.is_final(plate) }
   (after.rounds.size > before.rounds.size) == is_due
-    and every i in before.rounds.size + 1..after.rounds.size { is_single(after.rounds[i].sunk) }
+    and every i in before.rounds.size + 1..after.rounds.size {
+      after.crust.is_final(after.rounds[i].sunk) and not after.crust.can_be_cut()
+    }
 }
 
 pub spec fn is_single(plate: Plate) -> Bool {

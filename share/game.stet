@@ -6,6 +6,7 @@ import json { Json }
 import ./crust { Crust }
 import ./fair_play
 import ./plate { Cut, Plate, Square }
+import ./setup { Quenches }
 
 pub const min_players = 2
 pub const max_players = 6
@@ -22,33 +23,52 @@ fn is_hoard(squares: [Square]) -> Bool { squares is [a, b, c] and a != b and a !
 pub data Crystal { seat: Seat, square: Square }
 
 // A turn is missed if the player didn't choose its cut.
-pub data Turn { seat: Seat, cut: Cut, is_missed: Bool = false }
+pub data Turn { seat: Seat, cut: Cut, is_missed: Bool = false, quench: Plate? = none }
 
 // A round that's over, with the one plate that sank and the crystals that went down on it.
 pub data Round { turns: List<Turn>, sunk: Plate, exposed: List<Crystal> }
+
+// How many plates each player may quench, and how big those may be.
+pub data Allowance { quenches: Quenches, max_area: Int }
 
 pub data Game {
   crust: Crust,
   order: List<Seat>,       // who is still in, in the order that they cut this round
   turns: List<Turn> = [],  // this round's so far
   rounds: List<Round> = [],
+  allowance: Allowance? = none,  // none on a lake that has no quenches
 }
 
 pub Crystal is Json
 pub Turn is Json
 pub Round is Json
+pub Allowance is Json
 pub Game is Json
 
 pub type Outcome = won(Seat) | drawn(List<Seat>)
-pub type Foul = game_over | out_of_turn | no_such_plate
 
-pub fn Game.new(whole: Plate, player_count: Int) -> Game {
+pub type Foul =
+  | game_over
+  | out_of_turn
+  | no_such_plate
+  | cuts_glass
+  | no_quench_left
+  | quench_not_afloat
+  | quenched_already
+  | quench_too_small
+  | quench_too_big
+
+pub fn Game.new(whole: Plate, player_count: Int, quenches: Quenches = 0) -> Game {
   require min_players <= player_count <= max_players
 
   // The host cuts first, and then the others in the order that they sat down.
   claim fair_play.is_opening(result, whole, player_count)
 
-  Game { crust: Crust { plates: [whole] }, order: List.filled_by(player_count, seat => Seat(seat)) }
+  Game {
+    crust: Crust { plates: [whole] },
+    order: List.filled_by(player_count, seat => Seat(seat)),
+    allowance: if quenches > 0 { Allowance { quenches, max_area: whole.area() / 4 } } else { none },
+  }
 }
 
 pub fn Game.is_over(self) -> Bool { @order.size < 2 }
@@ -65,6 +85,11 @@ pub fn Game.crystals_left(self, seat: Seat) -> Int {
   crystals_each - @exposed().count(crystal => crystal.seat == seat)
 }
 
+pub fn Game.quenches_left(self, seat: Seat) -> Int {
+  allowance = @allowance else return 0
+  allowance.quenches - @all_turns().count(turn => turn.seat == seat and turn.quench is not none)
+}
+
 // If nobody is left, those whose last crystals sank together have drawn.
 pub fn Game.outcome(self) -> Outcome? {
   if not @is_over() { return none }
@@ -77,20 +102,51 @@ pub fn Game.foul(self, turn: Turn) -> Foul? {
   claim (result is none)
     == (@order.size >= 2
       and @order.get(@turns.size) == turn.seat
-      and @crust.plates.has(turn.cut.plate))
+      and @crust.plates.has(turn.cut.plate)
+      and not @crust.quenched.has(turn.cut.plate)
+      and fair_play.may_quench(self, turn))
 
   cutter = @cutter() else return :game_over
   if cutter != turn.seat { return :out_of_turn }
   if not @crust.plates.has(turn.cut.plate) { return :no_such_plate }
+  if @crust.quenched.has(turn.cut.plate) { return :cuts_glass }
+
+  glass = turn.quench else return none
+  if @quenches_left(turn.seat) <= 0 { return :no_quench_left }
+  @quench_foul(@crust.after(turn.cut), glass)
+}
+
+// `cracked` is the crust that the move's cut leaves.
+fn Game.quench_foul(self, cracked: Crust, plate: Plate) -> Foul? {
+  allowance = @allowance else return :no_quench_left
+  if not cracked.plates.has(plate) { return :quench_not_afloat }
+  if cracked.quenched.has(plate) { return :quenched_already }
+  if plate.area() < 2 { return :quench_too_small }
+  if plate.area() > allowance.max_area { return :quench_too_big }
   none
 }
 
-// Makes a cut, and ends the round if it was the last.
+// The plates that a player may quench along with this cut, in reading order.
+pub fn Game.quenchable(self, seat: Seat, cut: Cut) -> List<Plate> {
+  claim if @foul(Turn { seat, cut }) is none {
+    every plate: Plate {
+      result.has(plate) == (@foul(Turn { seat, cut, quench: plate }) is none)
+    }
+  }
+
+  if @quenches_left(seat) <= 0 { return [] }
+  cracked = @crust.after(cut)
+  allowed = cracked.plates.filter(plate => @quench_foul(cracked, plate) is none)
+  allowed.sorted_by(plate => (plate.top, plate.left))
+}
+
+// Makes a cut and any quench, and then ends the round if it was the last.
 pub fn Game.play(edit self, turn: Turn, hidden: [Crystal]) {
   require @foul(turn) is none
 
   // Nothing sinks, and so nothing is exposed, while someone still has a cut to make.
-  claim if old @turns.size + 1 < old @order.size and (old @crust).after(turn.cut).can_be_cut() {
+  claim if old @turns.size + 1 < old @order.size
+      and (old @crust).after(turn.cut, turn.quench).can_be_cut() {
     @rounds == old @rounds and @order == old @order
   } else {
     @rounds.size > old @rounds.size
@@ -123,7 +179,7 @@ pub fn Game.play(edit self, turn: Turn, hidden: [Crystal]) {
   // This sums those up. The server proves it of each change to a saved game.
   claim fair_play.is_fair_turn(old self, turn, self, hidden)
 
-  @crust = @crust.after(turn.cut)
+  @crust = @crust.after(turn.cut, turn.quench)
   @turns.push(turn)
   prove if fair_play.keeps_order(old self, hidden) { fair_play.keeps_order(self, hidden) }
   if @turns.size < @order.size and @crust.can_be_cut() { return }
@@ -131,7 +187,7 @@ pub fn Game.play(edit self, turn: Turn, hidden: [Crystal]) {
   spec cut_plates = @crust.plates
   @end_round(hidden)
 
-  // Once only single squares are left, rounds pass without cuts.
+  // Once only glass and single squares are left, rounds pass without cuts.
   while not @is_over() and not @crust.can_be_cut() {
     invariant (old @rounds).is_prefix_of(@rounds)
     invariant @rounds.flat_map(round => round.turns) + @turns

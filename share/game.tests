@@ -1,5 +1,5 @@
 import random
-import ./plate { cut_at, plate_at, square, squares }
+import ./plate { cut_at, move_at, plate_at, square, squares }
 
 // Each text is one player's squares, as in "A1 B1 C1".
 pub fn crystals_at(hoards: [Str]) -> List<Crystal> {
@@ -11,14 +11,16 @@ pub fn crystals_at(hoards: [Str]) -> List<Crystal> {
   hidden
 }
 
-// Plays these cuts on a lake of 4 by 4, each by whoever's turn it is.
-pub fn game_after(hoards: [Str], cuts: [Str]) -> Game {
-  var game = Game(plate_at("A1:D4"), hoards.size)
-  for name in cuts {
-    game.play(Turn { seat: game.cutter() else never, cut: cut_at(name) }, crystals_at(hoards))
-  }
-
+// Plays these moves on a lake of 4 by 4, each by whoever's turn it is.
+pub fn game_after(hoards: [Str], moves: [Str], quenches: Quenches = 0) -> Game {
+  var game = Game(plate_at("A1:D4"), hoards.size, quenches)
+  for name in moves { game.play(next_turn(game, name), crystals_at(hoards)) }
   game
+}
+
+fn next_turn(game: Game, name: Str) -> Turn {
+  (cut, quench) = move_at(name)
+  Turn { seat: game.cutter() else never, cut, quench }
 }
 
 test "the biggest plate sinks after the last cut, and exposes only what it carried" {
@@ -60,6 +62,47 @@ test "when nothing is left to cut, squares sink in reading order, one in each ro
   expect game.outcome() == some(:won(0))
 }
 
+test "a player may quench either new piece or an older plate, of up to a quarter of the lake" {
+  game = game_after(["A1 A2 A3", "A1 A2 A3", "A1 A2 A3"], ["A1:D4 A", "B1:D4 1"], quenches: 1)
+  expect game.quenchable(2, cut_at("A1:A4 2")).map(plate => plate.name())
+    == ["A1–A2", "B1–D1", "A3–A4"]
+  expect game.quenchable(2, cut_at("B1:D1 B")).map(plate => plate.name()) == ["A1–A4", "C1–D1"]
+}
+
+test "each unfair quench is its own foul, and so is a cut of glass" {
+  hoards: [Str] = ["A1 A2 A3", "A1 A2 A3"]
+  game = game_after(hoards, ["A1:D4 A + A1:A4"], quenches: 1)
+  expect game.foul(next_turn(game, "A1:A4 2")) == :cuts_glass
+  expect game.foul(next_turn(game, "B1:D4 1 + A1:A4")) == :quenched_already
+  expect game.foul(next_turn(game, "B1:D4 1 + B2:D4")) == :quench_too_big
+  expect game.foul(next_turn(game, "B1:D4 1 + B1:C1")) == :quench_not_afloat
+
+  later = game_after(hoards, ["A1:D4 A", "B1:D4 1"], quenches: 1)
+  expect later.foul(next_turn(later, "A1:A4 1 + A1")) == :quench_too_small
+  expect later.foul(next_turn(later, "A1:A4 1 + A1:A4")) == :quench_not_afloat
+  expect later.foul(next_turn(later, "A1:A4 1 + B2:D4")) == :quench_not_afloat
+
+  spent = each(
+    game_after(hoards, ["A1:D4 A", "B1:D4 1 + B1:D1"], 1),
+    game_after(hoards, ["A1:D4 A", "B1:D4 1"]),
+  )
+  expect spent.foul(next_turn(spent, "A1:A4 2 + A1:A2")) == :no_quench_left
+}
+
+test "a plate may be quenched by the move that sinks it" {
+  moves: [Str] = ["A1:D4 A", "B1:D4 1", "B1:D1 B", "C1:D1 C + A1:A4"]
+  game = game_after(["A1 A2 A3", "A1 A2 D1"], moves, quenches: 1)
+  expect game.rounds.last()?.sunk == plate_at("A1:A4") and game.outcome() == some(:won(1))
+  expect (game.quenches_left(0), game.quenches_left(1)) == (0, 1)
+}
+
+test "when the last plate that could be cut sinks, the glass follows it, biggest first" {
+  moves: [Str] = ["A1:D4 1 + A1:D1", "A2:D4 A + A2:A4"]
+  game = game_after(["A1 B1 A2", "A1 B1 C1"], moves, quenches: 1)
+  expect game.rounds.map(round => round.sunk.name()) == ["B2–D4", "A1–D1"]
+  expect game.outcome() == some(:won(0))
+}
+
 // The proof in secrecy.stet would say nothing if its two games were the same whatever was moved.
 test "moving a crystal changes a game only if it sinks in one of them" {
   game = game_after(["A1 A2 D4", "A1 A2 D4"], ["A1:D4 A"])
@@ -73,12 +116,13 @@ test "moving a crystal changes a game only if it sinks in one of them" {
 // ## A plain model
 // It knows nothing of rectangles. It labels each square with its plate, or none once it has sunk.
 
-type Model { width: Int, labels: List<Int?>, next_label: Int = 1 }
+type Model { width: Int, labels: List<Int?>, next_label: Int = 1, glass: List<Int?> = [] }
 
 fn Model.label(self, place: Square) -> Int? { @labels[place.row * @width + place.column] }
 
 fn Model.cut(edit self, cut: Cut) {
   target = @label(Square { column: cut.plate.left, row: cut.plate.top })
+  expect not @glass.has(target)
   for i in 0..@labels.size {
     position = if cut.direction is :down { i % @width } else { i / @width }
     if @labels[i] == target and position >= cut.line { @labels[i] = @next_label }
@@ -89,6 +133,19 @@ fn Model.cut(edit self, cut: Cut) {
 
 fn Model.size_of(self, label: Int?) -> Int {
   if label is none { 0 } else { @labels.count(other => other == label) }
+}
+
+fn Model.can_cut(self, label: Int?) -> Bool { @size_of(label) >= 2 and not @glass.has(label) }
+
+fn Model.can_quench(self, label: Int?) -> Bool {
+  @can_cut(label) and 4 * @size_of(label) <= @labels.size
+}
+
+fn Model.quench(edit self, plate: Plate) {
+  label = @label(Square { column: plate.left, row: plate.top })
+  expect @can_quench(label) and @size_of(label) == plate.area()
+  expect plate.squares().all(place => @label(place) == label)
+  @glass.push(label)
 }
 
 // The labels are in reading order, so the first of the biggest wins a tie.
@@ -104,37 +161,62 @@ fn Model.sink(edit self) {
 // `stages` has the game as it opened, and after each cut.
 pub data RandomGame { whole: Plate, hidden: List<Crystal>, stages: List<Game> }
 
-pub fn random_game(seed: u32, columns: u8, rows: u8, players: u8) -> RandomGame {
+pub fn random_turn(edit rng: random.Rng, game: Game, seat: Seat) -> Turn {
+  cut = rng.choice(game.crust.cuts()) else panic("a player has a turn, but nothing to cut")
+  quench = if rng.below(3) == 0 { none } else { rng.choice(game.quenchable(seat, cut)) }
+  Turn { seat, cut, quench }
+}
+
+pub fn random_game(
+  seed: u32,
+  columns: u8,
+  rows: u8,
+  players: u8,
+  quenches: Quenches,
+) -> RandomGame {
   var rng = random.new(seed)
   whole = Plate { left: 0, top: 0, right: 4 + Int(columns) % 5, bottom: 4 + Int(rows) % 5 }
-  var game = Game(whole, 2 + Int(players) % 5), hidden = List<Crystal>()
+  var game = Game(whole, 2 + Int(players) % 5, quenches), hidden = List<Crystal>()
   for seat in game.order {
     for place in rng.sample(whole.squares(), 3) { hidden.push(Crystal { seat, square: place }) }
   }
 
   var stages: List<Game> = [game]
   while game.cutter() is some(seat) {
-    cut = rng.choice(game.crust.cuts()) else panic("a player has a turn, but nothing to cut")
-    game.play(Turn { seat, cut }, hidden)
+    game.play(random_turn(edit rng, game, seat), hidden)
     stages.push(game)
   }
 
   RandomGame { whole, hidden, stages }
 }
 
-test "random games go as the plain model says" (seed: u32, columns: u8, rows: u8, players: u8) {
-  RandomGame { whole, hidden, stages } = random_game(seed, columns, rows, players)
-  expect_as_modeled(stages.last() else never, whole, hidden)
+test "random games go as the plain model says" (
+  seed: u32,
+  columns: u8,
+  rows: u8,
+  players: u8,
+  quenches: Quenches,
+) {
+  RandomGame { whole, hidden, stages } = random_game(seed, columns, rows, players, quenches)
+  expect_as_modeled(stages.last() else never, whole, quenches, hidden)
 }
 
-// Plays a finished game's cuts on the model, and compares each round and the outcome.
-pub fn expect_as_modeled(game: Game, whole: Plate, take hidden: List<Crystal>) {
+// Plays a finished game's moves on the model, and compares each round and the outcome.
+pub fn expect_as_modeled(game: Game, whole: Plate, quenches: Quenches, take hidden: List<Crystal>) {
   var order = List.filled_by(hidden.size / 3, seat => Seat(seat)), last_in = copy order
   var model = Model { width: whole.width(), labels: List.filled(whole.area(), some(0)) }
+  var unspent = List.filled(order.size, Int(quenches))
   for round in game.rounds {
     expect order.size >= 2 and round.turns.map(turn => turn.seat) == order[..round.turns.size]
-    for turn in round.turns { model.cut(turn.cut) }
-    expect round.turns.size == order.size or model.labels.all(label => model.size_of(label) <= 1)
+    for turn in round.turns {
+      model.cut(turn.cut)
+      if turn.quench is some(plate) {
+        model.quench(plate)
+        unspent[turn.seat] -= 1
+      }
+    }
+
+    expect round.turns.size == order.size or not model.labels.any(label => model.can_cut(label))
 
     model.sink()
     expect round.exposed == hidden.filter(crystal => model.label(crystal.square) is none)
@@ -145,6 +227,7 @@ pub fn expect_as_modeled(game: Game, whole: Plate, take hidden: List<Crystal>) {
     order.retain(seat => hidden.any(crystal => crystal.seat == seat))
   }
 
+  for seat, left in unspent { expect left >= 0 and game.quenches_left(seat) == left }
   expect order.size <= 1 and game.order == order
   expect game.outcome()
     == some(if order is [winner] { Outcome.won(winner) } else { :drawn(last_in) })

@@ -21,6 +21,12 @@ pub fn cut_at(name: Str) -> Cut {
   }
 }
 
+// A move is a cut, and perhaps a plate to quench, as in "A1:D4 C + D1:D4".
+pub fn move_at(name: Str) -> (Cut, Plate?) {
+  (cut, quench) = name.cut_text(" + ")
+  (cut_at(cut), quench.map(plate => plate_at(plate)))
+}
+
 expect square("C2") == Square { column: 2, row: 1 }
 expect square("L12").name() == "L12"
 expect plate_at("B2:D3").name() == "B2–D3" and plate_at("B2").name() == "B2"

@@ -85,6 +85,7 @@ spec fn ends_round(before: Game, after: Game, hidden: [Crystal]) -> Bool {
     and after.rounds == before.rounds + [round]
     and round.turns == before.turns
     and after.turns.is_empty()
+    and after.allowance == before.allowance
     and fair_play.exposes_what_it_carried(round, hidden)
     and fair_play.passes_first_cut(before.order, after, hidden)
     and every square: Square {
@@ -137,7 +138,7 @@ proof fn same_passes(game: Game, turn: Turn, hidden: [Crystal], moved: [Crystal]
   if n == 0 {
     turns = real.rounds.last()?.turns else []
     same_round(
-      Game { ..game, crust: game.crust.after(turn.cut), turns },
+      Game { ..game, crust: game.crust.after(turn.cut, turn.quench), turns },
       real,
       other,
       hidden,

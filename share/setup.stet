@@ -3,9 +3,13 @@ import ./plate { Plate }
 
 pub const min_side = 4
 pub const max_side = 12
+pub const max_quenches = 3
 
 // A form shows the message that follows each `where`.
 pub type Side = Int where min_side <= it <= max_side, "Choose from 4 to 12 squares."
+
+// How many plates each player may quench in a game.
+pub type Quenches = Int where 0 <= it <= max_quenches, "Choose from 0 to 3 quenches."
 
 pub type LakeName = Text
   where not it.is_blank() and it.char_count() <= 40, "Enter a name of up to 40 characters."

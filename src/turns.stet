@@ -66,7 +66,13 @@ fn check_turn(game: Game, turn: Turn, cuts_seen: Int) {
 }
 
 table explanation(foul: Foul) -> Str {
-  :game_over     => "The game is over."
-  :out_of_turn   => "It isn't your turn."
-  :no_such_plate => "That plate isn't on the lake any more."
+  :game_over         => "The game is over."
+  :out_of_turn       => "It isn't your turn."
+  :no_such_plate     => "That plate isn't on the lake any more."
+  :cuts_glass        => "That plate is quenched, so it can't be cut."
+  :no_quench_left    => "You have no quench left at this lake."
+  :quench_not_afloat => "You can only quench a plate that's afloat after your cut."
+  :quenched_already  => "That plate is quenched already."
+  :quench_too_small  => "A single square can't be quenched."
+  :quench_too_big    => "You can't quench more than a quarter of the lake."
 }

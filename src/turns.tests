@@ -104,7 +104,7 @@ test "random games on the server go as the plain model says" (seed: u32) with sc
       expect game.all_turns().size > cuts_seen
     }
 
-    expect_as_modeled(game, setup.whole(), hidden)
+    expect_as_modeled(game, setup.whole(), 0, hidden)
   })
 }
 

@@ -21,7 +21,7 @@ pub fn board_after(whole: Plate, player_count: Int, made: [Move]) -> Game {
   for move in made {
     match move {
       :cut(turn) => {
-        game.crust = game.crust.after(turn.cut)
+        game.crust = game.crust.after(turn.cut, turn.quench)
         game.turns.push(turn)
       }
       :sinking(round) => {

@@ -41,7 +41,7 @@ test "each forecast in a random game says what a sinking would do, for every cut
   rows: u8,
   players: u8,
 ) {
-  played = random_game(seed, columns, rows, players)
+  played = random_game(seed, columns, rows, players, 0)
   own = played.hidden.filter(crystal => crystal.seat == 0).map(crystal => crystal.square)
   for game in played.stages {
     if game.is_over() { break }
