@@ -21,7 +21,7 @@ pub table Pace | label: Str   | limit: Duration {
   slow         | "1 day"      | 24h
 }
 
-pub data Setup { name: LakeName, width: Side, height: Side, pace: Pace }
+pub data Setup { name: LakeName, width: Side, height: Side, pace: Pace, quenches: Quenches = 0 }
 
 // The one plate that covers a new lake.
 pub fn Setup.whole(self) -> Plate { Plate { left: 0, top: 0, right: @width, bottom: @height } }

@@ -33,7 +33,7 @@ pub fn is_fair(db: State, id: Str, lake: Lake) -> Bool {
     return false
   }
 
-  var game = Game(whole, lake.players.size)
+  var game = Game(whole, lake.players.size, lake.setup.quenches)
   for turn in saved.all_turns() {
     if game.foul(turn) is not none { return false }
     game.play(turn, hidden)

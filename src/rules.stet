@@ -12,6 +12,12 @@ pub fn keeps_its_host(was: Lake?, now: Lake?, user_id: Str) -> Bool {
   lake.host_id == earlier.host_id and (lake.setup == earlier.setup or earlier.host_id == user_id)
 }
 
+// Players choose where to hide by this.
+pub fn keeps_its_quenches(was: Lake?, now: Lake?) -> Bool {
+  (some(earlier), some(lake)) = (was, now) else return true
+  lake.setup.quenches == earlier.setup.quenches
+}
+
 // The limit on a day's lakes goes by this.
 pub fn keeps_its_date(was: Lake?, now: Lake?, time: Moment) -> Bool {
   lake = now else return true

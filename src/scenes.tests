@@ -3,7 +3,7 @@ import calls { ExportCall }
 import test_tabs { BrowserTab, css }
 import server/scenarios { TestClient }
 import ../share/game { Game }
-import ../share/plate { cut_at, squares }
+import ../share/plate { move_at, squares }
 import ../share/setup { Setup }
 import ./crystals
 import ./lakes { ShownLake }
@@ -15,17 +15,18 @@ import ./talk
 import ./rematch
 
 pub const etna = Setup { name: "Etna", width: 4, height: 4, pace: :steady }
+pub const glassy_etna = Setup { ..etna, quenches: 2 }
 
 // The first of these people opens a lake, and the rest join it. Returns its id.
-pub fn lake_with(people: [TestClient]) -> Text {
-  id = people[0].send(Server.lobby.open(etna))
+pub fn lake_with(people: [TestClient], setup: Setup = etna) -> Text {
+  id = people[0].send(Server.lobby.open(setup))
   for friend in people[1..] { friend.send(Server.lobby.join(id)) }
   id
 }
 
 // The same, but each hides their crystals, and the game starts.
-pub fn game_with(people: [TestClient], hoards: [Str]) -> Text {
-  id = lake_with(people)
+pub fn game_with(people: [TestClient], hoards: [Str], setup: Setup = etna) -> Text {
+  id = lake_with(people, setup)
   for seat, person in people { person.send(hide_at(id, hoards[seat])) }
   people[0].send(Server.turns.start(id))
   id
@@ -37,7 +38,7 @@ pub fn won_game(winner: TestClient, loser: TestClient) -> Text {
   id
 }
 
-// Has each cut made by whoever's turn it is.
+// Has each cut made, with any quench, by whoever's turn it is.
 pub fn make_cuts(people: [TestClient], id: Str, cuts: [Str]) {
   for name in cuts {
     game = game_seen_by(people[0], id)
@@ -55,15 +56,16 @@ pub fn make_every_call(host: TestClient, friend: TestClient) {
   friend.send(Server.lobby.leave(gathering))
   host.send(Server.salamanders.add(gathering))
 
-  playing = game_with([host, friend], ["A1 A2 A3", "A1 A2 A3"])
-  make_cuts([host, friend], playing, ["A1:D4 A"])
+  playing = game_with([host, friend], ["A1 A2 A3", "A1 A2 A3"], glassy_etna)
+  make_cuts([host, friend], playing, ["A1:D4 A + A1:A4"])
   friend.send(Server.turn_clock.set_away(playing, false))
   host.send(Server.talk.say(playing, "Good luck"))
   _ = host.send(Server.rematch.play_again(won_game(host, friend)))
 }
 
 pub fn cut_along(id: Str, cuts_seen: Int, name: Str) -> ExportCall<()> {
-  Server.turns.cut(id, cuts_seen, cut_at(name))
+  (cut, quench) = move_at(name)
+  Server.turns.cut(id, cuts_seen, cut, quench)
 }
 
 pub fn hide_at(id: Str, names: Str) -> ExportCall<()> { Server.crystals.hide(id, squares(names)) }

@@ -5,7 +5,7 @@ import server/backend { Tx, User }
 import server/private_rows { Private }
 import ../share/fair_play
 import ../share/game { differ_only_on, Hoard, is_flat, Turn }
-import ../share/plate { Cut, Square }
+import ../share/plate { Cut, Plate, Square }
 import ../share/setup { Setup }
 import ./account
 import ./crystals
@@ -205,18 +205,24 @@ spec fn Twins.sank_nothing_moved(self, id: Str, was: Lake) -> Bool {
     and differ_only_on(game.crust, crystals_at(@here, id, lake), crystals_at(@there, id, lake))
 }
 
-// A cut's answer or refusal never differs, and nothing else does until such a crystal sinks.
-pub fn cutting(edit twins: Twins, id: Text, cuts_seen: Int, chosen: Cut) -> ProofOnly<Bool>
-    fails nothing {
+// A move's answer or refusal never differs, and nothing else does until such a crystal sinks.
+pub fn cutting(
+  edit twins: Twins,
+  id: Text,
+  cuts_seen: Int,
+  chosen: Cut,
+  quench: Plate?,
+) -> ProofOnly<Bool> fails nothing {
   claim result
 
   before = copy twins
   spec were_alike = twins.are_alike()
-  first = answer(() => turns.cut(edit twins.here, edit twins.tx, id, cuts_seen, chosen))
-  second = answer(() => turns.cut(edit twins.there, edit twins.same_tx, id, cuts_seen, chosen))
+  first = answer(() => turns.cut(edit twins.here, edit twins.tx, id, cuts_seen, chosen, quench))
+  second =
+    answer(() => turns.cut(edit twins.there, edit twins.same_tx, id, cuts_seen, chosen, quench))
   found = before.here.lakes.get(id)
   if first is :given(_) and found is some(lake) and lake.seat_of(before.tx.user_id) is some(seat) {
-    expected = before.after_turn(id, lake, Turn { seat, cut: chosen })
+    expected = before.after_turn(id, lake, Turn { seat, cut: chosen, quench })
     prove if were_alike { identical(expected, twins) }
   }
 

@@ -108,6 +108,10 @@ pub State is saved_state.Stored {
       tx.keeps_rule("nobody takes over a lake, or changes its host's settings", hosting)
     proved require kept_hosting
 
+    quenching = lakes.all_changes(before.lakes, (_, was, now) => rules.keeps_its_quenches(was, now))
+    kept_quenching = tx.keeps_rule("a lake's number of quenches never changes", quenching)
+    proved require kept_quenching
+
     closing =
       lakes.all_changes(before.lakes, (_, was, now) => rules.only_host_closes(was, now, tx.user_id))
     kept_closing = tx.keeps_rule("only the host closes a lake", closing)

@@ -92,6 +92,11 @@ test "nobody takes over a lake, or changes its host's settings" {
   expect broken_at_lake("ann", gathering(), lake => { lake.setup.pace = :quick }) is none
 }
 
+test "a lake's number of quenches never changes" {
+  expect broken_at_lake("ann", gathering(), lake => { lake.setup.quenches = 1 })
+    == "a lake's number of quenches never changes"
+}
+
 test "only the host closes a lake" {
   expect broken_by("ann", gathering(), db => db.lakes.remove("etna")) is none
   expect broken_by("bo", gathering(), db => db.lakes.remove("etna"))
@@ -316,6 +321,11 @@ test "a game is just what its cuts lead to" {
   })
 
   expect broken == rule
+}
+
+test "no game allows more quenches than its lake" {
+  expect broken_at_lake("ann", ready(), lake => { lake.game = game_after(hoards, [], quenches: 1) })
+    == "a game is just what its cuts lead to"
 }
 
 test "only the host seats a salamander, and hides its crystals" {

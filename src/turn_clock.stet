@@ -53,9 +53,10 @@ fn missed_last_turn(turns: [Turn], seat: Seat) -> Bool {
   turns.last_where(turn => turn.seat == seat)?.is_missed == true
 }
 
-// Halves the biggest plate as evenly as it can. This knows of no crystals, so it hints at none.
+// Halves the biggest plate that can be cut, as evenly as it can. This knows of no crystals, so it
+// hints at none.
 pub fn even_cut(crust: Crust) -> Cut {
-  cuts = crust.biggest()?.cuts() else []
+  cuts = Crust { plates: crust.cuttable() }.biggest()?.cuts() else []
   best = cuts.min_by(cut => {
     (first, second) = cut.pieces()
     max(first.area(), second.area())

@@ -16,6 +16,12 @@ import ./turns
 
 expect even_cut(Crust { plates: [plate_at("A1:B1"), plate_at("A2:E3")] }) == cut_at("A2:E3 2")
 
+test "the clock passes over glass, and takes the next biggest plates in reading order" {
+  plates = ["A3:B3", "A1:D2", "C4:D4", "C3:D3"].map(name => plate_at(name))
+  quenched = [plate_at("A1:D2"), plate_at("A3:B3")]
+  expect even_cut(Crust { plates, quenched }) == cut_at("C3:D3 C")
+}
+
 // How long the lake waits for its second player after these cuts.
 fn time_allowed(pace: Pace, player: Player, cuts: [Str]) -> Duration? {
   lake = Lake {

@@ -2,7 +2,7 @@
 import calls
 import server/backend { Tx }
 import ../share/game { Foul, Game, min_players, Turn }
-import ../share/plate { Cut }
+import ../share/plate { Cut, Plate }
 import ./access
 import ./limits
 import ./referee
@@ -24,20 +24,27 @@ export mutation start(edit db: State, edit tx: Tx, id: Text) {
     limits.refuse_unrecorded(edit tx, "{slow.name} hasn't hidden their crystals yet.")
   }
 
-  lake.game = Game(lake.setup.whole(), lake.players.size)
+  lake.game = Game(lake.setup.whole(), lake.players.size, lake.setup.quenches)
   lake.turn_began = tx.now
   db.lakes.put(id, lake)
 }
 
 // `cuts_seen` is how many cuts the player's screen showed. A player often has two turns in a row,
 // and a second device mustn't spend the later one on a cut that was meant for the earlier.
-// allow(mass-assignment): the player chooses all of a cut, and its plate is checked.
-export mutation cut(edit db: State, edit tx: Tx, id: Text, cuts_seen: Int, chosen: Cut) {
-  // A fair cut is accepted, and it's saved just as the player chose it.
+// allow(mass-assignment): the player chooses all of a move, and its plates are checked.
+export mutation cut(
+  edit db: State,
+  edit tx: Tx,
+  id: Text,
+  cuts_seen: Int,
+  chosen: Cut,
+  quench: Plate? = none,
+) {
+  // A fair move is accepted, and it's saved just as the player chose it.
   claim if (old db).lakes.row(id) is some(was)
       and was.game is some(earlier)
       and was.seat_of(tx.user_id) is some(seat) {
-    made = Turn { seat, cut: chosen, is_missed: false }
+    made = Turn { seat, cut: chosen, is_missed: false, quench }
     succeeds == (earlier.foul(made) is none and cuts_seen == earlier.all_turns().size)
       and if succeeds {
         db.lakes.row(id)?.game?.all_turns() == earlier.all_turns() + [made]
@@ -47,7 +54,7 @@ export mutation cut(edit db: State, edit tx: Tx, id: Text, cuts_seen: Int, chose
   }
 
   lake = access.linked_lake(db, id)
-  turn = Turn { seat: access.own_seat(lake, tx.user_id), cut: chosen }
+  turn = Turn { seat: access.own_seat(lake, tx.user_id), cut: chosen, quench }
   game = lake.game else fail calls.invalid("The game hasn't started yet.")
   check_turn(game, turn, cuts_seen)
   referee.take_turn(edit db, id, lake, turn, tx.now)

@@ -2,7 +2,7 @@ import random
 import tasks
 import server/scenarios { anonymous, kill, wait }
 import server/two_worlds
-import ../share/game { Crystal, crystals_at, expect_as_modeled }
+import ../share/game { Crystal, crystals_at, expect_as_modeled, random_turn }
 import ../share/plate { squares }
 import ../share/setup { Setup }
 import ./account { joined, signed_in }
@@ -77,7 +77,14 @@ test "random games on the server go as the plain model says" (seed: u32) with sc
     people = ["ann", "bo", "cy", "di"][..rng.between(2, 4)].map(name => joined(name))
     _ = game_with(people, people.map(_ => "A1 A2 A3"))
 
-    setup = Setup { ..etna, width: rng.between(4, 5), height: rng.between(4, 5), pace: :quick }
+    setup = Setup {
+      ..etna,
+      width: rng.between(4, 5),
+      height: rng.between(4, 5),
+      pace: :quick,
+      quenches: rng.between(0, 3),
+    }
+
     (id, leaver) = (people[0].send(Server.lobby.open(setup)), joined("ed"))
     leaver.send(Server.lobby.join(id))
     leaver.send(hide_at(id, "B1 C1 D1"))
@@ -97,14 +104,15 @@ test "random games on the server go as the plain model says" (seed: u32) with sc
       if rng.below(5) == 0 {
         wait(31s)
       } else {
-        people[seat].send(Server.turns.cut(id, cuts_seen, rng.choice(game.crust.cuts()) else never))
+        turn = random_turn(edit rng, game, seat)
+        people[seat].send(Server.turns.cut(id, cuts_seen, turn.cut, turn.quench))
       }
 
       game = game_seen_by(leaver, id)
       expect game.all_turns().size > cuts_seen
     }
 
-    expect_as_modeled(game, setup.whole(), 0, hidden)
+    expect_as_modeled(game, setup.whole(), setup.quenches, hidden)
   })
 }
 

@@ -1,0 +1,207 @@
+// Games with quenches, played through the server.
+import tasks
+import test_tabs { css }
+import server/scenarios { kill, start, TestClient, wait }
+import ../share/game { crystals_at, Turn }
+import ../share/plate { cut_at, plate_at }
+import ../share/setup { Setup }
+import ./account { joined, signed_in }
+import ./home
+import ./lakes { ShownLake }
+import ./main { play, play_on }
+import ./rematch
+import ./scenes {
+  cut_along, game_seen_by, game_with, glassy_etna, hide_at, make_cuts, refusal, seen_by,
+}
+import ./turns
+
+// Why the move is refused, which has to leave the lake just as it was.
+fn why_not(person: TestClient, id: Str, move: Str) -> Text {
+  before = seen_by(person, id)
+  wait(1s)
+  reason = refusal(person, cut_along(id, before.game?.all_turns().size else never, move))
+  expect seen_by(person, id) == before
+  reason
+}
+
+fn sunk(person: TestClient, id: Str) -> List<Text> {
+  game_seen_by(person, id).rounds.map(round => round.sunk.name())
+}
+
+fn quenches_left(person: TestClient, id: Str) -> List<Int> {
+  lake = seen_by(person, id)
+  lake.players.map(player => lake.game?.quenches_left(player.seat) else never)
+}
+
+test "a quenched plate can't be cut, even after a restart, and a rematch has fresh quenches"
+    with scenarios {
+  play(() => {
+    (ann, bo) = (joined("ann"), joined("bo"))
+    id = game_with([ann, bo], ["A1 B1 D4", "A2 B2 A4"], glassy_etna)
+    make_cuts([ann, bo], id, ["A1:D4 C", "A1:C4 3 + D1:D4"])
+    expect game_seen_by(ann, id).exposed() == crystals_at(["A1 B1", "A2 B2"])
+    make_cuts([ann, bo], id, ["A4:C4 A"])
+    for _ in 0..2 {
+      expect why_not(ann, id, "D1:D4 3") == "That plate is quenched, so it can't be cut."
+      kill()
+      start([])
+    }
+
+    make_cuts([ann, bo], id, ["B4:C4 B"])
+    expect sunk(ann, id) == ["A1–C3", "D1–D4"] and quenches_left(ann, id) == [2, 1]
+    expect game_seen_by(ann, id).outcome() == some(:won(1))
+
+    next_id = ann.send(Server.rematch.play_again(id))
+    _ = bo.send(Server.rematch.play_again(id))
+    for person in [copy ann, copy bo] { person.send(hide_at(next_id, "A1 A2 A3")) }
+    ann.send(Server.turns.start(next_id))
+    expect quenches_left(ann, next_id) == [2, 2]
+  })
+}
+
+test "a move whose quench isn't allowed is refused whole, with the reason" with scenarios {
+  play(() => {
+    (ann, bo) = (joined("ann"), joined("bo"))
+    setup = Setup { ..glassy_etna, width: 7, height: 5 }
+    id = game_with([ann, bo], ["A1 E1 G1", "B1 D1 F5"], setup)
+    make_cuts([ann, bo], id, ["A1:G5 C"])
+    expect why_not(bo, id, "A1:C5 3 + A1:C3") == "You can't quench more than a quarter of the lake."
+
+    make_cuts([ann, bo], id, ["D1:G5 3 + D4:G5", "D1:G3 D + D1:D3"])
+    expect why_not(ann, id, "E1:G3 E + D1:D3") == "That plate is quenched already."
+    make_cuts([ann, bo], id, ["E1:G3 E"])
+    expect sunk(ann, id) == ["A1–C5", "D4–G5"]
+    expect game_seen_by(ann, id).rounds[1].exposed.map(it => (it.seat, it.square.name()))
+      == [(1, "F5")]
+
+    expect why_not(ann, id, "E1:E3 1 + E1") == "A single square can't be quenched."
+    expect why_not(ann, id, "E1:E3 1 + E1:E3")
+      == "You can only quench a plate that's afloat after your cut."
+    make_cuts([ann, bo], id, ["E1:E3 1"])
+    expect why_not(bo, id, "F1:G3 F + F1:F3") == "You have no quench left at this lake."
+    expect quenches_left(ann, id) == [2, 0]
+  })
+}
+
+// Each of the three cuts off a column and quenches it, and column A sinks. It's then Bo's turn.
+pub fn glass_columns(people: [TestClient]) -> Text {
+  id = game_with(people, ["A1 B1 D1", "A2 C2 D4", "B3 C3 C4"], glassy_etna)
+  make_cuts(people, id, ["A1:D4 A + A1:A4", "B1:D4 B + B1:B4", "C1:D4 C + C1:C4"])
+  id
+}
+
+test "a quench that leaves nothing to cut ends the round, and plates sink until someone wins"
+    with scenarios {
+  play(() => {
+    people = ["ann", "bo", "cy"].map(name => joined(name))
+    id = glass_columns(people)
+    make_cuts(people, id, ["D1:D4 1 + D2:D4"])
+    game = game_seen_by(people[1], id)
+    expect sunk(people[1], id) == ["A1–A4", "B1–B4", "C1–C4", "D2–D4"]
+    expect game.rounds.map(round => round.turns.size) == [3, 1, 0, 0]
+    expect game.outcome() == some(:won(0))
+    expect game.exposed().all(crystal => crystal.square.name() != "D1")
+  })
+}
+
+test "the clock cuts round the glass, and quenches nothing" with scenarios {
+  play(() => {
+    people = ["ann", "bo", "cy"].map(name => joined(name))
+    id = glass_columns(people)
+    wait(121s)
+    game = game_seen_by(people[0], id)
+    expect game.turns == [Turn { seat: 1, cut: cut_at("D1:D4 2"), is_missed: true }]
+    expect game.crust.biggest() == plate_at("B1:B4") and game.crust.quenched.size == 3
+    expect game.quenches_left(1) == 1 and game.cutter() == 2
+  })
+}
+
+test "two devices that quench at once spend one quench" with scenarios {
+  play(() => {
+    (ann, bo) = (joined("ann"), joined("bo"))
+    id = game_with([ann, bo], ["A1 B1 D4", "A2 B2 A4"], glassy_etna)
+    make_cuts([ann, bo], id, ["A1:D4 C"])
+    plates: [Str] = ["D1:D4", "A4:C4"]
+    replies = simulate(only: [], () => tasks.map_index(2, i => {
+      bo.post_call(cut_along(id, 1, "A1:C4 3 + {plates[i]}"))
+    }))
+
+    expect replies.count(reply => reply.status() == 200) == 1
+    played = replies.find_where(reply => reply.status() == 200) else never
+    game = game_seen_by(ann, id)
+    expect game.crust.quenched == [plate_at(plates[played])] and game.all_turns().size == 2
+    expect quenches_left(ann, id) == [2, 1]
+  })
+}
+
+// Apart from which lake it is, and when.
+fn view_of(person: TestClient, id: Str) -> ShownLake {
+  ShownLake { ..seen_by(person, id), id: "", deadline: none }
+}
+
+test "neither a quench nor a refusal tells whether a plate carries a crystal" with scenarios {
+  play(() => {
+    (ann, bo, watcher) = (joined("ann"), joined("bo"), joined("cy"))
+    [first, second] = ["A1 B1 D4", "A1 B1 B4"].map(
+      anns => game_with([ann, bo], [anns, "A2 B2 A4"], glassy_etna)
+    ) else never
+    attempts: [Str] = [
+      "A1:D4 C", "A1:C4 3 + A1:C3", "A1:C4 3 + D1:D4", "D1:D4 3", "A4:C4 A + D1:D4", "A4:C4 A",
+      "D1:D4 3",
+    ]
+    for move in attempts {
+      game = game_seen_by(bo, first)
+      (cutter, made) = (if game.cutter() == 0 { ann } else { bo }, game.all_turns().size)
+      expect refusal(cutter, cut_along(first, made, move))
+        == refusal(cutter, cut_along(second, made, move))
+      for person in [copy bo, copy watcher] {
+        expect view_of(person, first) == view_of(person, second)
+      }
+    }
+
+    for id in [copy first, copy second] { make_cuts([ann, bo], id, ["B4:C4 B"]) }
+    expect game_seen_by(watcher, first).rounds[1].exposed == crystals_at(["D4"])
+    expect game_seen_by(watcher, second).rounds[1].exposed.is_empty()
+  })
+}
+
+test "a lake opens with 0 to 3 quenches, and no other number" with scenarios {
+  play(() => {
+    ann = joined("ann")
+    for count in -1..=4 {
+      setup = "\{\"name\":\"Etna\",\"width\":4,\"height\":4,\"pace\":\"slow\",\"quenches\":{count}}"
+      reply = ann.post("/_calls/lobby/open", "\{\"setup\":{setup}}")
+      expect reply.status() == if 0 <= count <= 3 { 200 } else { 400 }
+    }
+
+    expect ann.send(Server.home.overview(0)).current.map(lake => lake.setup.quenches)
+      == [3, 2, 1, 0]
+  })
+}
+
+// The last release without quenches wrote these files in a scene. Ann hid at A1, A2 and D4 of Etna,
+// and Bo at B1, C3 and D4. They then cut "A1:D4 A", "B1:D4 1" and "B1:D1 B".
+const old_store = embed "before_quenches/"
+
+test "a game that was saved before there were quenches plays on without them"
+    with scenarios, test_tabs {
+  play_on(old_store, () => {
+    // Every scene numbers its keys from the start, so this one's would repeat those that were
+    // saved.
+    [ann, bo] =
+      ["ann", "bo"].map(name => signed_in(name).without_header("idempotency-key")) else never
+    id = copy ann.send(Server.home.overview(0)).current[0].id
+    game = game_seen_by(ann, id)
+    expect game.crust.plates.map(plate => plate.name()) == ["A1–A4", "B1", "C1–D1"]
+    expect game.cutter() == 0
+
+    tab = ann.open_tab("/lakes/{id}")
+    tab.type("Where to cut", "A1–A4 between 2 and 3")
+    expect not tab.texts(css(".stage")).join("").lower_ascii().contains("quench")
+    expect why_not(ann, id, "A1:A4 2 + A1:A2") == "You have no quench left at this lake."
+
+    make_cuts([ann, bo], id, ["C1:D1 C"])
+    expect game_seen_by(ann, id).outcome() == some(:won(1))
+    expect seen_by(bo, bo.send(Server.rematch.play_again(id))).setup.quenches == 0
+  })
+}
