@@ -19,9 +19,9 @@ pub fn take_turn(edit db: State, id: Str, take lake: Lake, turn: Turn, now: Mome
 pub fn take_salamanders_turn(edit db: State, id: Str, take lake: Lake, seat: Seat, now: Moment) {
   require is_salamander(lake.players[seat].id)
 
-  crust = lake.game?.crust else panic("a salamander only has a turn in a game")
-  cut = salamanders.choose_cut(crust, hidden_by(db, id, lake.players[seat].id))
-  take_turn(edit db, id, lake, Turn { seat, cut }, now)
+  game = lake.game else panic("a salamander only has a turn in a game")
+  turn = salamanders.choose_turn(game, seat, hidden_by(db, id, lake.players[seat].id))
+  take_turn(edit db, id, lake, turn, now)
 }
 
 // Whether a saved game is just what its cuts lead to, when they're played again from the start.

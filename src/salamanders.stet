@@ -4,7 +4,7 @@ import random
 import server/backend { After, Tx, User }
 import server/private_rows { Private }
 import ../share/crust { Crust }
-import ../share/game { crystals_each, Hoard }
+import ../share/game { crystals_each, Game, Hoard, Seat, Turn }
 import ../share/plate { Cut, Plate, Square }
 import ./access
 import ./lake { is_salamander, Lake, Player, salamander_names }
@@ -72,9 +72,18 @@ fn hide_at_random(edit db: State, id: Str, names: [Text], whole: Plate, seed: u6
   }
 }
 
+// `own` is where its crystals are. The game has only what a watcher sees.
+pub fn choose_turn(game: Game, seat: Seat, own: [Square]) -> Turn {
+  // It makes no move that a person would be refused.
+  claim if game.cutter() == seat { game.foul(result) is none }
+
+  cut = choose_cut(game.crust, own)
+  Turn { seat, cut, quench: choose_quench(game, seat, cut, own) }
+}
+
 // It first keeps its crystals off the plate that would sink, and then leaves that plate as big as
 // it can, to catch more of everyone else's. After that, it prefers its own plates small.
-pub fn choose_cut(crust: Crust, own: [Square]) -> Cut {
+fn choose_cut(crust: Crust, own: [Square]) -> Cut {
   best = crust.cuts().min_by(cut => {
     after = crust.after(cut)
     doomed = after.biggest() else never
@@ -84,4 +93,33 @@ pub fn choose_cut(crust: Crust, own: [Square]) -> Cut {
   })
 
   best else panic("nobody has a turn unless there's something to cut")
+}
+
+// It takes a big plate that looks guarded, unless that would put its last free crystals in glass.
+fn choose_quench(game: Game, seat: Seat, cut: Cut, own: [Square]) -> Plate? {
+  free = own.filter(square => {
+    game.crust.carries(square) and not game.crust.quenched.any(glass => glass.carries(square))
+  })
+
+  targets = game.quenchable(seat, cut).filter(plate => {
+    traps_itself = not free.is_empty() and free.all(square => plate.carries(square))
+    suspicion(game, seat, plate) > 0 and not traps_itself
+  })
+
+  targets.max_by(plate => suspicion(game, seat, plate) * plate.area())
+}
+
+// A rival who cuts a small piece off a plate seems to be guarding it, and the more so the less even
+// their cut is. The clock's cuts hint at nothing.
+fn suspicion(game: Game, seat: Seat, plate: Plate) -> Int {
+  corner = Square { column: plate.left, row: plate.top }
+  clues = game.all_turns().filter(turn => {
+    turn.seat != seat and game.order.has(turn.seat) and not turn.is_missed
+  })
+
+  clues.sum(turn => {
+    (first, second) = turn.cut.pieces()
+    (small, big) = if first.area() < second.area() { (first, second) } else { (second, first) }
+    if small.carries(corner) { (big.area() - small.area()) / small.area() } else { 0 }
+  })
 }

@@ -235,7 +235,7 @@ pub fn cutting(
 }
 
 // The same goes for the clock's cuts. A salamander's hints at its own crystals, as anyone's does,
-// so if it's a salamander's turn, those have to be `own` on both servers. The cut itself is the
+// so if it's a salamander's turn, those have to be `own` on both servers. The move itself is the
 // same even if it sinks a crystal that was moved, so it can't have been aimed at one.
 pub fn clock_cutting(edit twins: Twins, id: Text, own: List<Square>) -> ProofOnly<Bool>
     fails nothing {
@@ -253,13 +253,13 @@ pub fn clock_cutting(edit twins: Twins, id: Text, own: List<Square>) -> ProofOnl
     cutter_id = lake.players[seat].id
     is_missed = not is_salamander(cutter_id)
     spec were_alike = before.are_alike() and (is_missed or before.have_hoard(id, cutter_id, own))
-    cut = if is_missed {
-      turn_clock.even_cut(game.crust)
+    turn = if is_missed {
+      Turn { seat, cut: turn_clock.even_cut(game.crust), is_missed, quench: none }
     } else {
-      salamanders.choose_cut(game.crust, own)
+      salamanders.choose_turn(game, seat, own)
     }
 
-    (marked, turn) = (Lake { ..copy lake, players: saved.players }, Turn { seat, cut, is_missed })
+    marked = Lake { ..copy lake, players: saved.players }
     expected = before.after_turn(id, marked, turn)
     prove if were_alike and is_missed { identical(expected, twins) }
     prove if were_alike and not is_missed { identical(expected, twins) }
