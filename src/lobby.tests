@@ -146,7 +146,7 @@ test "a host opens a lake, which only they find listed" with scenarios, test_tab
     expect tab.texts(css(".row-names span")) == ["1", "2", "3", "4", "5", "6"]
     expect tab.has_text(css("form"), "30 squares.")
     tab.click("Open the lake")
-    expect tab.title() == "Etna" and tab.is_visible("5 × 6 squares · 1 day a cut")
+    expect tab.title() == "Etna" and tab.is_visible("5 × 6 squares · 1 day a cut · 2 quenches each")
     tab.click("Lakes")
     expect tab.texts(css("main li h3")) == ["Etna"]
     expect joined("bo").open_tab("/").count(css("main li")) == 0

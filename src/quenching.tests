@@ -1,6 +1,6 @@
 // Games with quenches, played through the server.
 import tasks
-import test_tabs { css }
+import test_tabs { BrowserTab, css }
 import server/scenarios { kill, start, TestClient, wait }
 import ../share/game { crystals_at, Turn }
 import ../share/plate { cut_at, plate_at }
@@ -203,5 +203,62 @@ test "a game that was saved before there were quenches plays on without them"
     make_cuts([ann, bo], id, ["C1:D1 C"])
     expect game_seen_by(ann, id).outcome() == some(:won(1))
     expect seen_by(bo, bo.send(Server.rematch.play_again(id))).setup.quenches == 0
+  })
+}
+
+// ## The page
+
+// The plates that the board draws as glass, apart from one that has sunk.
+fn glass(tab: BrowserTab) -> List<Text> {
+  names = ["A1–A4", "B1–B4", "C1–C4", "D1–D4", "D2–D4", "A4–C4"]
+  names
+    .filter(name => tab.count(css(".lava svg > [data-glass='{name}']")) > 0)
+    .map(name => Text(name))
+}
+
+test "the host chooses how many quenches there are, and everyone sees that before they hide"
+    with scenarios, test_tabs {
+  play(() => {
+    host = joined("ann").open_tab("/new")
+    expect host.value("Quenches for each player") == "2"
+    (count, told) = each((2, "2 quenches"), (1, "1 quench"), (0, "no quenches"))
+    if count != 2 { host.type("Quenches for each player", "{count}") }
+    host.click("Open the lake")
+    friend = joined("bo").open_tab(host.address())
+    expect friend.is_visible("Each player has {told}.")
+    friend.click("Take a seat")
+    for tab in [host, friend] {
+      expect tab.is_visible("Mark three squares") and tab.is_visible("Each player has {told}.")
+    }
+  })
+}
+
+test "everyone sees the glass and the quenches left, and a replay has each plate as it was"
+    with scenarios, test_tabs {
+  play(() => {
+    (ann, bo) = (joined("ann"), joined("bo"))
+    id = game_with([ann, bo], ["A1 B1 D4", "A2 B2 A4"], glassy_etna)
+    make_cuts([ann, bo], id, ["A1:D4 C", "A1:C4 3 + D1:D4", "A4:C4 A"])
+    (anns, watchers) = (ann.open_tab("/lakes/{id}"), joined("cy").open_tab("/lakes/{id}"))
+    for tab in [anns, watchers] {
+      expect glass(tab) == ["D1–D4"]
+      expect tab.attribute(css(".seat-0 .quenches"), "aria-label") == "2 quenches left"
+      expect tab.texts(css(".player-name")).map(name => name[..2]) == ["bo", "an"]
+      expect tab.texts(css(".quenches")) == ["1", "2"]
+    }
+
+    expect anns.attribute(css(".lava [role=img]"), "aria-label")
+      == "Plates afloat: D1–D4, area 4, quenched, with your D4; A4, area 1; B4–C4, area 2"
+    expect anns.texts(css("[aria-label='Where to cut'] option"))[1..] == ["B4–C4 between B and C"]
+    expect anns.count(css(".target")) == 1
+    expect bo.open_tab("/").count(css(".thumbnail .glass")) == 1
+
+    make_cuts([ann, bo], id, ["B4:C4 B"])
+    wait(1s)
+    watchers.click("bo cut A1–C4 between 3 and 4, and quenched D1–D4.")
+    for move in 0..=6 {
+      watchers.type("Move", "{move}")
+      expect glass(watchers).has("D1–D4") == (2 <= move <= 5)
+    }
   })
 }

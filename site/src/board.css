@@ -54,6 +54,7 @@
 }
 
 .rock { fill: url(#rock); stroke: #4a1508; stroke-width: 2; stroke-linejoin: round }
+.glass { fill: url(#glass); stroke: #e3f7ff; stroke-width: 5; stroke-linejoin: round }
 
 @keyframes drift { to { transform: translate(90px, 60px) } }
 @media (prefers-reduced-motion: reduce) { .board .lava::before { animation: none } }

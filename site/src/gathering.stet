@@ -27,6 +27,7 @@ view Arrival(lake: ShownLake) {
     <p>
       "Hide three crystals, then take turns cracking the crust. Each round, the biggest plate sinks."
     </p>
+    <QuenchCount lake={lake}/>
   </hgroup>
   <Board whole={whole}>
     <Drawing whole={whole} aria-hidden="true"><Rock plate={whole}/></Drawing>
@@ -64,6 +65,7 @@ view Hiding(lake: ShownLake, seat: Seat) {
       <h2>"Mark three squares"</h2>
       <p>"Close together, they're easy to guard but may all sink at once."</p>
     }
+    <QuenchCount lake={lake}/>
   </hgroup>
   <SquarePicker whole={lake.setup.whole()} seat={seat} marked={@marked} on.mark={@unsaved = value}/>
   <div class="controls">
@@ -80,6 +82,11 @@ view Hiding(lake: ShownLake, seat: Seat) {
       </button>
     }
   </div>
+}
+
+// This is above the board, since it bears on where to hide.
+view QuenchCount(lake: ShownLake) {
+  <p>"Each player has {words.quenches(lake.setup.quenches)}."</p>
 }
 
 view StartButton(lake: ShownLake) {

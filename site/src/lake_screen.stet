@@ -53,6 +53,7 @@ view LakeScreen(id: Text) at "/lakes/{id}" in Shell {
           <h1>{@lake.setup.name}</h1>
           <p>
             "{@lake.setup.width} × {@lake.setup.height} squares · {@lake.setup.pace.label} a cut"
+            if @lake.setup.quenches > 0 { " · {words.quenches(@lake.setup.quenches)} each" }
           </p>
         </hgroup>
         if @lake.game is some(game) {

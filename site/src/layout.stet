@@ -4,13 +4,13 @@ import router
 import widgets/dialog
 import widgets/toasts
 import ../../src/account
-import ./board { RockTexture }
+import ./board { Textures }
 import ./sign_in { SignInAgain }
 
 // Goes around every screen.
 pub view Layout(children: view()) {
   <title>"The Biggest Plate Sinks"</title>
-  <RockTexture/>
+  <Textures/>
   if Server.session_ended { <SignInAgain/> }
 
   // An invisible screen keeps its typing and its scroll position.

@@ -1,7 +1,7 @@
 // The form with which a host opens a lake, beside a picture of it.
 import router
 import ../../share/plate { Plate }
-import ../../share/setup { max_side, min_side, Pace, Side }
+import ../../share/setup { max_quenches, max_side, min_side, Pace, Side }
 import ../../src/lobby
 import ./board { Board, Drawing, Rock }
 import ./layout { Field, Shell }
@@ -38,6 +38,13 @@ view NewLakeScreen() at "/new" in Shell {
             for pace in Pace.all { <option value={pace.name}>{pace.label}</option> }
           </select>
           <small>"If it runs out, the lake cuts for that player."</small>
+        </label>
+        <label>
+          "Quenches for each player"
+          <select name="quenches" aria-label="Quenches for each player" value="2">
+            for count in 0..=max_quenches { <option value="{count}">{count}</option> }
+          </select>
+          <small>"A quench turns a small plate to glass, which can't be cut."</small>
         </label>
         <button class="primary">"Open the lake"</button>
       </form>

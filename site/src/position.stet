@@ -1,7 +1,8 @@
 // The picture of a game: its plates, the cracks between them, and the crystals that may be seen.
+import ../../share/crust { Crust }
 import ../../share/game { Game, Seat }
 import ../../share/plate { Plate, Square }
-import ./board { Drawing, Rock }
+import ./board { Drawing, Slab }
 import ./gem { GemsOn }
 import ./outline { unit }
 
@@ -11,9 +12,9 @@ pub view Position(whole: Plate, game: Game, own_seat: Seat?, own_crystals: [Squa
 
   <Drawing whole={whole} role="img" aria-label={description(game, own_crystals)}>
     if game.turns.is_empty() and game.rounds.last() is some(round) {
-      <Sinking plate={round.sunk} key={game.rounds.size}/>
+      <Sinking plate={round.sunk} crust={game.crust} key={game.rounds.size}/>
     }
-    for plate in game.crust.plates key plate.name() { <Rock plate={plate}/> }
+    for plate in game.crust.plates key plate.name() { <Slab plate={plate} crust={game.crust}/> }
     if @doomed is some(plate) and plate != whole {
       <path class="doomed" d={outline.of_plate(plate)}/>
     }
@@ -40,8 +41,8 @@ pub view Position(whole: Plate, game: Game, own_seat: Seat?, own_crystals: [Squa
   </Drawing>
 }
 
-view Sinking(plate: Plate) {
-  <g class="sinking"><Rock plate={plate}/></g>
+view Sinking(plate: Plate, crust: Crust) {
+  <g class="sinking"><Slab plate={plate} crust={crust}/></g>
 }
 
 // Each cut glows in its maker's color, since it hints at what they're protecting.
@@ -81,7 +82,8 @@ fn description(game: Game, own_crystals: [Square]) -> Text {
   plates = game.crust.plates.map(plate => {
     carried = own_crystals.filter(square => plate.carries(square)).map(square => square.name())
     cargo: Text = if carried.is_empty() { "" } else { ", with your {carried.join(", ")}" }
-    "{plate.name()}, area {plate.area()}{cargo}"
+    glass = if game.crust.quenched.has(plate) { ", quenched" } else { "" }
+    "{plate.name()}, area {plate.area()}{glass}{cargo}"
   })
 
   "Plates afloat: {plates.join("; ")}"

@@ -1,9 +1,12 @@
-// The players, in the order that they cut this round, with the crystals that each has left.
+// The players, in the order that they cut this round, with the crystals and quenches that each has
+// left.
+import icons { Icon }
 import ../../share/game { crystals_each, Game }
 import ../../src/lakes { ShownLake, ShownPlayer }
 import ../../src/turn_clock
 import ./gem { Gem }
 import ./seats { PlayerName }
+import ./words
 
 pub view Scoreboard(lake: ShownLake, game: Game) {
   players = lake.players.sorted_by(player => game.order.find(player.seat) else game.order.size)
@@ -52,6 +55,13 @@ view Score(lake: ShownLake, game: Game, player: ShownPlayer) {
       for i in 0..crystals_each { <Gem seat={seat} is_lost={i >= left}/> }
     </span>
     <PlayerName lake={lake} player={player}/>
+    if lake.setup.quenches > 0 {
+      unspent = game.quenches_left(seat)
+      label: Text = "{words.quenches(unspent)} left"
+      <span class="quenches" role="img" aria-label={label} title={label}>
+        <Icon name={icons.snowflake}/>{unspent}
+      </span>
+    }
     <small class="standing">{standing(game, player)}</small>
   </li>
 }

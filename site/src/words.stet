@@ -12,6 +12,10 @@ pub fn listed(items: [Text]) -> Text {
 expect listed(["Ann"]) == "Ann"
 expect listed(["Ann", "Bo", "Cy"]) == "Ann, Bo and Cy"
 
+pub fn quenches(count: Int) -> Text {
+  if count == 0 { "no quenches" } else { count.with_noun("quench", "quenches") }
+}
+
 pub fn name_at(lake: ShownLake, seat: Seat) -> Text { lake.players[seat].name }
 
 pub fn waiting_to_start(lake: ShownLake) -> Text {
@@ -45,7 +49,9 @@ pub fn latest_news(lake: ShownLake, game: Game) -> Text {
 
 pub fn of_turn(lake: ShownLake, turn: Turn) -> Text {
   (name, cut) = (name_at(lake, turn.seat), turn.cut.name())
-  if turn.is_missed { "The lake cut {cut} for {name}." } else { "{name} cut {cut}." }
+  if turn.is_missed { return "The lake cut {cut} for {name}." }
+  if turn.quench is some(plate) { return "{name} cut {cut}, and quenched {plate.name()}." }
+  "{name} cut {cut}."
 }
 
 pub fn of_sinking(lake: ShownLake, round: Round) -> Text {
