@@ -262,3 +262,99 @@ test "everyone sees the glass and the quenches left, and a replay has each plate
     }
   })
 }
+
+fn forecast(tab: BrowserTab) -> Text { tab.texts(css(".controls > p")).join("") }
+
+fn offered(tab: BrowserTab) -> List<Text> {
+  tab.texts(css("[aria-label='Plate to quench'] option"))
+}
+
+test "a player is shown what they may quench, and changes their mind until they send the move"
+    with scenarios, test_tabs {
+  play(() => {
+    (ann, bo) = (joined("ann"), joined("bo"))
+    id = game_with([ann, bo], ["A1 B1 D4", "A2 B2 A4"], Setup { ..glassy_etna, quenches: 1 })
+    make_cuts([ann, bo], id, ["A1:D4 C"])
+    (anns, tab) = (ann.open_tab("/lakes/{id}"), bo.open_tab("/lakes/{id}"))
+    expect tab.is_disabled("Plate to quench") and not anns.is_visible("Plate to quench")
+
+    tab.type("Where to cut", "A1–C4 between 3 and 4")
+    expect offered(tab) == ["No quench", "Quench D1–D4", "Quench A4–C4"]
+    expect tab.count(css(".quenchable")) == 2
+    tab.type("Plate to quench", "Quench A4–C4")
+    expect glass(tab) == ["A4–C4"] and glass(anns).is_empty()
+
+    tab.type("Where to cut", "A1–C4 between 2 and 3")  // There's no A4–C4 after this one.
+    expect glass(tab).is_empty() and tab.is_visible("Crack it")
+    tab.type("Plate to quench", "Quench D1–D4")
+    tab.type("Plate to quench", "No quench")
+    expect glass(tab).is_empty()
+    tab.type("Plate to quench", "Quench D1–D4")
+    tab.type("Where to cut", "A1–C4 between 3 and 4")
+    tab.click("Crack and quench")
+    wait(1s)
+    expect glass(anns) == ["D1–D4"] and quenches_left(ann, id) == [1, 0]
+    expect tab.is_disabled("Crack it") and not tab.is_visible("Plate to quench")
+  })
+}
+
+test "the forecast says when a quench would leave nothing to cut" with scenarios, test_tabs {
+  play(() => {
+    people = ["ann", "bo", "cy"].map(name => joined(name))
+    tab = people[1].open_tab("/lakes/{glass_columns(people)}")
+    tab.type("Where to cut", "D1–D4 between 1 and 2")
+    expect forecast(tab)
+      == "If the round ends on this cut, B1–B4 sinks on a tie, with none of your crystals."
+    tab.type("Plate to quench", "Quench D2–D4")
+    expect forecast(tab)
+      == "Nothing would be left to cut, so B1–B4 sinks on a tie, with none of your crystals, and then the rest, biggest first and with no more cuts, until the game is decided."
+  })
+}
+
+test "a keyboard quenches, and passes no more controls for a move with no quench"
+    with scenarios, test_tabs {
+  play(() => {
+    (ann, bo) = (joined("ann"), joined("bo"))
+    id = game_with([ann, bo], ["A1 B1 D4", "A2 B2 A4"], glassy_etna)
+    tab = ann.open_tab("/lakes/{id}")
+    tab.focus("Where to cut")
+    for key in ["down", "tab"] { tab.press(key) }
+    expect tab.is_focused("Crack it")
+    for key in ["tab", "down", "shift+tab", "enter"] { tab.press(key) }
+    wait(1s)
+    expect game_seen_by(bo, id).turns
+      == [Turn { seat: 0, cut: cut_at("A1:D4 A"), quench: plate_at("A1:A4") }]
+  })
+}
+
+// Touches a point of a 4 by 4 lake, which is measured in squares from its top left corner.
+fn touch(tab: BrowserTab, x: F64, y: F64) {
+  (lava, lake) = (tab.bounding_box(css(".lava")), tab.bounding_box(css(".lava [role=img]")))
+  (rim, side) = (lake.x - lava.x, lake.width / 4.0)
+  tab.finger_down(css(".lava"), rim + x * side, rim + y * side)
+  tab.finger_up()
+}
+
+test "on a phone, a finger picks the cut and then the plate" with scenarios, test_tabs {
+  set_time_limit(2m)
+  play(() => {
+    (ann, bo) = (joined("ann"), joined("bo"))
+    id = game_with([ann, bo], ["A1 B1 D4", "A2 B2 A4"], glassy_etna)
+    make_cuts([ann, bo], id, ["A1:D4 C"])
+    tab = bo.open_tab("/lakes/{id}")
+    tab.resize(390, 800)
+    touch(tab, 1.5, 3.0)
+    touch(tab, 3.5, 2.0)  // A dotted plate still takes a cut.
+    expect tab.value("Where to cut") == "D1–D4 between 2 and 3"
+    touch(tab, 1.5, 3.0)
+
+    tab.tap("Pick on the lake")
+    touch(tab, 1.0, 1.5)  // This plate is too big, and its line isn't picked either.
+    touch(tab, 3.5, 2.0)
+    expect glass(tab) == ["D1–D4"] and not tab.overflows_horizontally(css("html"))
+    tab.tap("Crack and quench")
+    wait(1s)
+    expect game_seen_by(ann, id).rounds[0].turns[1]
+      == Turn { seat: 1, cut: cut_at("A1:C4 3"), quench: plate_at("D1:D4") }
+  })
+}

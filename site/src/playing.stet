@@ -1,7 +1,7 @@
-// The board once the game has started. A player can try cuts on it before they make one.
+// The board once the game has started. A player can try moves on it before they make one.
 import router
 import ../../share/game { Game }
-import ../../share/plate { Cut }
+import ../../share/plate { Cut, Plate }
 import ../../src/lakes { ShownLake }
 import ../../src/rematch
 import ../../src/turns
@@ -9,13 +9,19 @@ import ./board { Board }
 import ./countdown { Countdown }
 import ./cut_picker { CutList, CutTargets }
 import ./position { Position }
+import ./quench_picker { QuenchList, QuenchTargets }
 import ./words
 
-// A cut that's being tried. It lapses as soon as the game moves on.
-data Trial { cut: Cut? = none, cuts_seen: Int = 0 }
+// A move that's being tried. It lapses as soon as the game moves on.
+data Trial {
+  cut: Cut? = none,
+  quench: Plate? = none,
+  is_pointing: Bool = false,  // whether a press on the board picks the quench, and not the cut
+  cuts_seen: Int = 0,
+}
 
-fn Trial.at(self, cuts_made: Int) -> Cut? {
-  if @cuts_seen == cuts_made { @cut } else { none }
+fn Trial.at(self, cuts_made: Int) -> Trial {
+  if @cuts_seen == cuts_made { self } else { Trial {} }
 }
 
 pub view Playing(lake: ShownLake, game: Game) {
@@ -23,14 +29,26 @@ pub view Playing(lake: ShownLake, game: Game) {
   var clicked = Trial {}
   live cuts_seen = game.all_turns().size
   live chosen = @clicked.at(@cuts_seen)
-  live shown = @chosen else @hovered.at(@cuts_seen)
-  live crust = if @shown is some(cut) { game.crust.after(cut) } else { game.crust }
+  live shown = @chosen.cut else @hovered.at(@cuts_seen).cut
+  live crust = if @shown is some(cut) { game.crust.after(cut, @chosen.quench) } else { game.crust }
   live preview = Game { ..copy game, crust: @crust }
   live is_own_turn = not game.is_over() and game.cutter() == lake.own_seat
+  live quenchable = quenchable_after(game, @chosen.cut)
   live whole = lake.setup.whole()
 
+  fn choose_cut(cut: Cut?) {
+    is_kept = @chosen.quench is some(plate) and quenchable_after(game, cut)?.has(plate) == true
+    @clicked = Trial {
+      cut,
+      quench: if is_kept { @chosen.quench } else { none },
+      cuts_seen: @cuts_seen,
+    }
+  }
+
+  fn choose_quench(quench: Plate?) { @clicked = Trial { ..@chosen, quench, is_pointing: false } }
+
   fn crack() {
-    await Server.turns.cut(lake.id, @cuts_seen, @chosen else return)
+    await Server.turns.cut(lake.id, @cuts_seen, @chosen.cut else return, @chosen.quench)
   }
 
   <div class="stage" class.own-turn={@is_own_turn}>
@@ -50,35 +68,58 @@ pub view Playing(lake: ShownLake, game: Game) {
           whole={@whole}
           crust={game.crust}
           seat={seat}
-          hovered={@hovered.at(@cuts_seen)}
-          chosen={@chosen}
+          hovered={@hovered.at(@cuts_seen).cut}
+          chosen={@chosen.cut}
           on.hover={@hovered = Trial { cut: value, cuts_seen: @cuts_seen }}
-          on.choose={@clicked = Trial { cut: value, cuts_seen: @cuts_seen }}
+          on.choose={choose_cut(value)}
         />
+        if @quenchable is some(plates) and not plates.is_empty() {
+          <QuenchTargets
+            whole={@whole}
+            plates={plates}
+            is_pointing={@chosen.is_pointing}
+            on.choose={choose_quench(if value == @chosen.quench { none } else { value })}
+          />
+        }
       }
     </Board>
     if not game.is_over() {
       <div class="controls">
         if lake.deadline is some(deadline) { <Countdown deadline={deadline}/> }
         <p aria-live="polite">
-          if @shown is none { "As things stand, " } else { "If the round ends on this cut, " }
+          if @shown is none {
+            "As things stand, "
+          } else if @crust.can_be_cut() {
+            "If the round ends on this cut, "
+          } else {
+            "Nothing would be left to cut, so "
+          }
           "{words.forecast(lake, @crust)}."
         </p>
         if @is_own_turn {
-          <CutList
-            crust={game.crust}
-            chosen={@chosen}
-            on.choose={@clicked = Trial { cut: value, cuts_seen: @cuts_seen }}
-          />
-          <button class="primary" disabled={@chosen is none} on.click={await crack()}>
-            "Crack it"
+          <CutList crust={game.crust} chosen={@chosen.cut} on.choose={choose_cut(value)}/>
+          <button class="primary" disabled={@chosen.cut is none} on.click={await crack()}>
+            if @chosen.quench is none { "Crack it" } else { "Crack and quench" }
           </button>
+          if lake.own_seat is some(seat) and game.quenches_left(seat) > 0 {
+            <QuenchList
+              plates={@quenchable}
+              chosen={@chosen.quench}
+              is_pointing={@chosen.is_pointing}
+              on.point={@clicked.is_pointing = value}
+              on.choose={choose_quench(value)}
+            />
+          }
         }
       </div>
     } else if lake.own_seat is not none {
       <PlayAgain lake={lake}/>
     }
   </div>
+}
+
+fn quenchable_after(game: Game, cut: Cut?) -> List<Plate>? {
+  game.quenchable(try game.cutter(), try cut)
 }
 
 view PlayAgain(lake: ShownLake) {

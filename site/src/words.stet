@@ -70,7 +70,11 @@ pub fn forecast(lake: ShownLake, crust: Crust) -> Text {
   others = crust.plates.filter(plate => plate != doomed)
   tie = if others.any(plate => plate.area() == doomed.area()) { " on a tie" } else { "" }
   sinks: Text = "{doomed.name()} sinks{tie}{cost(lake, crust, doomed)}"
-  if others.is_empty() or others.any(plate => plate.area() > 1) { return sinks }
+  if others.is_empty() or crust.cuttable().any(plate => plate != doomed) { return sinks }
+  if others.any(plate => plate.area() > 1) {
+    return "{sinks}, and then the rest, biggest first and with no more cuts, until the game is decided"
+  }
+
   "{sinks}, and then single squares in reading order until the game is decided"
 }
 

@@ -1,6 +1,6 @@
 import ../../share/game { random_game }
 import ../../share/plate { Square }
-import ../../share/setup { Setup }
+import ../../share/setup { Quenches, Setup }
 
 // The forecast reads nothing of a lake but the reader's crystals.
 fn seen_with(own_crystals: List<Square>) -> ShownLake {
@@ -26,7 +26,10 @@ fn expect_true_forecast(before: Crust, own: List<Square>) {
   sunk = after.sink()
   expect told.starts_with("{sunk.name()} sinks")
   expect told.contains("on a tie") == after.plates.any(plate => plate.area() == sunk.area())
-  expect told.contains("single squares") == (not after.plates.is_empty() and not after.can_be_cut())
+  is_last_cut = not after.plates.is_empty() and not after.can_be_cut()
+  are_single = after.plates.all(plate => plate.area() == 1)
+  expect told.contains("single squares") == (is_last_cut and are_single)
+  expect told.contains("no more cuts") == (is_last_cut and not are_single)
 
   kept = own.count(square => after.carries(square))
   lost = own.count(square => before.carries(square)) - kept
@@ -40,12 +43,16 @@ test "each forecast in a random game says what a sinking would do, for every cut
   columns: u8,
   rows: u8,
   players: u8,
+  quenches: Quenches,
 ) {
-  played = random_game(seed, columns, rows, players, 0)
+  played = random_game(seed, columns, rows, players, quenches)
   own = played.hidden.filter(crystal => crystal.seat == 0).map(crystal => crystal.square)
   for game in played.stages {
-    if game.is_over() { break }
+    seat = game.cutter() else break
     expect_true_forecast(game.crust, own)
-    for cut in game.crust.cuts() { expect_true_forecast(game.crust.after(cut), own) }
+    for cut in game.crust.cuts() {
+      expect_true_forecast(game.crust.after(cut), own)
+      expect_true_forecast(game.crust.after(cut, game.quenchable(seat, cut).last()), own)
+    }
   }
 }
