@@ -1,5 +1,6 @@
 .quench-targets { pointer-events: none }
-.quenchable { fill: transparent; stroke: #e3f7ff; stroke-width: 6; stroke-linecap: round; stroke-dasharray: 0 16 }
+.quenchable { fill: transparent }
+.dots { fill: none; stroke: #e3f7ff; stroke-width: 6; stroke-linecap: round; stroke-dasharray: 0 16 }
 .shield { fill: transparent; pointer-events: all }
 .pointing .quenchable { fill: #bfeaff33; pointer-events: all; cursor: pointer; -webkit-tap-highlight-color: transparent }
 .pointing .quenchable:hover { fill: #bfeaff66 }
@@ -7,4 +8,4 @@
 .quenching { display: flex; flex: 1 0 100%; flex-wrap: wrap; align-items: center; gap: 0.5rem 0.75rem }
 .quenching p { flex: 1 1 14rem; margin: 0; max-width: none }
 select { flex: 0 1 9.5rem; width: auto; min-width: 0 }
-button[aria-pressed=true] { border-color: var(--primary); background: var(--accent) }
+button[aria-pressed=true] { box-shadow: inset 0 0 0 2px var(--primary) }
