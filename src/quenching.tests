@@ -1,7 +1,7 @@
 // Games with quenches, played through the server.
 import tasks
 import test_tabs { BrowserTab, css }
-import server/scenarios { kill, start, TestClient, wait }
+import server/scenarios { consistently, kill, start, TestClient, wait }
 import ../share/game { crystals_at, Turn }
 import ../share/plate { cut_at, plate_at }
 import ../share/setup { Setup }
@@ -12,6 +12,7 @@ import ./main { play, play_on }
 import ./rematch
 import ./scenes {
   cut_along, game_seen_by, game_with, glassy_etna, hide_at, make_cuts, refusal, seen_by,
+  squares_with,
 }
 import ./turns
 
@@ -356,5 +357,95 @@ test "on a phone, a finger picks the cut and then the plate" with scenarios, tes
     wait(1s)
     expect game_seen_by(ann, id).rounds[0].turns[1]
       == Turn { seat: 1, cut: cut_at("A1:C4 3"), quench: plate_at("D1:D4") }
+  })
+}
+
+// ## The finale
+
+// Everything on the page that could tell how the game stands.
+fn scene_of(tab: BrowserTab) -> Text {
+  parts = [tab.title()]
+    + tab.texts(css(".stage hgroup > *, .controls button, .standing"))
+    + ["{tab.count(css(".moves li"))} moves"]
+    + glass(tab)
+  parts.join(" | ")
+}
+
+// Each different thing that the tab shows in ten seconds.
+fn watch(tab: BrowserTab) -> List<Text> {
+  var scenes = List<Text>()
+  for _ in 0..100 {
+    wait(100ms)
+    scene = scene_of(tab)
+    if scenes.last() != scene { scenes.push(scene) }
+  }
+
+  scenes
+}
+
+const last_move = "D1:D4 1 + D2:D4"
+
+test "a watcher sees the last plates sink in turn, and only then who has won"
+    with scenarios, test_tabs {
+  play(() => {
+    people = ["ann", "bo", "cy"].map(name => joined(name))
+    id = glass_columns(people)
+    tab = joined("di").open_tab("/lakes/{id}")
+    make_cuts(people, id, [last_move])
+    sinking = "The last plates are sinking · Etna | The last plates are sinking"
+    skip = "Skip to the result"
+    expect watch(tab).filter(scene => not scene.starts_with("bo is cutting")) == [
+      "{sinking} | bo cut D1–D4 between 1 and 2, and quenched D2–D4. | {skip} | Afloat | Afloat | Afloat | 5 moves | B1–B4 | C1–C4 | D2–D4",
+      "{sinking} | B1–B4 sank. ann lost B1. cy lost B3. | {skip} | Afloat | Afloat | Afloat | 6 moves | C1–C4 | D2–D4",
+      "{sinking} | C1–C4 sank. bo lost C2. cy lost C3 and C4. | {skip} | Afloat | Afloat | Out | 7 moves | D2–D4",
+      "{sinking} | D2–D4 sank. bo lost D4. | {skip} | Afloat | Out | Out | 8 moves",
+      "ann wins · Etna | ann wins | With nothing left to cut, plates went under, biggest first, until D2–D4 sank. bo lost D4. | Winner | Out | Out | 8 moves",
+    ]
+
+    expect squares_with(tab, "") == "A1 B1 A2 C2 B3 C3 C4 D4"
+    expect squares_with(people[0].open_tab("/lakes/{id}"), ".own") == "D1"
+  })
+}
+
+test "the result doesn't show for even a moment before the last plate has sunk"
+    with scenarios, test_tabs {
+  play(() => {
+    people = ["ann", "bo", "cy"].map(name => joined(name))
+    id = glass_columns(people)
+    tab = people[1].open_tab("/lakes/{id}")
+    tab.type("Where to cut", "D1–D4 between 1 and 2")
+    tab.type("Plate to quench", "Quench D2–D4")
+    always(
+      () => not tab.title().contains("wins") and not tab.is_visible("Play again"),
+      () => {
+        tab.click("Crack and quench")
+        wait(7s)
+      },
+    )
+
+    expect not tab.is_visible("Step away") and tab.count(css(".target")) == 0
+    wait(1s)
+    expect tab.title() == "ann wins · Etna" and tab.is_visible("Play again")
+  })
+}
+
+test "the result comes at once to those who skip, arrive later or prefer reduced motion"
+    with scenarios, test_tabs {
+  set_time_limit(2m)
+  play(() => {
+    people = ["ann", "bo", "cy"].map(name => joined(name))
+    id = glass_columns(people)
+    [anns, bos, cys] = people.map(person => person.open_tab("/lakes/{id}")) else never
+    bos.set_reduced_motion(true)
+    cys.click("How to play")
+    make_cuts(people, id, [last_move])
+    wait(1s)
+    expect bos.is_visible("ann wins") and anns.is_visible("The last plates are sinking")
+    cys.back()
+    expect cys.is_visible("ann wins")
+      and joined("di").open_tab("/lakes/{id}").is_visible("ann wins")
+
+    anns.click("Skip to the result")
+    expect consistently(10s, () => anns.is_visible("You win!"))
   })
 }

@@ -189,6 +189,8 @@ test "players are warned when the cuts are about to run out, and told afterward"
       "A1 sinks on a tie, with none of your crystals, and then single squares in reading order"
     )
     tab.click("Crack it")
+    expect headline(tab) == ["The last plates are sinking", "ann cut C1–D1 between C and D."]
+    wait(6s)
     expect headline(tab) == [
       "bo wins",
       "With nothing left to cut, squares went under in reading order until B1 sank. ann lost B1.",

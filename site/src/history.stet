@@ -1,6 +1,6 @@
 // A game as a row of moves, any of which can be gone back to.
 import ../../share/game { Game, Round, Turn }
-import ../../share/plate { Plate }
+import ../../share/setup { Setup }
 
 pub type Move = cut(Turn) | sinking(Round)
 
@@ -15,9 +15,9 @@ pub fn moves(game: Game) -> List<Move> {
   all
 }
 
-// The board after these moves. It's only for drawing, so it has who is in, but not their order.
-pub fn board_after(whole: Plate, player_count: Int, made: [Move]) -> Game {
-  var game = Game(whole, player_count)
+// The game after these moves.
+pub fn board_after(setup: Setup, player_count: Int, made: [Move]) -> Game {
+  var game = Game(setup.whole(), player_count, setup.quenches)
   for move in made {
     match move {
       :cut(turn) => {
@@ -28,7 +28,8 @@ pub fn board_after(whole: Plate, player_count: Int, made: [Move]) -> Game {
         game.crust.plates.retain(plate => plate != round.sunk)
         game.turns.clear()
         game.rounds.push(round)
-        game.order = game.order.filter(seat => game.crystals_left(seat) > 0)
+        game.order =
+          (game.order[1..] + game.order[..1]).filter(seat => game.crystals_left(seat) > 0)
       }
     }
   }

@@ -1,5 +1,5 @@
 import ../../share/game { random_game }
-import ../../share/setup { Quenches }
+import ../../share/setup { Quenches, Setup }
 
 test "a replay of a random game draws what the players saw after each cut" (
   seed: u32,
@@ -10,9 +10,10 @@ test "a replay of a random game draws what the players saw after each cut" (
 ) {
   played = random_game(seed, columns, rows, players, quenches)
   all_moves = moves(played.stages.last() else never)
+  (width, height) = (played.whole.width(), played.whole.height())
+  setup = Setup { name: "Etna", width, height, pace: :steady, quenches }
   for seen in played.stages {
-    board = board_after(played.whole, played.stages[0].order.size, all_moves[..moves(seen).size])
-    expect board.crust == seen.crust and board.rounds == seen.rounds and board.turns == seen.turns
-    expect board.order.sorted() == seen.order.sorted()
+    board = board_after(setup, played.stages[0].order.size, all_moves[..moves(seen).size])
+    expect board == seen
   }
 }

@@ -2,6 +2,7 @@
 import tab
 import ../../src/lakes
 import ../../src/talk
+import ./finale
 import ./gathering { Gathering }
 import ./layout { Shell }
 import ./playing { Playing }
@@ -15,6 +16,29 @@ view LakeScreen(id: Text) at "/lakes/{id}" in Shell {
   live lake = await Server.lakes.show(id)
   live remarks = await Server.talk.remarks(id)
   var replaying: Int? = none
+
+  // How many of a finale's plates have been seen to sink. It's none once the result may be shown.
+  var seen_sinking: Int? = if @lake.game?.is_over() == true { none } else { 0 }
+  live finale_stage = if @seen_sinking is some(sunk) { finale.stage(@lake, sunk) } else { none }
+  live is_finale = @finale_stage is not none
+  live game = @finale_stage else @lake.game
+
+  task show_finale {
+    run while @is_finale
+
+    if not Window.matches_media("(prefers-reduced-motion: reduce)") {
+      (count, began) = (finale.sinkings(@lake.game else never) else never, Clock.monotonic())
+      for sunk in 0..=count {
+        // This goes by the clock, so that a slow device or a hidden tab doesn't run over.
+        left = finale.end_of_stage(sunk, count) - (Clock.monotonic() - began)
+        if left <= 0s { continue }
+        @seen_sinking = sunk
+        await sleep(left)
+      }
+    }
+
+    @seen_sinking = none
+  }
 
   // A hidden tab isn't sent changes, but its title should still say when it's this player's cut.
   task refresh_while_hidden {
@@ -32,18 +56,18 @@ view LakeScreen(id: Text) at "/lakes/{id}" in Shell {
     Window.scroll_into_view("replay")
   }
 
-  if @lake.game is some(game) {
-    <title>"{words.headline(@lake, game)} · {@lake.setup.name}"</title>
+  if @game is some(game) {
+    <title>"{words.headline(@lake, game, @is_finale)} · {@lake.setup.name}"</title>
   } else {
     <title>{@lake.setup.name}</title>
   }
   <main class="flow">
     <div class="lakeside">
-      if @lake.game is some(game) {
+      if @game is some(game) {
         if @replaying is some(position) {
           <Replay lake={@lake} game={game} position={position} on.go={@replaying = value}/>
         } else {
-          <Playing lake={@lake} game={game}/>
+          <Playing lake={@lake} game={game} is_finale={@is_finale} on.skip={@seen_sinking = none}/>
         }
       } else {
         <Gathering lake={@lake}/>
@@ -56,15 +80,15 @@ view LakeScreen(id: Text) at "/lakes/{id}" in Shell {
             if @lake.setup.quenches > 0 { " · {words.quenches(@lake.setup.quenches)} each" }
           </p>
         </hgroup>
-        if @lake.game is some(game) {
-          <Scoreboard lake={@lake} game={game}/>
+        if @game is some(game) {
+          <Scoreboard lake={@lake} game={game} is_finale={@is_finale}/>
         } else {
           <Seats lake={@lake}/>
           <RemovedPeople lake={@lake}/>
           <Invitation/>
         }
         <TableTalk lake={@lake} remarks={@remarks}/>
-        if @lake.game is some(game) {
+        if @game is some(game) {
           <MoveList
             lake={@lake}
             game={game}

@@ -24,7 +24,8 @@ fn Trial.at(self, cuts_made: Int) -> Trial {
   if @cuts_seen == cuts_made { self } else { Trial {} }
 }
 
-pub view Playing(lake: ShownLake, game: Game) {
+// In a finale, `game` is the stage of it that's being shown.
+pub view Playing(lake: ShownLake, game: Game, is_finale: Bool, on.skip) {
   var hovered = Trial {}
   var clicked = Trial {}
   live cuts_seen = game.all_turns().size
@@ -32,7 +33,7 @@ pub view Playing(lake: ShownLake, game: Game) {
   live shown = @chosen.cut else @hovered.at(@cuts_seen).cut
   live crust = if @shown is some(cut) { game.crust.after(cut, @chosen.quench) } else { game.crust }
   live preview = Game { ..copy game, crust: @crust }
-  live is_own_turn = not game.is_over() and game.cutter() == lake.own_seat
+  live is_own_turn = not is_finale and not game.is_over() and game.cutter() == lake.own_seat
   live quenchable = quenchable_after(game, @chosen.cut)
   live whole = lake.setup.whole()
 
@@ -53,8 +54,8 @@ pub view Playing(lake: ShownLake, game: Game) {
 
   <div class="stage" class.own-turn={@is_own_turn}>
     <hgroup role="status">
-      <h2>{words.headline(lake, game)}</h2>
-      <p>{words.latest_news(lake, game)}</p>
+      <h2>{words.headline(lake, game, is_finale)}</h2>
+      <p>{words.latest_news(lake, game, is_finale)}</p>
     </hgroup>
     <Board whole={@whole}>
       <Position
@@ -83,7 +84,13 @@ pub view Playing(lake: ShownLake, game: Game) {
         }
       }
     </Board>
-    if not game.is_over() {
+    if is_finale {
+      <div class="controls">
+        // This comes first, so that a late press on it doesn't land on Play again.
+        <button on.click={on.skip()}>"Skip to the result"</button>
+        <p>"There are no more cuts. Plates sink, biggest first, until the game is decided."</p>
+      </div>
+    } else if not game.is_over() {
       <div class="controls">
         if lake.deadline is some(deadline) { <Countdown deadline={deadline}/> }
         <p aria-live="polite">

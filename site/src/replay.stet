@@ -12,8 +12,8 @@ import ./words
 pub view Replay(lake: ShownLake, game: Game, position: Int, on.go: Int?) {
   live whole = lake.setup.whole()
   live moves = history.moves(game)
-  live board = history.board_after(@whole, lake.players.size, @moves[..position])
-  live is_own_turn = not game.is_over() and game.cutter() == lake.own_seat
+  live board = history.board_after(lake.setup, lake.players.size, @moves[..position])
+  live is_own_turn = lake.game?.is_over() == false and game.cutter() == lake.own_seat
 
   <div class="stage" id="replay">
     <hgroup role="status">

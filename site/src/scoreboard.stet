@@ -8,7 +8,8 @@ import ./gem { Gem }
 import ./seats { PlayerName }
 import ./words
 
-pub view Scoreboard(lake: ShownLake, game: Game) {
+// In a finale nobody has a turn, and nobody has won or drawn yet.
+pub view Scoreboard(lake: ShownLake, game: Game, is_finale: Bool) {
   players = lake.players.sorted_by(player => game.order.find(player.seat) else game.order.size)
 
   <section class="card stack">
@@ -20,9 +21,14 @@ pub view Scoreboard(lake: ShownLake, game: Game) {
       }
     </h3>
     <ol class="players">
-      for player in players { <Score lake={lake} game={game} player={player}/> }
+      for player in players {
+        <Score lake={lake} game={game} player={player} is_finale={is_finale}/>
+      }
     </ol>
-    if lake.own_seat is some(seat) and game.order.has(seat) and not game.is_over() {
+    if lake.own_seat is some(seat)
+        and game.order.has(seat)
+        and not game.is_over()
+        and not is_finale {
       <AwayButton id={lake.id} is_away={lake.players[seat].is_away}/>
     }
     if lake.is_removed {
@@ -46,11 +52,15 @@ view AwayButton(id: Str, is_away: Bool) {
   </div>
 }
 
-view Score(lake: ShownLake, game: Game, player: ShownPlayer) {
+view Score(lake: ShownLake, game: Game, player: ShownPlayer, is_finale: Bool) {
   seat = player.seat
   left = game.crystals_left(seat)
 
-  <li class="seat-{seat}" class.cutting={game.cutter() == seat} class.muted={left == 0}>
+  <li
+    class="seat-{seat}"
+    class.cutting={not is_finale and game.cutter() == seat}
+    class.muted={left == 0}
+  >
     <span class="gems" role="img" aria-label="{left.with_noun("crystal", "crystals")} afloat">
       for i in 0..crystals_each { <Gem seat={seat} is_lost={i >= left}/> }
     </span>
@@ -62,12 +72,16 @@ view Score(lake: ShownLake, game: Game, player: ShownPlayer) {
         <Icon name={icons.snowflake}/>{unspent}
       </span>
     }
-    <small class="standing">{standing(game, player)}</small>
+    <small class="standing">{standing(game, player, is_finale)}</small>
   </li>
 }
 
-fn standing(game: Game, player: ShownPlayer) -> Str {
+fn standing(game: Game, player: ShownPlayer, is_finale: Bool) -> Str {
   seat = player.seat
+  if is_finale {
+    return if game.order.has(seat) { "Afloat" } else { "Out" }
+  }
+
   if game.outcome() is some(:drawn(seats)) and seats.has(seat) { return "Drew" }
   place = game.order.find(seat) else return "Out"
   if game.is_over() { return "Winner" }

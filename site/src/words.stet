@@ -28,7 +28,8 @@ pub fn waiting_to_start(lake: ShownLake) -> Text {
   if lake.is_host { "Everyone is ready." } else { "Waiting for {name_at(lake, 0)} to start." }
 }
 
-pub fn headline(lake: ShownLake, game: Game) -> Text {
+pub fn headline(lake: ShownLake, game: Game, is_finale: Bool) -> Text {
+  if is_finale { return "The last plates are sinking" }
   if game.cutter() is some(seat) {
     return if seat == lake.own_seat { "Your cut" } else { "{name_at(lake, seat)} is cutting" }
   }
@@ -40,11 +41,18 @@ pub fn headline(lake: ShownLake, game: Game) -> Text {
   }
 }
 
-pub fn latest_news(lake: ShownLake, game: Game) -> Text {
+pub fn latest_news(lake: ShownLake, game: Game, is_finale: Bool) -> Text {
   if game.turns.last() is some(turn) { return of_turn(lake, turn) }
   round = game.rounds.last() else return "When everyone has cut, the biggest plate sinks."
-  if not round.turns.is_empty() { return of_sinking(lake, round) }
-  "With nothing left to cut, squares went under in reading order until {of_sinking(lake, round)}"
+  if is_finale or not round.turns.is_empty() { return of_sinking(lake, round) }
+  is_any_glass = game.rounds.any(it => it.turns.is_empty() and it.sunk.area() > 1)
+  how = if is_any_glass {
+    "plates went under, biggest first,"
+  } else {
+    "squares went under in reading order"
+  }
+
+  "With nothing left to cut, {how} until {of_sinking(lake, round)}"
 }
 
 pub fn of_turn(lake: ShownLake, turn: Turn) -> Text {

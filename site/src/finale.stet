@@ -1,0 +1,39 @@
+// A game can end with several plates sinking in a row. The server sinks them all in one change, and
+// the page then shows them one at a time.
+import ../../share/game { Game }
+import ../../src/lakes { ShownLake }
+import ./history
+
+// This is as long as position.css takes to sink a plate.
+const sinking_time = 1.8s
+const longest = 9s
+
+// How many plates sank after the last cut of a finished game, if there were several.
+pub fn sinkings(game: Game) -> Int? {
+  if not game.is_over() { return none }
+  count = game.rounds.size - (try game.rounds.find_last_where(round => not round.turns.is_empty()))
+  if count > 1 { count } else { none }
+}
+
+// The game as it stood when just `sunk` of those had gone. It's none if there's no finale.
+pub fn stage(lake: ShownLake, sunk: Int) -> Game? {
+  game = try lake.game
+  still_to_sink = (try sinkings(game)) - sunk
+  moves = history.moves(game)
+  history.board_after(lake.setup, lake.players.size, moves[..moves.size - still_to_sink])
+}
+
+// When the stage with `sunk` of `count` plates gone is over, from the start of the finale. Many
+// plates go faster, but the last always has time to go right under.
+pub fn end_of_stage(sunk: Int, count: Int) -> Duration {
+  pause = min(sinking_time, (longest - sinking_time) / count)
+  pause * sunk + (if sunk < count { pause } else { sinking_time })
+}
+
+test "each stage of a finale has its own time, and all are over in nine seconds" {
+  for count in 2..=144 {
+    ends = List.filled_by(count + 1, sunk => end_of_stage(sunk, count))
+    expect ends[0] > 0s and ends[count] <= 9s
+    for sunk in 1..=count { expect ends[sunk] > ends[sunk - 1] }
+  }
+}
