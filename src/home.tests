@@ -50,7 +50,10 @@ test "visitors and players are shown how to play, with a worked example" with sc
     player = joined("ann").open_tab("/")
     player.click("How to play")
     for tab in [open_tab("/"), player] {
-      expect tab.texts(css(".area text")) == ["24", "8", "4", "12", "4", "4", "4"]
+      expect tab.texts(css(".steps .area text")) == ["24", "8", "4", "12", "4", "4", "4"]
     }
+
+    expect player.texts(css("figure .area text")) == ["8", "4", "12"]
+    expect player.attribute(css("figure .glass"), "data-glass") == "F1–F4"
   })
 }

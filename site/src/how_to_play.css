@@ -22,3 +22,8 @@
 .steps li { margin: 0 }
 .steps h2 { margin: 1rem 0 0.25rem 1.4rem }
 .steps p { margin: 0 0 0 1.4rem }
+
+.quench-lesson { display: grid; gap: 1rem 2rem; align-items: start }
+@media (min-width: 48rem) { .quench-lesson { grid-template-columns: 22rem 1fr } }
+.quench-lesson figure { margin: 0 }
+.quench-lesson figcaption { margin: 0.5rem 0 0 1.4rem }

@@ -11,6 +11,7 @@ view RulesScreen() at "/rules" in Shell {
   <main class="flow">
     <h1>"How to play"</h1>
     <Steps/>
+    <Quenching/>
     <section>
       <h2>"The finer points"</h2>
       <ul>
@@ -26,14 +27,44 @@ view RulesScreen() at "/rules" in Shell {
         <li>
           "A player with no crystal afloat is out, and cuts no more. If the last players sink together, they draw."
         </li>
-        <li>"Once nothing is left to cut, single squares go on sinking, one in each round."</li>
         <li>
-          "If your time runs out, the lake halves the biggest plate for you. Miss two turns in a row, and it stops waiting until you say you're back."
+          "Once every plate is quenched or a single square, the round ends there. Plates then go on sinking, one in each round."
+        </li>
+        <li>
+          "If your time runs out, the lake halves the biggest plate that can still be cut, and quenches nothing. Miss two turns in a row, and it stops waiting until you say you're back."
         </li>
         <li>"A crystal that never sinks is never shown, even after the game."</li>
       </ul>
     </section>
   </main>
+}
+
+view Quenching() {
+  <section>
+    <h2>"Quenching"</h2>
+    <div class="quench-lesson">
+      <figure>
+        <Board whole={whole}>
+          <Position whole={whole} game={quench_example()} own_seat={none} own_crystals={[]}/>
+        </Board>
+        <figcaption class="muted">
+          "One player cut column F free, so the next quenched it. Whatever it carries is now stuck on a plate of 4."
+        </figcaption>
+      </figure>
+      <ul>
+        <li>"The host gives every player up to three quenches for the whole game."</li>
+        <li>
+          "Along with your cut, you may spend one to turn a plate to glass. Glass has streaks, and can never be cut again."
+        </li>
+        <li>
+          "It can be any plate that's afloat after your cut, even a new piece, from two squares up to a quarter of the lake."
+        </li>
+        <li>
+          "Glass still sinks only when it's the biggest. But the plates round it keep getting smaller, so quench one that a rival seems to be guarding."
+        </li>
+      </ul>
+    </div>
+  </section>
 }
 
 // What a visitor sees at any address.
@@ -97,5 +128,17 @@ const cuts: List<Cut> = [
 fn example(cuts_made: Int) -> Game {
   var game = Game(whole, cuts.size)
   for seat, cut in cuts[..cuts_made] { game.play(Turn { seat, cut }, hidden) }
+  game
+}
+
+fn quench_example() -> Game {
+  var game = Game(whole, cuts.size, quenches: 1)
+  first = Cut { plate: whole, direction: :down, line: 5 }
+  (rest, column) = first.pieces()
+  game.play(Turn { seat: 0, cut: first }, hidden)
+  game.play(
+    Turn { seat: 1, cut: Cut { plate: rest, direction: :down, line: 2 }, quench: column },
+    hidden,
+  )
   game
 }
