@@ -281,7 +281,7 @@ test "a player is shown what they may quench, and changes their mind until they 
 
     tab.type("Where to cut", "A1–C4 between 3 and 4")
     expect offered(tab) == ["No quench", "Quench D1–D4", "Quench A4–C4"]
-    expect tab.count(css(".quenchable")) == 2
+    expect tab.count(css(".dots")) == 2
     tab.type("Plate to quench", "Quench A4–C4")
     expect glass(tab) == ["A4–C4"] and glass(anns).is_empty()
 

@@ -63,6 +63,7 @@ pub view Playing(lake: ShownLake, game: Game, is_finale: Bool, on.skip) {
         game={@preview}
         own_seat={lake.own_seat}
         own_crystals={lake.own_crystals}
+        quenchable={@quenchable else []}
       />
       if @is_own_turn and lake.own_seat is some(seat) {
         <CutTargets
@@ -74,11 +75,10 @@ pub view Playing(lake: ShownLake, game: Game, is_finale: Bool, on.skip) {
           on.hover={@hovered = Trial { cut: value, cuts_seen: @cuts_seen }}
           on.choose={choose_cut(value)}
         />
-        if @quenchable is some(plates) and not plates.is_empty() {
+        if @chosen.is_pointing and @quenchable is some(plates) {
           <QuenchTargets
             whole={@whole}
             plates={plates}
-            is_pointing={@chosen.is_pointing}
             on.choose={choose_quench(if value == @chosen.quench { none } else { value })}
           />
         }

@@ -1,5 +1,7 @@
 .doomed { fill: #ff2d0a; fill-opacity: 0.2; stroke: #ffb02e; stroke-width: 3; stroke-linejoin: round }
 
+.dots { fill: none; stroke: #e3f7ff; stroke-width: 6; stroke-linecap: round; stroke-dasharray: 0 16 }
+
 .crack { fill: none; stroke: var(--seat); stroke-width: 4; stroke-linecap: round; stroke-linejoin: round }
 .crack.missed { --seat: #ffb02e }
 .crack.newest { stroke-width: 8; filter: drop-shadow(0 0 8px var(--seat)) }

@@ -6,7 +6,13 @@ import ./board { Drawing, Slab }
 import ./gem { GemsOn }
 import ./outline { unit }
 
-pub view Position(whole: Plate, game: Game, own_seat: Seat?, own_crystals: [Square]) {
+pub view Position(
+  whole: Plate,
+  game: Game,
+  own_seat: Seat?,
+  own_crystals: [Square],
+  quenchable: [Plate] = [],
+) {
   live doomed = if game.is_over() { none } else { game.crust.biggest() }
   live exposed = game.exposed()
 
@@ -18,6 +24,7 @@ pub view Position(whole: Plate, game: Game, own_seat: Seat?, own_crystals: [Squa
     if @doomed is some(plate) and plate != whole {
       <path class="doomed" d={outline.of_plate(plate)}/>
     }
+    for plate in quenchable key plate.name() { <Dots plate={plate}/> }
     <Cracks game={game}/>
     for square in Set.of(@exposed.map(crystal => crystal.square)).keys() key square.name() {
       owners = @exposed.filter(crystal => crystal.square == square).map(crystal => crystal.seat)
@@ -43,6 +50,18 @@ pub view Position(whole: Plate, game: Game, own_seat: Seat?, own_crystals: [Squa
 
 view Sinking(plate: Plate, crust: Crust) {
   <g class="sinking"><Slab plate={plate} crust={crust}/></g>
+}
+
+// These are well inside the plate's edge, so that they don't hide the cut that's being tried.
+view Dots(plate: Plate) {
+  <rect
+    class="dots"
+    x={plate.left * unit + 20}
+    y={plate.top * unit + 20}
+    width={plate.width() * unit - 40}
+    height={plate.height() * unit - 40}
+    rx="12"
+  />
 }
 
 // Each cut glows in its maker's color, since it hints at what they're protecting.

@@ -1,9 +1,5 @@
-.quench-targets { pointer-events: none }
-.quenchable { fill: transparent }
-.dots { fill: none; stroke: #e3f7ff; stroke-width: 6; stroke-linecap: round; stroke-dasharray: 0 16 }
-.shield { fill: transparent; pointer-events: all }
-.pointing .quenchable { fill: #bfeaff33; pointer-events: all; cursor: pointer; -webkit-tap-highlight-color: transparent }
-.pointing .quenchable:hover { fill: #bfeaff66 }
+.quenchable { fill: #bfeaff33; cursor: pointer; -webkit-tap-highlight-color: transparent }
+.quenchable:hover { fill: #bfeaff66 }
 
 .quenching { display: flex; flex: 1 0 100%; flex-wrap: wrap; align-items: center; gap: 0.5rem 0.75rem }
 .quenching p { flex: 1 1 14rem; margin: 0; max-width: none }

@@ -2,26 +2,18 @@
 import icons { Icon }
 import ../../share/plate { Plate }
 import ./board { Drawing }
-import ./outline { unit }
+import ./outline
 
-// This lies over the board, and marks the plates that may be quenched. A press on the board
-// ordinarily picks a cut, so these take presses only while the player is pointing out a plate.
-pub view QuenchTargets(whole: Plate, plates: [Plate], is_pointing: Bool, on.choose: Plate) {
-  <Drawing whole={whole} class="quench-targets" class.pointing={is_pointing} aria-hidden="true">
-    if is_pointing { <rect class="shield" width="100%" height="100%"/> }
+// This lies over the board and its cuts, while the player is pointing out a plate.
+pub view QuenchTargets(whole: Plate, plates: [Plate], on.choose: Plate) {
+  <Drawing whole={whole} aria-hidden="true">
     for plate in plates key plate.name() {
-      <g role="presentation" data-quench={plate.name()} on.click={on.choose(plate)}>
-        <path class="quenchable" d={outline.of_plate(plate)}/>
-        // The dots are well inside the plate's edge, so that they don't hide the chosen cut.
-        <rect
-          class="dots"
-          x={plate.left * unit + 20}
-          y={plate.top * unit + 20}
-          width={plate.width() * unit - 40}
-          height={plate.height() * unit - 40}
-          rx="12"
-        />
-      </g>
+      <path
+        class="quenchable"
+        role="presentation"
+        d={outline.of_plate(plate)}
+        on.click={on.choose(plate)}
+      />
     }
   </Drawing>
 }
