@@ -9,7 +9,8 @@ const sinking_time = 1.8s
 const longest = 9s
 
 // How many plates sank after the last cut of a finished game, if there were several.
-pub fn sinkings(game: Game) -> Int? {
+pub fn sinkings(lake: ShownLake) -> Int? {
+  game = try lake.game
   if not game.is_over() { return none }
   count = game.rounds.size - (try game.rounds.find_last_where(round => not round.turns.is_empty()))
   if count > 1 { count } else { none }
@@ -17,9 +18,8 @@ pub fn sinkings(game: Game) -> Int? {
 
 // The game as it stood when just `sunk` of those had gone. It's none if there's no finale.
 pub fn stage(lake: ShownLake, sunk: Int) -> Game? {
-  game = try lake.game
-  still_to_sink = (try sinkings(game)) - sunk
-  moves = history.moves(game)
+  still_to_sink = (try sinkings(lake)) - sunk
+  moves = history.moves(try lake.game)
   history.board_after(lake.setup, lake.players.size, moves[..moves.size - still_to_sink])
 }
 

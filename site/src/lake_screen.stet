@@ -17,17 +17,19 @@ view LakeScreen(id: Text) at "/lakes/{id}" in Shell {
   live remarks = await Server.talk.remarks(id)
   var replaying: Int? = none
 
-  // How many of a finale's plates have been seen to sink. It's none once the result may be shown.
-  var seen_sinking: Int? = if @lake.game?.is_over() == true { none } else { 0 }
-  live finale_stage = if @seen_sinking is some(sunk) { finale.stage(@lake, sunk) } else { none }
-  live is_finale = @finale_stage is not none
-  live game = @finale_stage else @lake.game
+  // Someone who opens a finished game gets its result at once.
+  var may_tell_result = @lake.game?.is_over() == true
+  var seen_sinking = 0
+  live finale_size = if @may_tell_result { none } else { finale.sinkings(@lake) }
+  live is_finale = @finale_size is not none
+  live game = if @is_finale { finale.stage(@lake, @seen_sinking) } else { @lake.game }
 
   task show_finale {
     run while @is_finale
 
-    if not Window.matches_media("(prefers-reduced-motion: reduce)") {
-      (count, began) = (finale.sinkings(@lake.game else never) else never, Clock.monotonic())
+    if @finale_size is some(count)
+        and not Window.matches_media("(prefers-reduced-motion: reduce)") {
+      began = Clock.monotonic()
       for sunk in 0..=count {
         // This goes by the clock, so that a slow device or a hidden tab doesn't run over.
         left = finale.end_of_stage(sunk, count) - (Clock.monotonic() - began)
@@ -37,7 +39,7 @@ view LakeScreen(id: Text) at "/lakes/{id}" in Shell {
       }
     }
 
-    @seen_sinking = none
+    @may_tell_result = true
   }
 
   // A hidden tab isn't sent changes, but its title should still say when it's this player's cut.
@@ -67,7 +69,12 @@ view LakeScreen(id: Text) at "/lakes/{id}" in Shell {
         if @replaying is some(position) {
           <Replay lake={@lake} game={game} position={position} on.go={@replaying = value}/>
         } else {
-          <Playing lake={@lake} game={game} is_finale={@is_finale} on.skip={@seen_sinking = none}/>
+          <Playing
+            lake={@lake}
+            game={game}
+            is_finale={@is_finale}
+            on.skip={@may_tell_result = true}
+          />
         }
       } else {
         <Gathering lake={@lake}/>
