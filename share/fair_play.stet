@@ -1,6 +1,6 @@
 // The rules of play in the words that claims use. None of this runs. It's written from the brief
 // and NOTES.md, so keep it apart from the code in game.stet that it judges.
-import ./crust { sinks_no_later }
+import ./crust { Crust, sinks_no_later }
 import ./game { Crystal, Game, Round, Seat, Turn }
 import ./plate { Cut, Plate, Square }
 
@@ -24,16 +24,34 @@ pub spec fn accounts_for_plates(before: Game, cut: Cut, after: Game) -> Bool {
 pub spec fn may_quench(game: Game, turn: Turn) -> Bool {
   glass = turn.quench else return true
   allowance = game.allowance else return false
-  (first, second) = turn.cut.pieces()
   quenches_made(game, turn.seat) < allowance.quenches
-    and (game.crust.plates + [first, second]).count(plate => plate == glass)
-      > (if glass == turn.cut.plate { 1 } else { 0 })
+    and floats_after(game.crust, turn.cut, glass)
     and not game.crust.quenched.has(glass)
     and 2 <= (glass.right - glass.left) * (glass.bottom - glass.top) <= allowance.max_area
 }
 
+// The cut adds its two pieces, and takes away the plate that they came from.
+pub spec fn floats_after(crust: Crust, cut: Cut, plate: Plate) -> Bool {
+  (first, second) = cut.pieces()
+  (crust.plates + [first, second]).count(other => other == plate) > Int(plate == cut.plate)
+}
+
+// No glass is cut, and the only new glass is the plate that the turn quenches.
+pub spec fn quenches_fairly(before: Game, turn: Turn, after: Game) -> Bool {
+  not before.crust.quenched.has(turn.cut.plate)
+    and may_quench(before, turn)
+    and after.crust.quenched
+      == before.crust.quenched + (if turn.quench is some(glass) { [glass] } else { [] })
+    and turns_made(after) == turns_made(before) + [turn]
+    and after.allowance == before.allowance
+}
+
+pub spec fn turns_made(game: Game) -> [Turn] {
+  game.rounds.flat_map(round => round.turns) + game.turns
+}
+
 pub spec fn quenches_made(game: Game, seat: Seat) -> Int {
-  game.all_turns().count(turn => turn.seat == seat and turn.quench is not none)
+  turns_made(game).count(turn => turn.seat == seat and turn.quench is not none)
 }
 
 // Each new round's plate was the biggest then afloat. The others sank after it, or still float.
@@ -140,11 +158,77 @@ pub proof fn shows_just_the_sunken(game: Game, whole: Plate, hidden: [Crystal], 
     == (hidden.has(crystal) and not game.crust.carries(crystal.square))
 }
 
+// ## What quenching never leads to
+
+// The game allows what its lake does, and no plate over a quarter of that lake.
+pub spec fn allows(game: Game, whole: Plate, quenches: Int) -> Bool {
+  opaque
+  allowance = game.allowance else return quenches == 0
+  allowance.quenches == quenches and allowance.max_area == whole.area() / 4
+}
+
+// Nobody has quenched too often, and each plate that was quenched still floats whole, or sank
+// whole.
+pub spec fn honors_quenches(game: Game, whole: Plate, quenches: Int) -> Bool {
+  allows(game, whole, quenches)
+    and (every seat: Seat { quenches_made(game, seat) <= quenches })
+    and every turn in turns_made(game) {
+      if turn.quench is some(glass) { game.crust.quenched.has(glass) and is_whole(game, glass) }
+    }
+}
+
+spec fn is_whole(game: Game, plate: Plate) -> Bool {
+  game.crust.plates.has(plate) or any round in game.rounds { round.sunk == plate }
+}
+
+pub proof fn turns_honor_quenches(
+  before: Game,
+  after: Game,
+  hidden: [Crystal],
+  whole: Plate,
+  quenches: Int,
+) {
+  require honors_quenches(before, whole, quenches) and follows(before, after, hidden)
+  claim honors_quenches(after, whole, quenches)
+
+  prove every turn: Turn {
+    if is_fair_turn(before, turn, after, hidden) { honors_quenches(after, whole, quenches) }
+  } by {
+    if is_fair_turn(before, turn, after, hidden) {
+      one_turn_honors(before, turn, after, whole, quenches)
+    }
+  }
+}
+
+proof fn one_turn_honors(before: Game, turn: Turn, after: Game, whole: Plate, quenches: Int) {
+  require honors_quenches(before, whole, quenches) and quenches_fairly(before, turn, after)
+  require accounts_for_plates(before, turn.cut, after) and before.rounds.is_prefix_of(after.rounds)
+  claim honors_quenches(after, whole, quenches)
+
+  prove every glass in after.crust.quenched {
+    if is_whole(before, glass) or turn.quench == glass { is_whole(after, glass) }
+  } by {
+    if is_whole(before, glass) or turn.quench == glass { stays_whole(before, turn, after, glass) }
+  }
+}
+
+proof fn stays_whole(before: Game, turn: Turn, after: Game, glass: Plate) {
+  require quenches_fairly(before, turn, after) and after.crust.quenched.has(glass)
+  require accounts_for_plates(before, turn.cut, after) and before.rounds.is_prefix_of(after.rounds)
+  require is_whole(before, glass) or turn.quench == glass
+  claim is_whole(after, glass)
+
+  if before.crust.plates.has(glass) or turn.quench == glass {
+    prove after.crust.plates.has(glass) or sunk_since(before, after).has(glass)
+  }
+}
+
 // ## How a game may change
 
 pub spec fn is_opening(game: Game, whole: Plate, player_count: Int) -> Bool {
   2 <= player_count <= 6
     and game.crust.plates == [whole]
+    and game.crust.quenched.is_empty()
     and game.turns.is_empty()
     and game.rounds.is_empty()
     and game.order.size == player_count
@@ -174,6 +258,7 @@ pub spec fn is_fair_turn(before: Game, turn: Turn, after: Game, hidden: [Crystal
     and before.rounds.is_prefix_of(after.rounds)
     and accounts_for_plates(before, turn.cut, after)
     and records_turn(before, turn, after)
+    and quenches_fairly(before, turn, after)
     and sinks_when_due(before, after)
     and sinks_biggest(before, after)
     and (every i in before.rounds.size..after.rounds.size {

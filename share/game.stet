@@ -63,6 +63,7 @@ pub fn Game.new(whole: Plate, player_count: Int, quenches: Quenches = 0) -> Game
 
   // The host cuts first, and then the others in the order that they sat down.
   claim fair_play.is_opening(result, whole, player_count)
+  claim fair_play.allows(result, whole, quenches)
 
   Game {
     crust: Crust { plates: [whole] },
@@ -113,7 +114,9 @@ pub fn Game.foul(self, turn: Turn) -> Foul? {
 
   glass = turn.quench else return none
   if @quenches_left(turn.seat) <= 0 { return :no_quench_left }
-  @quench_foul(@crust.after(turn.cut), glass)
+  cracked = @crust.after(turn.cut)
+  prove cracked.plates.has(glass) == fair_play.floats_after(@crust, turn.cut, glass)
+  @quench_foul(cracked, glass)
 }
 
 // `cracked` is the crust that the move's cut leaves.
@@ -162,6 +165,7 @@ pub fn Game.play(edit self, turn: Turn, hidden: [Crystal]) {
 
   claim fair_play.accounts_for_plates(old self, turn.cut, self)
   claim fair_play.records_turn(old self, turn, self)
+  claim fair_play.quenches_fairly(old self, turn, self)
   claim fair_play.sinks_when_due(old self, self)
   claim fair_play.sinks_biggest(old self, self)
   claim every i in old @rounds.size..@rounds.size {
@@ -186,6 +190,9 @@ pub fn Game.play(edit self, turn: Turn, hidden: [Crystal]) {
 
   spec cut_plates = @crust.plates
   @end_round(hidden)
+  prove every plate: Plate {
+    cut_plates.has(plate) == (@crust.plates + fair_play.sunk_since(old self, self)).has(plate)
+  }
 
   // Once only glass and single squares are left, rounds pass without cuts.
   while not @is_over() and not @crust.can_be_cut() {
@@ -196,13 +203,14 @@ pub fn Game.play(edit self, turn: Turn, hidden: [Crystal]) {
       fair_play.keeps_order(self, hidden) and fair_play.stops_in_time(self, hidden)
     }
 
-    invariant fair_play.sinks_biggest(old self, self)
+    invariant fair_play.sinks_biggest(old self, self) and fair_play.sinks_when_due(old self, self)
     invariant is_permutation(@crust.plates + fair_play.sunk_since(old self, self), cut_plates)
 
     spec sunk_before = fair_play.sunk_since(old self, self)
     spec afloat_before = @crust.plates
     @end_round(hidden)
     prove every plate in @crust.plates { afloat_before.has(plate) }
+    prove @crust.is_final(@rounds[@rounds.size - 1].sunk) and not @crust.can_be_cut()
     prove fair_play.sunk_since(old self, self) == sunk_before + [@rounds[@rounds.size - 1].sunk]
   }
 }
@@ -210,6 +218,7 @@ pub fn Game.play(edit self, turn: Turn, hidden: [Crystal]) {
 fn Game.end_round(edit self, hidden: [Crystal]) {
   claim @rounds.size == old @rounds.size + 1
   claim @crust.plates.size == old @crust.plates.size - 1
+  claim @crust.quenched == old @crust.quenched and @allowance == old @allowance
   claim @rounds.last() is some(round)
     and (old @crust).is_biggest(round.sunk)
     and every crystal: Crystal {

@@ -60,6 +60,7 @@ pub spec fn moves_fairly(before: State, after: State, id: Str) -> Bool {
   was = before.lakes.row(id) else return false
   earlier = was.game
     else return fair_play.is_opening(game, lake.setup.whole(), lake.players.size)
+      and fair_play.allows(game, lake.setup.whole(), lake.setup.quenches)
       and is_everyone_ready(after, id, lake)
 
   lake.setup == was.setup
@@ -78,6 +79,7 @@ spec fn is_sound_at(db: State, id: Str) -> Bool {
     and if db.lakes.row(id) is some(lake) and lake.game is some(game) {
       is_everyone_ready(db, id, lake)
         and fair_play.is_sound(game, lake.setup.whole(), crystals_at(db, id, lake))
+        and fair_play.honors_quenches(game, lake.setup.whole(), lake.setup.quenches)
     }
 }
 
@@ -104,6 +106,16 @@ pub proof fn changes_keep_it_sound(before: State, after: State, id: Text) {
     } else {
       same_crystals(before, after, id, was, lake)
       same_crystals(before, before, id, was, lake)
+      if was.game is some(earlier) and game != earlier {
+        hidden = crystals_at(before, id, lake)
+        fair_play.turns_honor_quenches(
+          earlier,
+          game,
+          hidden,
+          lake.setup.whole(),
+          lake.setup.quenches,
+        )
+      }
     }
   }
 }
