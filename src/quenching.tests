@@ -2,6 +2,7 @@
 import tasks
 import test_tabs { BrowserTab, css }
 import server/scenarios { consistently, kill, start, TestClient, wait }
+import ../share/crust { Crust }
 import ../share/game { crystals_at, Turn }
 import ../share/plate { cut_at, plate_at }
 import ../share/setup { Setup }
@@ -14,6 +15,7 @@ import ./scenes {
   cut_along, game_seen_by, game_with, glassy_etna, hide_at, make_cuts, refusal, seen_by,
   squares_with,
 }
+import ./turn_clock
 import ./turns
 
 // Why the move is refused, which has to leave the lake just as it was.
@@ -447,5 +449,39 @@ test "the result comes at once to those who skip, arrive later or prefer reduced
 
     anns.click("Skip to the result")
     expect consistently(10s, () => anns.is_visible("You win!"))
+  })
+}
+
+test "the many squares of the largest lake also sink one at a time, within ten seconds"
+    with scenarios, test_tabs {
+  set_time_limit(3m)
+  play(() => {
+    people = ["ann", "bo", "cy", "di", "ed", "flo"].map(name => joined(name))
+    hoards = ["G", "H", "I", "J", "K", "L"].map(column => "{column}1 {column}6 {column}12")
+    setup = Setup { ..glassy_etna, width: 12, height: 12, quenches: 0 }
+    id = game_with(people, hoards.map(hoard => hoard[..]), setup)
+    var game = game_seen_by(people[0], id), tab: BrowserTab? = none
+    while game.cutter() is some(seat) {
+      if game.crust.cuts().size <= 2 and tab is none { tab = people[0].open_tab("/lakes/{id}") }
+
+      // Halving the lowest of the biggest plates keeps the bottom row afloat to the end.
+      plate = game.crust.plates.max_by(it => (it.area(), it.top, it.left)) else never
+      cut = turn_clock.even_cut(Crust { plates: [plate] })
+      people[seat].send(Server.turns.cut(id, game.all_turns().size, cut))
+      game = game_seen_by(people[0], id)
+    }
+
+    anns = tab else never
+    var news = List<Text>()
+    for _ in 0..250 {
+      line = anns.texts(css(".stage hgroup p")).join("")
+      if anns.title().starts_with("The last plates") and news.last() != line { news.push(line) }
+      wait(40ms)
+    }
+
+    first = game.rounds.find_last_where(round => not round.turns.is_empty()) else never
+    expect news.size > 60 and anns.title() == "flo wins · Etna"
+    expect news[1..].map(line => Text(line.cut(' ').0))
+      == game.rounds[first..].map(round => round.sunk.name())
   })
 }
