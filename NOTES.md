@@ -59,7 +59,7 @@
 - Coming back doesn't restart the turn's clock, and that turn counts if it runs out. Saying so while they aren't away changes nothing.
 - Releases before the limits didn't record a return or a removal. So a turn that was missed before such a return still counts, and someone removed then isn't kept out.
 - However long the server is down, at most one turn of each game is missed.
-- A salamander hides its crystals at random, where not even the host sees them. It chooses its moves knowing only what a watcher sees and its own crystals, and spends its quenches on plates that a rival's cuts seem to be guarding.
+- A salamander hides its crystals at random, where not even the host sees them. It chooses its moves knowing only what a watcher sees and its own crystals, and spends its quenches on plates that a rival's cuts seem to be guarding. That means a plate in the smaller piece of a cut of theirs, if that piece was at most half the size of the other. It takes no hint from the clock's cuts, and never quenches a plate that has all of its own crystals that aren't yet on glass.
 - A lake keeps its last 100 remarks, of up to 200 characters each.
 - The first player to press Play again hosts a rematch, with the same settings and as many salamanders. The others join by pressing it too, or watch if they're too late or its host has removed them. If a limit stops one player from hosting it, another still may.
 - A removed player may still watch, and the page tells them why they have no seat. A removal holds at that lake only.

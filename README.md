@@ -2,6 +2,8 @@
 
 A cutting game on a lava lake, for two to six players. Each hides three crystals on the crust. In turn they crack one plate in two, and when everyone has cut, the biggest plate sinks. The last player with a crystal afloat wins.
 
+**Quenching** lets a player act on a rival's cuts. The host gives everyone 0 to 3 quenches. Along with a cut, a player may spend one to turn a plate to glass, which can't be cut any smaller, but still sinks only when it's the biggest. It can be any plate afloat after that cut, from two squares up to a quarter of the lake. Once only glass and single squares are left, they sink one at a time until the game is decided. Lakes that were saved before this have no quenches.
+
 A host opens a lake and sends its link to friends, or fills seats with computer players. There's a turn clock, from 30 seconds to a day, along with table talk, replays, rematches and a record against each rival. [NOTES.md](NOTES.md) has the rules in full, and what was decided where [the brief](SPEC.md) is silent.
 
     stet run --watch                  # serves it at http://127.0.0.1:8081, and prints the codes that it would mail
@@ -23,15 +25,17 @@ Anyone can make an account, with a code that's mailed to them. The built server 
 ## What's proved, and what's tested
 
 **Proved of every turn,** in the words of share/fair_play.stet:
-- A cut makes two plates of one along the chosen line, and no crust is made or lost. It's a foul unless it's that player's turn and the plate is afloat.
-- Each player with a crystal afloat cuts once in a round, and whoever began one round ends the next. Nothing sinks until they all have, or until only single squares are left.
+- A cut makes two plates of one along the chosen line, and no crust is made or lost. It's a foul unless it's that player's turn, and the plate is afloat and not quenched.
+- A quench is a foul unless the player has one left, and its plate is afloat after their cut, isn't yet quenched, and has an area from 2 to a quarter of the lake's. No other plate turns to glass, and none turns back.
+- A quenched plate is never cut: it floats whole until it sinks whole. Nobody quenches more often than their lake allows.
+- Each player with a crystal afloat cuts once in a round, and whoever began one round ends the next. Nothing sinks until they all have, or until only glass and single squares are left.
 - Exactly one plate sinks in each round. It's the biggest then afloat, a tie goes by reading order, and it's the one that the round records.
 - A sinking exposes every crystal on that plate and no other. Earlier cuts and rounds stay as they were.
 - A player wins exactly when they alone have a crystal afloat. If nobody has one, it's a draw between just those who lost a crystal on the last plate, and there are at least two of them.
 - While two players are afloat, it's someone's turn, and there's something to cut.
 
 **Proved of every change that the server makes,** in `State.rules` and src/soundness.stet:
-- Only the host starts a game, closes a lake, changes its settings or removes another player, and a lake never changes hosts.
+- Only the host starts a game, closes a lake, changes its settings or removes another player, and a lake never changes hosts, or its number of quenches.
 - A lake keeps out each person whom its host removes, and nobody else. They take no seat there until the host lets them back in, which only the host can do, and only before the game.
 - Nobody opens a lake that would be their 21st unfinished one. A lake is dated when it's opened, and keeps that date.
 - The host has the first seat, and the others sit in the order that they came.
@@ -44,23 +48,24 @@ Anyone can make an account, with a code that's mailed to them. The built server 
 
 So the first list is true of every game on a server that started empty. The proofs don't cover rows that another release saved. A new release replays the saved games as it starts, and tests nothing else about those rows.
 
-**Proved of single calls:** joining, letting someone back in, hiding, starting and cutting are refused just when the rules say so. Opening a lake is refused just when its host's counts have reached 20 or 100, though the counting of the last 24 hours is only tested. Any of these may also be refused by the limit on changes. Crystals and cuts are saved as they were chosen. The query for a lake gives its saved game, and lists whom the host removed for nobody but the host, and only before the game.
+**Proved of single calls:** joining, letting someone back in, hiding, starting and cutting, with or without a quench, are refused just when the rules say so. Opening a lake is refused just when its host's counts have reached 20 or 100, though the counting of the last 24 hours is only tested. Any of these may also be refused by the limit on changes. Crystals, cuts and quenches are saved as they were chosen. A computer player chooses no move that a person would be refused. The query for a lake gives its saved game, and lists whom the host removed for nobody but the host, and only before the game.
 
 **Proved of secrecy,** in src/secrecy.stet. Take two servers that differ only in where other players' crystals are.
 - The queries for a lake, its table talk and a player's games answer the same on both.
-- Each of the game's mutations gives the same answer or refusal on both, and afterward they still differ in nothing else. For a cut, that last part holds as long as the crystals that differ are still afloat on both. Each player's three are compared in the order that they were marked, and those that sink together are listed in that order.
-- The clock's cuts depend on no crystals, and a computer player's depend only on its own.
+- Each of the game's mutations gives the same answer or refusal on both, and afterward they still differ in nothing else. For a cut and its quench, that last part holds as long as the crystals that differ are still afloat on both. Each player's three are compared in the order that they were marked, and those that sink together are listed in that order.
+- The clock's cuts depend on no crystals, and it never quenches for a person. A computer player's moves depend on no crystals but its own.
 
 Those proofs cover the calls that are listed in that file, and say nothing of how long a reply takes. That the account routes give nothing away, or any route that's added later, is only tested. The compiler also lets only four functions, listed in src/main.stet, look at hidden crystals, and lets only a cut and the clock play a turn against them. It lets no other mutation or query call either of those two, as one might on a copy of the store. The one exception would be a new export in src/turns.stet calling `cut`, so a test fails if that file gains one.
 
 **Checked on every change, but not proved:** that replaying a saved game's cuts from the start gives that very game, that nobody opens a 101st lake or makes a 10,001st change in 24 hours, and that only staff set someone else's name.
 
 **Only tested:**
-- Everything on the page, including its words for a win, its forecasts and its count of crystals left.
+- Everything on the page, including its words for a win, its forecasts, its counts of crystals and quenches left, and its showing of the last plates one at a time.
 - Signing in, so every proof takes it on trust who the caller is.
 - How long each pace is, that the clock does cut when a turn is due, and when it marks a player as away, including after they come back.
 - That each change is counted, and how much memory a member can take. slow/floods.mjs measures that, and isn't part of `stet test`.
-- Which cuts the clock and the computer choose, and that the computer hides its crystals at random.
+- Which moves the clock and the computer choose, and that the computer hides its crystals at random. With two quenches it wins about three games in four against someone who hides in the bottom right corner and cuts it free. The test asks for half.
+- That a game which was saved before there were quenches opens and plays on. src/before_quenches/ has a store that the release before wrote.
 - A rematch's settings and players, that a removed player is sent there to watch, records, how much talk is kept, and that the other fair calls are accepted.
 - That no call panics. The proofs are about calls that return, and one that panics saves nothing.
 
@@ -75,7 +80,7 @@ Random games are compared with a plain model, both by themselves and through the
 The page uses Stet's look, icons, dialog, toasts and data_table. It leaves out relative_time, since a turn's countdown needs seconds; tabs, so that table talk is never out of sight; and zoomable, since choosing a cut means comparing all the plates at once.
 
 ## Putting it online
-Stet's pages are experimental. On a public site, read Limits above and watch the server's memory. Back up before you deploy the release that added those limits, since an earlier one won't open what it saves. A release that changes the rules of play won't start on games that it would have played differently (`stet doc STORE-RULES.invariants`).
+Stet's pages are experimental. On a public site, read Limits above and watch the server's memory. Back up before you deploy the release that added those limits, or the one that added quenching, since an earlier one won't open what it saves. A release that changes the rules of play won't start on games that it would have played differently (`stet doc STORE-RULES.invariants`).
 
 For a hosting service, run `stet release --verify --target x86_64-linux-gnu` and then `stet deploy docker`, which adds a Dockerfile and out/backup. Ship everything in out/, and give it these settings. `stet doc DEPLOY BACKUPS` has the rest.
 - HOST=0.0.0.0 serves other machines, and PORT is 8080 by default. HOSTS lists the names that people call it by, separated by commas, such as notes.example.com or a router's nas.lan or nas.fritz.box. The server refuses any other, apart from an address or a local name such as localhost.
