@@ -77,7 +77,7 @@ Random games are compared with a plain model, both by themselves and through the
 - share/fair_play.stet, src/soundness.stet and the two files called secrecy.stet are only for proofs.
 - site/src/ is the page, whose main screen is lake_screen.stet.
 
-The page uses Stet's look, icons, dialog, toasts and data_table. It leaves out relative_time, since a turn's countdown needs seconds; tabs, so that table talk is never out of sight; and zoomable, since choosing a cut means comparing all the plates at once.
+The page uses Stet's look, icons, dialog, toasts, tooltips and data_table. It leaves out combobox, since a plain list of cuts or plates needs no typing on a phone; relative_time, since a turn's countdown needs seconds; tabs, so that table talk is never out of sight; and zoomable, since choosing a cut means comparing all the plates at once.
 
 ## Putting it online
 Stet's pages are experimental. On a public site, read Limits above and watch the server's memory. Back up before you deploy the release that added those limits, or the one that added quenching, since an earlier one won't open what it saves. A release that changes the rules of play won't start on games that it would have played differently (`stet doc STORE-RULES.invariants`).

@@ -254,6 +254,9 @@ test "everyone sees the glass and the quenches left, and a replay has each plate
       == "Plates afloat: D1–D4, area 4, quenched, with your D4; A4, area 1; B4–C4, area 2"
     expect anns.texts(css("[aria-label='Where to cut'] option"))[1..] == ["B4–C4 between B and C"]
     expect anns.count(css(".target")) == 1
+    anns.hover(css(".seat-1 .quenches"))
+    wait(1s)
+    expect anns.texts(css("[role=tooltip]")) == ["1 quench left"]
     expect bo.open_tab("/").count(css(".thumbnail .glass")) == 1
 
     make_cuts([ann, bo], id, ["B4:C4 B"])

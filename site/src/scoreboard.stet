@@ -68,7 +68,7 @@ view Score(lake: ShownLake, game: Game, player: ShownPlayer, is_finale: Bool) {
     if lake.setup.quenches > 0 {
       unspent = game.quenches_left(seat)
       label: Text = "{words.quenches(unspent)} left"
-      <span class="quenches" role="img" aria-label={label} title={label}>
+      <span class="quenches" role="img" aria-label={label} data-tip={label}>
         <Icon name={icons.snowflake}/>{unspent}
       </span>
     }
