@@ -1,5 +1,9 @@
 # Notes
 
+## Open questions
+- **May a lake shrink after a rival has hidden their crystals?** The ticket lets the host change the size until the game starts, and leaves hidden crystals as they are. But crystals have to stay on the lake, can't be taken away, and are secret, and refusing only when one would fall off would let the host find them by trying sizes. So those rules win, and the lake can't lose a column or a row while anyone but the host has hidden, wherever that is. To allow it, the owner would have to let a change of size send everyone back to hide again.
+- **Should players have to say that they're still ready after a lake grows?** Today they stay ready, as the ticket asks. So a host can enlarge the lake and start at once, knowing that the others' crystals are still in the old part.
+
 ## Rules that always hold
 
 ### Who may see and do what
@@ -7,6 +11,7 @@
 - A lake's link is its invitation. Anyone who is signed in and has the link may watch, and may take a free seat before the game starts, unless the host has removed them. Nobody is shown a list of other people's lakes.
 - Nobody is given a seat by someone else, or has two at one lake. The host may add salamanders, which are computer players.
 - Only the host starts the game, removes another player or closes the lake. Whoever opened a lake stays its host, in the first seat.
+- Only the host changes a lake's settings, and never once its game has started. A change that's refused alters nothing.
 - Someone whom the host removed has no seat at that lake, by its link or by Play again, until the host lets them back in.
 - Only the host sees whom they've removed, or lets anyone back in, and only until the game starts.
 - A player hides only their own crystals, and cuts only on their own turn.
@@ -47,12 +52,15 @@
 - The form for a new lake starts at 2 quenches. A lake that was saved before there were any has 0, and so does its rematch.
 - Two players may have the same name. The color and shape of their seats tell them apart.
 - A lake is 4 to 12 squares each way, and has a name of up to 40 characters.
+- Until the game starts, the host may change a lake's name, columns, rows and time for each cut, within the same limits as for a new one. That isn't opening a lake, but is one of their 10,000 changes. The game and its rematch go by the settings that it starts with.
+- A lake can't lose a column or a row while another player, even a salamander, has hidden crystals there. That ends when they give up their seat or are removed. The host's own crystals only have to be on the smaller lake.
+- If the settings were changed from another device while the host's form was open, the form shows that before it saves.
 - The host cuts first, and then the others in the order that they sat down. Whoever began one round ends the next.
 - If a move ends the round, its quench comes before the sinking, so a player may quench the plate that then sinks.
 - Once every plate afloat is quenched or a single square, the round ends there. Later rounds have no cuts, and one plate sinks in each until the game is decided.
 - When a game ends with several plates sinking in a row, those who have its page open see them go one at a time, in ten seconds at most, and only then the result. They can skip that. Someone who opens a finished game, or prefers reduced motion, gets the result at once.
 - A player chooses their cut before their quench. If they then choose another cut, the quench stays chosen only if it's still allowed.
-- Marks that a player hasn't yet saved by hiding their crystals may be lost on a reload.
+- Marks that a player hasn't yet saved by hiding their crystals may be lost on a reload. If the lake shrinks, those that are off it no longer count.
 - The host allows 30 seconds, 2 minutes or a day for each cut. When that runs out, the lake halves the biggest plate that can still be cut, with ties in reading order, as evenly as it can and without regard to any crystals.
 - Nobody resigns or forfeits. The lake cuts for a player who stops playing, and they can still win.
 - A player is away once they step away, or when two of their turns in a row have run out, both since they last came back. The lake then cuts for them within seconds, until they say that they're back.
