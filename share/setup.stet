@@ -25,3 +25,15 @@ pub data Setup { name: LakeName, width: Side, height: Side, pace: Pace, quenches
 
 // The one plate that covers a new lake.
 pub fn Setup.whole(self) -> Plate { Plate { left: 0, top: 0, right: @width, bottom: @height } }
+
+// The part of a Setup that the host may change until the game starts.
+pub data Settings { name: LakeName, width: Side, height: Side, pace: Pace }
+
+pub fn Setup.settings(self) -> Settings {
+  Settings { name: @name, width: @width, height: @height, pace: @pace }
+}
+
+pub fn Setup.changed_to(self, settings: Settings) -> Setup {
+  Settings { name, width, height, pace } = settings
+  Setup { name, width, height, pace, quenches: @quenches }
+}

@@ -5,6 +5,7 @@ import ./account
 import ./account_mail
 import ./crystals
 import ./home
+import ./lake_settings
 import ./lakes
 import ./lobby
 import ./people
@@ -24,6 +25,7 @@ pub fn add(edit router: backend.Router) {
   account.add_routes(edit router)
   crystals.add_routes(edit router)
   home.add_routes(edit router)
+  lake_settings.add_routes(edit router)
   lakes.add_routes(edit router)
   lobby.add_routes(edit router)
   people.add_routes(edit router)

@@ -1,11 +1,12 @@
 // What the scenes share.
-import calls { ExportCall }
+import calls { Edit, ExportCall }
 import test_tabs { BrowserTab, css }
 import server/scenarios { TestClient }
 import ../share/game { Game }
 import ../share/plate { move_at, squares }
-import ../share/setup { Setup }
+import ../share/setup { Pace, Settings, Setup }
 import ./crystals
+import ./lake_settings
 import ./lakes { ShownLake }
 import ./lobby
 import ./turns
@@ -54,6 +55,10 @@ pub fn make_every_call(host: TestClient, friend: TestClient) {
   host.send(Server.lobby.let_back_in(gathering, friend_id))
   friend.send(Server.lobby.join(gathering))
   friend.send(Server.lobby.leave(gathering))
+  for pace in Pace.all {
+    _ = host.send(change_from(gathering, seen_by(host, gathering).setup, Setup { ..etna, pace }))
+  }
+
   host.send(Server.salamanders.add(gathering))
 
   playing = game_with([host, friend], ["A1 A2 A3", "A1 A2 A3"], glassy_etna)
@@ -69,6 +74,11 @@ pub fn cut_along(id: Str, cuts_seen: Int, name: Str) -> ExportCall<()> {
 }
 
 pub fn hide_at(id: Str, names: Str) -> ExportCall<()> { Server.crystals.hide(id, squares(names)) }
+
+// The call of a host whose form began at `shown`.
+pub fn change_from(id: Str, shown: Setup, wanted: Setup) -> ExportCall<Settings> {
+  Server.lake_settings.change(id, Edit.of(shown.settings(), wanted.settings()))
+}
 
 pub fn seen_by(person: TestClient, id: Str) -> ShownLake { person.send(Server.lakes.show(id)) }
 

@@ -1,0 +1,251 @@
+import tasks
+import server/scenarios { kill, start, TestClient, wait }
+import server/two_worlds
+import ../share/plate { squares }
+import ./account { joined, signed_in }
+import ./home
+import ./lobby
+import ./main { play }
+import ./people { invited }
+import ./rematch
+import ./salamanders
+import ./scenes {
+  change_from, cut_along, etna, game_seen_by, game_with, glassy_etna, hide_at, lake_with, make_cuts,
+  make_every_call, refusal, seen_by,
+}
+import ./turns
+
+const wide_etna = Setup { ..glassy_etna, width: 8, height: 6 }
+const hekla = Setup { name: "Hekla", width: 10, height: 8, pace: :quick, quenches: 2 }
+
+const has_started = "The game has already started."
+const only_host = "Only the host can do that."
+const rival_has_hidden = "The lake can't lose columns or rows while another player has hidden crystals on it. They would have to give up their seat, or be removed, first."
+
+fn change_to(host: TestClient, id: Str, wanted: Setup) {
+  expect host.send(change_from(id, seen_by(host, id).setup, wanted)) == wanted.settings()
+  expect seen_by(host, id).setup == wanted
+}
+
+// Why the change is refused, which has to leave the lake just as it was.
+fn why_not(person: TestClient, id: Str, wanted: Setup) -> Text {
+  before = seen_by(person, id)
+  reason = refusal(person, change_from(id, before.setup, wanted))
+  expect seen_by(person, id) == before
+  reason
+}
+
+test "the largest plate that may be quenched goes by the size that the game starts with"
+    with scenarios {
+  play(() => {
+    (ann, bo) = (joined("ann"), joined("bo"))
+    id = lake_with([ann, bo], wide_etna)
+    change_to(ann, id, glassy_etna)
+    expect refusal(bo, hide_at(id, "A1 B1 E4")) == "Choose squares that are on the lake."
+    bo.send(hide_at(id, "A1 B1 D4"))
+    ann.send(hide_at(id, "A2 B2 C2"))
+    ann.send(Server.turns.start(id))
+    expect refusal(ann, cut_along(id, 0, "A1:D4 B + A1:B4"))
+      == "You can't quench more than a quarter of the lake."
+    ann.send(cut_along(id, 0, "A1:D4 A + A1:A4"))
+    expect game_seen_by(bo, id).crust.quenched.map(plate => plate.name()) == ["A1–A4"]
+  })
+}
+
+test "everyone stays ready when the name and time change, or the lake grows" with scenarios {
+  play(() => {
+    (ann, bo) = (joined("ann"), joined("bo"))
+    id = lake_with([ann, bo], wide_etna)
+    ann.send(Server.salamanders.add(id))
+    ann.send(hide_at(id, "A1 A2 A3"))
+    bo.send(hide_at(id, "H6 B2 C3"))
+    (width, height) = each((8, 6), (12, 6), (8, 7))
+    change_to(ann, id, Setup { ..hekla, width, height, pace: :slow })
+    expect seen_by(bo, id).players.map(player => player.is_ready) == [true, true, true]
+    expect seen_by(bo, id).own_crystals == squares("H6 B2 C3")
+    ann.send(Server.turns.start(id))
+    expect game_seen_by(bo, id).crust.plates.map(plate => plate.area()) == [width * height]
+  })
+}
+
+test "only the host changes a lake, and within the limits of a new one" with scenarios {
+  play(() => {
+    (ann, bo) = (joined("ann"), joined("bo"))
+    id = lake_with([ann, bo], wide_etna)
+    for other in [copy bo, joined("cy"), signed_in("admin")] {
+      expect why_not(other, id, hekla) == only_host
+    }
+
+    // The page can't even make these calls, so a good one is spoiled.
+    good = change_from(id, wide_etna, hekla)
+    (bad_side, bad_name) = ("Choose from 4 to 12 squares.", "Enter a name of up to 40 characters.")
+    for (part, spoiled, reason) in [
+      (`"width":10`, Text(`"width":3`), bad_side),
+      (`"height":8`, Text(`"height":13`), bad_side),
+      ("Hekla", Text(" "), bad_name),
+      ("Hekla", "x".repeat(41), bad_name),
+    ] {
+      var call = copy good
+      call.body = good.body.replace(part, spoiled)
+      expect refusal(ann, call).contains(reason) and seen_by(ann, id).setup == wide_etna
+    }
+
+    change_to(ann, id, Setup { ..hekla, name: "🌋".repeat(40), width: 12, height: 4 })
+  })
+}
+
+test "a change that races the start is in force from the first turn, or is refused" with scenarios {
+  play(() => {
+    (ann, phone, bo) = (joined("ann"), signed_in("ann"), joined("bo"))
+    id = lake_with([ann, bo])
+    ann.send(hide_at(id, "A1 A2 A3"))
+    bo.send(hide_at(id, "B2 C3 D4"))
+    quicker = change_from(id, etna, Setup { ..etna, pace: :quick })
+    (began, changer) = (Clock.now(), each(0, 1))
+    replies = simulate(only: [], () => tasks.map_index(2, i => {
+      if i == changer { phone.post_call(quicker) } else { ann.post_call(Server.turns.start(id)) }
+    }))
+
+    is_changed = replies[changer].status() == 200
+    expect replies[1 - changer].status() == 200
+      and (is_changed or replies[changer].contains(has_started))
+    turn_began = (seen_by(bo, id).deadline else never) - (if is_changed { 30s } else { 2m })
+    expect began.ms() <= turn_began.ms() <= Clock.now().ms()  // The server keeps whole ms.
+
+    expect why_not(ann, id, hekla) == has_started
+    make_cuts([ann, bo], id, ["A1:D4 A", "B1:D4 1"])
+    expect game_seen_by(ann, id).is_over() and why_not(ann, id, hekla) == has_started
+  })
+}
+
+test "of two changes from the same settings, the later doesn't undo the earlier" with scenarios {
+  play(() => {
+    devices = [joined("ann"), signed_in("ann")]
+    id = lake_with([devices[0]])
+    wanted = [Setup { ..etna, name: "Hekla" }, Setup { ..etna, pace: :slow }]
+    replies = simulate(
+      only: [],
+      () => tasks.map_index(2, i => devices[i].post_call(change_from(id, etna, wanted[i]))),
+    )
+
+    first = replies.find_where(reply => reply.status() == 200) else never
+    expect replies[1 - first].contains("this has changed since you saw it")
+    expect seen_by(devices[0], id).setup == wanted[first]
+  })
+}
+
+test "a rematch begins with the settings that were played, and its own host may change them"
+    with scenarios {
+  play(() => {
+    (ann, bo) = (joined("ann"), joined("bo"))
+    id = lake_with([ann, bo], hekla)
+    change_to(ann, id, glassy_etna)
+    ann.send(hide_at(id, "A1 A2 A3"))
+    bo.send(hide_at(id, "B2 C3 D4"))
+    ann.send(Server.turns.start(id))
+    make_cuts([ann, bo], id, ["A1:D4 A", "B1:D4 1"])
+    finished = game_seen_by(ann, id)
+
+    next_id = bo.send(Server.rematch.play_again(id))
+    expect seen_by(bo, next_id).setup == glassy_etna
+    bigger = Setup { ..glassy_etna, width: 6, height: 6 }
+    change_to(bo, next_id, bigger)
+    expect ann.send(Server.rematch.play_again(id)) == next_id
+    expect seen_by(ann, next_id).own_seat == 1 and seen_by(ann, next_id).setup == bigger
+    expect why_not(ann, next_id, hekla) == only_host
+    expect seen_by(ann, id).setup == glassy_etna and game_seen_by(ann, id) == finished
+  })
+}
+
+test "a host with 20 lakes may rename one, which opens none and lets nobody back in"
+    with scenarios {
+  play(() => {
+    (ann, cy) = (joined("ann"), joined("cy"))
+    for _ in 0..19 { _ = lake_with([ann]) }
+    id = lake_with([ann, cy])
+    ann.send(Server.lobby.remove_player(id, seen_by(ann, id).players[1].id))
+    change_to(ann, id, Setup { ..etna, name: "Hekla" })
+    expect refusal(ann, Server.lobby.open(etna)).starts_with("You host 20 unfinished lakes")
+    expect refusal(cy, Server.lobby.join(id)) == "The host has removed you from this lake."
+  })
+}
+
+// ## Shrinking under hidden crystals
+
+test "a lake can't shrink while a rival has hidden, even if their crystals would fit"
+    with scenarios {
+  play(() => {
+    (ann, bo) = (joined("ann"), joined("bo"))
+    id = lake_with([ann, bo], wide_etna)
+    hoard = each("A1 A2 A3", "A1 A2 H6")
+    bo.send(hide_at(id, hoard))
+    for (width, height) in [(7, 6), (8, 5), (12, 4), (4, 12)] {
+      expect why_not(ann, id, Setup { ..hekla, width, height }) == rival_has_hidden
+    }
+
+    expect seen_by(bo, id).own_crystals == squares(hoard)
+    bo.send(Server.lobby.leave(id))
+    bo.send(Server.lobby.join(id))
+    ann.send(Server.salamanders.add(id))
+    expect why_not(ann, id, glassy_etna) == rival_has_hidden
+    ann.send(Server.lobby.remove_player(id, "Ember"))
+    change_to(ann, id, glassy_etna)
+  })
+}
+
+test "a host's own crystals only have to be on the smaller lake" with scenarios {
+  play(() => {
+    ann = joined("ann")
+    id = lake_with([ann, joined("bo")], wide_etna)
+    for hoard in ["A1 E4 B2", "A1 B2 D5"] {
+      ann.send(hide_at(id, hoard))
+      expect why_not(ann, id, glassy_etna)
+        == "Your own crystals wouldn't all be on that lake. Move them first."
+    }
+
+    ann.send(hide_at(id, "A1 B2 D4"))
+    change_to(ann, id, glassy_etna)
+    expect seen_by(ann, id).own_crystals == squares("A1 B2 D4")
+  })
+}
+
+test "if a player hides on the far edge just as the lake shrinks, only one of them succeeds"
+    with scenarios {
+  play(() => {
+    (ann, bo) = (joined("ann"), joined("bo"))
+    id = lake_with([ann, bo], wide_etna)
+    (shrink, changer) = (change_from(id, wide_etna, glassy_etna), each(0, 1))
+    replies = simulate(only: [], () => tasks.map_index(2, i => {
+      if i == changer { ann.post_call(shrink) } else { bo.post_call(hide_at(id, "A1 B2 H6")) }
+    }))
+
+    lake = seen_by(bo, id)
+    if replies[changer].status() == 200 {
+      expect replies[1 - changer].contains("Choose squares that are on the lake.")
+      expect lake.setup == glassy_etna and lake.own_crystals.is_empty()
+    } else {
+      expect replies[changer].contains(rival_has_hidden)
+      expect lake.setup == wide_etna and lake.own_crystals == squares("A1 B2 H6")
+    }
+  })
+}
+
+test "a host can't find a rival's crystals by trying sizes" with scenarios {
+  set_time_limit(5m)
+  two_worlds.run(play, worlds => {
+    (ann, bo, admin) = (invited("ann").0, joined("bo"), signed_in("admin"))
+    id = lake_with([ann, bo], wide_etna)
+    _ = worlds.secretly_either(
+      owner: bo,
+      outsiders: [ann],
+      () => bo.post_call(hide_at(id, "A1 A2 A3")),
+      () => bo.post_call(hide_at(id, "A6 H1 H6")),
+    )
+
+    for (width, height) in [(4, 4), (7, 6), (8, 5), (9, 9), (8, 6)] {
+      _ = ann.post_call(change_from(id, seen_by(ann, id).setup, Setup { ..hekla, width, height }))
+    }
+
+    make_every_call(ann, admin)
+  })
+}
