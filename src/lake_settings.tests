@@ -1,9 +1,10 @@
 import tasks
+import test_tabs { BrowserTab, css }
 import server/scenarios { kill, start, TestClient, wait }
 import server/two_worlds
 import ../share/plate { squares }
 import ./account { joined, signed_in }
-import ./home
+import ./lakes { ShownLake }
 import ./lobby
 import ./main { play }
 import ./people { invited }
@@ -11,8 +12,9 @@ import ./rematch
 import ./salamanders
 import ./scenes {
   change_from, cut_along, etna, game_seen_by, game_with, glassy_etna, hide_at, lake_with, make_cuts,
-  make_every_call, refusal, seen_by,
+  make_every_call, refusal, seen_by, won_game,
 }
+import ./talk
 import ./turns
 
 const wide_etna = Setup { ..glassy_etna, width: 8, height: 6 }
@@ -247,5 +249,171 @@ test "a host can't find a rival's crystals by trying sizes" with scenarios {
     }
 
     make_every_call(ann, admin)
+  })
+}
+
+// ## The page
+
+fn open_form(tab: BrowserTab) -> List<Text> {
+  tab.click("Change the lake")
+  form_values(tab)
+}
+
+fn form_values(tab: BrowserTab) -> List<Text> {
+  ["Name", "Columns", "Rows", "Time for each cut"].map(label => tab.value(label))
+}
+
+fn board_size(tab: BrowserTab) -> (Int, Int) {
+  (tab.count(css(".column-names span")), tab.count(css(".row-names span")))
+}
+
+test "everyone sees a change at once, it lasts, and the game is played by it"
+    with scenarios, test_tabs {
+  play(() => {
+    (ann, bo, cy) = (joined("ann"), joined("bo"), joined("cy"))
+    id = lake_with([ann, bo, cy], wide_etna)
+    bo.send(Server.talk.say(id, "Bigger, please"))
+    (address, before) = (Text("/lakes/{id}"), seen_by(bo, id))
+    (host, bos, watcher, cys_list) = (
+      ann.open_tab(address),
+      bo.open_tab(address),
+      joined("di").open_tab(address),
+      cy.open_tab("/"),
+    )
+    expect open_form(host) == ["Etna", "8", "6", "steady"]
+    host.type("Name", "Hekla")
+    host.type("Columns", "10")
+    host.type("Rows", "8")
+    host.type("Time for each cut", "30 seconds")
+    expect host.texts(css("dialog b")) == ["10", "8"]
+    host.click("Save")
+    wait(1s)
+    expect host.count(css("dialog")) == 0
+    for _ in 0..2 {
+      for tab in [copy host, copy bos, copy watcher] {
+        expect tab.address() == address and tab.title() == "Hekla" and board_size(tab) == (10, 8)
+        expect tab.is_visible("10 × 8 squares · 30 seconds a cut · 2 quenches each")
+        expect tab.screen().contains("Bigger, please")
+      }
+
+      expect seen_by(bo, id) == ShownLake { ..copy before, setup: hekla }
+      expect cys_list.texts(css("main li h3")) == ["Hekla"]
+      kill()
+      start([])
+      for tab in [copy host, copy bos, copy watcher, copy cys_list] { tab.reload() }
+    }
+
+    for name in ["A1", "I7", "J8", "Hide my crystals"] { bos.click(name) }
+    expect seen_by(bo, id).own_crystals == squares("A1 I7 J8")
+    for person in [copy ann, copy cy] { person.send(hide_at(id, "A1 A2 A3")) }
+    wait(1s)
+    host.click("Start the game")
+    expect not host.is_visible("Change the lake")
+    wait(29s)
+    expect game_seen_by(bo, id).cutter() == 0
+    wait(2s)
+    expect bos.is_visible("The lake cut A1–J8 between E and F for ann.")
+  })
+}
+
+test "nobody but the host is offered the form" with scenarios, test_tabs {
+  play(() => {
+    (ann, bo) = (joined("ann"), joined("bo"))
+    id = lake_with([ann, bo])
+    for other in [copy bo, joined("cy"), signed_in("admin")] {
+      tab = other.open_tab("/lakes/{id}")
+      expect tab.title() == "Etna" and not tab.is_visible("Change the lake")
+    }
+  })
+}
+
+test "the form gives the reason for a refusal, and Cancel drops what was typed"
+    with scenarios, test_tabs {
+  play(() => {
+    (ann, bo) = (joined("ann"), joined("bo"))
+    id = lake_with([ann, bo], wide_etna)
+    tab = ann.open_tab("/lakes/{id}")
+    _ = open_form(tab)
+    for name in [Text(" "), "x".repeat(41)] {
+      tab.type("Name", name)
+      tab.click("Save")
+      expect tab.is_visible("Enter a name of up to 40 characters.")
+    }
+
+    expect not tab.screen().contains("can grow but not shrink")
+    bo.send(hide_at(id, "A1 A2 A3"))
+    wait(1s)
+    expect tab.screen().contains("can grow but not shrink")
+    tab.type("Name", "Hekla")
+    tab.type("Rows", "5")
+    tab.click("Save")
+    expect tab.is_visible(rival_has_hidden) and seen_by(ann, id).setup == wide_etna
+
+    tab.click("Cancel")
+    expect open_form(tab) == ["Etna", "8", "6", "steady"]
+  })
+}
+
+test "a host renames their lake by keyboard" with scenarios, test_tabs {
+  play(() => {
+    ann = joined("ann")
+    tab = ann.open_tab("/lakes/{lake_with([ann])}")
+    tab.press_in("Change the lake", "enter")
+    expect tab.is_focused("Name")
+    tab.press("escape")
+    expect tab.is_focused("Change the lake")
+    tab.press("enter")
+    tab.type("Name", "Hekla")
+    tab.press("enter")
+    expect tab.title() == "Hekla" and tab.is_focused("Change the lake")
+    expect open_form(tab) == ["Hekla", "4", "4", "steady"]
+  })
+}
+
+test "an open form takes in a change from another device, and goes when the game starts"
+    with scenarios, test_tabs {
+  play(() => {
+    (ann, phone) = (joined("ann"), signed_in("ann"))
+    id = lake_with([ann])
+    tab = ann.open_tab("/lakes/{id}")
+    _ = open_form(tab)
+    tab.type("Name", "Hekla")
+    change_to(phone, id, Setup { ..etna, pace: :slow })
+    wait(1s)
+    expect form_values(tab) == ["Hekla", "4", "4", "slow"]
+    tab.click("Save")
+    expect seen_by(ann, id).setup.name == "Etna"  // The first press only points that out.
+    wait(1s)
+    tab.click("Save")
+    expect seen_by(ann, id).setup == Setup { ..etna, name: "Hekla", pace: :slow }
+
+    wait(1s)
+    _ = open_form(tab)
+    phone.send(Server.salamanders.add(id))
+    phone.send(hide_at(id, "A1 A2 A3"))
+    phone.send(Server.turns.start(id))
+    wait(1s)
+    expect tab.count(css("dialog")) == 0 and tab.is_visible("Your cut")
+  })
+}
+
+test "the old game and its replay keep their size when the rematch changes"
+    with scenarios, test_tabs {
+  play(() => {
+    (ann, bo) = (joined("ann"), joined("bo"))
+    address: Text = "/lakes/{won_game(ann, bo)}"
+    (anns, bos) = (ann.open_tab(address), bo.open_tab(address))
+    bos.click("Play again")
+    expect open_form(bos) == ["Etna", "4", "4", "steady"]
+    for side in ["Columns", "Rows"] { bos.type(side, "6") }
+    bos.click("Save")
+    wait(1s)
+    anns.click("Play again")
+    expect board_size(anns) == (6, 6) and not anns.is_visible("Change the lake")
+
+    anns.visit(address)
+    expect board_size(anns) == (4, 4)
+    anns.click("ann cut A1–D4 between A and B.")
+    expect anns.screen().contains("Move 1 of") and board_size(anns) == (4, 4)
   })
 }

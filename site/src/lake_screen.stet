@@ -9,6 +9,7 @@ import ./playing { Playing }
 import ./replay { MoveList, Replay }
 import ./scoreboard { Scoreboard }
 import ./seats { Invitation, RemovedPeople, Seats }
+import ./settings_form { ChangeLake }
 import ./table_talk { TableTalk }
 import ./words
 
@@ -90,6 +91,7 @@ view LakeScreen(id: Text) at "/lakes/{id}" in Shell {
         if @game is some(game) {
           <Scoreboard lake={@lake} game={game} is_finale={@is_finale}/>
         } else {
+          if @lake.is_host { <ChangeLake lake={@lake}/> }
           <Seats lake={@lake}/>
           <RemovedPeople lake={@lake}/>
           <Invitation/>

@@ -1,10 +1,11 @@
 // The form with which a host opens a lake, beside a picture of it.
 import router
 import ../../share/plate { Plate }
-import ../../share/setup { max_quenches, max_side, min_side, Pace, Side }
+import ../../share/setup { max_quenches, Side }
 import ../../src/lobby
 import ./board { Board, Drawing, Rock }
 import ./layout { Field, Shell }
+import ./setup_fields { PaceSelect, SideSlider }
 
 view NewLakeScreen() at "/new" in Shell {
   var width: Side = 8
@@ -29,16 +30,10 @@ view NewLakeScreen() at "/new" in Shell {
         }
       >
         <Field label="Name" name="name" value="Cinder Lake" required autocomplete="off"/>
-        <SideSlider label="Columns" name="width" side={edit @width}/>
-        <SideSlider label="Rows" name="height" side={edit @height}/>
+        <SideSlider label="Columns" name="width" shown="{@width}" value={edit @width}/>
+        <SideSlider label="Rows" name="height" shown="{@height}" value={edit @height}/>
         <p class="muted">"{@whole.area()} squares. A bigger lake makes a longer game."</p>
-        <label>
-          "Time for each cut"
-          <select name="pace" aria-label="Time for each cut" value="steady">
-            for pace in Pace.all { <option value={pace.name}>{pace.label}</option> }
-          </select>
-          <small>"If it runs out, the lake cuts for that player."</small>
-        </label>
+        <PaceSelect name="pace" value="steady"/>
         <label>
           "Quenches for each player"
           <select name="quenches" aria-label="Quenches for each player" value="2">
@@ -50,11 +45,4 @@ view NewLakeScreen() at "/new" in Shell {
       </form>
     </div>
   </main>
-}
-
-view SideSlider(label: Str, edit side: Side, ...input) {
-  <label>
-    <span class="row">{label} <b class="end">{@side}</b></span>
-    <input type="range" aria-label={label} min={min_side} max={max_side} value={edit @side} .../>
-  </label>
 }
