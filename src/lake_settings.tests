@@ -12,7 +12,7 @@ import ./rematch
 import ./salamanders
 import ./scenes {
   change_from, cut_along, etna, game_seen_by, game_with, glassy_etna, hide_at, lake_with, make_cuts,
-  make_every_call, refusal, seen_by, won_game,
+  make_every_call, refusal, seen_by, squares_with, won_game,
 }
 import ./talk
 import ./turns
@@ -415,5 +415,25 @@ test "the old game and its replay keep their size when the rematch changes"
     expect board_size(anns) == (4, 4)
     anns.click("ann cut A1–D4 between A and B.")
     expect anns.screen().contains("Move 1 of") and board_size(anns) == (4, 4)
+  })
+}
+
+test "when the lake shrinks, unsaved marks off it don't count, and the keys still reach it"
+    with scenarios, test_tabs {
+  play(() => {
+    (ann, bo) = (joined("ann"), joined("bo"))
+    id = lake_with([ann, bo], wide_etna)
+    tab = bo.open_tab("/lakes/{id}")
+    for name in ["B2", "A5", "H3"] { tab.click(name) }
+    change_to(ann, id, glassy_etna)
+    wait(1s)
+    expect tab.is_visible("1 of 3 marked") and tab.is_disabled("Hide my crystals")
+    expect tab.count(css(".own[data-square]")) == 1 and squares_with(tab, ".own") == "B2"
+    expect tab.attribute("D3", "tabindex") == "0"
+
+    tab.focus("D3")
+    for key in ["left", "enter", "down", "enter"] { tab.press(key) }
+    tab.click("Hide my crystals")
+    expect seen_by(bo, id).own_crystals == squares("B2 C3 C4")
   })
 }

@@ -48,7 +48,9 @@ view Arrival(lake: ShownLake) {
 
 view Hiding(lake: ShownLake, seat: Seat) {
   var unsaved: List<Square>? = none
-  live marked = @unsaved else lake.own_crystals
+
+  // The host may have shrunk the lake since these were marked.
+  live marked = (@unsaved else lake.own_crystals).filter(square => lake.setup.whole().carries(square))
   live is_hidden = not @marked.is_empty() and @marked == lake.own_crystals
 
   fn save() {

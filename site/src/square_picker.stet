@@ -5,16 +5,15 @@ import ./board { Board, Drawing, Rock }
 import ./gem { GemsOn }
 
 pub view SquarePicker(whole: Plate, seat: Seat, marked: List<Square>, on.mark: List<Square>) {
-  // The Tab key stops only here, and the arrow keys go to the other squares.
-  var cursor = Square { column: 0, row: 0 }
+  var visited = Square { column: 0, row: 0 }
+
+  // The Tab key stops only here, and the arrow keys go to the other squares. It stays on the lake
+  // even if that shrinks.
+  live cursor = nearest(whole, @visited.column, @visited.row)
 
   fn move_cursor(columns: Int, rows: Int) {
-    @cursor = Square {
-      column: (@cursor.column + columns).clamp(0, whole.right - 1),
-      row: (@cursor.row + rows).clamp(0, whole.bottom - 1),
-    }
-
-    Window.focus("square-{@cursor.column}-{@cursor.row}")
+    @visited = nearest(whole, @cursor.column + columns, @cursor.row + rows)
+    Window.focus("square-{@visited.column}-{@visited.row}")
   }
 
   <Board whole={whole}>
@@ -41,13 +40,17 @@ pub view SquarePicker(whole: Plate, seat: Seat, marked: List<Square>, on.mark: L
           aria-label={square.name()}
           aria-pressed={marked.has(square)}
           on.click={
-            @cursor = square
+            @visited = square
             on.mark(toggled(marked, square))
           }
         ></button>
       }
     </div>
   </Board>
+}
+
+fn nearest(whole: Plate, column: Int, row: Int) -> Square {
+  Square { column: column.clamp(0, whole.right - 1), row: row.clamp(0, whole.bottom - 1) }
 }
 
 // A fourth mark takes the place of the oldest.
