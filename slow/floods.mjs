@@ -3,7 +3,7 @@
 // It reads the server's memory from /proc, so it needs Linux.
 import assert from "node:assert/strict";
 import { readFileSync } from "node:fs";
-import { call, flood, inColumn, join, openLake, post, server } from "../test/built_server.mjs";
+import { call, etna, flood, inColumn, join, openLake, post, server } from "../test/built_server.mjs";
 
 const megabytes = () =>
   readFileSync(`/proc/${server.pid}/status`, "utf8").match(/RssAnon:\s+(\d+)/)[1] * 1024e-6;
@@ -44,9 +44,13 @@ async function heaviestDays(count) {
       for (let lake = 0; lake < 20; lake++) ids.push(await openLake(host));
     }
     for (const id of ids) await call(member, "lobby/join", { id });
-    await flood(10_000, () => post(member, "lobby/join", { id: "nowhere" }));
+
+    // A change from settings that are out of date gets a long refusal, which is kept.
+    const stale = { id: await openLake(member), edited: { was: { ...etna, width: 5 }, now: etna } };
+    const change = () => post(member, "lake_settings/change", stale);
+    assert.deepEqual(await flood(10_000, change), { 400: 10_000 });
     const say = (n) => post(member, "talk/say", { id: ids[n % 100], text: "🌋".repeat(200) });
-    assert.deepEqual(await flood(9_900, say), { 200: 9_900 });
+    assert.deepEqual(await flood(9_899, say), { 200: 9_899 });
   }
 
   const each = (megabytes() - before) / count;

@@ -50,8 +50,9 @@ export async function flood(count, send) {
   return statuses;
 }
 
-export async function openLake(host) {
-  const setup = { name: "Etna", width: 4, height: 4, pace: "slow" };
+export const etna = { name: "Etna", width: 4, height: 4, pace: "slow" };
+
+export async function openLake(host, setup = etna) {
   return (await call(host, "lobby/open", { setup })).json();
 }
 
