@@ -1,16 +1,18 @@
 // The proofs that no call gives a hidden crystal away. Each makes one call on two servers that
 // differ only in where other players' crystals are, and compares all that comes of it. Nothing
 // calls these. Add each new export of the game's to them.
+import calls { Edit }
 import server/backend { Tx, User }
 import server/private_rows { Private }
 import ../share/fair_play
 import ../share/game { differ_only_on, Hoard, is_flat, Turn }
 import ../share/plate { Cut, Plate, Square }
-import ../share/setup { Setup }
+import ../share/setup { Settings, Setup }
 import ./account
 import ./crystals
 import ./home
 import ./lake { is_salamander, Lake }
+import ./lake_settings
 import ./lakes
 import ./lobby
 import ./referee
@@ -192,6 +194,29 @@ pub fn hiding_elsewhere(edit twins: Twins, id: Text, choices: (Hoard, Hoard)) ->
   first = answer(() => crystals.hide(edit twins.here, edit twins.tx, id, choices.0))
   second = answer(() => crystals.hide(edit twins.there, edit twins.same_tx, id, choices.1))
   proof_only(if were_alike and first is :given(_) and second is :given(_) { twins.are_alike() })
+}
+
+// A host may be refused because of where their own crystals are, but of nobody else's. Anyone else
+// sees only the changes that are accepted, and those leave no trace of the host's crystals either.
+pub fn changing_settings(
+  edit twins: Twins,
+  host: User,
+  id: Text,
+  edited: Edit<Settings>,
+) -> ProofOnly<Bool> fails nothing {
+  claim result
+
+  spec were_alike = twins.are_alike()
+  spec has_same_hoard = hoard_of(twins.here, id, host.id) == hoard_of(twins.there, id, host.id)
+  first = answer(() => lake_settings.change(host, edit twins.here, edit twins.tx, id, edited))
+  second =
+    answer(() => lake_settings.change(host, edit twins.there, edit twins.same_tx, id, edited))
+  are_accepted = first is :given(_) and second is :given(_)
+  proof_only(
+    if were_alike and (host.id == twins.viewer_id or has_same_hoard or are_accepted) {
+      identical(first, second) and twins.are_alike()
+    }
+  )
 }
 
 // ## Cuts

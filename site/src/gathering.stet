@@ -50,7 +50,8 @@ view Hiding(lake: ShownLake, seat: Seat) {
   var unsaved: List<Square>? = none
 
   // The host may have shrunk the lake since these were marked.
-  live marked = (@unsaved else lake.own_crystals).filter(square => lake.setup.whole().carries(square))
+  live marked =
+    (@unsaved else lake.own_crystals).filter(square => lake.setup.whole().carries(square))
   live is_hidden = not @marked.is_empty() and @marked == lake.own_crystals
 
   fn save() {
