@@ -54,7 +54,7 @@
 - A lake is 4 to 12 squares each way, and has a name of up to 40 characters.
 - Until the game starts, the host may change a lake's name, columns, rows and time for each cut, within the same limits as for a new one. That isn't opening a lake, but is one of their 10,000 changes. The game and its rematch go by the settings that it starts with.
 - A lake can't lose a column or a row while another player, even a salamander, has hidden crystals there. That ends when they give up their seat or are removed. The host's own crystals only have to be on the smaller lake.
-- If the settings were changed from another device while the host's form was open, the form shows that before it saves.
+- A change that was made from settings which have since changed, as on another device, is refused. The host's form then shows what changed, and they can save again.
 - The host cuts first, and then the others in the order that they sat down. Whoever began one round ends the next.
 - If a move ends the round, its quench comes before the sinking, so a player may quench the plate that then sinks.
 - Once every plate afloat is quenched or a single square, the round ends there. Later rounds have no cuts, and one plate sinks in each until the game is decided.

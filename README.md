@@ -6,6 +6,8 @@ A cutting game on a lava lake, for two to six players. Each hides three crystals
 
 A host opens a lake and sends its link to friends, or fills seats with computer players. There's a turn clock, from 30 seconds to a day, along with table talk, replays, rematches and a record against each rival. [NOTES.md](NOTES.md) has the rules in full, and what was decided where [the brief](SPEC.md) is silent.
 
+**Until the game starts, the host can change the lake's name, its columns and rows, and the time for each cut,** with "Change the lake" on its page. The link, the seats and hidden crystals stay as they are. Once another player has hidden their crystals, the lake can grow but can't lose a column or a row, since the host could otherwise find them by trying sizes. The host's own only have to fit.
+
     stet run --watch                  # serves it at http://127.0.0.1:8081, and prints the codes that it would mail
     stet prove --thorough             # proves the claims
     stet test --thorough --scripts    # runs the tests, which need Node 22.15 or later, and Chromium
@@ -16,9 +18,9 @@ A host opens a lake and sends its link to friends, or fills seats with computer 
 Anyone can make an account, with a code that's mailed to them. The built server starts with no settings, but nobody can join until it can send mail, or SMTP=log has it print mail instead. Admins give roles, and can demote or disable each other. Staff can invite members and disable them.
 
 ## Limits
-- A member may host at most 20 unfinished lakes, and open at most 100 in any 24 hours. A rematch counts, and a lake that they've closed doesn't.
+- A member may host at most 20 unfinished lakes, and open at most 100 in any 24 hours. A rematch counts, and a lake that they've closed doesn't. Nor does changing one.
 - A member may make 10,000 changes in any 24 hours. After that they can still look at their games, and the clock still cuts for them.
-- So one member adds under 20 MB in a day to what the server stores in memory. The heaviest day that we could find added about 17 MB. That's besides the server's own working memory, which grows by some 10 MB the first time that it's busy, and by what open connections need.
+- So one member adds under 20 MB in a day to what the server stores in memory. The heaviest day that we could find added about 18 MB. That's besides the server's own working memory, which grows by some 10 MB the first time that it's busy, and by what open connections need.
 
 **These limits don't stop someone with many accounts,** since joining is open to anyone. Nor does the 20 MB cover the accounts that staff invite. Finished games are kept for good, so memory still grows from day to day.
 
@@ -42,17 +44,18 @@ Anyone can make an account, with a code that's mailed to them. The built server 
 - People take seats, hide crystals and talk only for themselves, and nobody takes a second seat. A host also seats the computer's players.
 - No remark is rewritten, and only someone at its lake removes one. A rematch leads only to a new lake, and only a player of the old game opens it.
 - A player's crystals lie on the lake, and are taken away only with their seat.
-- A game starts on a whole lake, with two to six players who have all hidden their crystals, and who cut in the order of their seats. From then on its lake, its players and their crystals are fixed.
+- A game starts on a whole lake, with two to six players who have all hidden their crystals, and who cut in the order of their seats. From then on its settings, its players and their crystals are fixed.
 - It changes only by one such turn at a time, played against the three crystals that each seat's own player hid at that lake. No cut is taken back.
 - A game moves on only by the player whose turn it is, or by the clock once that turn's deadline has passed. Nobody resets that clock, and no player marks another as away.
 
 So the first list is true of every game on a server that started empty. The proofs don't cover rows that another release saved. A new release replays the saved games as it starts, and tests nothing else about those rows.
 
-**Proved of single calls:** joining, letting someone back in, hiding, starting and cutting, with or without a quench, are refused just when the rules say so. Opening a lake is refused just when its host's counts have reached 20 or 100, though the counting of the last 24 hours is only tested. Any of these may also be refused by the limit on changes. Crystals, cuts and quenches are saved as they were chosen. A computer player chooses no move that a person would be refused. The query for a lake gives its saved game, and lists whom the host removed for nobody but the host, and only before the game.
+**Proved of single calls:** joining, letting someone back in, changing a lake, hiding, starting and cutting, with or without a quench, are refused just when the rules say so. Opening a lake is refused just when its host's counts have reached 20 or 100, though the counting of the last 24 hours is only tested. Any of these may also be refused by the limit on changes. Crystals, cuts, quenches and changed settings are saved as they were chosen. Changing a lake alters nothing else about it, nor any crystal, remark or other lake, and a change that's refused alters nothing at all. A computer player chooses no move that a person would be refused. The query for a lake gives its saved game, and lists whom the host removed for nobody but the host, and only before the game.
 
 **Proved of secrecy,** in src/secrecy.stet. Take two servers that differ only in where other players' crystals are.
 - The queries for a lake, its table talk and a player's games answer the same on both.
-- Each of the game's mutations gives the same answer or refusal on both, and afterward they still differ in nothing else. For a cut and its quench, that last part holds as long as the crystals that differ are still afloat on both. Each player's three are compared in the order that they were marked, and those that sink together are listed in that order.
+- Each of the game's mutations, apart from changing a lake, gives the same answer or refusal on both, and afterward they still differ in nothing else. For a cut and its quench, that last part holds as long as the crystals that differ are still afloat on both. Each player's three are compared in the order that they were marked, and those that sink together are listed in that order.
+- A change to a lake gets the same answer or refusal on both, whatever size the host tries, so long as the host's own crystals are the same on both. Afterward they still differ in nothing else, and that also holds if the host's crystals differ and both accept it.
 - The clock's cuts depend on no crystals, and it never quenches for a person. A computer player's moves depend on no crystals but its own.
 
 Those proofs cover the calls that are listed in that file, and say nothing of how long a reply takes. That the account routes give nothing away, or any route that's added later, is only tested. The compiler also lets only four functions, listed in src/main.stet, look at hidden crystals, and lets only a cut and the clock play a turn against them. It lets no other mutation or query call either of those two, as one might on a copy of the store. The one exception would be a new export in src/turns.stet calling `cut`, so a test fails if that file gains one.
@@ -60,7 +63,7 @@ Those proofs cover the calls that are listed in that file, and say nothing of ho
 **Checked on every change, but not proved:** that replaying a saved game's cuts from the start gives that very game, that nobody opens a 101st lake or makes a 10,001st change in 24 hours, and that only staff set someone else's name.
 
 **Only tested:**
-- Everything on the page, including its words for a win, its forecasts, its counts of crystals and quenches left, and its showing of the last plates one at a time.
+- Everything on the page, including its words for a win, its forecasts, its counts of crystals and quenches left, its showing of the last plates one at a time, and its form for changing a lake.
 - Signing in, so every proof takes it on trust who the caller is.
 - How long each pace is, that the clock does cut when a turn is due, and when it marks a player as away, including after they come back.
 - That each change is counted, and how much memory a member can take. slow/floods.mjs measures that, and isn't part of `stet test`.
