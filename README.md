@@ -27,8 +27,8 @@ Anyone can make an account, with a code that's mailed to them. The built server 
 ## What's proved, and what's tested
 
 **Proved of every turn,** in the words of share/fair_play.stet:
-- A cut makes two plates of one along the chosen line, and no crust is made or lost. It's a foul unless it's that player's turn, and the plate is afloat and not quenched.
-- A quench is a foul unless the player has one left, and its plate is afloat after their cut, isn't yet quenched, and has an area from 2 to a quarter of the lake's. No other plate turns to glass, and none turns back.
+- A cut makes two plates of one along the chosen line, and no crust is made or lost. It's refused unless it's that player's turn, and the plate is afloat and not quenched.
+- A quench is refused unless the player has one left, and its plate is afloat after their cut, isn't yet quenched, and has an area from 2 to a quarter of the lake's. No other plate turns to glass, and none turns back.
 - A quenched plate is never cut: it floats whole until it sinks whole. Nobody quenches more often than their lake allows.
 - Each player with a crystal afloat cuts once in a round, and whoever began one round ends the next. Nothing sinks until they all have, or until only glass and single squares are left.
 - Exactly one plate sinks in each round. It's the biggest then afloat, a tie goes by reading order, and it's the one that the round records.
@@ -45,25 +45,36 @@ Anyone can make an account, with a code that's mailed to them. The built server 
 - No remark is rewritten, and only someone at its lake removes one. A rematch leads only to a new lake, and only a player of the old game opens it.
 - A player's crystals lie on the lake, and are taken away only with their seat.
 - A game starts on a whole lake, with two to six players who have all hidden their crystals, and who cut in the order of their seats. From then on its settings, its players and their crystals are fixed.
-- It changes only by one such turn at a time, played against the three crystals that each seat's own player hid at that lake. No cut is taken back.
+- A game changes one turn at a time, by the rules in the first list, and is played with the three crystals that each player hid at that lake. No cut is taken back.
 - A game moves on only by the player whose turn it is, or by the clock once that turn's deadline has passed. Nobody resets that clock, and no player marks another as away.
 
 So the first list is true of every game on a server that started empty. The proofs don't cover rows that another release saved. A new release replays the saved games as it starts, and tests nothing else about those rows.
 
-**Proved of single calls:** joining, letting someone back in, changing a lake, hiding, starting and cutting, with or without a quench, are refused just when the rules say so. Opening a lake is refused just when its host's counts have reached 20 or 100, though the counting of the last 24 hours is only tested. Any of these may also be refused by the limit on changes. Crystals, cuts, quenches and changed settings are saved as they were chosen. Changing a lake alters nothing else about it, nor any crystal, remark or other lake, and a change that's refused alters nothing at all. A computer player chooses no move that a person would be refused. The query for a lake gives its saved game, and lists whom the host removed for nobody but the host, and only before the game.
+**Proved of single calls:**
+- Joining, letting someone back in, changing a lake, hiding, starting and cutting, with or without a quench, are refused just when the rules say so.
+- Opening a lake is refused just when its host has 20 unfinished ones, or has opened 100 in the last 24 hours. Counting those 100 is only tested.
+- Hidden crystals, moves and changed settings are saved as they were chosen.
+- Changing a lake alters only its name, size and time for each cut. A change that's refused alters nothing.
+- A computer player chooses no move that a person would be refused.
+- Whoever looks at a lake is sent its saved game. Only the host is sent the list of those they removed, and only before the game.
 
-**Proved of secrecy,** in src/secrecy.stet. Take two servers that differ only in where other players' crystals are.
-- The queries for a lake, its table talk and a player's games answer the same on both.
-- Each of the game's mutations, apart from changing a lake, gives the same answer or refusal on both, and afterward they still differ in nothing else. For a cut and its quench, that last part holds as long as the crystals that differ are still afloat on both. Each player's three are compared in the order that they were marked, and those that sink together are listed in that order.
-- A change to a lake gets the same answer or refusal on both, whatever size the host tries, so long as the host's own crystals are the same on both. Afterward they still differ in nothing else, and that also holds if the host's crystals differ and both accept it.
-- The clock's cuts depend on no crystals, and it never quenches for a person. A computer player's moves depend on no crystals but its own.
+Any call that saves something may also be refused by the limit of 10,000 changes.
 
-Those proofs cover the calls that are listed in that file, and say nothing of how long a reply takes. That the account routes give nothing away, or any route that's added later, is only tested. The compiler also lets only four functions, listed in src/main.stet, look at hidden crystals, and lets only a cut and the clock play a turn against them. It lets no other mutation or query call either of those two, as one might on a copy of the store. The one exception would be a new export in src/turns.stet calling `cut`, so a test fails if that file gains one.
+**Proved of secrecy,** in src/secrecy.stet:
+- What a person is sent of a lake, its table talk and their list of games doesn't depend on where anyone else's crystals are, until those sink.
+- Nor does the answer or refusal that they get for anything they do at a lake. So a host can't find a rival's crystals by trying sizes.
+- What the server saves for others to see doesn't depend on where a player's floating crystals are, except through the moves that they choose. When several of theirs sink together, those are listed in the order that they were marked.
+- The clock's cuts depend on no crystals, and it never quenches for a person. A computer player's moves depend on no hidden crystals but its own.
+
+Players can still draw conclusions from what everyone sees. Cuts are hints, and **if a lake grows after someone has hidden, their crystals are known to be in the old part,** unless they move them. A computer player never moves its own.
+
+The secrecy proofs cover the calls that are listed in that file, and say nothing of how long a reply takes. That the account routes give nothing away, or any route that's added later, is only tested. The compiler also lets only four functions, listed in src/main.stet, look at hidden crystals, and lets only a cut and the clock play a turn against them. It lets no other mutation or query call either of those two, as one might on a copy of the store. The one exception would be a new export in src/turns.stet calling `cut`, so a test fails if that file gains one.
 
 **Checked on every change, but not proved:** that replaying a saved game's cuts from the start gives that very game, that nobody opens a 101st lake or makes a 10,001st change in 24 hours, and that only staff set someone else's name.
 
 **Only tested:**
 - Everything on the page, including its words for a win, its forecasts, its counts of crystals and quenches left, its showing of the last plates one at a time, and its form for changing a lake.
+- That a new lake gets the settings that its host chose, that the page is sent a lake's settings, deadline and who is ready, and that a change from out-of-date settings is noticed.
 - Signing in, so every proof takes it on trust who the caller is.
 - How long each pace is, that the clock does cut when a turn is due, and when it marks a player as away, including after they come back.
 - That each change is counted, and how much memory a member can take. slow/floods.mjs measures that, and isn't part of `stet test`.
