@@ -5,8 +5,8 @@ import ./account { joined }  // so that stet eval has it
 // Starts the server and runs a scene. Put any settings that the server needs here, as in "LIMIT=5".
 pub fn play(scene: fn()) { play_on([], scene) }
 
-// The same, with these files in its data folder.
-pub fn play_on(saved: [(Str, [u8])], scene: fn()) {
+// The same, with these files in its data folder, and any more settings.
+pub fn play_on(saved: [(Str, [u8])], more_settings: [Str] = [], scene: fn()) {
   settings: [Str] = [
     "ADMIN_EMAIL=admin@example.com",
     "ADMIN_PASSWORD=a-password",
@@ -17,5 +17,5 @@ pub fn play_on(saved: [(Str, [u8])], scene: fn()) {
 
   paths = saved.map(((name, _)) => "data/{name}")
   files = List.filled_by(saved.size, i => (paths[i][..], saved[i].1))
-  scenarios.run(main, settings: settings, files: files, scene)
+  scenarios.run(main, settings: settings + more_settings, files: files, scene)
 }
