@@ -7,6 +7,7 @@
 ## Rules that always hold
 
 ### Who may see and do what
+- Only the game's own page can make a player's browser change anything in their name. A page on another port of the same name is another page.
 - A visitor who hasn't signed in sees no lake.
 - A lake's link is its invitation. Anyone who is signed in and has the link may watch, and may take a free seat before the game starts, unless the host has removed them. Nobody is shown a list of other people's lakes.
 - Nobody is given a seat by someone else, or has two at one lake. The host may add salamanders, which are computer players.

@@ -75,7 +75,7 @@ The secrecy proofs cover the calls that are listed in that file, and say nothing
 **Only tested:**
 - Everything on the page, including its words for a win, its forecasts, its counts of crystals and quenches left, its showing of the last plates one at a time, and its form for changing a lake.
 - That a new lake gets the settings that its host chose, that the page is sent a lake's settings, deadline and who is ready, and that a change from out-of-date settings is noticed.
-- Signing in, so every proof takes it on trust who the caller is.
+- Signing in, and that calls from other pages are refused, so every proof takes it on trust who the caller is.
 - How long each pace is, that the clock does cut when a turn is due, and when it marks a player as away, including after they come back.
 - That each change is counted, and how much memory a member can take. slow/floods.mjs measures that, and isn't part of `stet test`.
 - Which moves the clock and the computer choose, and that the computer hides its crystals at random. With two quenches it wins about three games in four against someone who hides in the bottom right corner and cuts it free. The test asks for half.
@@ -98,7 +98,8 @@ Stet's pages are experimental. On a public site, read Limits above and watch the
 
 For a hosting service, run `stet release --verify --target x86_64-linux-gnu` and then `stet deploy docker`, which adds a Dockerfile and out/backup. Ship everything in out/, and give it these settings. `stet doc DEPLOY BACKUPS` has the rest.
 - HOST=0.0.0.0 serves other machines, and PORT is 8080 by default. HOSTS lists the names that people call it by, separated by commas, such as notes.example.com or a router's nas.lan or nas.fritz.box. The server refuses any other, apart from an address or a local name such as localhost.
-- STET_BEHIND_PROXY=https says that a proxy in front of it handles TLS. With no proxy, as on a local network, set it to `none`. Passwords and cookies then travel unencrypted.
+- STET_BEHIND_PROXY=https says that a proxy in front of it handles TLS. With no proxy, as on a local network, set it to `none`. Passwords and cookies then travel unencrypted. A proxy that doesn't handle TLS has to pass the Host header on unchanged, with its port, or the page's calls are refused.
+- **Give the game a host name of its own, unless you trust everything else that's served under that name.** The server refuses calls from any page but the game's, even one on another port. But browsers send a name's cookies to all its ports, so **a server on another port is sent the cookie of each player who visits it,** and whoever runs it can then act as them. A page there can also set cookies for the game, which can sign a player out, or in to someone else's account.
 - DATA is the folder that it saves in, which has to be on a disk that lasts. After the first start, set DATA_THERE=1, so that it won't start empty if that disk is missing. Back it up with `out/backup --from FOLDER --to NEW_FOLDER`, and never with cp.
 - ADMIN_EMAIL and ADMIN_PASSWORD add an admin. Use an address that's yours, since its mail can reset the password. If no admin can sign in, a new address adds another.
 - SMTP is the mail relay's HOST:PORT, and SMTP_LOGIN is user:password@HOST if it needs a login. MAIL_FROM is the sender's address, and SITE_URL is where a mail's links lead.

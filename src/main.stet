@@ -13,6 +13,7 @@ import server/http
 import server/private_rows
 import server/saved_state
 import ./access
+import ./own_page { OwnPageOnly }
 import ./people
 import ./referee
 import ./routes
@@ -65,7 +66,7 @@ fn main() {
           router.public_page("GET /*", page)
           router.health("/healthz", () => true)
         },
-        order: compression.Gzipped(),
+        order: compression.Gzipped(OwnPageOnly()),
       )
     })
   }

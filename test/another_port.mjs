@@ -70,11 +70,12 @@ try {
   for (const field of Object.entries(details)) await tab.type(...field);
   await tab.click("Sign in");
   await tab.shows("Your cut");
-  await tab.run(() => {
+  await until("a cut to be chosen", () => tab.run(() => {
     const cuts = document.querySelector(".controls select");
     cuts.selectedIndex = 1;
     for (const kind of ["input", "change"]) cuts.dispatchEvent(new Event(kind, { bubbles: true }));
-  });
+    return !document.querySelector(".controls .primary").disabled;
+  }));
   await tab.click("Crack it");
   await until("the cut", async () => (await look()).game.rounds.length === 1);
 } finally {
