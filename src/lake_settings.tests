@@ -11,7 +11,7 @@ import ./people { invited }
 import ./rematch
 import ./salamanders
 import ./scenes {
-  change_from, cut_along, etna, game_seen_by, game_with, glassy_etna, hide_at, lake_with, make_cuts,
+  change_from, change_to, cut_along, etna, game_seen_by, game_with, glassy_etna, hide_at, lake_with, make_cuts,
   make_every_call, refusal, seen_by, squares_with, won_game,
 }
 import ./talk
@@ -23,11 +23,6 @@ const hekla = Setup { name: "Hekla", width: 10, height: 8, pace: :quick, quenche
 const has_started = "The game has already started."
 const only_host = "Only the host can do that."
 const rival_has_hidden = "The lake can't lose columns or rows while another player has hidden crystals on it. They would have to give up their seat, or be removed, first."
-
-fn change_to(host: TestClient, id: Str, wanted: Setup) {
-  expect host.send(change_from(id, seen_by(host, id).setup, wanted)) == wanted.settings()
-  expect seen_by(host, id).setup == wanted
-}
 
 // Why the change is refused, which has to leave the lake just as it was.
 fn why_not(person: TestClient, id: Str, wanted: Setup) -> Text {

@@ -80,6 +80,11 @@ pub fn change_from(id: Str, shown: Setup, wanted: Setup) -> ExportCall<Settings>
   Server.lake_settings.change(id, Edit.of(shown.settings(), wanted.settings()))
 }
 
+pub fn change_to(host: TestClient, id: Str, wanted: Setup) {
+  expect host.send(change_from(id, seen_by(host, id).setup, wanted)) == wanted.settings()
+  expect seen_by(host, id).setup == wanted
+}
+
 pub fn seen_by(person: TestClient, id: Str) -> ShownLake { person.send(Server.lakes.show(id)) }
 
 pub fn game_seen_by(person: TestClient, id: Str) -> Game { seen_by(person, id).game else never }
