@@ -75,6 +75,9 @@ pub fn cut_along(id: Str, cuts_seen: Int, name: Str) -> ExportCall<()> {
 
 pub fn hide_at(id: Str, names: Str) -> ExportCall<()> { Server.crystals.hide(id, squares(names)) }
 
+// The same, from a page that shows this, which may be out of date.
+pub fn hide_from(shown: ShownLake, names: Str) -> ExportCall<()> { hide_at(shown.id, names) }
+
 // The call of a host whose form began at `shown`.
 pub fn change_from(id: Str, shown: Setup, wanted: Setup) -> ExportCall<Settings> {
   Server.lake_settings.change(id, Edit.of(shown.settings(), wanted.settings()))

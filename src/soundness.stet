@@ -3,7 +3,9 @@ import server/private_rows { Private }
 import ../share/fair_play
 import ../share/game { Crystal, Hoard }
 import ../share/plate { Plate, Square }
-import ./lake { Lake }
+import ../share/setup { Setup }
+import ./access
+import ./lake { is_salamander, Lake }
 import ./state { State }
 
 // The squares that a player chose at this lake, or none if they haven't yet.
@@ -69,6 +71,30 @@ pub spec fn moves_fairly(before: State, after: State, id: Str) -> Bool {
       identical(after.hoards.row((id, player_id)), before.hoards.row((id, player_id)))
     })
     and (game == earlier or fair_play.follows(earlier, game, crystals_at(before, id, lake)))
+}
+
+// ## Nobody is caught out
+
+// The lake is no bigger than the one that was seen, and gives no less time for a cut.
+pub spec fn is_no_harsher(now: Setup, seen: Setup) -> Bool {
+  now.width <= seen.width and now.height <= seen.height and now.pace.limit >= seen.pace.limit
+}
+
+// A guest becomes ready only by their own call, and the lake gets no harsher while they stay so. A
+// game starts only if everyone is ready.
+pub spec fn catches_nobody_out(before: State, after: State, id: Str, user_id: Str) -> Bool {
+  was = before.lakes.row(id) else return true
+  lake = after.lakes.row(id) else return true
+  every player in lake.players {
+    if access.is_ready(after, id, player.id) {
+      player.id == lake.host_id
+        or is_salamander(player.id)
+        or (is_no_harsher(lake.setup, was.setup)
+          and (player.id == user_id or access.is_ready(before, id, player.id)))
+    } else {
+      lake.game is none or was.game is not none
+    }
+  }
 }
 
 // ## Every saved game is sound
