@@ -1,8 +1,7 @@
 # Notes
 
 ## Open questions
-- **May a lake shrink after a rival has hidden their crystals?** The ticket lets the host change the size until the game starts, and leaves hidden crystals as they are. But crystals have to stay on the lake, can't be taken away, and are secret, and refusing only when one would fall off would let the host find them by trying sizes. So those rules win, and the lake can't lose a column or a row while anyone but the host has hidden, wherever that is. To allow it, the owner would have to let a change of size send everyone back to hide again.
-- **Should players have to say that they're still ready after a lake grows?** Today they stay ready, as the ticket asks. So a host can enlarge the lake and start at once, knowing that the others' crystals are still in the old part.
+None.
 
 ## Rules that always hold
 
@@ -27,14 +26,15 @@
 - Every game that an earlier release saved still opens, and plays on as it would have.
 
 ### Crystals
-- Nobody but its owner learns where a crystal is until it sinks, whatever is quenched or refused. So the winner's stay secret after the game.
+- Nobody but its owner learns where a crystal is until it sinks, whatever is quenched or refused. So the winner's stay secret after the game. Nor does anyone learn whether a person moved theirs.
 - Each player has three crystals, on three different squares of the lake.
 - A player's crystals are taken away only if they lose their seat, or the lake is closed.
 - Rivals may share a square, and nothing tells them so until it sinks.
 - Once the game has started, no crystal moves, nobody joins or leaves, and the lake can't be closed.
 
 ### Rounds
-- A game starts with two to six players, who have all hidden their crystals.
+- A game starts with two to six players, who have all hidden their crystals and are ready.
+- No game starts on a bigger lake, or with less time for a cut, than each person saw when they became ready. The host, who makes any change, has seen it.
 - A cut splits one floating plate in two, from edge to edge along a grid line. No crust is made or lost by it.
 - In a round, each player with a crystal afloat cuts once, in turn, as long as there's something to cut. Those who are out don't cut.
 - Exactly one plate sinks each round. It's the one with the greatest area, and a tie goes to the plate whose top left corner comes first in reading order, although that makes low squares safer.
@@ -54,7 +54,12 @@
 - Two players may have the same name. The color and shape of their seats tell them apart.
 - A lake is 4 to 12 squares each way, and has a name of up to 40 characters.
 - Until the game starts, the host may change a lake's name, columns, rows and time for each cut, within the same limits as for a new one. That isn't opening a lake, but is one of their 10,000 changes. The game and its rematch go by the settings that it starts with.
-- A lake can't lose a column or a row while another player, even a salamander, has hidden crystals there. That ends when they give up their seat or are removed. The host's own crystals only have to be on the smaller lake.
+- A lake can't lose a column or a row while another player, even a salamander, has hidden crystals there, whether or not they're ready. That ends when they give up their seat or are removed. The host's own crystals only have to be on the smaller lake.
+- When a change shortens the time, or adds a column or a row, every person but the host stops being ready, even if it's later undone. Other changes leave them ready, and so did those under earlier releases.
+- Their crystals stay where they are. Their page says why they're asked again, and their list of lakes shows that this one waits for them. They become ready by keeping their crystals there with one press, or by moving them.
+- Hiding or keeping crystals from a page that hasn't yet shown such a change is refused, except for the host. The marks stay on the page, so they can press again.
+- Until all are ready, starting is refused, naming the first player who isn't.
+- Salamanders stay ready. When the lake gains a column or a row, each hides afresh, at random over the whole lake.
 - A change that was made from settings which have since changed, as on another device, is refused. The host's form then shows what changed, and they can save again.
 - The host cuts first, and then the others in the order that they sat down. Whoever began one round ends the next.
 - If a move ends the round, its quench comes before the sinking, so a player may quench the plate that then sinks.

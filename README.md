@@ -6,7 +6,7 @@ A cutting game on a lava lake, for two to six players. Each hides three crystals
 
 A host opens a lake and sends its link to friends, or fills seats with computer players. There's a turn clock, from 30 seconds to a day, along with table talk, replays, rematches and a record against each rival. [NOTES.md](NOTES.md) has the rules in full, and what was decided where [the brief](SPEC.md) is silent.
 
-**Until the game starts, the host can change the lake's name, its columns and rows, and the time for each cut,** with "Change the lake" on its page. The link, the seats and hidden crystals stay as they are. Once another player has hidden their crystals, the lake can grow but can't lose a column or a row, since the host could otherwise find them by trying sizes. The host's own only have to fit.
+**Until the game starts, the host can change the lake's name, its columns and rows, and the time for each cut,** with "Change the lake" on its page. The link, the seats and people's hidden crystals stay as they are. If the lake grows or the time gets shorter, everyone but the host has to say again that they're ready, by keeping their crystals there or moving them. Computer players stay ready, and hide afresh on a lake that grows. Once another player has hidden their crystals, the lake can grow but can't lose a column or a row, since the host could otherwise find them by trying sizes. The host's own only have to fit.
 
     stet run --watch                  # serves it at http://127.0.0.1:8081, and prints the codes that it would mail
     stet prove --thorough             # proves the claims
@@ -45,6 +45,7 @@ Anyone can make an account, with a code that's mailed to them. The built server 
 - No remark is rewritten, and only someone at its lake removes one. A rematch leads only to a new lake, and only a player of the old game opens it.
 - A player's crystals lie on the lake, and are taken away only with their seat.
 - A game starts on a whole lake, with two to six players who have all hidden their crystals, and who cut in the order of their seats. From then on its settings, its players and their crystals are fixed.
+- A game starts only if everyone is ready. A person other than the host becomes ready only by their own call, and doesn't stay ready through a change that enlarges the lake or shortens its time. Each such change is counted.
 - A game changes one turn at a time, by the rules in the first list, and is played with the three crystals that each player hid at that lake. No cut is taken back.
 - A game moves on only by the player whose turn it is, or by the clock once that turn's deadline has passed. Nobody resets that clock, and no player marks another as away.
 
@@ -54,7 +55,8 @@ So the first list is true of every game on a server that started empty. The proo
 - Joining, letting someone back in, changing a lake, hiding, starting and cutting, with or without a quench, are refused just when the rules say so.
 - Opening a lake is refused just when its host has 20 unfinished ones, or has opened 100 in the last 24 hours. Counting those 100 is only tested.
 - Hidden crystals, moves and changed settings are saved as they were chosen.
-- Changing a lake alters only its name, size and time for each cut. A change that's refused alters nothing.
+- Hiding is refused, except for the host, unless it comes with the lake's count of the changes that enlarged it or shortened its time. A page is sent that count along with the settings. That it sends back the count that it showed is only tested.
+- Changing a lake alters only its name, size and time for each cut. If it grows or has less time, it also asks every person but the host again. No person's crystals move, and a computer player's move only if it grows. A change that's refused alters nothing.
 - A computer player chooses no move that a person would be refused.
 - Whoever looks at a lake is sent its saved game. Only the host is sent the list of those they removed, and only before the game.
 
@@ -63,10 +65,10 @@ Any call that saves something may also be refused by the limit of 10,000 changes
 **Proved of secrecy,** in src/secrecy.stet:
 - What a person is sent of a lake, its table talk and their list of games doesn't depend on where anyone else's crystals are, until those sink.
 - Nor does the answer or refusal that they get for anything they do at a lake. So a host can't find a rival's crystals by trying sizes.
-- What the server saves for others to see doesn't depend on where a player's floating crystals are, except through the moves that they choose. When several of theirs sink together, those are listed in the order that they were marked.
+- What the server saves for others to see doesn't depend on where a player's floating crystals are, except through the moves that they choose. So it doesn't depend on whether they kept them or moved them. When several of theirs sink together, those are listed in the order that they were marked.
 - The clock's cuts depend on no crystals, and it never quenches for a person. A computer player's moves depend on no hidden crystals but its own.
 
-Players can still draw conclusions from what everyone sees. Cuts are hints, and **if a lake grows after someone has hidden, their crystals are known to be in the old part,** unless they move them. A computer player never moves its own.
+Players can still draw conclusions from what everyone sees. Cuts are hints, and if a lake grows after someone has hidden, their rivals may guess that they kept their crystals in the old part.
 
 The secrecy proofs cover the calls that are listed in that file, and say nothing of how long a reply takes. That the account routes give nothing away, or any route that's added later, is only tested. The compiler also lets only four functions, listed in src/main.stet, look at hidden crystals, and lets only a cut and the clock play a turn against them. It lets no other mutation or query call either of those two, as one might on a copy of the store. The one exception would be a new export in src/turns.stet calling `cut`, so a test fails if that file gains one.
 
@@ -74,12 +76,12 @@ The secrecy proofs cover the calls that are listed in that file, and say nothing
 
 **Only tested:**
 - Everything on the page, including its words for a win, its forecasts, its counts of crystals and quenches left, its showing of the last plates one at a time, and its form for changing a lake.
-- That a new lake gets the settings that its host chose, that the page is sent a lake's settings, deadline and who is ready, and that a change from out-of-date settings is noticed.
+- That a new lake gets the settings that its host chose, that the page is sent a lake's deadline, who is ready and why it's asked again, and that a change from out-of-date settings is noticed.
 - Signing in, and that calls from other pages are refused, so every proof takes it on trust who the caller is.
 - How long each pace is, that the clock does cut when a turn is due, and when it marks a player as away, including after they come back.
 - That each change is counted, and how much memory a member can take. slow/floods.mjs measures that, and isn't part of `stet test`.
-- Which moves the clock and the computer choose, and that the computer hides its crystals at random. With two quenches it wins about three games in four against someone who hides in the bottom right corner and cuts it free. The test asks for half.
-- That a game which was saved before there were quenches opens and plays on. src/before_quenches/ has a store that the release before wrote.
+- Which moves the clock and the computer choose, and that the computer hides its crystals at random, and does so afresh when a lake grows. With two quenches it wins about three games in four against someone who hides in the bottom right corner and cuts it free. The test asks for half.
+- That games which earlier releases saved open and play on, and that whoever was ready still is. src/before_quenches/ and src/before_upheavals/ have stores that they wrote.
 - A rematch's settings and players, that a removed player is sent there to watch, records, how much talk is kept, and that the other fair calls are accepted.
 - That no call panics. The proofs are about calls that return, and one that panics saves nothing.
 
@@ -94,7 +96,7 @@ Random games are compared with a plain model, both by themselves and through the
 The page uses Stet's look, icons, dialog, toasts, tooltips and data_table. It leaves out combobox, since a plain list of cuts or plates needs no typing on a phone; relative_time, since a turn's countdown needs seconds; tabs, so that table talk is never out of sight; and zoomable, since choosing a cut means comparing all the plates at once.
 
 ## Putting it online
-Stet's pages are experimental. On a public site, read Limits above and watch the server's memory. Back up before you deploy the release that added those limits, or the one that added quenching, since an earlier one won't open what it saves. A release that changes the rules of play won't start on games that it would have played differently (`stet doc STORE-RULES.invariants`).
+Stet's pages are experimental. On a public site, read Limits above and watch the server's memory. Back up before you deploy the release that added those limits, the one that added quenching, or the one that asks players again after a change, since an earlier one won't open what it saves. A release that changes the rules of play won't start on games that it would have played differently (`stet doc STORE-RULES.invariants`).
 
 For a hosting service, run `stet release --verify --target x86_64-linux-gnu` and then `stet deploy docker`, which adds a Dockerfile and out/backup. Ship everything in out/, and give it these settings. `stet doc DEPLOY BACKUPS` has the rest.
 - HOST=0.0.0.0 serves other machines, and PORT is 8080 by default. HOSTS lists the names that people call it by, separated by commas, such as notes.example.com or a router's nas.lan or nas.fritz.box. The server refuses any other, apart from an address or a local name such as localhost.

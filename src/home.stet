@@ -9,7 +9,7 @@ import ./lake { Lake }
 import ./state { State }
 
 // How a lake stands for one of its players.
-pub type Stage = own_turn | must_hide | playing | gathering | out | won | drawn | lost
+pub type Stage = own_turn | must_hide | asked_again | playing | gathering | out | won | drawn | lost
 
 pub data ListedLake { key id: Text, setup: Setup, crust: Crust, rivals: List<Text>, stage: Stage }
 
@@ -29,19 +29,19 @@ pub data Overview {
 
 export query overview(user: User, db: State, limit: Size) -> Overview {
   lakes = access.own_lakes(db, user.id)
-  summed_up(user.id, lakes, lakes.map(((id, _)) => access.is_ready(db, id, user.id)), limit)
+  summed_up(user.id, lakes, lakes.map(((id, _)) => access.has_hidden(db, id, user.id)), limit)
 }
 
-// `is_ready` says, for each lake, whether the user has hidden their crystals there.
-fn summed_up(user_id: Str, lakes: [(Text, Lake)], is_ready: [Bool], limit: Size) -> Overview {
+// `has_hidden` says, for each lake, whether the user has hidden their crystals there.
+fn summed_up(user_id: Str, lakes: [(Text, Lake)], has_hidden: [Bool], limit: Size) -> Overview {
   var current = List<ListedLake>(), finished = List<ListedLake>(), rivalries = Map<Text, Rivalry>()
   for i, (id, lake) in lakes {
     seat = access.own_seat(lake, user_id)
     if lake.game?.is_over() == true {
-      finished.push(listed(id, lake, seat, is_ready[i]))
+      finished.push(listed(id, lake, seat, has_hidden[i]))
       count_game(edit rivalries, lake, seat)
     } else {
-      current.push(listed(id, lake, seat, is_ready[i]))
+      current.push(listed(id, lake, seat, has_hidden[i]))
     }
   }
 
@@ -55,19 +55,23 @@ fn summed_up(user_id: Str, lakes: [(Text, Lake)], is_ready: [Bool], limit: Size)
   }
 }
 
-fn listed(id: Str, lake: Lake, seat: Seat, is_ready: Bool) -> ListedLake {
+fn listed(id: Str, lake: Lake, seat: Seat, has_hidden: Bool) -> ListedLake {
   own_id = lake.players[seat].id
   ListedLake {
     id,
     setup: lake.setup,
     crust: lake.game?.crust else Crust { plates: [lake.setup.whole()] },
     rivals: lake.players.filter(player => player.id != own_id).map(player => player.name),
-    stage: stage(lake, seat, is_ready),
+    stage: stage(lake, seat, has_hidden),
   }
 }
 
-fn stage(lake: Lake, seat: Seat, is_ready: Bool) -> Stage {
-  game = lake.game else return if is_ready { :gathering } else { :must_hide }
+fn stage(lake: Lake, seat: Seat, has_hidden: Bool) -> Stage {
+  game = lake.game else {
+    if not has_hidden { return :must_hide }
+    return if lake.asked_again.has(lake.players[seat].id) { :asked_again } else { :gathering }
+  }
+
   match game.outcome() {
     some(:won(winner)) if winner == seat => :won
     some(:drawn(seats)) if seats.has(seat) => :drawn

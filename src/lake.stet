@@ -1,6 +1,6 @@
 // A lake as it's saved. Its hidden crystals are kept apart from it.
 import ../share/game { Game, max_players, Seat }
-import ../share/setup { Setup }
+import ../share/setup { Setup, Upheaval }
 
 pub data Player {
   id: Text,
@@ -25,6 +25,12 @@ pub data Lake {
   rematch_id: Text? = none,        // only for its players
   removed_ids: Set<Text> = Set(),  // whom the host keeps out, which only the host is shown
   opened_at: Moment? = none,       // none if it was saved before there were limits
+
+  // How many changes have enlarged it or shortened its time. A page says which it has shown.
+  upheavals: Size = 0,
+
+  // The people who haven't hidden or kept their crystals since such a change, and what they missed.
+  asked_again: Map<Text, Upheaval> = Map(),
 } where players.size <= max_players
 
 pub fn Lake.seat_of(self, player_id: Str) -> Seat? {

@@ -11,8 +11,8 @@ import ./people { invited }
 import ./rematch
 import ./salamanders
 import ./scenes {
-  change_from, change_to, cut_along, etna, game_seen_by, game_with, glassy_etna, hide_at, lake_with, make_cuts,
-  make_every_call, refusal, seen_by, squares_with, won_game,
+  change_from, change_to, cut_along, etna, game_seen_by, game_with, glassy_etna, hide_at, hide_from,
+  lake_with, make_cuts, make_every_call, refusal, seen_by, squares_with, won_game,
 }
 import ./talk
 import ./turns
@@ -49,7 +49,8 @@ test "the largest plate that may be quenched goes by the size that the game star
   })
 }
 
-test "everyone stays ready when the name and time change, or the lake grows" with scenarios {
+test "crystals stay where they are when a lake changes, and only growth asks a guest again"
+    with scenarios {
   play(() => {
     (ann, bo) = (joined("ann"), joined("bo"))
     id = lake_with([ann, bo], wide_etna)
@@ -58,8 +59,10 @@ test "everyone stays ready when the name and time change, or the lake grows" wit
     bo.send(hide_at(id, "H6 B2 C3"))
     (width, height) = each((8, 6), (12, 6), (8, 7))
     change_to(ann, id, Setup { ..hekla, width, height, pace: :slow })
-    expect seen_by(bo, id).players.map(player => player.is_ready) == [true, true, true]
+    has_grown = (width, height) != (8, 6)
+    expect seen_by(bo, id).players.map(player => player.is_ready) == [true, not has_grown, true]
     expect seen_by(bo, id).own_crystals == squares("H6 B2 C3")
+    if has_grown { bo.send(hide_from(seen_by(bo, id), "H6 B2 C3")) }
     ann.send(Server.turns.start(id))
     expect game_seen_by(bo, id).crust.plates.map(plate => plate.area()) == [width * height]
   })
@@ -97,16 +100,16 @@ test "a change that races the start is in force from the first turn, or is refus
     id = lake_with([ann, bo])
     ann.send(hide_at(id, "A1 A2 A3"))
     bo.send(hide_at(id, "B2 C3 D4"))
-    quicker = change_from(id, etna, Setup { ..etna, pace: :quick })
+    slower = change_from(id, etna, Setup { ..etna, pace: :slow })
     (began, changer) = (Clock.now(), each(0, 1))
     replies = simulate(only: [], () => tasks.map_index(2, i => {
-      if i == changer { phone.post_call(quicker) } else { ann.post_call(Server.turns.start(id)) }
+      if i == changer { phone.post_call(slower) } else { ann.post_call(Server.turns.start(id)) }
     }))
 
     is_changed = replies[changer].status() == 200
     expect replies[1 - changer].status() == 200
       and (is_changed or replies[changer].contains(has_started))
-    turn_began = (seen_by(bo, id).deadline else never) - (if is_changed { 30s } else { 2m })
+    turn_began = (seen_by(bo, id).deadline else never) - (if is_changed { 24h } else { 2m })
     expect began.ms() <= turn_began.ms() <= Clock.now().ms()  // The server keeps whole ms.
 
     expect why_not(ann, id, hekla) == has_started
@@ -291,7 +294,7 @@ test "everyone sees a change at once, it lasts, and the game is played by it"
         expect tab.screen().contains("Bigger, please")
       }
 
-      expect seen_by(bo, id) == ShownLake { ..copy before, setup: hekla }
+      expect seen_by(bo, id) == ShownLake { ..copy before, setup: hekla, upheavals: 1 }
       expect cys_list.texts(css("main li h3")) == ["Hekla"]
       kill()
       start([])
@@ -300,7 +303,7 @@ test "everyone sees a change at once, it lasts, and the game is played by it"
 
     for name in ["A1", "I7", "J8", "Hide my crystals"] { bos.click(name) }
     expect seen_by(bo, id).own_crystals == squares("A1 I7 J8")
-    for person in [copy ann, copy cy] { person.send(hide_at(id, "A1 A2 A3")) }
+    for person in [copy ann, copy cy] { person.send(hide_from(seen_by(person, id), "A1 A2 A3")) }
     wait(1s)
     host.click("Start the game")
     expect not host.is_visible("Change the lake")

@@ -2,7 +2,7 @@
 import server/backend { User }
 import ../share/game { Game, Seat }
 import ../share/plate { Square }
-import ../share/setup { Setup }
+import ../share/setup { Setup, Upheaval }
 import ./access
 import ./account
 import ./lake { is_salamander }
@@ -13,6 +13,7 @@ pub data ShownPlayer {
   key id: Text,
   seat: Seat,
   name: Text,
+  has_hidden: Bool,
   is_ready: Bool,
   is_away: Bool,
   is_salamander: Bool,
@@ -23,11 +24,13 @@ pub data RemovedPerson { key id: Text, name: Text }
 pub data ShownLake {
   id: Text,
   setup: Setup,
+  upheavals: Size,
   players: List<ShownPlayer>,  // by seat
   game: Game?,
   deadline: Moment?,  // none unless a person is being waited for
   own_seat: Seat?,    // none for someone who is watching
   own_crystals: List<Square>,
+  asked_again: Upheaval?,  // why the viewer, who has hidden, is no longer ready
   is_host: Bool,
   is_removed: Bool,
   removed: List<RemovedPerson>,  // empty except for the host, before the game
@@ -48,6 +51,11 @@ export query show(user: User, db: State, id: Text) -> ShownLake {
       and result.own_crystals == soundness.hoard_of(db, id, user.id)
   }
 
+  // The count that a page sends back goes with the settings that it shows.
+  claim if succeeds and db.lakes.row(id) is some(saved) {
+    result.setup == saved.setup and result.upheavals == saved.upheavals
+  }
+
   // Nobody but the host learns who was removed, and nobody at all once the game has started.
   claim if succeeds and db.lakes.row(id) is some(saved) {
     result.removed.is_empty() or (saved.host_id == user.id and saved.game is none)
@@ -60,7 +68,8 @@ export query show(user: User, db: State, id: Text) -> ShownLake {
       id: player.id,
       seat,
       name: player.name,
-      is_ready: access.is_ready(db, id, player.id),
+      has_hidden: access.has_hidden(db, id, player.id),
+      is_ready: access.is_ready(db, id, lake, player.id),
       is_away: player.is_away,
       is_salamander: is_salamander(player.id),
     }
@@ -69,11 +78,17 @@ export query show(user: User, db: State, id: Text) -> ShownLake {
   ShownLake {
     id,
     setup: lake.setup,
+    upheavals: lake.upheavals,
     players,
     game: lake.game,
     deadline: if lake.cutter()?.is_waited_for() == true { lake.deadline() } else { none },
     own_seat: lake.seat_of(user.id),
     own_crystals: access.own_crystals(db, user, id),
+    asked_again: if access.has_hidden(db, id, user.id) {
+      lake.asked_again.get(user.id)
+    } else {
+      none
+    },
     is_host: access.is_host(lake, user.id),
     is_removed: access.is_removed(lake, user.id),
     removed: access.removed_ids(lake, user.id)

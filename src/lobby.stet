@@ -101,6 +101,7 @@ fn free_seat(edit db: State, id: Str, take lake: Lake, player_id: Str) {
   }
 
   lake.players.retain(player => player.id != player_id)
+  lake.asked_again.swap_remove(player_id)
   db.hoards.remove((id, player_id))
   db.lakes.put(id, lake)
 }

@@ -12,7 +12,7 @@ import ./lakes { ShownLake }
 import ./main { play, play_on }
 import ./rematch
 import ./scenes {
-  cut_along, game_seen_by, game_with, glassy_etna, hide_at, make_cuts, refusal, seen_by,
+  cut_along, game_seen_by, game_with, glassy_etna, hide_at, make_cuts, refusal, returning, seen_by,
   squares_with,
 }
 import ./turn_clock
@@ -189,10 +189,7 @@ const old_store = embed "before_quenches/"
 test "a game that was saved before there were quenches plays on without them"
     with scenarios, test_tabs {
   play_on(old_store, () => {
-    // Every scene numbers its keys from the start, so this one's would repeat those that were
-    // saved.
-    [ann, bo] =
-      ["ann", "bo"].map(name => signed_in(name).without_header("idempotency-key")) else never
+    (ann, bo) = (returning("ann"), returning("bo"))
     id = copy ann.send(Server.home.overview(0)).current[0].id
     game = game_seen_by(ann, id)
     expect game.crust.plates.map(plate => plate.name()) == ["A1–A4", "B1", "C1–D1"]

@@ -1,14 +1,21 @@
 // Who is ready after a lake has been changed.
 import json
-import server/scenarios { kill, start, stored_rows, TestClient }
+import tasks
+import test_tabs { css }
+import server/scenarios { kill, start, stored_rows, TestClient, wait }
+import server/two_worlds
 import ../share/plate { Square, squares }
 import ../share/setup { Pace, Setup }
-import ./account { joined }
+import ./account { joined, signed_in }
 import ./lakes { ShownLake }
 import ./lobby
-import ./main { play }
+import ./main { play, play_on }
+import ./people { invited }
 import ./salamanders
-import ./scenes { change_from, change_to, etna, hide_at, hide_from, lake_with, refusal, seen_by }
+import ./scenes {
+  before_upheavals, change_from, change_to, etna, game_seen_by, hide_at, hide_from, lake_named,
+  lake_with, make_cuts, make_every_call, refusal, returning, seen_by, squares_with,
+}
 import ./turns
 
 const slow_etna = Setup { ..etna, width: 8, height: 6, pace: :slow }
@@ -81,6 +88,174 @@ test "a salamander hides afresh, anywhere on a lake that grows" with scenarios {
     }
 
     expect outside >= 18
+  })
+}
+
+test "if a guest keeps their crystals just as the lake grows again, they aren't ready"
+    with scenarios {
+  play(() => {
+    (ann, bo) = (joined("ann"), joined("bo"))
+    id = lake_with([ann, bo])
+    for person in [copy ann, copy bo] { person.send(hide_at(id, "A1 A2 A3")) }
+    change_to(ann, id, slow_etna)
+    (keep, changer) = (hide_from(seen_by(bo, id), "A1 A2 A3"), each(0, 1))
+    _ = simulate(only: [], () => tasks.map_index(2, i => {
+      if i == changer {
+        ann.post_call(change_from(id, slow_etna, huge_etna))
+      } else {
+        bo.post_call(keep)
+      }
+    }))
+
+    expect seen_by(ann, id).setup == huge_etna
+      and refusal(ann, Server.turns.start(id)) == bo_is_asked
+  })
+}
+
+test "if a shorter time races the start, only one of them is accepted" with scenarios {
+  play(() => {
+    (ann, phone, bo) = (joined("ann"), signed_in("ann"), joined("bo"))
+    id = lake_with([ann, bo])
+    for person in [copy ann, copy bo] { person.send(hide_at(id, "A1 A2 A3")) }
+    (quicker, changer) = (change_from(id, etna, Setup { ..etna, pace: :quick }), each(0, 1))
+    replies = simulate(only: [], () => tasks.map_index(2, i => {
+      if i == changer { phone.post_call(quicker) } else { ann.post_call(Server.turns.start(id)) }
+    }))
+
+    lake = seen_by(bo, id)
+    if replies[changer].status() == 200 {
+      expect replies[1 - changer].contains(bo_is_asked) and lake.game is none
+    } else {
+      expect replies[changer].contains("The game has already started.")
+      expect lake.game is not none and lake.setup == etna
+    }
+  })
+}
+
+test "nobody can tell whether a guest kept their crystals or moved them" with scenarios {
+  set_time_limit(5m)
+  two_worlds.run(play, worlds => {
+    (ann, bo, admin) = (invited("ann").0, joined("bo"), signed_in("admin"))
+    id = lake_with([ann, bo])
+    bo.send(hide_at(id, "A1 A2 A3"))
+    change_to(ann, id, huge_etna)
+    page = seen_by(bo, id)
+    _ = worlds.secretly_either(
+      owner: bo,
+      outsiders: [ann, admin],
+      () => bo.post_call(hide_from(page, "A1 A2 A3")),
+      () => bo.post_call(hide_from(page, "L10 L11 L12")),
+    )
+
+    make_every_call(ann, admin)
+  })
+}
+
+test "whoever was ready under the last release stays so until a change, and its games play on"
+    with scenarios {
+  play_on(before_upheavals, () => {
+    (ann, bo) = (returning("ann"), returning("bo"))
+    id = lake_named(ann, "Ready")
+    expect who_is_ready(ann, id) == ["ann", "bo"]
+    if each(false, true) {
+      change_to(ann, id, Setup { ..seen_by(ann, id).setup, pace: :steady })
+      expect refusal(ann, Server.turns.start(id)) == bo_is_asked
+    } else {
+      ann.send(Server.turns.start(id))
+    }
+
+    started = lake_named(ann, "Started")
+    make_cuts([ann, bo], started, ["B1:D4 1"])
+    expect game_seen_by(ann, started).outcome() == some(:won(0))
+  })
+}
+
+// ## The page
+
+test "a guest is told why they're asked again, and keeps their crystals with one press"
+    with scenarios, test_tabs {
+  play(() => {
+    (ann, bo) = (joined("ann"), joined("bo"))
+    id = lake_with([ann, bo], slow_etna)
+    ann.send(hide_at(id, "A1 A2 A3"))
+    bo.send(hide_at(id, "A1 B2 C3"))
+    for setup in [Setup { ..slow_etna, pace: :quick }, slow_etna] { change_to(ann, id, setup) }
+    (anns, bos) = (ann.open_tab("/lakes/{id}"), bo.open_tab("/"))
+    expect anns.is_visible("Waiting for bo to say that they're still ready.")
+    expect anns.is_disabled("Start the game") and not anns.is_visible("Keep them there")
+    expect bos.texts(css(".current .badge")) == ["Changed: waiting for you"]
+
+    bos.click("Etna")
+    expect bos.is_visible(
+      "The host shortened the time for each cut after you hid your crystals. The lake is now 8 × 6 squares, with 1 day for each cut."
+    )
+    expect squares_with(bos, ".own") == "A1 B2 C3"
+    bos.click("Keep them there")
+    expect bos.is_visible("Waiting for ann to start.")
+    bos.click("Lakes")
+    expect bos.texts(css(".current .badge")) == ["Not started"]
+    wait(1s)
+    anns.click("Start the game")
+    expect anns.is_visible("Your cut") and seen_by(bo, id).own_crystals == squares("A1 B2 C3")
+  })
+}
+
+test "guests who keep and move their crystals are shown as ready in the same way"
+    with scenarios, test_tabs {
+  play(() => {
+    (ann, bo, cy) = (joined("ann"), joined("bo"), joined("cy"))
+    id = lake_with([ann, bo, cy])
+    ann.send(Server.salamanders.add(id))
+    for person in [copy ann, copy bo, copy cy] { person.send(hide_at(id, "A1 A2 A3")) }
+    [anns, bos, cys, watcher] =
+      [copy ann, copy bo, copy cy, joined("di")].map(it => it.open_tab("/lakes/{id}")) else never
+    change_to(ann, id, Setup { ..etna, name: "Hekla", pace: :slow })
+    expect who_is_ready(ann, id) == ["ann", "bo", "cy", "Ember"]
+    change_to(ann, id, Setup { ..huge_etna, pace: :slow })
+    wait(1s)
+    expect watcher.texts(css(".players .badge")) == ["Ready", "Choosing", "Choosing", "Ready"]
+    expect cys.screen().contains("The host made the lake bigger after you hid your crystals.")
+
+    bos.click("Keep them there")
+    for label in ["L10", "L11", "L12", "Hide my crystals"] { cys.click(label) }
+    wait(1s)
+    expect seen_by(cy, id).own_crystals == squares("L10 L11 L12")
+    for tab in [copy anns, copy watcher] {
+      expect tab.texts(css(".players li"))[1..3] == ["bo Ready", "cy Ready"]
+    }
+
+    anns.click("Start the game")
+    expect anns.is_visible("Your cut")
+  })
+}
+
+test "keeping crystals from a page that missed a change doesn't make a guest ready"
+    with scenarios, test_tabs {
+  play(() => {
+    (ann, bo) = (joined("ann"), joined("bo"))
+    id = lake_with([ann, bo], slow_etna)
+    bo.send(hide_at(id, "A1 B1 C1"))
+    wider = Setup { ..slow_etna, width: 10 }
+    change_to(ann, id, wider)
+    expect refusal(ann, change_from(id, wider, slow_etna))
+      .starts_with("The lake can't lose columns or rows while another player has hidden")
+
+    tab = bo.open_tab("/lakes/{id}")
+    tab.set_network(:offline)
+    change_to(ann, id, Setup { ..wider, height: 8, pace: :quick })
+    wait(1s)
+    expect tab.screen().contains("The lake is now 10 × 6 squares")
+    tab.click("Keep them there")
+    tab.set_network(:ok)
+    wait(10s)
+    expect tab.screen().contains("The host has changed the lake. Take another look first.")
+    expect tab.is_visible(
+      "The host made the lake bigger and shortened the time for each cut after you hid your crystals. The lake is now 10 × 8 squares, with 30 seconds for each cut."
+    )
+    expect who_is_ready(ann, id).is_empty()
+
+    tab.click("Keep them there")
+    expect who_is_ready(ann, id) == ["bo"] and seen_by(bo, id).own_crystals == squares("A1 B1 C1")
   })
 }
 

@@ -35,6 +35,12 @@ pub fn seat(edit db: State, user_id: Str, id: Str, count: Int, seed: u64) {
   db.lakes.put(id, lake)
 }
 
+// For a lake that has grown, where their crystals would be known to be in the old part.
+pub fn hide_afresh(edit db: State, id: Str, lake: Lake, seed: u64) {
+  names = salamander_names.filter(name => lake.has_player(name))
+  hide_at_random(edit db, id, names, lake.setup.whole(), seed)
+}
+
 // Returns the newcomers' names.
 fn take_seats(edit lake: Lake, count: Int) -> List<Text> {
   claim if succeeds {

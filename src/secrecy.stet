@@ -149,10 +149,10 @@ pub fn closing(edit twins: Twins, id: Text) -> ProofOnly<Bool> {
   twins.agree_on((db, tx, _) => lobby.close(edit db, edit tx, id))
 }
 
-pub fn hiding(edit twins: Twins, id: Text, squares: Hoard) -> ProofOnly<Bool> {
+pub fn hiding(edit twins: Twins, id: Text, squares: Hoard, seen: Size) -> ProofOnly<Bool> {
   claim result
 
-  twins.agree_on((db, tx, _) => crystals.hide(edit db, edit tx, id, squares))
+  twins.agree_on((db, tx, _) => crystals.hide(edit db, edit tx, id, squares, seen))
 }
 
 pub fn adding_salamander(edit twins: Twins, user: User, id: Text) -> ProofOnly<Bool> {
@@ -185,14 +185,19 @@ pub fn playing_again(edit twins: Twins, user: User, id: Text) -> ProofOnly<Bool>
   twins.agree_on((db, tx, seed) => rematch.Request { id, seed }.save(user, edit db, edit tx))
 }
 
-// Which squares a rival chooses leaves no trace outside their hoard.
-pub fn hiding_elsewhere(edit twins: Twins, id: Text, choices: (Hoard, Hoard)) -> ProofOnly<Bool>
-    fails nothing {
+// Which squares a rival chooses leaves no trace outside their hoard, even if they're the same as
+// before. So nobody can tell whether they kept their crystals or moved them.
+pub fn hiding_elsewhere(
+  edit twins: Twins,
+  id: Text,
+  choices: (Hoard, Hoard),
+  seen: Size,
+) -> ProofOnly<Bool> fails nothing {
   claim result
 
   spec were_alike = twins.are_alike() and twins.tx.user_id != twins.viewer_id
-  first = answer(() => crystals.hide(edit twins.here, edit twins.tx, id, choices.0))
-  second = answer(() => crystals.hide(edit twins.there, edit twins.same_tx, id, choices.1))
+  first = answer(() => crystals.hide(edit twins.here, edit twins.tx, id, choices.0, seen))
+  second = answer(() => crystals.hide(edit twins.there, edit twins.same_tx, id, choices.1, seen))
   proof_only(if were_alike and first is :given(_) and second is :given(_) { twins.are_alike() })
 }
 
@@ -208,9 +213,10 @@ pub fn changing_settings(
 
   spec were_alike = twins.are_alike()
   spec has_same_hoard = hoard_of(twins.here, id, host.id) == hoard_of(twins.there, id, host.id)
-  first = answer(() => lake_settings.change(host, edit twins.here, edit twins.tx, id, edited))
-  second =
-    answer(() => lake_settings.change(host, edit twins.there, edit twins.same_tx, id, edited))
+  request = lake_settings.Request { id, edited, seed: twins.seeds.0 }
+  same_request = lake_settings.Request { id, edited, seed: twins.seeds.1 }
+  first = answer(() => request.save(host, edit twins.here, edit twins.tx))
+  second = answer(() => same_request.save(host, edit twins.there, edit twins.same_tx))
   are_accepted = first is :given(_) and second is :given(_)
   proof_only(
     if were_alike and (host.id == twins.viewer_id or has_same_hoard or are_accepted) {

@@ -50,7 +50,7 @@ pub spec fn keeps_hoards(before: State, after: State) -> Bool {
   }
 }
 
-spec fn is_everyone_ready(db: State, id: Str, lake: Lake) -> Bool {
+spec fn has_everyone_hidden(db: State, id: Str, lake: Lake) -> Bool {
   every player in lake.players { db.hoards.row((id, player.id)) is not none }
 }
 
@@ -63,7 +63,7 @@ pub spec fn moves_fairly(before: State, after: State, id: Str) -> Bool {
   earlier = was.game
     else return fair_play.is_opening(game, lake.setup.whole(), lake.players.size)
       and fair_play.allows(game, lake.setup.whole(), lake.setup.quenches)
-      and is_everyone_ready(after, id, lake)
+      and has_everyone_hidden(after, id, lake)
 
   lake.setup == was.setup
     and lake.players.map(player => player.id) == was.players.map(player => player.id)
@@ -86,15 +86,24 @@ pub spec fn catches_nobody_out(before: State, after: State, id: Str, user_id: St
   was = before.lakes.row(id) else return true
   lake = after.lakes.row(id) else return true
   every player in lake.players {
-    if access.is_ready(after, id, player.id) {
+    if access.is_ready(after, id, lake, player.id) {
       player.id == lake.host_id
         or is_salamander(player.id)
         or (is_no_harsher(lake.setup, was.setup)
-          and (player.id == user_id or access.is_ready(before, id, player.id)))
+          and (player.id == user_id or access.is_ready(before, id, was, player.id)))
     } else {
       lake.game is none or was.game is not none
     }
   }
+}
+
+// So a page that has a lake's count of upheavals, however old it is, shows settings that are at
+// least as harsh as the lake's.
+pub spec fn counts_upheavals(before: State, after: State, id: Str) -> Bool {
+  was = before.lakes.row(id) else return true
+  lake = after.lakes.row(id) else return true
+  lake.upheavals > was.upheavals
+    or (lake.upheavals == was.upheavals and is_no_harsher(lake.setup, was.setup))
 }
 
 // ## Every saved game is sound
@@ -103,7 +112,7 @@ pub spec fn catches_nobody_out(before: State, after: State, id: Str, user_id: St
 spec fn is_sound_at(db: State, id: Str) -> Bool {
   has_sound_hoards(db, id)
     and if db.lakes.row(id) is some(lake) and lake.game is some(game) {
-      is_everyone_ready(db, id, lake)
+      has_everyone_hidden(db, id, lake)
         and fair_play.is_sound(game, lake.setup.whole(), crystals_at(db, id, lake))
         and fair_play.honors_quenches(game, lake.setup.whole(), lake.setup.quenches)
     }
@@ -147,7 +156,9 @@ pub proof fn changes_keep_it_sound(before: State, after: State, id: Text) {
 }
 
 proof fn ready_players_are_set_up(db: State, id: Text, lake: Lake) {
-  require db.lakes.row(id) == lake and has_sound_hoards(db, id) and is_everyone_ready(db, id, lake)
+  require db.lakes.row(id) == lake
+    and has_sound_hoards(db, id)
+    and has_everyone_hidden(db, id, lake)
   claim fair_play.is_set_up(lake.setup.whole(), lake.players.size, crystals_at(db, id, lake))
 
   prove every seat in 0..lake.players.size {
@@ -164,5 +175,5 @@ proof fn same_crystals(before: State, after: State, id: Text, was: Lake, lake: L
   }
 
   claim crystals_at(after, id, lake) == crystals_at(before, id, was)
-  claim is_everyone_ready(after, id, lake) == is_everyone_ready(before, id, was)
+  claim has_everyone_hidden(after, id, lake) == has_everyone_hidden(before, id, was)
 }

@@ -273,6 +273,7 @@ pub State is saved_state.Stored {
     if not tx.skips_proof {
       proved require every id: Text { soundness.moves_fairly(before, after, id) }
       proved require every id: Text { soundness.catches_nobody_out(before, after, id, tx.user_id) }
+      proved require every id: Text { soundness.counts_upheavals(before, after, id) }
     }
 
     // ## Table talk

@@ -14,14 +14,24 @@ export mutation start(edit db: State, edit tx: Tx, id: Text) {
       and was.host_id == tx.user_id
       and was.game is none
       and was.players.size >= 2
-      and every player in was.players { (old db).hoards.row((id, player.id)) is not none })
+      and every player in was.players {
+        (old db).hoards.row((id, player.id)) is not none and not was.asked_again.has(player.id)
+      })
+
   claim if succeeds { db.lakes.row(id)?.game is not none }
 
   var lake = access.hosted_lake(db, tx.user_id, id)
   access.check_gathering(lake)
   if lake.players.size < min_players { fail calls.invalid("A game needs at least two players.") }
-  if lake.players.first_where(player => not access.is_ready(db, id, player.id)) is some(slow) {
-    limits.refuse_unrecorded(edit tx, "{slow.name} hasn't hidden their crystals yet.")
+  if lake.players.first_where(player => not access.is_ready(db, id, lake, player.id))
+      is some(slow) {
+    undone = if access.has_hidden(db, id, slow.id) {
+      "said that they're still ready since the lake changed"
+    } else {
+      "hidden their crystals yet"
+    }
+
+    limits.refuse_unrecorded(edit tx, "{slow.name} hasn't {undone}.")
   }
 
   lake.game = Game(lake.setup.whole(), lake.players.size, lake.setup.quenches)

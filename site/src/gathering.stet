@@ -56,12 +56,15 @@ view Hiding(lake: ShownLake, seat: Seat) {
 
   fn save() {
     squares = Hoard.of(@marked) else return
-    await Server.crystals.hide(lake.id, squares)
+    await Server.crystals.hide(lake.id, squares, lake.upheavals)
     if @unsaved == squares { @unsaved = none }
   }
 
   <hgroup role="status">
-    if @is_hidden {
+    if lake.asked_again is some(upheaval) {
+      <h2>"Are you still ready?"</h2>
+      <p>{words.why_asked_again(lake.setup, upheaval)}</p>
+    } else if @is_hidden {
       <h2>"Your crystals are hidden"</h2>
       <p>"Only you can see them. You can move them until the game starts."</p>
     } else {
@@ -72,7 +75,10 @@ view Hiding(lake: ShownLake, seat: Seat) {
   </hgroup>
   <SquarePicker whole={lake.setup.whole()} seat={seat} marked={@marked} on.mark={@unsaved = value}/>
   <div class="controls">
-    if @is_hidden {
+    if @is_hidden and lake.asked_again is not none {
+      <p>"Keep your crystals there, or mark other squares. Nobody will see which you did."</p>
+      <button class="primary" on.click={await save()}>"Keep them there"</button>
+    } else if @is_hidden {
       <p>{words.waiting_to_start(lake)}</p>
       if lake.is_host { <StartButton lake={lake}/> }
     } else {

@@ -59,14 +59,15 @@ view LakeCards(lakes: [ListedLake], ...ul) {
 }
 
 table badge(stage: Stage) -> (Str, Literal) {
-  :own_turn  => ("Your cut", "primary")
-  :must_hide => ("Hide your crystals", "warning")
-  :playing   => ("A rival's cut", "")
-  :gathering => ("Not started", "")
-  :out       => ("You're out", "")
-  :won       => ("Won", "success")
-  :drawn     => ("Drew", "")
-  :lost      => ("Lost", "")
+  :own_turn    => ("Your cut", "primary")
+  :must_hide   => ("Hide your crystals", "warning")
+  :asked_again => ("Changed: waiting for you", "warning")
+  :playing     => ("A rival's cut", "")
+  :gathering   => ("Not started", "")
+  :out         => ("You're out", "")
+  :won         => ("Won", "success")
+  :drawn       => ("Drew", "")
+  :lost        => ("Lost", "")
 }
 
 view Record(overview: Overview) {

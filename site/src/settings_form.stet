@@ -21,7 +21,7 @@ pub view ChangeLake(lake: ShownLake) {
 view SettingsForm(lake: ShownLake, on.done) {
   var draft = Draft.of(lake.setup.settings())
   live has_rival_hidden =
-    lake.players.any(player => player.is_ready and player.seat != lake.own_seat)
+    lake.players.any(player => player.has_hidden and player.seat != lake.own_seat)
 
   <form
     edits={edit @draft}
@@ -37,7 +37,7 @@ view SettingsForm(lake: ShownLake, on.done) {
     <SideSlider label="Rows" shown={@draft.height.text()} value={edit @draft.height}/>
     if @has_rival_hidden {
       <p class="muted">
-        "Another player has hidden their crystals, so the lake can grow but not shrink. If it grows, give them time to move theirs."
+        "Another player has hidden their crystals, so the lake can grow but not shrink. If it grows or the time gets shorter, your friends will have to say again that they're ready."
       </p>
     }
     <PaceSelect value={edit @draft.pace}/>

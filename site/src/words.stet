@@ -2,6 +2,7 @@
 import ../../share/crust { Crust }
 import ../../share/game { Game, min_players, Round, Seat, Turn }
 import ../../share/plate { Plate }
+import ../../share/setup { Setup, Upheaval }
 import ../../src/lakes { ShownLake }
 
 pub fn listed(items: [Text]) -> Text {
@@ -20,12 +21,25 @@ pub fn name_at(lake: ShownLake, seat: Seat) -> Text { lake.players[seat].name }
 
 pub fn waiting_to_start(lake: ShownLake) -> Text {
   if lake.players.size < min_players { return "Waiting for a rival to take a seat." }
-  choosing = lake.players.filter(player => not player.is_ready).map(player => player.name)
+  choosing = lake.players.filter(player => not player.has_hidden).map(player => player.name)
   if not choosing.is_empty() {
     return "Waiting for {listed(choosing)} to hide their crystals."
   }
 
+  asked = lake.players.filter(player => not player.is_ready).map(player => player.name)
+  if not asked.is_empty() {
+    return "Waiting for {listed(asked)} to say that they're still ready."
+  }
+
   if lake.is_host { "Everyone is ready." } else { "Waiting for {name_at(lake, 0)} to start." }
+}
+
+// The host may have undone the change, so this ends with how things stand.
+pub fn why_asked_again(setup: Setup, upheaval: Upheaval) -> Text {
+  var changes = List<Text>()
+  if upheaval.has_grown { changes.push("made the lake bigger") }
+  if upheaval.has_less_time { changes.push("shortened the time for each cut") }
+  "The host {listed(changes)} after you hid your crystals. The lake is now {setup.width} × {setup.height} squares, with {setup.pace.label} for each cut."
 }
 
 pub fn headline(lake: ShownLake, game: Game, is_finale: Bool) -> Text {

@@ -7,11 +7,13 @@ fn seen_with(own_crystals: List<Square>) -> ShownLake {
   ShownLake {
     id: "etna",
     setup: Setup { name: "Etna", width: 4, height: 4, pace: :steady },
+    upheavals: 0,
     players: [],
     game: none,
     deadline: none,
     own_seat: 0,
     own_crystals,
+    asked_again: none,
     is_host: true,
     is_removed: false,
     removed: [],

@@ -1,0 +1,2 @@
+
+1189666021 18763 32 2 5319
