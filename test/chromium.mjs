@@ -15,6 +15,7 @@ const flags = [
   "--remote-debugging-pipe",
   "--window-size=1280,900",
   `--user-data-dir=${profile}`,
+  ...(process.env.MORE_FLAGS?.split(" ") ?? []),
 ];
 const stdio = ["ignore", "ignore", "ignore", "pipe", "pipe"];
 const chromium = spawn(process.env.CHROME_PATH ?? "chromium", flags, { stdio, timeout: 900_000 });
