@@ -68,6 +68,7 @@ None.
 - A player chooses their cut before their quench. If they then choose another cut, the quench stays chosen only if it's still allowed.
 - Marks that a player hasn't yet saved by hiding their crystals may be lost on a reload. If the lake shrinks, those that are off it no longer count.
 - The host allows 30 seconds, 2 minutes or a day for each cut. When that runs out, the lake halves the biggest plate that can still be cut, with ties in reading order, as evenly as it can and without regard to any crystals.
+- A lake's tab tells of a player's turn in its title within 10 seconds, however long it has been in the background, unless the browser has stopped the page.
 - Nobody resigns or forfeits. The lake cuts for a player who stops playing, and they can still win.
 - A player is away once they step away, or when two of their turns in a row have run out, both since they last came back. The lake then cuts for them within seconds, until they say that they're back.
 - Coming back doesn't restart the turn's clock, and that turn counts if it runs out. Saying so while they aren't away changes nothing.

@@ -12,6 +12,7 @@ A host opens a lake and sends its link to friends, or fills seats with computer 
     stet prove --thorough             # proves the claims
     stet test --thorough --scripts    # runs the tests, which need Node 22.15 or later, and Chromium
     stet build && slow/floods.mjs     # floods the built server, which takes minutes
+    slow/hidden_tab.mjs               # waits for a turn in a background tab, which takes minutes too
     slow/planted_peeks.sh             # plants calls that peek at crystals, and sees that each is caught
     stet accept                       # records the saved types, after they change
 
@@ -23,6 +24,8 @@ Anyone can make an account, with a code that's mailed to them. The built server 
 - So one member adds under 20 MB in a day to what the server stores in memory. The heaviest day that we could find added about 18 MB. That's besides the server's own working memory, which grows by some 10 MB the first time that it's busy, and by what open connections need.
 
 **These limits don't stop someone with many accounts,** since joining is open to anyone. Nor does the 20 MB cover the accounts that staff invite. Finished games are kept for good, so memory still grows from day to day.
+
+A lake's tab says "Your cut" in its title within 10 seconds, even in the background. **But a browser may stop a hidden page altogether,** as phones do, or to save memory or power. The title then doesn't change until the player returns to it, and the clock runs all the same. Only Chromium has been tried.
 
 ## What's proved, and what's tested
 

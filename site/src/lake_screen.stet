@@ -1,4 +1,5 @@
 // One lake, from the gathering of its players to the end of its game.
+import browser
 import tab
 import ../../src/lakes
 import ../../src/talk
@@ -47,9 +48,16 @@ view LakeScreen(id: Text) at "/lakes/{id}" in Shell {
   task refresh_while_hidden {
     run while not tab.visible and @lake.game?.is_over() != true
 
+    channel = MessageChannel()
+    channel.port1.start()
     loop {
       await sleep(5s)
       Server.refresh()
+
+      // Chromium slows a chain of timers, each set by the last, to once a minute. Waiting for a
+      // message breaks the chain.
+      channel.port2.post_message(none)
+      _ = await channel.port1.next_message()
     }
   }
 
