@@ -17,6 +17,7 @@ None.
 - A player hides only their own crystals, and cuts only on their own turn.
 - The lake cuts for a player only when their time is up or they are away, and no player can mark another as away.
 - Only players write table talk, each in their own name. Watchers can read it. No remark is ever rewritten.
+- No player's name, lake's name or remark reorders the text around it, on any screen.
 - Staff and admins manage accounts. They see no more of a lake than anyone else does.
 
 ### What a member may store
@@ -52,6 +53,7 @@ None.
 ## Other rules
 - The form for a new lake starts at 2 quenches. A lake that was saved before there were any has 0, and so does its rematch.
 - Two players may have the same name. The color and shape of their seats tell them apart.
+- A name or a remark is drawn in one piece, in the direction of its first letter. It's saved as it was typed, but characters that override, embed or isolate a direction, such as U+202E, are left out when it's shown.
 - A lake is 4 to 12 squares each way, and has a name of up to 40 characters.
 - Until the game starts, the host may change a lake's name, columns, rows and time for each cut, within the same limits as for a new one. That isn't opening a lake, but is one of their 10,000 changes. The game and its rematch go by the settings that it starts with.
 - A lake can't lose a column or a row while another player, even a salamander, has hidden crystals there, whether or not they're ready. That ends when they give up their seat or are removed. The host's own crystals only have to be on the smaller lake.

@@ -78,7 +78,7 @@ The secrecy proofs cover the calls that are listed in that file, and say nothing
 **Checked on every change, but not proved:** that replaying a saved game's cuts from the start gives that very game, that nobody opens a 101st lake or makes a 10,001st change in 24 hours, and that only staff set someone else's name.
 
 **Only tested:**
-- Everything on the page, including its words for a win, its forecasts, its counts of crystals and quenches left, its showing of the last plates one at a time, and its form for changing a lake.
+- Everything on the page, including its words for a win, its forecasts, its counts of crystals and quenches left, its showing of the last plates one at a time, its form for changing a lake, its title in a hidden tab, and that no name or remark reorders the text around it.
 - That a new lake gets the settings that its host chose, that the page is sent a lake's deadline, who is ready and why it's asked again, and that a change from out-of-date settings is noticed.
 - Signing in, and that calls from other pages are refused, so every proof takes it on trust who the caller is.
 - How long each pace is, that the clock does cut when a turn is due, and when it marks a player as away, including after they come back.

@@ -2,6 +2,7 @@
 import test_tabs { BrowserTab, css }
 import server/scenarios { wait }
 import ../share/setup { Setup }
+import ../share/writing
 import ./account { joined, joined_as, signed_in }
 import ./lobby
 import ./main { play, play_on }
@@ -87,3 +88,31 @@ test "nothing that people call themselves or a lake, or say, reorders any screen
     expect_in_order(signed_in("admin").open_tab("/people"), "bo@example.com")
   })
 }
+
+test "nor do the names and remarks that the last release saved" with scenarios, test_tabs {
+  play_on(before_upheavals, () => {
+    (mal, ann) = (returning("mal"), returning("ann"))
+    id = lake_named(ann, "Backward\u{202e}")
+    mal.send(hide_at(id, "A1 H1 H2"))
+    ann.send(hide_at(id, "B2 C3 H6"))
+    mal.send(Server.turns.start(id))
+    make_cuts([mal, ann], id, ["A1:H6 G", "A1:G6 F"])
+    tab = ann.open_tab("/lakes/{id}")
+    news = "A1–F6 sank. Mal lost A1. ann lost B2 and C3."
+    expect tab.texts(css(".stage hgroup p")) == [news] and tab.texts(css(".moves li"))[0] == news
+    expect tab.texts(css(".remarks p")) == ["Mal Good luck"]
+      and tab.title() == "Your cut · Backward"
+  })
+}
+
+const tricks = "ש\u{200f}م٣1 M\n\u{85}\u{2029}\u{202a}\u{202b}\u{202c}\u{202d}\u{202e}\u{2066}\u{2067}\u{2068}\u{2069}"
+
+test "no mix of letters and controls gets out of its isolate, or loses a letter" (picks: List<u8>) {
+  choices = tricks.chars.list()
+  text = picks.map(pick => "{choices[Int(pick) % choices.size]}").join("")
+  shown = writing.isolated(text)
+  expect scrambled("with {shown} and {shown} too") == []
+  expect letters(shown) == letters(text)
+}
+
+fn letters(text: Str) -> List<Char> { text.chars.list().filter(c => "שم٣1M".contains("{c}")) }

@@ -3,6 +3,7 @@ import calls
 import server/backend { Tx }
 import ../share/game { Foul, Game, min_players, Turn }
 import ../share/plate { Cut, Plate }
+import ../share/writing { isolated }
 import ./access
 import ./limits
 import ./referee
@@ -31,7 +32,7 @@ export mutation start(edit db: State, edit tx: Tx, id: Text) {
       "hidden their crystals yet"
     }
 
-    limits.refuse_unrecorded(edit tx, "{slow.name} hasn't {undone}.")
+    limits.refuse_unrecorded(edit tx, "{isolated(slow.name)} hasn't {undone}.")
   }
 
   lake.game = Game(lake.setup.whole(), lake.players.size, lake.setup.quenches)

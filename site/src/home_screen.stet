@@ -1,6 +1,7 @@
 // The first screen has someone's lakes, and their record against each rival.
 import icons { Icon }
 import extra/data_table
+import ../../share/writing { isolated }
 import ../../src/home { ListedLake, Overview, Stage }
 import ./board { Thumbnail }
 import ./layout { Shell }
@@ -43,12 +44,12 @@ view LakeCards(lakes: [ListedLake], ...ul) {
       <li class="card" class.urgent={lake.stage is :own_turn}>
         <Thumbnail whole={lake.setup.whole()} crust={lake.crust}/>
         <div>
-          <h3><a href="/lakes/{lake.id}">{lake.setup.name}</a></h3>
+          <h3><a href="/lakes/{lake.id}">{isolated(lake.setup.name)}</a></h3>
           <small>
             if lake.rivals.is_empty() {
               "No rivals yet"
             } else {
-              "With {words.listed(lake.rivals)}"
+              "With {words.listed(lake.rivals.map(name => isolated(name)))}"
             }
           </small>
           <span class="badge {tone}">{label}</span>
@@ -87,6 +88,8 @@ view Record(overview: Overview) {
       <div><dt>"Won"</dt><dd>{overview.won}</dd></div>
       <div><dt>"Drawn"</dt><dd>{overview.drawn}</dd></div>
     </dl>
-    <data_table.Table table={@rivals} label="Rivals" cards={false} style.max-height="30rem"/>
+    <data_table.Table table={@rivals} label="Rivals" cards={false} style.max-height="30rem">
+      view cell(rivalry, field) { {isolated(@rivals.cell_text(rivalry, field))} }
+    </data_table.Table>
   </section>
 }

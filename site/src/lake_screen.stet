@@ -1,6 +1,7 @@
 // One lake, from the gathering of its players to the end of its game.
 import browser
 import tab
+import ../../share/writing { isolated }
 import ../../src/lakes
 import ../../src/talk
 import ./finale
@@ -17,6 +18,7 @@ import ./words
 view LakeScreen(id: Text) at "/lakes/{id}" in Shell {
   live lake = await Server.lakes.show(id)
   live remarks = await Server.talk.remarks(id)
+  live name = isolated(@lake.setup.name)
   var replaying: Int? = none
 
   // Someone who opens a finished game gets its result at once.
@@ -68,9 +70,9 @@ view LakeScreen(id: Text) at "/lakes/{id}" in Shell {
   }
 
   if @game is some(game) {
-    <title>"{words.headline(@lake, game, @is_finale)} · {@lake.setup.name}"</title>
+    <title>"{words.headline(@lake, game, @is_finale)} · {@name}"</title>
   } else {
-    <title>{@lake.setup.name}</title>
+    <title>{@name}</title>
   }
   <main class="flow">
     <div class="lakeside">
@@ -90,7 +92,7 @@ view LakeScreen(id: Text) at "/lakes/{id}" in Shell {
       }
       <aside class="stack">
         <hgroup>
-          <h1>{@lake.setup.name}</h1>
+          <h1>{@name}</h1>
           <p>
             "{@lake.setup.width} × {@lake.setup.height} squares · {@lake.setup.pace.label} a cut"
             if @lake.setup.quenches > 0 { " · {words.quenches(@lake.setup.quenches)} each" }

@@ -4,6 +4,7 @@ import router
 import widgets/dialog
 import widgets/toasts
 import widgets/tooltips
+import ../../share/writing { isolated }
 import ../../src/account
 import ./board { Textures }
 import ./sign_in { SignInAgain }
@@ -36,7 +37,7 @@ pub view Shell(children: view()) in Layout {
         <NavLink section="account" href="/account"><Icon name={icons.user}/>"Account"</NavLink>
       </nav>
       <div class="row">
-        <span class="muted wide-only">{@name}</span>
+        <span class="muted wide-only">{isolated(@name)}</span>
         <button class="ghost small" on.click={Server.sign_out("/")}>"Sign out"</button>
       </div>
     </header>

@@ -2,6 +2,7 @@
 import router
 import ../../share/game { Game }
 import ../../share/plate { Cut, Plate }
+import ../../share/writing { isolated }
 import ../../src/lakes { ShownLake }
 import ../../src/rematch
 import ../../src/turns
@@ -138,7 +139,7 @@ view PlayAgain(lake: ShownLake) {
   <div class="controls">
     <p>
       if lake.rematch_host is some(host) {
-        "{host} has opened a rematch."
+        "{isolated(host)} has opened a rematch."
       } else {
         "Pick a move to see how it went, or start on fresh crust."
       }

@@ -5,6 +5,7 @@ import router
 import widgets/dialog
 import widgets/toasts
 import ../../share/game { max_players }
+import ../../share/writing { isolated }
 import ../../src/lakes { ShownLake, ShownPlayer }
 import ../../src/lobby
 import ../../src/salamanders
@@ -60,7 +61,7 @@ view SeatRow(lake: ShownLake, player: ShownPlayer) {
     if lake.is_host and player.seat != lake.own_seat {
       <button
         class="ghost icon small"
-        aria-label="Remove {player.name}"
+        aria-label="Remove {isolated(player.name)}"
         on.click={await Server.lobby.remove_player(lake.id, player.id)}
       >
         <Icon name={icons.x}/>
@@ -78,10 +79,10 @@ pub view RemovedPeople(lake: ShownLake) {
       <ul class="players removed">
         for person in lake.removed {
           <li>
-            <span class="player-name">{person.name}</span>
+            <span class="player-name">{isolated(person.name)}</span>
             <button
               class="small"
-              aria-label="Let back in: {person.name}"
+              aria-label="Let back in: {isolated(person.name)}"
               on.click={await Server.lobby.let_back_in(lake.id, person.id)}
             >
               "Let back in"
@@ -95,7 +96,7 @@ pub view RemovedPeople(lake: ShownLake) {
 
 pub view PlayerName(lake: ShownLake, player: ShownPlayer) {
   <span class="player-name">
-    {player.name}
+    {isolated(player.name)}
     if player.seat == lake.own_seat { <small>" (you)"</small> }
     if player.is_salamander { <small>" (salamander)"</small> }
   </span>

@@ -1,7 +1,9 @@
 // How a host changes their lake before its game starts.
 import editing { Draft }
 import icons { Icon }
+import notices { Notices }
 import widgets/dialog
+import ../../share/writing { isolated }
 import ../../src/lake_settings
 import ../../src/lakes { ShownLake }
 import ./layout { Field }
@@ -32,7 +34,10 @@ view SettingsForm(lake: ShownLake, on.done) {
     }
   >
     <h2>"Lake settings"</h2>
-    <Field label="Name" value={edit @draft.name} required autocomplete="off"/>
+    <div>
+      <Field label="Name" name="name" value={edit @draft.name} required autocomplete="off"/>
+      <NameNotices saved_name={lake.setup.name}/>
+    </div>
     <SideSlider label="Columns" shown={@draft.width.text()} value={edit @draft.width}/>
     <SideSlider label="Rows" shown={@draft.height.text()} value={edit @draft.height}/>
     if @has_rival_hidden {
@@ -46,4 +51,18 @@ view SettingsForm(lake: ShownLake, on.done) {
       <button class="primary">"Save"</button>
     </footer>
   </form>
+}
+
+// If the lake was renamed on another device, the usual notice would quote that name as it is.
+view NameNotices(saved_name: Str) {
+  <Notices field="name" class="field-error">
+    view show(notice) {
+      if notice.kind is :changed_elsewhere {
+        "This changed to “{isolated(saved_name)}” while you were editing."
+      } else {
+        {notice.text}
+      }
+      <notices.Buttons notice={notice}/>
+    }
+  </Notices>
 }

@@ -1,5 +1,6 @@
 // What the players say to each other.
 import icons { Icon }
+import ../../share/writing { isolated }
 import ../../src/lakes { ShownLake }
 import ../../src/talk { ShownRemark }
 
@@ -12,11 +13,11 @@ pub view TableTalk(lake: ShownLake, remarks: [ShownRemark]) {
         for remark in remarks {
           <p>
             if remark.seat is some(seat) {
-              <b class="seat-{seat}">{remark.author}</b>
+              <b class="seat-{seat}">{isolated(remark.author)}</b>
             } else {
-              <b>{remark.author}</b>
+              <b>{isolated(remark.author)}</b>
             }
-            " {remark.text}"
+            " {isolated(remark.text)}"
           </p>
         }
       </div>

@@ -3,6 +3,7 @@ import ../../share/crust { Crust }
 import ../../share/game { Game, min_players, Round, Seat, Turn }
 import ../../share/plate { Plate }
 import ../../share/setup { Setup, Upheaval }
+import ../../share/writing { isolated }
 import ../../src/lakes { ShownLake }
 
 pub fn listed(items: [Text]) -> Text {
@@ -17,16 +18,17 @@ pub fn quenches(count: Int) -> Text {
   if count == 0 { "no quenches" } else { count.with_noun("quench", "quenches") }
 }
 
-pub fn name_at(lake: ShownLake, seat: Seat) -> Text { lake.players[seat].name }
+pub fn name_at(lake: ShownLake, seat: Seat) -> Text { isolated(lake.players[seat].name) }
 
 pub fn waiting_to_start(lake: ShownLake) -> Text {
   if lake.players.size < min_players { return "Waiting for a rival to take a seat." }
-  choosing = lake.players.filter(player => not player.has_hidden).map(player => player.name)
+  choosing =
+    lake.players.filter(player => not player.has_hidden).map(player => isolated(player.name))
   if not choosing.is_empty() {
     return "Waiting for {listed(choosing)} to hide their crystals."
   }
 
-  asked = lake.players.filter(player => not player.is_ready).map(player => player.name)
+  asked = lake.players.filter(player => not player.is_ready).map(player => isolated(player.name))
   if not asked.is_empty() {
     return "Waiting for {listed(asked)} to say that they're still ready."
   }
@@ -80,7 +82,7 @@ pub fn of_sinking(lake: ShownLake, round: Round) -> Text {
   losses = lake.players.filter_map(player => {
     lost = round.exposed.filter(crystal => crystal.seat == player.seat)
     squares = listed(lost.map(crystal => crystal.square.name()))
-    if lost.is_empty() { none } else { some("{player.name} lost {squares}.") }
+    if lost.is_empty() { none } else { some("{isolated(player.name)} lost {squares}.") }
   })
 
   "{round.sunk.name()} sank. {if losses.is_empty() { "It was empty." } else { losses.join(" ") }}"
