@@ -45,12 +45,16 @@ async function heaviestDays(count) {
     }
     for (const id of ids) await call(member, "lobby/join", { id });
 
-    // A change from settings that are out of date gets a long refusal, which is kept.
-    const stale = { id: await openLake(member), edited: { was: { ...etna, width: 5 }, now: etna } };
-    const change = () => post(member, "lake_settings/change", stale);
-    assert.deepEqual(await flood(10_000, change), { 400: 10_000 });
+    // A cut from a screen that's out of date gets a long refusal, which is kept.
+    const id = await openLake(member);
+    await call(member, "salamanders/add", { id });
+    await call(member, "crystals/hide", { id, squares: inColumn(0) });
+    await call(member, "turns/start", { id });
+    const chosen = { plate: { left: 0, top: 0, right: 4, bottom: 4 }, direction: "down", line: 1 };
+    const cut = () => post(member, "turns/cut", { id, cuts_seen: 1, chosen });
+    assert.deepEqual(await flood(10_000, cut), { 400: 10_000 });
     const say = (n) => post(member, "talk/say", { id: ids[n % 100], text: "🌋".repeat(200) });
-    assert.deepEqual(await flood(9_899, say), { 200: 9_899 });
+    assert.deepEqual(await flood(9_896, say), { 200: 9_896 });
   }
 
   const each = (megabytes() - before) / count;
