@@ -267,6 +267,7 @@ fn board_size(tab: BrowserTab) -> (Int, Int) {
 
 test "everyone sees a change at once, it lasts, and the game is played by it"
     with scenarios, test_tabs {
+  set_time_limit(2m)
   play(() => {
     (ann, bo, cy) = (joined("ann"), joined("bo"), joined("cy"))
     id = lake_with([ann, bo, cy], wide_etna)

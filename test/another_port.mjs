@@ -38,6 +38,7 @@ try {
   const details = { email: "ann@example.com", password: "a-password" };
   let tab = await anns.open(`${game}/lakes/${id}`);
   await tab.click("Create an account");
+  await tab.shows("Back");
   for (const field of Object.entries({ ...details, name: "Ann" })) await tab.type(...field);
   await tab.type("code", await mailedCode(() => tab.click("Join")));
   for (const label of ["Join", "Take a seat", "A1", "A2", "A3", "Hide my crystals"]) await tab.click(label);
