@@ -50,16 +50,10 @@ view LakeScreen(id: Text) at "/lakes/{id}" in Shell {
   task refresh_while_hidden {
     run while not tab.visible and @lake.game?.is_over() != true
 
-    channel = MessageChannel()
-    channel.port1.start()
     loop {
       await sleep(5s)
       Server.refresh()
-
-      // Chromium slows a chain of timers, each set by the last, to once a minute. Waiting for a
-      // message breaks the chain.
-      channel.port2.post_message(none)
-      _ = await channel.port1.next_message()
+      await break_timer_chain()
     }
   }
 
@@ -118,4 +112,14 @@ view LakeScreen(id: Text) at "/lakes/{id}" in Shell {
       </aside>
     </div>
   </main>
+}
+
+// In a hidden tab, Chromium slows a chain of timers, each set by the last, to once a minute. One
+// that's set after a message has come begins a new chain.
+fn break_timer_chain() {
+  channel = MessageChannel()
+  channel.port1.start()
+  channel.port2.post_message(none)
+  _ = await channel.port1.next_message()
+  channel.port1.close()
 }
