@@ -2,9 +2,14 @@
 // letter is drawn. Importing this starts it. It finds nas.lan on this machine.
 import assert from "node:assert/strict";
 import { spawn } from "node:child_process";
-import { mkdtempSync, rmSync } from "node:fs";
+import { mkdtempSync } from "node:fs";
+import { rm } from "node:fs/promises";
 import { tmpdir } from "node:os";
 import { setTimeout as sleep } from "node:timers/promises";
+
+// `stet test` starts play.sh at the same moment, which takes about 3 seconds. While other Chromiums
+// are starting, it often fails to remove its own one's folder, so this lets it finish first.
+if (process.env.PROGRAM) await sleep(10_000);
 
 const profile = mkdtempSync(`${tmpdir()}/chromium-`);
 const flags = [
@@ -19,7 +24,7 @@ const flags = [
 ];
 const stdio = ["ignore", "ignore", "ignore", "pipe", "pipe"];
 const chromium = spawn(process.env.CHROME_PATH ?? "chromium", flags, { stdio, timeout: 900_000 });
-chromium.on("close", () => rmSync(profile, { recursive: true, force: true, maxRetries: 10 }));
+chromium.on("close", () => rm(profile, { recursive: true, force: true, maxRetries: 10 }));
 
 const waiting = new Map();
 let [lastId, unread] = [0, ""];
