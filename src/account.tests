@@ -12,6 +12,9 @@ pub fn joined(name: Str) -> TestClient {
   if anyone_may_join { joined_as(name, name) } else { invited(name).0 }
 }
 
+// The same, for someone whose name has a capital, such as "Ann". She signs in as "ann".
+pub fn named(name: Str) -> TestClient { joined_as(name.lower_ascii(), name) }
+
 // The same, for someone whom others see as `shown_name`.
 pub fn joined_as(name: Str, shown_name: Str) -> TestClient {
   since = checkpoint()

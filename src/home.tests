@@ -1,8 +1,9 @@
 import test_tabs { css, open_tab }
-import server/scenarios
-import ./account { joined }
+import server/scenarios { TestClient }
+import ./account { joined, joined_as, named, sign_in_by_form, signed_in }
 import ./main { play }
-import ./scenes { game_with, hide_at, lake_with, make_cuts, won_game }
+import ./people { id_of }
+import ./scenes { daylong_etna, game_with, hide_at, lake_with, make_cuts, won_game }
 
 test "the lakes that wait for a player come first, and a stranger has none"
     with scenarios, test_tabs {
@@ -42,6 +43,36 @@ test "a player's record counts each finished game, even those that aren't shown"
     expect tab.texts(css(".finished .badge")) == ["Lost", "Drew", "Lost", "Lost", "Won", "Won"]
     tab.click("Show older games")
     expect tab.count(css(".finished li")) == 8 and not tab.is_visible("Show older games")
+  })
+}
+
+// Di beats one Sam twice, and loses once to another.
+fn di_after_three_games() -> TestClient {
+  (di, first_sam, second_sam) = (named("Di"), joined_as("sam1", "Sam"), joined_as("sam2", "Sam"))
+  for _ in 0..2 { _ = won_game(di, first_sam, daylong_etna) }
+  _ = won_game(second_sam, di, daylong_etna)
+  di
+}
+
+test "two rivals who have the same name have a row each" with scenarios, test_tabs {
+  play(() => {
+    tab = di_after_three_games().open_tab("/")
+    expect tab.texts(css(".stats dd")) == ["3", "2", "0"]
+    expect tab.texts(css("tbody th, tbody td")) == ["Sam", "2", "2", "0", "Sam", "1", "0", "1"]
+  })
+}
+
+test "someone who is disabled and then enabled keeps their password and their record"
+    with scenarios, test_tabs {
+  play(() => {
+    (_, admin, tab) = (di_after_three_games(), signed_in("admin"), open_tab("/"))
+    admin.send(Server.people.set_disabled(id_of(admin, "di"), true))
+    sign_in_by_form(tab, "di", "a-password")
+    expect tab.is_visible("That account has been disabled.")
+
+    admin.send(Server.people.set_disabled(id_of(admin, "di"), false))
+    sign_in_by_form(tab, "di", "a-password")
+    expect tab.texts(css(".stats dd")) == ["3", "2", "0"]
   })
 }
 

@@ -6,19 +6,20 @@ import server/scenarios { kill, start, stored_rows, TestClient, wait }
 import server/two_worlds
 import ../share/plate { Square, squares }
 import ../share/setup { Pace, Setup }
-import ./account { joined, signed_in }
+import ./account { joined, named, signed_in }
 import ./lakes { ShownLake }
 import ./lobby
 import ./main { play, play_on }
 import ./people { invited }
 import ./salamanders
 import ./scenes {
-  before_upheavals, change_from, change_to, etna, game_seen_by, hide_at, hide_from, lake_named,
-  lake_with, make_cuts, make_every_call, refusal, returning, seen_by, squares_with,
+  before_upheavals, change_from, change_to, daylong_etna, etna, game_seen_by, hide_at, hide_from,
+  lake_named, lake_with, make_cuts, make_every_call, refusal, returning, seen_by, squares_with,
 }
 import ./turns
 
 const slow_etna = Setup { ..etna, width: 8, height: 6, pace: :slow }
+const wider_etna = Setup { ..daylong_etna, width: 5 }
 const huge_etna = Setup { ..etna, width: 12, height: 12 }
 
 const bo_is_asked = "bo hasn't said that they're still ready since the lake changed."
@@ -256,6 +257,73 @@ test "keeping crystals from a page that missed a change doesn't make a guest rea
 
     tab.click("Keep them there")
     expect who_is_ready(ann, id) == ["bo"] and seen_by(bo, id).own_crystals == squares("A1 B1 C1")
+  })
+}
+
+test "a guest who hadn't hidden before a change is only asked to hide" with scenarios, test_tabs {
+  play(() => {
+    (ann, bo) = (named("Ann"), named("Bo"))
+    id = lake_with([ann, bo], daylong_etna)
+    ann.send(hide_at(id, "A1 A2 A3"))
+    change_to(ann, id, Setup { ..daylong_etna, pace: :quick })
+    tab = bo.open_tab("/")
+    expect tab.texts(css(".current .badge")) == ["Hide your crystals"]
+    tab.click("Etna")
+    expect tab.is_visible("Mark three squares") and not tab.is_visible("Are you still ready?")
+    expect refusal(ann, Server.turns.start(id)) == "Bo hasn't hidden their crystals yet."
+
+    for label in ["B2", "C3", "D4", "Hide my crystals"] { tab.click(label) }
+    expect who_is_ready(ann, id) == ["Ann", "Bo"]
+  })
+}
+
+test "the page waits first for those who haven't hidden, but a start names the first who isn't ready"
+    with scenarios, test_tabs {
+  play(() => {
+    (ann, bo, cy) = (named("Ann"), named("Bo"), named("Cy"))
+    id = lake_with([ann, bo, cy], daylong_etna)
+    for person in [copy ann, copy bo] { person.send(hide_at(id, "A1 A2 A3")) }
+    change_to(ann, id, wider_etna)
+    tab = ann.open_tab("/lakes/{id}")
+    expect tab.is_visible("Waiting for Cy to hide their crystals.")
+    expect refusal(ann, Server.turns.start(id))
+      == "Bo hasn't said that they're still ready since the lake changed."
+
+    cy.send(hide_from(seen_by(cy, id), "A1 A2 A3"))
+    wait(1s)
+    expect tab.is_visible("Waiting for Bo to say that they're still ready.")
+    tab.click("Remove Bo")
+    expect tab.is_visible("Everyone is ready.")
+    tab.click("Start the game")
+    expect tab.is_visible("Your cut")
+  })
+}
+
+test "a guest who drops their new marks hasn't yet kept their crystals" with scenarios, test_tabs {
+  play(() => {
+    (ann, bo) = (named("Ann"), named("Bo"))
+    id = lake_with([ann, bo], daylong_etna)
+    bo.send(hide_at(id, "B2 C3 D4"))
+    change_to(ann, id, wider_etna)
+    tab = bo.open_tab("/lakes/{id}")
+    tab.click("E1")
+    expect tab.texts(css(".controls button")) == ["Leave them where they were", "Hide my crystals"]
+
+    tab.click("Leave them where they were")
+    expect who_is_ready(ann, id).is_empty() and seen_by(bo, id).own_crystals == squares("B2 C3 D4")
+    expect squares_with(tab, ".own") == "B2 C3 D4"
+    expect tab.texts(css(".controls button")) == ["Keep them there"]
+  })
+}
+
+test "the host may hide from a page that hasn't shown her own change" with scenarios {
+  play(() => {
+    (ann, phone) = (named("Ann"), signed_in("ann"))
+    id = lake_with([ann], daylong_etna)
+    page = seen_by(phone, id)
+    change_to(ann, id, wider_etna)
+    phone.send(hide_from(page, "A1 A2 A3"))
+    expect who_is_ready(ann, id) == ["Ann"] and seen_by(ann, id).own_crystals == squares("A1 A2 A3")
   })
 }
 

@@ -1,9 +1,11 @@
 import tasks
 import test_tabs { css }
 import server/scenarios { wait }
-import ./account { joined }
+import ./account { joined, named }
 import ./main { play }
-import ./scenes { game_with, hide_at, lake_with, make_cuts, refusal, seen_by, won_game }
+import ./scenes {
+  daylong_etna, game_with, hide_at, lake_with, make_cuts, refusal, seen_by, won_game,
+}
 import ./turns
 
 test "a rematch is offered to the other players, but not to a watcher" with scenarios, test_tabs {
@@ -62,5 +64,24 @@ test "someone who was removed from a rematch goes there to watch" with scenarios
     expect bo.send(again) == id
     expect seen_by(bo, id).own_seat is none and seen_by(bo, id).players.size == 1
     expect seen_by(bo, lake_with([ann, bo])).own_seat == 1
+  })
+}
+
+test "someone who is too late for a rematch goes there to watch" with scenarios, test_tabs {
+  play(() => {
+    (ann, bo, cy) = (named("Ann"), named("Bo"), named("Cy"))
+    id = game_with([ann, bo, cy], ["A1 A2 A3", "B2 C3 D4", "B2 C3 D4"], daylong_etna)
+    make_cuts([ann, bo, cy], id, ["A1:D4 A", "B1:D4 1", "B1:D1 B"])
+    next_id = ann.send(Server.rematch.play_again(id))
+    _ = bo.send(Server.rematch.play_again(id))
+    for person in [copy ann, copy bo] { person.send(hide_at(next_id, "A1 A2 A3")) }
+    ann.send(Server.turns.start(next_id))
+
+    tab = cy.open_tab("/lakes/{id}")
+    tab.click("Play again")
+    expect tab.address() == "/lakes/{next_id}" and tab.is_visible("Ann is cutting")
+    expect tab.texts(css(".player-name")) == ["Ann", "Bo"]
+    tab.click("Lakes")
+    expect tab.count(css(".current li")) == 0 and tab.count(css(".finished li")) == 1
   })
 }

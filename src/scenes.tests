@@ -19,6 +19,7 @@ import ./rematch
 
 pub const etna = Setup { name: "Etna", width: 4, height: 4, pace: :steady }
 pub const glassy_etna = Setup { ..etna, quenches: 2 }
+pub const daylong_etna = Setup { ..etna, pace: :slow }
 
 // The last release that never asked anyone again wrote these files in a scene. Ann made "Ready"
 // 8 by 6 after she hid at A1, A2 and A3, and Bo at A1, B2 and C3. At "Started" they hid at A1, A2
@@ -50,8 +51,8 @@ pub fn game_with(people: [TestClient], hoards: [Str], setup: Setup = etna) -> Te
   id
 }
 
-pub fn won_game(winner: TestClient, loser: TestClient) -> Text {
-  id = game_with([winner, loser], ["A1 A2 A3", "B2 C3 D4"])
+pub fn won_game(winner: TestClient, loser: TestClient, setup: Setup = etna) -> Text {
+  id = game_with([winner, loser], ["A1 A2 A3", "B2 C3 D4"], setup)
   make_cuts([winner, loser], id, ["A1:D4 A", "B1:D4 1"])
   id
 }

@@ -1,8 +1,9 @@
 import test_tabs { css }
 import server/scenarios { wait }
-import ./account { joined }
+import ./account { joined, named }
+import ./lobby
 import ./main { play }
-import ./scenes { lake_with, refusal }
+import ./scenes { daylong_etna, lake_with, refusal }
 
 test "players talk at their own lake, and a watcher can only read" with scenarios, test_tabs {
   play(() => {
@@ -21,6 +22,21 @@ test "players talk at their own lake, and a watcher can only read" with scenario
     expect watcher.texts(css(".remarks p")) == ["ann Leave the left alone?", "bo Never."]
     expect player.value("Say something") == "" and not watcher.is_visible("Send")
     expect refusal(cy, Server.talk.say(id, "Try B2")) == "You don't have a seat at this lake."
+  })
+}
+
+test "a remark outlasts its author's seat, and takes the color of the seat that they now have"
+    with scenarios, test_tabs {
+  play(() => {
+    (ann, bo, cy) = (named("Ann"), named("Bo"), named("Cy"))
+    id = lake_with([ann, bo, cy], daylong_etna)
+    bo.send(Server.talk.say(id, "Back soon"))
+    cy.send(Server.talk.say(id, "Bye"))
+    bo.send(Server.lobby.leave(id))
+    tab = ann.open_tab("/lakes/{id}")
+    expect tab.texts(css(".remarks p")) == ["Bo Back soon", "Cy Bye"]
+    expect ["Bo", "Cy"].map(name => tab.attribute(css(".remarks b", text: name), "class"))
+      == [none, some("seat-1")]
   })
 }
 
