@@ -1,4 +1,3 @@
-import tasks
 import test_tabs { BrowserTab, css }
 import server/scenarios { kill, start, TestClient, wait }
 import server/two_worlds
@@ -12,7 +11,7 @@ import ./rematch
 import ./salamanders
 import ./scenes {
   change_from, change_to, cut_along, etna, game_seen_by, game_with, glassy_etna, hide_at, hide_from,
-  lake_with, make_cuts, make_every_call, refusal, seen_by, squares_with, won_game,
+  lake_with, make_cuts, make_every_call, race, refusal, seen_by, squares_with, won_game,
 }
 import ./talk
 import ./turns
@@ -101,14 +100,10 @@ test "a change that races the start is in force from the first turn, or is refus
     ann.send(hide_at(id, "A1 A2 A3"))
     bo.send(hide_at(id, "B2 C3 D4"))
     slower = change_from(id, etna, Setup { ..etna, pace: :slow })
-    (began, changer) = (Clock.now(), each(0, 1))
-    replies = simulate(only: [], () => tasks.map_index(2, i => {
-      if i == changer { phone.post_call(slower) } else { ann.post_call(Server.turns.start(id)) }
-    }))
-
-    is_changed = replies[changer].status() == 200
-    expect replies[1 - changer].status() == 200
-      and (is_changed or replies[changer].contains(has_started))
+    began = Clock.now()
+    [change, starting] = race((phone, slower), (ann, Server.turns.start(id))) else never
+    is_changed = change.status() == 200
+    expect starting.status() == 200 and (is_changed or change.contains(has_started))
     turn_began = (seen_by(bo, id).deadline else never) - (if is_changed { 24h } else { 2m })
     expect began.ms() <= turn_began.ms() <= Clock.now().ms()  // The server keeps whole ms.
 
@@ -120,17 +115,14 @@ test "a change that races the start is in force from the first turn, or is refus
 
 test "of two changes from the same settings, the later doesn't undo the earlier" with scenarios {
   play(() => {
-    devices = [joined("ann"), signed_in("ann")]
-    id = lake_with([devices[0]])
+    (ann, phone) = (joined("ann"), signed_in("ann"))
+    id = lake_with([ann])
     wanted = [Setup { ..etna, name: "Hekla" }, Setup { ..etna, pace: :slow }]
-    replies = simulate(
-      only: [],
-      () => tasks.map_index(2, i => devices[i].post_call(change_from(id, etna, wanted[i]))),
-    )
-
+    replies =
+      race((ann, change_from(id, etna, wanted[0])), (phone, change_from(id, etna, wanted[1])))
     first = replies.find_where(reply => reply.status() == 200) else never
     expect replies[1 - first].contains("this has changed since you saw it")
-    expect seen_by(devices[0], id).setup == wanted[first]
+    expect seen_by(ann, id).setup == wanted[first]
   })
 }
 
@@ -214,17 +206,14 @@ test "if a player hides on the far edge just as the lake shrinks, only one of th
   play(() => {
     (ann, bo) = (joined("ann"), joined("bo"))
     id = lake_with([ann, bo], wide_etna)
-    (shrink, changer) = (change_from(id, wide_etna, glassy_etna), each(0, 1))
-    replies = simulate(only: [], () => tasks.map_index(2, i => {
-      if i == changer { ann.post_call(shrink) } else { bo.post_call(hide_at(id, "A1 B2 H6")) }
-    }))
-
+    shrink = change_from(id, wide_etna, glassy_etna)
+    [change, hiding] = race((ann, shrink), (bo, hide_at(id, "A1 B2 H6"))) else never
     lake = seen_by(bo, id)
-    if replies[changer].status() == 200 {
-      expect replies[1 - changer].contains("Choose squares that are on the lake.")
+    if change.status() == 200 {
+      expect hiding.contains("Choose squares that are on the lake.")
       expect lake.setup == glassy_etna and lake.own_crystals.is_empty()
     } else {
-      expect replies[changer].contains(rival_has_hidden)
+      expect change.contains(rival_has_hidden)
       expect lake.setup == wide_etna and lake.own_crystals == squares("A1 B2 H6")
     }
   })

@@ -8,7 +8,7 @@ import ./lake { Lake, Player }
 import ./lobby
 import ./main { play }
 import ./rematch
-import ./scenes { etna, game_with, hide_at, lake_with, make_cuts, refusal, seen_by, won_game }
+import ./scenes { etna, game_with, hide_at, lake_with, make_cuts, race, refusal, seen_by, won_game }
 import ./talk
 import ./turns
 
@@ -41,15 +41,12 @@ test "a member hosts at most 20 unfinished lakes, started or not" with scenarios
 
 test "two devices that ask for the last lake at once get one between them" with scenarios {
   play(() => {
-    devices = [joined("ann"), signed_in("ann")]
-    for _ in 0..19 { _ = lake_with([devices[0]]) }
-    replies = simulate(
-      only: [],
-      () => tasks.map_index(2, i => devices[i].post_call(Server.lobby.open(etna))),
-    )
+    (ann, phone, open) = (joined("ann"), signed_in("ann"), Server.lobby.open(etna))
+    for _ in 0..19 { _ = lake_with([ann]) }
+    replies = race((ann, open), (phone, open))
     expect replies.count(reply => reply.status() == 200) == 1
     expect replies.count(reply => reply.contains(hosts_too_many)) == 1
-    expect devices[0].send(Server.home.overview(0)).current.size == 20
+    expect ann.send(Server.home.overview(0)).current.size == 20
   })
 }
 

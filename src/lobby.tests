@@ -4,7 +4,7 @@ import server/scenarios { anonymous, kill, start }
 import ./account { joined }
 import ./lakes { RemovedPerson }
 import ./main { play }
-import ./scenes { hide_at, lake_with, refusal, seen_by }
+import ./scenes { hide_at, lake_with, race, refusal, seen_by }
 import ./salamanders
 import ./turns
 
@@ -110,12 +110,8 @@ test "someone who asks for their seat as they're removed ends up without one" wi
     (ann, bo) = (joined("ann"), joined("bo"))
     id = lake_with([ann, bo])
     removal = Server.lobby.remove_player(id, seen_by(ann, id).players[1].id)
-    replies = simulate(only: [], () => tasks.map_index(2, i => {
-      if i == 0 { ann.post_call(removal) } else { bo.post_call(Server.lobby.join(id)) }
-    }))
-
-    expect replies[0].status() == 200
-      and (replies[1].status() == 200 or replies[1].contains(kept_out))
+    [removing, joining] = race((ann, removal), (bo, Server.lobby.join(id))) else never
+    expect removing.status() == 200 and (joining.status() == 200 or joining.contains(kept_out))
     expect seen_by(bo, id).own_seat is none and seen_by(bo, id).is_removed
   })
 }

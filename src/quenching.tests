@@ -1,5 +1,4 @@
 // Games with quenches, played through the server.
-import tasks
 import test_tabs { BrowserTab, css }
 import server/scenarios { consistently, kill, start, TestClient, wait }
 import ../share/crust { Crust }
@@ -12,8 +11,8 @@ import ./lakes { ShownLake }
 import ./main { play, play_on }
 import ./rematch
 import ./scenes {
-  cut_along, game_seen_by, game_with, glassy_etna, hide_at, make_cuts, refusal, returning, seen_by,
-  squares_with,
+  cut_along, game_seen_by, game_with, glassy_etna, hide_at, make_cuts, race, refusal, returning,
+  seen_by, squares_with,
 }
 import ./turn_clock
 import ./turns
@@ -125,10 +124,8 @@ test "two devices that quench at once spend one quench" with scenarios {
     id = game_with([ann, bo], ["A1 B1 D4", "A2 B2 A4"], glassy_etna)
     make_cuts([ann, bo], id, ["A1:D4 C"])
     plates: [Str] = ["D1:D4", "A4:C4"]
-    replies = simulate(only: [], () => tasks.map_index(2, i => {
-      bo.post_call(cut_along(id, 1, "A1:C4 3 + {plates[i]}"))
-    }))
-
+    moves = plates.map(plate => cut_along(id, 1, "A1:C4 3 + {plate}"))
+    replies = race((bo, moves[0]), (bo, moves[1]))
     expect replies.count(reply => reply.status() == 200) == 1
     played = replies.find_where(reply => reply.status() == 200) else never
     game = game_seen_by(ann, id)

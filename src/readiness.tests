@@ -1,6 +1,5 @@
 // Who is ready after a lake has been changed.
 import json
-import tasks
 import test_tabs { css }
 import server/scenarios { kill, start, stored_rows, TestClient, wait }
 import server/two_worlds
@@ -14,7 +13,8 @@ import ./people { invited }
 import ./salamanders
 import ./scenes {
   before_upheavals, change_from, change_to, daylong_etna, etna, game_seen_by, hide_at, hide_from,
-  lake_named, lake_with, make_cuts, make_every_call, refusal, returning, seen_by, squares_with,
+  lake_named, lake_with, make_cuts, make_every_call, race, refusal, returning, seen_by,
+  squares_with,
 }
 import ./turns
 
@@ -99,15 +99,8 @@ test "if a guest keeps their crystals just as the lake grows again, they aren't 
     id = lake_with([ann, bo])
     for person in [copy ann, copy bo] { person.send(hide_at(id, "A1 A2 A3")) }
     change_to(ann, id, slow_etna)
-    (keep, changer) = (hide_from(seen_by(bo, id), "A1 A2 A3"), each(0, 1))
-    _ = simulate(only: [], () => tasks.map_index(2, i => {
-      if i == changer {
-        ann.post_call(change_from(id, slow_etna, huge_etna))
-      } else {
-        bo.post_call(keep)
-      }
-    }))
-
+    keep = hide_from(seen_by(bo, id), "A1 A2 A3")
+    _ = race((ann, change_from(id, slow_etna, huge_etna)), (bo, keep))
     expect seen_by(ann, id).setup == huge_etna
       and refusal(ann, Server.turns.start(id)) == bo_is_asked
   })
@@ -118,16 +111,13 @@ test "if a shorter time races the start, only one of them is accepted" with scen
     (ann, phone, bo) = (joined("ann"), signed_in("ann"), joined("bo"))
     id = lake_with([ann, bo])
     for person in [copy ann, copy bo] { person.send(hide_at(id, "A1 A2 A3")) }
-    (quicker, changer) = (change_from(id, etna, Setup { ..etna, pace: :quick }), each(0, 1))
-    replies = simulate(only: [], () => tasks.map_index(2, i => {
-      if i == changer { phone.post_call(quicker) } else { ann.post_call(Server.turns.start(id)) }
-    }))
-
+    quicker = change_from(id, etna, Setup { ..etna, pace: :quick })
+    [change, starting] = race((phone, quicker), (ann, Server.turns.start(id))) else never
     lake = seen_by(bo, id)
-    if replies[changer].status() == 200 {
-      expect replies[1 - changer].contains(bo_is_asked) and lake.game is none
+    if change.status() == 200 {
+      expect starting.contains(bo_is_asked) and lake.game is none
     } else {
-      expect replies[changer].contains("The game has already started.")
+      expect change.contains("The game has already started.")
       expect lake.game is not none and lake.setup == etna
     }
   })

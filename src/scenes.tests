@@ -1,7 +1,8 @@
 // What the scenes share.
 import calls { Edit, ExportCall }
+import tasks
 import test_tabs { BrowserTab, css }
-import server/scenarios { TestClient }
+import server/scenarios { Reply, TestClient }
 import ../share/game { Game }
 import ../share/plate { move_at, squares }
 import ../share/setup { Pace, Settings, Setup }
@@ -116,6 +117,20 @@ pub fn game_seen_by(person: TestClient, id: Str) -> Game { seen_by(person, id).g
 pub fn refusal<T: Owned>(person: TestClient, call: ExportCall<T>) -> Text {
   _ = person.send(call) catch error { return error.message }
   "It wasn't refused."
+}
+
+// Two people each make a call at the same time, and the test is run for many orders of the server's
+// work. Either call may be the first to leave. The replies are in the order of the arguments.
+pub fn race<A: Owned, B: Owned>(
+  one: (TestClient, ExportCall<A>),
+  other: (TestClient, ExportCall<B>),
+) -> List<Reply> {
+  place = each(0, 1)
+  replies = simulate(only: [], () => tasks.map_index(2, i => {
+    if i == place { one.0.post_call(one.1) } else { other.0.post_call(other.1) }
+  }))
+
+  [replies[place], replies[1 - place]]
 }
 
 // The squares of Etna on which the tab draws crystals of this kind, in reading order.

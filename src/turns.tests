@@ -1,5 +1,4 @@
 import random
-import tasks
 import server/scenarios { anonymous, kill, wait }
 import server/two_worlds
 import ../share/game { Crystal, crystals_at, expect_as_modeled, random_turn }
@@ -11,8 +10,8 @@ import ./lobby
 import ./main { play }
 import ./people { invited }
 import ./scenes {
-  cut_along, etna, game_seen_by, game_with, hide_at, lake_with, make_cuts, make_every_call, refusal,
-  seen_by,
+  cut_along, etna, game_seen_by, game_with, hide_at, lake_with, make_cuts, make_every_call, race,
+  refusal, seen_by,
 }
 import ./turns
 
@@ -122,17 +121,11 @@ test "crystals that are moved as the game starts are either played with or refus
     id = lake_with([ann, bo])
     ann.send(hide_at(id, "A1 A2 A3"))
     bo.send(hide_at(id, "B2 C2 D2"))
-    replies = simulate(only: [], () => tasks.map_index(2, i => {
-      if i == 0 {
-        bo.post_call(hide_at(id, "B3 C3 D3"))
-      } else {
-        ann.post_call(Server.turns.start(id))
-      }
-    }))
-
-    has_moved = replies[0].status() == 200
-    expect replies[1].status() == 200
-    expect has_moved or replies[0].contains("The game has already started.")
+    [moving, starting] =
+      race((bo, hide_at(id, "B3 C3 D3")), (ann, Server.turns.start(id))) else never
+    has_moved = moving.status() == 200
+    expect starting.status() == 200
+    expect has_moved or moving.contains("The game has already started.")
     make_cuts([ann, bo], id, ["A1:D4 A", "B1:D4 1"])
     expect game_seen_by(ann, id).exposed().map(crystal => crystal.square)
       == squares(if has_moved { "B3 C3 D3" } else { "B2 C2 D2" })
@@ -144,9 +137,7 @@ test "two devices that cut at once don't spend both of a player's turns" with sc
     (ann, bo) = (joined("ann"), joined("bo"))
     id = game_with([ann, bo], ["A1 A2 A3", "A1 A2 A4"])
     make_cuts([ann, bo], id, ["A1:D4 A"])
-    cuts: [Str] = ["B1:D4 1", "A1:A4 2"]
-    replies =
-      simulate(only: [], () => tasks.map_index(2, i => bo.post_call(cut_along(id, 1, cuts[i]))))
+    replies = race((bo, cut_along(id, 1, "B1:D4 1")), (bo, cut_along(id, 1, "A1:A4 2")))
     expect replies.count(reply => reply.status() == 200) == 1
     expect game_seen_by(ann, id).all_turns().size == 2
   })
