@@ -11,7 +11,8 @@ import ./rematch
 import ./salamanders
 import ./scenes {
   change_from, change_to, cut_along, etna, game_seen_by, game_with, glassy_etna, hide_at, hide_from,
-  lake_with, make_cuts, make_every_call, race, refusal, seen_by, squares_with, won_game,
+  lake_with, make_cuts, make_every_call, race, refusal, seen_by, squares_with, why_not_change,
+  won_game,
 }
 import ./talk
 import ./turns
@@ -22,14 +23,6 @@ const hekla = Setup { name: "Hekla", width: 10, height: 8, pace: :quick, quenche
 const has_started = "The game has already started."
 const only_host = "Only the host can do that."
 const rival_has_hidden = "The lake can't lose columns or rows while another player has hidden crystals on it. They would have to give up their seat, or be removed, first."
-
-// Why the change is refused, which has to leave the lake just as it was.
-fn why_not(person: TestClient, id: Str, wanted: Setup) -> Text {
-  before = seen_by(person, id)
-  reason = refusal(person, change_from(id, before.setup, wanted))
-  expect seen_by(person, id) == before
-  reason
-}
 
 test "the largest plate that may be quenched goes by the size that the game starts with"
     with scenarios {
@@ -72,7 +65,7 @@ test "only the host changes a lake, and within the limits of a new one" with sce
     (ann, bo) = (joined("ann"), joined("bo"))
     id = lake_with([ann, bo], wide_etna)
     for other in [copy bo, joined("cy"), signed_in("admin")] {
-      expect why_not(other, id, hekla) == only_host
+      expect why_not_change(other, id, hekla) == only_host
     }
 
     // The page can't even make these calls, so a good one is spoiled.
@@ -107,9 +100,9 @@ test "a change that races the start is in force from the first turn, or is refus
     turn_began = (seen_by(bo, id).deadline else never) - (if is_changed { 24h } else { 2m })
     expect began.ms() <= turn_began.ms() <= Clock.now().ms()  // The server keeps whole ms.
 
-    expect why_not(ann, id, hekla) == has_started
+    expect why_not_change(ann, id, hekla) == has_started
     make_cuts([ann, bo], id, ["A1:D4 A", "B1:D4 1"])
-    expect game_seen_by(ann, id).is_over() and why_not(ann, id, hekla) == has_started
+    expect game_seen_by(ann, id).is_over() and why_not_change(ann, id, hekla) == has_started
   })
 }
 
@@ -144,7 +137,7 @@ test "a rematch begins with the settings that were played, and its own host may 
     change_to(bo, next_id, bigger)
     expect ann.send(Server.rematch.play_again(id)) == next_id
     expect seen_by(ann, next_id).own_seat == 1 and seen_by(ann, next_id).setup == bigger
-    expect why_not(ann, next_id, hekla) == only_host
+    expect why_not_change(ann, next_id, hekla) == only_host
     expect seen_by(ann, id).setup == glassy_etna and game_seen_by(ann, id) == finished
   })
 }
@@ -172,14 +165,14 @@ test "a lake can't shrink while a rival has hidden, even if their crystals would
     hoard = each("A1 A2 A3", "A1 A2 H6")
     bo.send(hide_at(id, hoard))
     for (width, height) in [(7, 6), (8, 5), (12, 4), (4, 12)] {
-      expect why_not(ann, id, Setup { ..hekla, width, height }) == rival_has_hidden
+      expect why_not_change(ann, id, Setup { ..hekla, width, height }) == rival_has_hidden
     }
 
     expect seen_by(bo, id).own_crystals == squares(hoard)
     bo.send(Server.lobby.leave(id))
     bo.send(Server.lobby.join(id))
     ann.send(Server.salamanders.add(id))
-    expect why_not(ann, id, glassy_etna) == rival_has_hidden
+    expect why_not_change(ann, id, glassy_etna) == rival_has_hidden
     ann.send(Server.lobby.remove_player(id, "Ember"))
     change_to(ann, id, glassy_etna)
   })
@@ -191,7 +184,7 @@ test "a host's own crystals only have to be on the smaller lake" with scenarios 
     id = lake_with([ann, joined("bo")], wide_etna)
     for hoard in ["A1 E4 B2", "A1 B2 D5"] {
       ann.send(hide_at(id, hoard))
-      expect why_not(ann, id, glassy_etna)
+      expect why_not_change(ann, id, glassy_etna)
         == "Your own crystals wouldn't all be on that lake. Move them first."
     }
 

@@ -117,30 +117,28 @@ pub fn hosting(count: Int, opened_at: Moment?, is_finished: Bool = false) -> Sta
   db
 }
 
-fn why_not(db: State, host_id: Str, after: Duration = 0s) -> Text? {
-  why_not_open(db, host_id, Moment.epoch() + after)
-}
+const epoch = Moment.epoch()
 
 test "lakes from before the limits count toward the 20, but not the 100" {
-  expect why_not(hosting(150, none, is_finished: true), "ann") is none
-  expect why_not(hosting(150, none), "ann")
+  expect why_not_open(hosting(150, none, is_finished: true), "ann", epoch) is none
+  expect why_not_open(hosting(150, none), "ann", epoch)
     == "You host 150 unfinished lakes, and the limit is 20. To open another, close or finish 131 of them."
 }
 
 test "a lake counts for just 24 hours, and only against its host" {
-  db = hosting(100, Moment.epoch(), is_finished: true)
-  expect why_not(db, "ann", after: each(-1h, 0s, 24h - 1ms)) == opened_too_many
-  expect why_not(db, "ann", after: 24h) is none
-  expect why_not(db, each("an", "anna", "bo")) is none
+  db = hosting(100, epoch, is_finished: true)
+  expect why_not_open(db, "ann", epoch + each(-1h, 0s, 24h - 1ms)) == opened_too_many
+  expect why_not_open(db, "ann", epoch + 24h) is none
+  expect why_not_open(db, each("an", "anna", "bo"), epoch) is none
 }
 
 test "someone who has met both limits is told of both" {
-  var db = hosting(100, Moment.epoch(), is_finished: true)
+  var db = hosting(100, epoch, is_finished: true)
   for i in 0..20 {
     _ = db.lakes.update("{i}", lake => { lake.game = none })
   }
 
-  expect why_not(db, "ann") == "{hosts_too_many} {opened_too_many}"
+  expect why_not_open(db, "ann", epoch) == "{hosts_too_many} {opened_too_many}"
 }
 
 type Hours = Int where 0 <= it <= 25
@@ -148,7 +146,7 @@ type Hours = Int where 0 <= it <= 25
 test "a member's count is of just their own changes in the last 24 hours" (
   steps: List<(Bool, Hours)>,
 ) {
-  var changes: Changes = store.Table(), made = List<(Text, Moment)>(), now = Moment.epoch()
+  var changes: Changes = store.Table(), made = List<(Text, Moment)>(), now = epoch
   for (is_ann, hours) in steps {
     member_id: Text = if is_ann { "ann" } else { "anna" }
     now += 1h * hours

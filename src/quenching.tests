@@ -11,20 +11,11 @@ import ./lakes { ShownLake }
 import ./main { play, play_on }
 import ./rematch
 import ./scenes {
-  cut_along, game_seen_by, game_with, glassy_etna, hide_at, make_cuts, race, refusal, returning,
-  seen_by, squares_with,
+  cut_along, forecast, game_seen_by, game_with, glassy_etna, hide_at, make_cuts, race, refusal,
+  returning, seen_by, squares_with, why_not_move,
 }
 import ./turn_clock
 import ./turns
-
-// Why the move is refused, which has to leave the lake just as it was.
-fn why_not(person: TestClient, id: Str, move: Str) -> Text {
-  before = seen_by(person, id)
-  wait(1s)
-  reason = refusal(person, cut_along(id, before.game?.all_turns().size else never, move))
-  expect seen_by(person, id) == before
-  reason
-}
 
 fn sunk(person: TestClient, id: Str) -> List<Text> {
   game_seen_by(person, id).rounds.map(round => round.sunk.name())
@@ -44,7 +35,7 @@ test "a quenched plate can't be cut, even after a restart, and a rematch has fre
     expect game_seen_by(ann, id).exposed() == crystals_at(["A1 B1", "A2 B2"])
     make_cuts([ann, bo], id, ["A4:C4 A"])
     for _ in 0..2 {
-      expect why_not(ann, id, "D1:D4 3") == "That plate is quenched, so it can't be cut."
+      expect why_not_move(ann, id, "D1:D4 3") == "That plate is quenched, so it can't be cut."
       kill()
       start([])
     }
@@ -67,20 +58,21 @@ test "a move whose quench isn't allowed is refused whole, with the reason" with 
     setup = Setup { ..glassy_etna, width: 7, height: 5 }
     id = game_with([ann, bo], ["A1 E1 G1", "B1 D1 F5"], setup)
     make_cuts([ann, bo], id, ["A1:G5 C"])
-    expect why_not(bo, id, "A1:C5 3 + A1:C3") == "You can't quench more than a quarter of the lake."
+    expect why_not_move(bo, id, "A1:C5 3 + A1:C3")
+      == "You can't quench more than a quarter of the lake."
 
     make_cuts([ann, bo], id, ["D1:G5 3 + D4:G5", "D1:G3 D + D1:D3"])
-    expect why_not(ann, id, "E1:G3 E + D1:D3") == "That plate is quenched already."
+    expect why_not_move(ann, id, "E1:G3 E + D1:D3") == "That plate is quenched already."
     make_cuts([ann, bo], id, ["E1:G3 E"])
     expect sunk(ann, id) == ["A1–C5", "D4–G5"]
     expect game_seen_by(ann, id).rounds[1].exposed.map(it => (it.seat, it.square.name()))
       == [(1, "F5")]
 
-    expect why_not(ann, id, "E1:E3 1 + E1") == "A single square can't be quenched."
-    expect why_not(ann, id, "E1:E3 1 + E1:E3")
+    expect why_not_move(ann, id, "E1:E3 1 + E1") == "A single square can't be quenched."
+    expect why_not_move(ann, id, "E1:E3 1 + E1:E3")
       == "You can only quench a plate that's afloat after your cut."
     make_cuts([ann, bo], id, ["E1:E3 1"])
-    expect why_not(bo, id, "F1:G3 F + F1:F3") == "You have no quench left at this lake."
+    expect why_not_move(bo, id, "F1:G3 F + F1:F3") == "You have no quench left at this lake."
     expect quenches_left(ann, id) == [2, 0]
   })
 }
@@ -195,7 +187,7 @@ test "a game that was saved before there were quenches plays on without them"
     tab = ann.open_tab("/lakes/{id}")
     tab.type("Where to cut", "A1–A4 between 2 and 3")
     expect not tab.texts(css(".stage")).join("").lower_ascii().contains("quench")
-    expect why_not(ann, id, "A1:A4 2 + A1:A2") == "You have no quench left at this lake."
+    expect why_not_move(ann, id, "A1:A4 2 + A1:A2") == "You have no quench left at this lake."
 
     make_cuts([ann, bo], id, ["C1:D1 C"])
     expect game_seen_by(ann, id).outcome() == some(:won(1))
@@ -262,8 +254,6 @@ test "everyone sees the glass and the quenches left, and a replay has each plate
     }
   })
 }
-
-fn forecast(tab: BrowserTab) -> Text { tab.texts(css(".controls > p")).join("") }
 
 fn offered(tab: BrowserTab) -> List<Text> {
   tab.texts(css("[aria-label='Plate to quench'] option"))

@@ -3,10 +3,11 @@ import test_tabs { BrowserTab, css }
 import server/scenarios { wait }
 import ./account { joined }
 import ./main { play }
-import ./scenes { game_seen_by, game_with, hide_at, lake_with, make_cuts, squares_with, won_game }
+import ./scenes {
+  forecast, game_seen_by, game_with, hide_at, lake_with, make_cuts, squares_with, won_game,
+}
 
 fn headline(tab: BrowserTab) -> List<Text> { tab.texts(css(".stage hgroup > *")) }
-fn forecast(tab: BrowserTab) -> Text { tab.texts(css(".controls > p")).join("") }
 fn doomed(tab: BrowserTab) -> Text? { tab.attribute(css(".area.next"), "data-plate") }
 
 test "the host can start once everyone is ready" with scenarios, test_tabs {

@@ -2,7 +2,7 @@
 import calls { Edit, ExportCall }
 import tasks
 import test_tabs { BrowserTab, css }
-import server/scenarios { Reply, TestClient }
+import server/scenarios { Reply, TestClient, wait }
 import ../share/game { Game }
 import ../share/plate { move_at, squares }
 import ../share/setup { Pace, Settings, Setup }
@@ -92,9 +92,11 @@ pub fn cut_along(id: Str, cuts_seen: Int, name: Str) -> ExportCall<()> {
   Server.turns.cut(id, cuts_seen, cut, quench)
 }
 
+// This is sent as if the lake had never grown or had its time shortened. Once it has, a guest's is
+// refused, so use `hide_from` for them.
 pub fn hide_at(id: Str, names: Str) -> ExportCall<()> { Server.crystals.hide(id, squares(names)) }
 
-// The same, from a page that shows this, which may be out of date.
+// Hides from a page that shows this, which may be out of date.
 pub fn hide_from(shown: ShownLake, names: Str) -> ExportCall<()> {
   Server.crystals.hide(shown.id, squares(names), shown.upheavals)
 }
@@ -119,6 +121,23 @@ pub fn refusal<T: Owned>(person: TestClient, call: ExportCall<T>) -> Text {
   "It wasn't refused."
 }
 
+// The same, for a call that has to leave the lake just as it was.
+fn harmless_refusal<T: Owned>(person: TestClient, id: Str, call: ExportCall<T>) -> Text {
+  before = seen_by(person, id)
+  wait(1s)  // so that it would show if the turn's clock began again
+  reason = refusal(person, call)
+  expect seen_by(person, id) == before
+  reason
+}
+
+pub fn why_not_change(person: TestClient, id: Str, wanted: Setup) -> Text {
+  harmless_refusal(person, id, change_from(id, seen_by(person, id).setup, wanted))
+}
+
+pub fn why_not_move(person: TestClient, id: Str, move: Str) -> Text {
+  harmless_refusal(person, id, cut_along(id, game_seen_by(person, id).all_turns().size, move))
+}
+
 // Two people each make a call at the same time, and the test is run for many orders of the server's
 // work. Either call may be the first to leave. The replies are in the order of the arguments.
 pub fn race<A: Owned, B: Owned>(
@@ -138,3 +157,5 @@ pub fn squares_with(tab: BrowserTab, selector: Str) -> Text {
   names = etna.whole().squares().map(square => square.name())
   names.filter(name => tab.count(css("[data-square={name}]{selector}")) > 0).join(" ")
 }
+
+pub fn forecast(tab: BrowserTab) -> Text { tab.texts(css(".controls > p")).join("") }
