@@ -1,4 +1,4 @@
-// What each person's screen shows of a game, as the referee plays it.
+// A lake's screen once its game has started.
 import test_tabs { BrowserTab, css }
 import server/scenarios { wait }
 import ./account { joined }
