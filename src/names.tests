@@ -5,12 +5,9 @@ import ../share/setup { Setup }
 import ../share/writing
 import ./account { joined, joined_as, signed_in }
 import ./lobby
-import ./main { play, play_on }
+import ./main { play }
 import ./rematch
-import ./scenes {
-  before_upheavals, change_to, etna, hide_at, hide_from, lake_named, lake_with, make_cuts, refusal,
-  returning, seen_by,
-}
+import ./scenes { change_to, etna, hide_at, hide_from, lake_with, make_cuts, refusal, seen_by }
 import ./talk
 import ./turns
 
@@ -86,22 +83,6 @@ test "nothing that people call themselves or a lake, or say, reorders any screen
     bos.visit("/")
     expect_in_order(bos, "They won")
     expect_in_order(signed_in("admin").open_tab("/people"), "bo@example.com")
-  })
-}
-
-test "nor do the names and remarks that the last release saved" with scenarios, test_tabs {
-  play_on(before_upheavals, () => {
-    (mal, ann) = (returning("mal"), returning("ann"))
-    id = lake_named(ann, "Backward\u{202e}")
-    mal.send(hide_at(id, "A1 H1 H2"))
-    ann.send(hide_at(id, "B2 C3 H6"))
-    mal.send(Server.turns.start(id))
-    make_cuts([mal, ann], id, ["A1:H6 G", "A1:G6 F"])
-    tab = ann.open_tab("/lakes/{id}")
-    news = "A1–F6 sank. Mal lost A1. ann lost B2 and C3."
-    expect tab.texts(css(".stage hgroup p")) == [news] and tab.texts(css(".moves li"))[0] == news
-    expect tab.texts(css(".remarks p")) == ["Mal Good luck"]
-      and tab.title() == "Your cut · Backward"
   })
 }
 

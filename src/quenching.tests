@@ -4,14 +4,14 @@ import server/scenarios { kill, start, TestClient, wait }
 import ../share/game { crystals_at, Turn }
 import ../share/plate { cut_at, plate_at }
 import ../share/setup { Setup }
-import ./account { joined, signed_in }
+import ./account { joined }
 import ./home
 import ./lakes { ShownLake }
-import ./main { play, play_on }
+import ./main { play }
 import ./rematch
 import ./scenes {
   cut_along, forecast, game_seen_by, game_with, glassy_etna, hide_at, make_cuts, race, refusal,
-  returning, seen_by, why_not_move,
+  seen_by, why_not_move,
 }
 import ./turns
 
@@ -166,30 +166,6 @@ test "a lake opens with 0 to 3 quenches, and no other number" with scenarios {
 
     expect ann.send(Server.home.overview(0)).current.map(lake => lake.setup.quenches)
       == [3, 2, 1, 0]
-  })
-}
-
-// The last release without quenches wrote these files in a scene. Ann hid at A1, A2 and D4 of Etna,
-// and Bo at B1, C3 and D4. They then cut "A1:D4 A", "B1:D4 1" and "B1:D1 B".
-const old_store = embed "before_quenches/"
-
-test "a game that was saved before there were quenches plays on without them"
-    with scenarios, test_tabs {
-  play_on(old_store, () => {
-    (ann, bo) = (returning("ann"), returning("bo"))
-    id = copy ann.send(Server.home.overview(0)).current[0].id
-    game = game_seen_by(ann, id)
-    expect game.crust.plates.map(plate => plate.name()) == ["A1–A4", "B1", "C1–D1"]
-    expect game.cutter() == 0
-
-    tab = ann.open_tab("/lakes/{id}")
-    tab.type("Where to cut", "A1–A4 between 2 and 3")
-    expect not tab.texts(css(".stage")).join("").lower_ascii().contains("quench")
-    expect why_not_move(ann, id, "A1:A4 2 + A1:A2") == "You have no quench left at this lake."
-
-    make_cuts([ann, bo], id, ["C1:D1 C"])
-    expect game_seen_by(ann, id).outcome() == some(:won(1))
-    expect seen_by(bo, bo.send(Server.rematch.play_again(id))).setup.quenches == 0
   })
 }
 

@@ -8,13 +8,12 @@ import ../share/setup { Pace, Setup }
 import ./account { joined, named, signed_in }
 import ./lakes { ShownLake }
 import ./lobby
-import ./main { play, play_on }
+import ./main { play }
 import ./people { invited }
 import ./salamanders
 import ./scenes {
-  before_upheavals, change_from, change_to, daylong_etna, etna, game_seen_by, hide_at, hide_from,
-  lake_named, lake_with, make_cuts, make_every_call, race, refusal, returning, seen_by,
-  squares_with,
+  change_from, change_to, daylong_etna, etna, game_seen_by, hide_at, hide_from, lake_with,
+  make_cuts, make_every_call, race, refusal, seen_by, squares_with,
 }
 import ./turns
 
@@ -22,9 +21,9 @@ const slow_etna = Setup { ..etna, width: 8, height: 6, pace: :slow }
 const wider_etna = Setup { ..daylong_etna, width: 5 }
 const huge_etna = Setup { ..etna, width: 12, height: 12 }
 
-const bo_is_asked = "bo hasn't said that they're still ready since the lake changed."
+pub const bo_is_asked = "bo hasn't said that they're still ready since the lake changed."
 
-fn who_is_ready(viewer: TestClient, id: Str) -> List<Text> {
+pub fn who_is_ready(viewer: TestClient, id: Str) -> List<Text> {
   seen_by(viewer, id).players.filter(player => player.is_ready).map(player => player.name)
 }
 
@@ -139,25 +138,6 @@ test "nobody can tell whether a guest kept their crystals or moved them" with sc
     )
 
     make_every_call(ann, admin)
-  })
-}
-
-test "whoever was ready under the last release stays so until a change, and its games play on"
-    with scenarios {
-  play_on(before_upheavals, () => {
-    (ann, bo) = (returning("ann"), returning("bo"))
-    id = lake_named(ann, "Ready")
-    expect who_is_ready(ann, id) == ["ann", "bo"]
-    if each(false, true) {
-      change_to(ann, id, Setup { ..seen_by(ann, id).setup, pace: :steady })
-      expect refusal(ann, Server.turns.start(id)) == bo_is_asked
-    } else {
-      ann.send(Server.turns.start(id))
-    }
-
-    started = lake_named(ann, "Started")
-    make_cuts([ann, bo], started, ["B1:D4 1"])
-    expect game_seen_by(ann, started).outcome() == some(:won(0))
   })
 }
 

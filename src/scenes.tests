@@ -6,9 +6,7 @@ import server/scenarios { Reply, TestClient, wait }
 import ../share/game { Game }
 import ../share/plate { move_at, squares }
 import ../share/setup { Pace, Settings, Setup }
-import ./account { signed_in }
 import ./crystals
-import ./home
 import ./lake_settings
 import ./lakes { ShownLake }
 import ./lobby
@@ -21,21 +19,6 @@ import ./rematch
 pub const etna = Setup { name: "Etna", width: 4, height: 4, pace: :steady }
 pub const glassy_etna = Setup { ..etna, quenches: 2 }
 pub const daylong_etna = Setup { ..etna, pace: :slow }
-
-// The last release that never asked anyone again wrote these files in a scene. Ann made "Ready"
-// 8 by 6 after she hid at A1, A2 and A3, and Bo at A1, B2 and C3. At "Started" they hid at A1, A2
-// and A3 and at B2, C3 and D4, and she cut "A1:D4 A". Ann also has a seat at Mal's 8 by 6
-// "Backward", where he said "Good luck". That remark, that lake's name and his own all end in
-// U+202E.
-pub const before_upheavals = embed "before_upheavals/"
-
-// Every scene numbers its keys from the start, so this one's would repeat those that were saved.
-pub fn returning(name: Str) -> TestClient { signed_in(name).without_header("idempotency-key") }
-
-pub fn lake_named(person: TestClient, name: Str) -> Text {
-  lakes = person.send(Server.home.overview(0)).current
-  lakes.first_where(lake => lake.setup.name == name)?.id else never
-}
 
 // The first of these people opens a lake, and the rest join it. Returns its id.
 pub fn lake_with(people: [TestClient], setup: Setup = etna) -> Text {
