@@ -29,8 +29,9 @@ pub fn Setup.whole(self) -> Plate { Plate { left: 0, top: 0, right: @width, bott
 // The part of a Setup that the host may change until the game starts.
 pub data Settings { name: LakeName, width: Side, height: Side, pace: Pace }
 
-// The ways in which a lake has changed that make its players say again that they're ready.
-pub data Upheaval { has_grown: Bool = false, has_less_time: Bool = false }
+// An upheaval is a change of settings that does either of these things. Guests then have to say
+// again that they're ready.
+pub data UpheavalReasons { has_grown: Bool = false, has_less_time: Bool = false }
 
 pub fn Setup.settings(self) -> Settings {
   Settings { name: @name, width: @width, height: @height, pace: @pace }

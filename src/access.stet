@@ -59,10 +59,6 @@ pub fn check_gathering(lake: Lake) {
 // It's public that a player has hidden their crystals, but not where.
 pub fn has_hidden(db: State, id: Str, player_id: Str) -> Bool { db.hoards.has((id, player_id)) }
 
-pub fn is_ready(db: State, id: Str, lake: Lake, player_id: Str) -> Bool {
-  has_hidden(db, id, player_id) and not lake.asked_again.has(player_id)
-}
-
 pub fn own_crystals(db: State, user: User, id: Str) -> List<Square> {
   claim result.is_empty() or db.hoards.row((id, user.id))?.owner == user.id
   claim result == soundness.hoard_of(db, id, user.id)

@@ -9,7 +9,10 @@ import ./soundness
 import ./state { State }
 
 // Hiding them again moves them, or keeps them where they are, and others can't tell which. Either
-// makes the player ready. `upheavals_seen` is the lake's count of those as their page showed it.
+// makes the player ready, if their page has shown as many upheavals as the lake has had.
+//
+// A page from a release that didn't count those may still be open, and sends no `upheavals_seen`.
+// With 0 for that, it goes on working, but can't make a guest ready on a lake that has had one.
 // allow(mass-assignment): the player chooses both the column and the row.
 export mutation hide(
   edit db: State,

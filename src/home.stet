@@ -6,6 +6,7 @@ import ../share/game { Seat }
 import ../share/setup { Setup }
 import ./access
 import ./lake { Lake }
+import ./readiness { Readiness }
 import ./state { State }
 
 // How a lake stands for one of its players.
@@ -29,20 +30,19 @@ pub data Overview {
 
 export query overview(user: User, db: State, limit: Size) -> Overview {
   lakes = access.own_lakes(db, user.id)
-  summed_up(user.id, lakes, lakes.map(((id, _)) => access.has_hidden(db, id, user.id)), limit)
+  listing =
+    lakes.map(((id, lake)) => listed(id, lake, user.id, readiness.of(db, id, lake, user.id)))
+  summed_up(listing, rivalries_of(user.id, lakes), limit)
 }
 
-// `has_hidden` says, for each lake, whether the user has hidden their crystals there.
-fn summed_up(user_id: Str, lakes: [(Text, Lake)], has_hidden: [Bool], limit: Size) -> Overview {
-  var current = List<ListedLake>(), finished = List<ListedLake>(), rivalries = Map<Text, Rivalry>()
-  for i, (id, lake) in lakes {
-    seat = access.own_seat(lake, user_id)
-    if lake.game?.is_over() == true {
-      finished.push(listed(id, lake, seat, has_hidden[i]))
-      count_game(edit rivalries, lake, seat)
-    } else {
-      current.push(listed(id, lake, seat, has_hidden[i]))
-    }
+fn summed_up(
+  take listing: List<ListedLake>,
+  take rivalries: List<Rivalry>,
+  limit: Size,
+) -> Overview {
+  var current = List<ListedLake>(), finished = List<ListedLake>()
+  for lake in take listing {
+    if lake.stage is :won | :drawn | :lost { finished.push(lake) } else { current.push(lake) }
   }
 
   Overview {
@@ -51,25 +51,25 @@ fn summed_up(user_id: Str, lakes: [(Text, Lake)], has_hidden: [Bool], limit: Siz
     played: finished.size,
     won: finished.count(lake => lake.stage is :won),
     drawn: finished.count(lake => lake.stage is :drawn),
-    rivalries: rivalries.values().sorted_by(rivalry => -rivalry.games),
+    rivalries,
   }
 }
 
-fn listed(id: Str, lake: Lake, seat: Seat, has_hidden: Bool) -> ListedLake {
-  own_id = lake.players[seat].id
+fn listed(id: Str, lake: Lake, own_id: Str, own_readiness: Readiness) -> ListedLake {
   ListedLake {
     id,
     setup: lake.setup,
     crust: lake.game?.crust else Crust { plates: [lake.setup.whole()] },
     rivals: lake.players.filter(player => player.id != own_id).map(player => player.name),
-    stage: stage(lake, seat, has_hidden),
+    stage: stage(lake, access.own_seat(lake, own_id), own_readiness),
   }
 }
 
-fn stage(lake: Lake, seat: Seat, has_hidden: Bool) -> Stage {
-  game = lake.game else {
-    if not has_hidden { return :must_hide }
-    return if lake.asked_again.has(lake.players[seat].id) { :asked_again } else { :gathering }
+fn stage(lake: Lake, seat: Seat, own_readiness: Readiness) -> Stage {
+  game = lake.game else return match own_readiness {
+    :must_hide => :must_hide
+    :asked_again(_) => :asked_again
+    :ready => :gathering
   }
 
   match game.outcome() {
@@ -79,6 +79,18 @@ fn stage(lake: Lake, seat: Seat, has_hidden: Bool) -> Stage {
     none if game.cutter() == seat => :own_turn
     none => if game.order.has(seat) { :playing } else { :out }
   }
+}
+
+// Those with the most games come first.
+fn rivalries_of(user_id: Str, lakes: [(Text, Lake)]) -> List<Rivalry> {
+  var rivalries = Map<Text, Rivalry>()
+  for (_, lake) in lakes {
+    if lake.game?.is_over() == true {
+      count_game(edit rivalries, lake, access.own_seat(lake, user_id))
+    }
+  }
+
+  rivalries.values().sorted_by(rivalry => -rivalry.games)
 }
 
 fn count_game(edit rivalries: Map<Text, Rivalry>, lake: Lake, own_seat: Seat) {

@@ -1,6 +1,6 @@
 // A lake as it's saved. Its hidden crystals are kept apart from it.
 import ../share/game { Game, max_players, Seat }
-import ../share/setup { Setup, Upheaval }
+import ../share/setup { Setup, UpheavalReasons }
 
 pub data Player {
   id: Text,
@@ -26,11 +26,11 @@ pub data Lake {
   removed_ids: Set<Text> = Set(),  // whom the host keeps out, which only the host is shown
   opened_at: Moment? = none,       // none if it was saved before there were limits
 
-  // How many changes have enlarged it or shortened its time. A page says which it has shown.
+  // How many upheavals it has had, which readiness.stet explains.
   upheavals: Size = 0,
 
-  // The people who haven't hidden or kept their crystals since such a change, and what they missed.
-  asked_again: Map<Text, Upheaval> = Map(),
+  // The guests who haven't hidden or kept their crystals since the last, and all that they missed.
+  asked_again: Map<Text, UpheavalReasons> = Map(),
 } where players.size <= max_players
 
 pub fn Lake.seat_of(self, player_id: Str) -> Seat? {

@@ -1,7 +1,7 @@
 // Changing a lake before its game starts.
 import calls { Edit }
 import server/backend { After, Tx, User }
-import ../share/setup { Settings, Setup, Upheaval }
+import ../share/setup { Settings, Setup, UpheavalReasons }
 import ./access
 import ./lake { is_salamander, Lake }
 import ./limits
@@ -38,17 +38,17 @@ fn save_change(
       and ((wanted.width >= was.setup.width and wanted.height >= was.setup.height)
         or may_shrink_to(old db, id, was, user.id, wanted)))
 
-  // The settings are saved as they were chosen. The rest of the lake stays as it was, but if it's
-  // harsher then everyone is asked again, apart from the host and the salamanders.
+  // The settings are saved as they were chosen. The rest of the lake stays as it was, except that
+  // an upheaval is counted, and every guest is then asked again.
   claim if succeeds and (old db).lakes.row(id) is some(was) {
     Settings { name, width, height, pace } = result
     asked_for(edited, was) == result
       and db.lakes.row(id) is some(saved)
       and saved.setup == Setup { name, width, height, pace, quenches: was.setup.quenches }
-      and if soundness.is_no_harsher(saved.setup, was.setup) {
-        identical(saved, Lake { ..was, setup: saved.setup })
-      } else {
+      and if soundness.is_upheaval(was.setup, saved.setup) {
         asks_every_guest(Lake { ..was, setup: saved.setup }, saved)
+      } else {
+        identical(saved, Lake { ..was, setup: saved.setup })
       }
   }
 
@@ -78,23 +78,26 @@ fn save_change(
   has_grown = setup.width > lake.setup.width or setup.height > lake.setup.height
   has_less_time = setup.pace.limit < lake.setup.pace.limit
   lake.setup = setup
-  if has_grown or has_less_time { ask_again(edit lake, Upheaval { has_grown, has_less_time }) }
+  if has_grown or has_less_time {
+    record_upheaval(edit lake, UpheavalReasons { has_grown, has_less_time })
+  }
+
   if has_grown { salamanders.hide_afresh(edit db, id, lake, seed) }
   db.lakes.put(id, lake)
   settings
 }
 
-// Someone who hasn't answered since an earlier change is told of both.
-fn ask_again(edit lake: Lake, upheaval: Upheaval) {
+// Someone who hasn't answered since an earlier one is told of both.
+fn record_upheaval(edit lake: Lake, reasons: UpheavalReasons) {
   claim asks_every_guest(old lake, lake)
 
   lake.upheavals += 1
   for player in lake.players {
     if player.id == lake.host_id or is_salamander(player.id) { continue }
-    missed = lake.asked_again.get(player.id) else Upheaval {}
-    lake.asked_again[player.id] = Upheaval {
-      has_grown: missed.has_grown or upheaval.has_grown,
-      has_less_time: missed.has_less_time or upheaval.has_less_time,
+    missed = lake.asked_again.get(player.id) else UpheavalReasons {}
+    lake.asked_again[player.id] = UpheavalReasons {
+      has_grown: missed.has_grown or reasons.has_grown,
+      has_less_time: missed.has_less_time or reasons.has_less_time,
     }
   }
 }

@@ -2,10 +2,11 @@
 import server/backend { User }
 import ../share/game { Game, Seat }
 import ../share/plate { Square }
-import ../share/setup { Setup, Upheaval }
+import ../share/setup { Setup, UpheavalReasons }
 import ./access
 import ./account
 import ./lake { is_salamander }
+import ./readiness
 import ./soundness
 import ./state { State }
 
@@ -24,13 +25,13 @@ pub data RemovedPerson { key id: Text, name: Text }
 pub data ShownLake {
   id: Text,
   setup: Setup,
-  upheavals: Size,
+  upheavals: Size,             // how many it has had
   players: List<ShownPlayer>,  // by seat
   game: Game?,
   deadline: Moment?,  // none unless a person is being waited for
   own_seat: Seat?,    // none for someone who is watching
   own_crystals: List<Square>,
-  asked_again: Upheaval?,  // why the viewer, who has hidden, is no longer ready
+  asked_again: UpheavalReasons?,  // why the viewer, who has hidden, is no longer ready
   is_host: Bool,
   is_removed: Bool,
   removed: List<RemovedPerson>,  // empty except for the host, before the game
@@ -64,12 +65,13 @@ export query show(user: User, db: State, id: Text) -> ShownLake {
   lake = access.linked_lake(db, id)
   players = List.filled_by(lake.players.size, seat => {
     player = lake.players[seat]
+    standing = readiness.of(db, id, lake, player.id)
     ShownPlayer {
       id: player.id,
       seat,
       name: player.name,
-      has_hidden: access.has_hidden(db, id, player.id),
-      is_ready: access.is_ready(db, id, lake, player.id),
+      has_hidden: standing is not :must_hide,
+      is_ready: standing is :ready,
       is_away: player.is_away,
       is_salamander: is_salamander(player.id),
     }
@@ -84,10 +86,9 @@ export query show(user: User, db: State, id: Text) -> ShownLake {
     deadline: if lake.cutter()?.is_waited_for() == true { lake.deadline() } else { none },
     own_seat: lake.seat_of(user.id),
     own_crystals: access.own_crystals(db, user, id),
-    asked_again: if access.has_hidden(db, id, user.id) {
-      lake.asked_again.get(user.id)
-    } else {
-      none
+    asked_again: match readiness.of(db, id, lake, user.id) {
+      :asked_again(reasons) => some(reasons)
+      :must_hide | :ready => none
     },
     is_host: access.is_host(lake, user.id),
     is_removed: access.is_removed(lake, user.id),

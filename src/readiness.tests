@@ -308,12 +308,12 @@ type Step = change(Bool, Bool, Pace) | look(Guest) | hide(Guest) | sit_again(Gue
 data Visit {
   person: TestClient,
   page: ShownLake,
-  has_missed_a_change: Bool = false,
+  has_missed_upheaval: Bool = false,
   has_hidden: Bool = false,
   ready_for: Setup? = none,
 }
 
-fn is_harsher(now: Setup, seen: Setup) -> Bool {
+fn is_upheaval(seen: Setup, now: Setup) -> Bool {
   now.width > seen.width or now.height > seen.height or now.pace.limit < seen.pace.limit
 }
 
@@ -336,20 +336,20 @@ test "whatever a host changes, and whenever guests look and hide, nobody is caug
             (width < setup.width or height < setup.height) and visits.any(it => it.has_hidden)
           expect (ann.post_call(change_from(id, setup, wanted)).status() != 200) == is_blocked
           if is_blocked { continue }
-          if is_harsher(wanted, setup) {
-            for edit visit in visits { (visit.has_missed_a_change, visit.ready_for) = (true, none) }
+          if is_upheaval(setup, wanted) {
+            for edit visit in visits { (visit.has_missed_upheaval, visit.ready_for) = (true, none) }
           }
 
           setup = wanted
         }
         :look(guest) => {
           edit visit = visits[Int(guest)]
-          (visit.page, visit.has_missed_a_change) = (seen_by(visit.person, id), false)
+          (visit.page, visit.has_missed_upheaval) = (seen_by(visit.person, id), false)
         }
         :hide(guest) => {
           edit visit = visits[Int(guest)]
           _ = visit.person.post_call(hide_from(visit.page, "A1 B2 C3"))
-          if not visit.has_missed_a_change {
+          if not visit.has_missed_upheaval {
             (visit.has_hidden, visit.ready_for) = (true, some(visit.page.setup))
           }
         }
@@ -369,7 +369,7 @@ test "whatever a host changes, and whenever guests look and hide, nobody is caug
     expect has_started == visits.all(visit => visit.ready_for is not none)
     if has_started {
       played = seen_by(ann, id).setup
-      expect visits.all(visit => visit.ready_for is some(seen) and not is_harsher(played, seen))
+      expect visits.all(visit => visit.ready_for is some(seen) and not is_upheaval(seen, played))
     }
   })
 }

@@ -75,8 +75,8 @@ pub fn cut_along(id: Str, cuts_seen: Int, name: Str) -> ExportCall<()> {
   Server.turns.cut(id, cuts_seen, cut, quench)
 }
 
-// This is sent as if the lake had never grown or had its time shortened. Once it has, a guest's is
-// refused, so use `hide_from` for them.
+// This sends no count of upheavals, which means 0. Once the lake has grown or its time has been
+// shortened, a guest's is refused, so use `hide_from` for them.
 pub fn hide_at(id: Str, names: Str) -> ExportCall<()> { Server.crystals.hide(id, squares(names)) }
 
 // Hides from a page that shows this, which may be out of date.

@@ -4,7 +4,6 @@ import ../share/fair_play
 import ../share/game { Crystal, Hoard }
 import ../share/plate { Plate, Square }
 import ../share/setup { Setup }
-import ./access
 import ./lake { is_salamander, Lake }
 import ./state { State }
 
@@ -75,35 +74,39 @@ pub spec fn moves_fairly(before: State, after: State, id: Str) -> Bool {
 
 // ## Nobody is caught out
 
-// The lake is no bigger than the one that was seen, and gives no less time for a cut.
-pub spec fn is_no_harsher(now: Setup, seen: Setup) -> Bool {
-  now.width <= seen.width and now.height <= seen.height and now.pace.limit >= seen.pace.limit
+// The lake has become wider or taller, or gives less time for a cut.
+pub spec fn is_upheaval(was: Setup, now: Setup) -> Bool {
+  now.width > was.width or now.height > was.height or now.pace.limit < was.pace.limit
 }
 
-// A guest becomes ready only by their own call, and the lake gets no harsher while they stay so. A
-// game starts only if everyone is ready.
+pub spec fn is_ready(db: State, id: Str, lake: Lake, player_id: Str) -> Bool {
+  db.hoards.row((id, player_id)) is not none and not lake.asked_again.has(player_id)
+}
+
+// A guest becomes ready only by their own call, and doesn't stay so through an upheaval. A game
+// starts only if everyone is ready.
 pub spec fn catches_nobody_out(before: State, after: State, id: Str, user_id: Str) -> Bool {
   was = before.lakes.row(id) else return true
   lake = after.lakes.row(id) else return true
   every player in lake.players {
-    if access.is_ready(after, id, lake, player.id) {
+    if is_ready(after, id, lake, player.id) {
       player.id == lake.host_id
         or is_salamander(player.id)
-        or (is_no_harsher(lake.setup, was.setup)
-          and (player.id == user_id or access.is_ready(before, id, was, player.id)))
+        or (not is_upheaval(was.setup, lake.setup)
+          and (player.id == user_id or is_ready(before, id, was, player.id)))
     } else {
       lake.game is none or was.game is not none
     }
   }
 }
 
-// So a page that has a lake's count of upheavals, however old it is, shows settings that are at
-// least as harsh as the lake's.
+// So a page that has a lake's count of upheavals, however old it is, shows no smaller a lake and
+// no more time than there is.
 pub spec fn counts_upheavals(before: State, after: State, id: Str) -> Bool {
   was = before.lakes.row(id) else return true
   lake = after.lakes.row(id) else return true
   lake.upheavals > was.upheavals
-    or (lake.upheavals == was.upheavals and is_no_harsher(lake.setup, was.setup))
+    or (lake.upheavals == was.upheavals and not is_upheaval(was.setup, lake.setup))
 }
 
 // ## Every saved game is sound

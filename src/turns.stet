@@ -6,7 +6,9 @@ import ../share/plate { Cut, Plate }
 import ../share/writing { isolated }
 import ./access
 import ./limits
+import ./readiness
 import ./referee
+import ./soundness
 import ./state { State }
 
 export mutation start(edit db: State, edit tx: Tx, id: Text) {
@@ -15,18 +17,16 @@ export mutation start(edit db: State, edit tx: Tx, id: Text) {
       and was.host_id == tx.user_id
       and was.game is none
       and was.players.size >= 2
-      and every player in was.players {
-        (old db).hoards.row((id, player.id)) is not none and not was.asked_again.has(player.id)
-      })
+      and every player in was.players { soundness.is_ready(old db, id, was, player.id) })
 
   claim if succeeds { db.lakes.row(id)?.game is not none }
 
   var lake = access.hosted_lake(db, tx.user_id, id)
   access.check_gathering(lake)
   if lake.players.size < min_players { fail calls.invalid("A game needs at least two players.") }
-  if lake.players.first_where(player => not access.is_ready(db, id, lake, player.id))
+  if lake.players.first_where(player => readiness.of(db, id, lake, player.id) is not :ready)
       is some(slow) {
-    undone = if access.has_hidden(db, id, slow.id) {
+    undone = if readiness.of(db, id, lake, slow.id) is :asked_again(_) {
       "said that they're still ready since the lake changed"
     } else {
       "hidden their crystals yet"

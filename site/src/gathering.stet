@@ -61,9 +61,9 @@ view Hiding(lake: ShownLake, seat: Seat) {
   }
 
   <hgroup role="status">
-    if lake.asked_again is some(upheaval) {
+    if lake.asked_again is some(reasons) {
       <h2>"Are you still ready?"</h2>
-      <p>{words.why_asked_again(lake.setup, upheaval)}</p>
+      <p>{words.why_asked_again(lake.setup, reasons)}</p>
     } else if @is_hidden {
       <h2>"Your crystals are hidden"</h2>
       <p>"Only you can see them. You can move them until the game starts."</p>

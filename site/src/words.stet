@@ -2,7 +2,7 @@
 import ../../share/crust { Crust }
 import ../../share/game { Game, min_players, Round, Seat, Turn }
 import ../../share/plate { Plate }
-import ../../share/setup { Setup, Upheaval }
+import ../../share/setup { Setup, UpheavalReasons }
 import ../../share/writing { isolated }
 import ../../src/lakes { ShownLake }
 
@@ -37,10 +37,10 @@ pub fn waiting_to_start(lake: ShownLake) -> Text {
 }
 
 // The host may have undone the change, so this ends with how things stand.
-pub fn why_asked_again(setup: Setup, upheaval: Upheaval) -> Text {
+pub fn why_asked_again(setup: Setup, reasons: UpheavalReasons) -> Text {
   var changes = List<Text>()
-  if upheaval.has_grown { changes.push("made the lake bigger") }
-  if upheaval.has_less_time { changes.push("shortened the time for each cut") }
+  if reasons.has_grown { changes.push("made the lake bigger") }
+  if reasons.has_less_time { changes.push("shortened the time for each cut") }
   "The host {listed(changes)} after you hid your crystals. The lake is now {setup.width} × {setup.height} squares, with {setup.pace.label} for each cut."
 }
 
