@@ -50,6 +50,10 @@ fn take_seats(edit lake: Lake, count: Int) -> List<Text> {
       and every name in result { is_salamander(name) and lake.has_player(name) }
   }
 
+  claim if (old lake.players).all_distinct(player => player.id) {
+    lake.players.all_distinct(player => player.id)
+  }
+
   var names = List<Text>()
   for _ in 0..count {
     name = salamander_names.first_where(it => not lake.has_player(it))

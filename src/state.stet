@@ -9,7 +9,7 @@ import ./lake { Lake }
 import ./limits
 import ./referee
 import ./roles { Role }
-import ./rules
+import ./rules { Change }
 import ./soundness
 
 // A form shows the message that follows each `where`.
@@ -85,213 +85,127 @@ pub State is saved_state.Stored {
   }
 
   // This runs after every change, whichever mutation, job or sign-up made it. If a rule is broken,
-  // nothing is saved. state.tests breaks each one on purpose.
+  // nothing is saved. rules.stet has each one's test, and state.tests breaks each on purpose.
+  //
+  // `guard_rule` only checks a rule. `keeps_rule` and the `proved require` after it also prove that
+  // no route or job can break it. Each rule needs that line of its own, since a failed proof is
+  // reported by its line, and one in a helper wouldn't say which rule it was.
+  //
+  // The rules from soundness.stet are proved, but never run. Only a test skips a proof, which
+  // package.stet sees to.
   fn rules(before: State, after: State, edit tx: saved_state.Tx) {
-    // A new table won't compile until it's listed here. Give it a rule, or write `name: _`.
-    State { names, lakes, hoards, remarks, changes } = after
+    // A new table won't compile until it's listed here. Give it a rule too.
+    State { names: _, lakes: _, hoards: _, remarks: _, changes: _ } = after
+    (user_id, caller_id) = (tx.user_id, tx.caller_id)
+    change = Change { before, after, user_id, caller_id, role: tx.role, time: tx.now }
 
-    only_own_name = names.all_changes(before.names, (member_id, _, _) => member_id == tx.user_id)
-    tx.guard_rule(
-      "only staff can set someone else's name",
-      only_own_name or tx.role >= Role.staff.rank(),
-    )
+    // ## Names
+    tx.guard_rule("only staff can set someone else's name", change.only_staff_rename())
 
     // ## Lakes and seats
-
-    is_host = lakes.all_new_values(before.lakes, lake => lake.host_id, id => id == tx.user_id)
-    kept_hosts = tx.keeps_rule("nobody opens a lake in someone else's name", is_host)
-    proved require kept_hosts
-
-    hosting =
-      lakes.all_changes(before.lakes, (_, was, now) => rules.keeps_its_host(was, now, tx.user_id))
-    kept_hosting =
-      tx.keeps_rule("nobody takes over a lake, or changes its host's settings", hosting)
-    proved require kept_hosting
-
-    quenching = lakes.all_changes(before.lakes, (_, was, now) => rules.keeps_its_quenches(was, now))
-    kept_quenching = tx.keeps_rule("a lake's number of quenches never changes", quenching)
-    proved require kept_quenching
-
-    closing =
-      lakes.all_changes(before.lakes, (_, was, now) => rules.only_host_closes(was, now, tx.user_id))
-    kept_closing = tx.keeps_rule("only the host closes a lake", closing)
-    proved require kept_closing
-
-    seating = lakes.all_changes(
-      before.lakes,
-      (_, was, now) => rules.players_seat_themselves(was, now, tx.user_id),
+    var kept = tx.keeps_rule("nobody opens a lake in someone else's name", change.opener_is_host())
+    proved require kept
+    kept =
+      tx.keeps_rule("nobody takes over a lake, or changes its host's settings", change.host_stays())
+    proved require kept
+    kept = tx.keeps_rule("a lake's number of quenches never changes", change.quenches_stay())
+    proved require kept
+    kept = tx.keeps_rule("only the host closes a lake", change.only_host_closes())
+    proved require kept
+    kept = tx.keeps_rule("nobody is given a seat by someone else", change.players_seat_themselves())
+    proved require kept
+    kept = tx.keeps_rule("nobody takes a second seat", change.nobody_sits_twice())
+    proved require kept
+    kept = tx.keeps_rule("the host has the first seat", change.host_sits_first())
+    proved require kept
+    kept = tx.keeps_rule("players sit in the order that they came", change.seats_keep_their_order())
+    proved require kept
+    kept = tx.keeps_rule("only the host removes another player", change.only_host_unseats())
+    proved require kept
+    kept =
+      tx.keeps_rule("a lake keeps out just those whom its host removed", change.keeps_out_removed())
+    proved require kept
+    kept = tx.keeps_rule("someone who was removed takes no seat", change.removed_take_no_seat())
+    proved require kept
+    kept = tx.keeps_rule(
+      "only the host lets someone back in, before the game",
+      change.only_host_admits(),
     )
-    kept_seating = tx.keeps_rule("nobody is given a seat by someone else", seating)
-    proved require kept_seating
-
-    sitting = lakes.all_changes(before.lakes, (_, was, now) => rules.nobody_sits_twice(was, now))
-    kept_sitting = tx.keeps_rule("nobody takes a second seat", sitting)
-    proved require kept_sitting
-
-    leading = lakes.all_changes(before.lakes, (_, was, now) => rules.host_sits_first(was, now))
-    kept_leading = tx.keeps_rule("the host has the first seat", leading)
-    proved require kept_leading
-
-    queuing =
-      lakes.all_changes(before.lakes, (_, was, now) => rules.seats_keep_their_order(was, now))
-    kept_queuing = tx.keeps_rule("players sit in the order that they came", queuing)
-    proved require kept_queuing
-
-    unseating = lakes.all_changes(
-      before.lakes,
-      (_, was, now) => rules.only_host_unseats(was, now, tx.user_id),
-    )
-    kept_unseating = tx.keeps_rule("only the host removes another player", unseating)
-    proved require kept_unseating
-
-    barring = lakes.all_changes(
-      before.lakes,
-      (_, was, now) => rules.keeps_out_the_removed(was, now, tx.user_id),
-    )
-    kept_barring = tx.keeps_rule("a lake keeps out just those whom its host removed", barring)
-    proved require kept_barring
-
-    staying_out =
-      lakes.all_changes(before.lakes, (_, was, now) => rules.removed_take_no_seat(was, now))
-    kept_staying_out = tx.keeps_rule("someone who was removed takes no seat", staying_out)
-    proved require kept_staying_out
-
-    admitting = lakes.all_changes(
-      before.lakes,
-      (_, was, now) => rules.only_host_lets_back_in(was, now, tx.user_id),
-    )
-    kept_admitting = tx.keeps_rule("only the host lets someone back in, before the game", admitting)
-    proved require kept_admitting
-
-    // Play again hands out this id, which is an invitation.
-    inviting = lakes.all_changes(before.lakes, (_, was, now) => {
-      next_id = now?.rematch_id else return true
-      next_id == was?.rematch_id
-        or (was?.has_player(tx.user_id) == true and not before.lakes.has(next_id))
-    })
-
-    kept_inviting = tx.keeps_rule("a rematch is a new lake, opened by a player", inviting)
-    proved require kept_inviting
+    proved require kept
+    kept = tx.keeps_rule("a rematch is a new lake, opened by a player", change.rematches_are_new())
+    proved require kept
 
     // ## Limits
-    // Those on lakes look only at new ones, so that someone who is over a limit can play on.
-
-    dating =
-      lakes.all_changes(before.lakes, (_, was, now) => rules.keeps_its_date(was, now, tx.now))
-    kept_dating = tx.keeps_rule("a lake is dated when it's opened", dating)
-    proved require kept_dating
-
-    few_unfinished = lakes.all_changes(before.lakes, (_, was, _) => {
-      was is not none or limits.unfinished_lakes(after, tx.user_id) <= 20
-    })
-
-    kept_few_unfinished = tx.keeps_rule("nobody opens a 21st unfinished lake", few_unfinished)
-    proved require kept_few_unfinished
-
-    few_recent = lakes.all_changes(before.lakes, (_, was, _) => {
-      was is not none or limits.recent_lakes(after, tx.user_id, tx.now) <= 100
-    })
+    kept = tx.keeps_rule("a lake is dated when it's opened", change.lakes_are_dated())
+    proved require kept
+    kept = tx.keeps_rule("nobody opens a 21st unfinished lake", change.few_unfinished_lakes())
+    proved require kept
 
     // A proof can't follow a range of this table's index, since its `add_keys` has a loop.
-    tx.guard_rule("nobody opens a 101st lake in 24 hours", few_recent)
+    tx.guard_rule("nobody opens a 101st lake in 24 hours", change.few_recent_lakes())
 
     // No mutation tests this first, so the member is shown its message.
     tx.guard_rule(
       "nobody makes over 10,000 changes in 24 hours",
-      changes.count_under(tx.caller_id) <= limits.max_changes,
+      change.few_recent_changes(),
       message: "You've made 10,000 changes in the last 24 hours, which is the limit. You can make more once the first of those is a day old.",
     )
 
-    counting = changes.all_changes(before.changes, ((member_id, time, _), was, _) => {
-      member_id == tx.caller_id and (was is none or time <= tx.now - 24h)
-    })
-
-    tx.guard_rule("a change counts against its maker for 24 hours", counting)
+    tx.guard_rule("a change counts against its maker for 24 hours", change.counts_for_a_day())
 
     // ## Crystals
+    kept = tx.keeps_rule("a player hides only their own crystals", change.players_hide_their_own())
+    proved require kept
+    kept =
+      tx.keeps_rule("no crystal moves once the game has started", change.crystals_stay_in_play())
+    proved require kept
+    kept =
+      tx.keeps_rule("crystals are taken away only with their seat", change.crystals_go_with_seats())
+    proved require kept
 
-    hiding = hoards.all_changes(before.hoards, ((id, player_id), _, now) => {
-      now is none
-        or (now?.owner == player_id and rules.acts_for(tx.user_id, player_id, lakes.get(id)))
-    })
-
-    kept_hiding = tx.keeps_rule("a player hides only their own crystals", hiding)
-    proved require kept_hiding
-
-    unmoved = hoards.all_changes(before.hoards, ((id, _), _, _) => lakes.get(id)?.game is none)
-    kept_unmoved = tx.keeps_rule("no crystal moves once the game has started", unmoved)
-    proved require kept_unmoved
-
-    removing = hoards.all_changes(before.hoards, ((id, player_id), _, now) => {
-      now is not none or lakes.get(id)?.has_player(player_id) != true
-    })
-
-    kept_removing = tx.keeps_rule("crystals are taken away only with their seat", removing)
-    proved require kept_removing
-
-    // Only a test skips a proof, which package.stet sees to.
+    // Only a lake's players have crystals there, and those lie on the lake.
     if not tx.skips_proof {
       proved require soundness.keeps_hoards(before, after)
     }
 
     // ## Games
+    kept = tx.keeps_rule("only the host starts a game", change.only_host_starts())
+    proved require kept
+    kept = tx.keeps_rule("a game keeps its lake and its players", change.games_stay_as_started())
+    proved require kept
+    kept = tx.keeps_rule("a player cuts only on their own turn", change.only_cutter_cuts())
+    proved require kept
+    kept =
+      tx.keeps_rule("a turn's clock runs from when the turn began", change.clock_starts_with_turn())
+    proved require kept
+    kept =
+      tx.keeps_rule("nobody marks another player as away", change.players_step_away_themselves())
+    proved require kept
+    kept =
+      tx.keeps_rule("cuts are made one at a time, and never taken back", change.cuts_only_add_up())
+    proved require kept
 
-    starting =
-      lakes.all_changes(before.lakes, (_, was, now) => rules.only_host_starts(was, now, tx.user_id))
-    kept_starting = tx.keeps_rule("only the host starts a game", starting)
-    proved require kept_starting
-
-    settled = lakes.all_changes(before.lakes, (_, was, now) => rules.stays_as_it_started(was, now))
-    kept_settled = tx.keeps_rule("a game keeps its lake and its players", settled)
-    proved require kept_settled
-
-    cutting = lakes.all_changes(
-      before.lakes,
-      (_, was, now) => rules.only_cutter_cuts(was, now, tx.user_id, tx.now),
-    )
-    kept_cutting = tx.keeps_rule("a player cuts only on their own turn", cutting)
-    proved require kept_cutting
-
-    timing = lakes.all_changes(
-      before.lakes,
-      (_, was, now) => rules.clock_starts_with_turn(was, now, tx.now),
-    )
-    kept_timing = tx.keeps_rule("a turn's clock runs from when the turn began", timing)
-    proved require kept_timing
-
-    resting = lakes.all_changes(
-      before.lakes,
-      (_, was, now) => rules.players_step_away_themselves(was, now, tx.user_id, tx.now),
-    )
-    kept_resting = tx.keeps_rule("nobody marks another player as away", resting)
-    proved require kept_resting
-
-    adding_up = lakes.all_changes(before.lakes, (_, was, now) => rules.cuts_only_add_up(was, now))
-    kept_adding_up = tx.keeps_rule("cuts are made one at a time, and never taken back", adding_up)
-    proved require kept_adding_up
-
+    // A game starts on a whole lake, and then changes only by one fair turn at a time.
     if not tx.skips_proof {
       proved require every id: Text { soundness.moves_fairly(before, after, id) }
+    }
+
+    // ## Being ready
+    if not tx.skips_proof {
+      // A game starts only if everyone is ready. A guest becomes so only by their own call, and
+      // doesn't stay so through an upheaval.
       proved require every id: Text { soundness.catches_nobody_out(before, after, id, tx.user_id) }
+
+      // Each upheaval is counted, and the count never falls.
       proved require every id: Text { soundness.counts_upheavals(before, after, id) }
     }
 
     // ## Table talk
-
-    talking = remarks.all_changes(before.remarks, ((id, _), _, now) => {
-      now is none
-        or (now?.author_id == tx.user_id and lakes.get(id)?.has_player(tx.user_id) == true)
-    })
-
-    kept_talking = tx.keeps_rule("only players talk, and in their own names", talking)
-    proved require kept_talking
-
-    erasing = remarks.all_changes(before.remarks, ((id, _), was, now) => {
-      was is none or (now is none and rules.is_at_table(tx.user_id, before.lakes.get(id)))
-    })
-
-    kept_erasing = tx.keeps_rule("no remark is rewritten, or removed by an outsider", erasing)
-    proved require kept_erasing
+    kept = tx.keeps_rule("only players talk, and in their own names", change.only_players_talk())
+    proved require kept
+    kept =
+      tx.keeps_rule("no remark is rewritten, or removed by an outsider", change.remarks_stand())
+    proved require kept
   }
 
   // This runs after every change too, and on all the rows that another release has saved. So one

@@ -35,5 +35,10 @@ fn add(edit saved: Remarks, id: Str, remark_id: Str, remark: Remark) {
 }
 
 pub fn clear(edit saved: Remarks, id: Str) {
+  // It adds no remark, and rewrites none.
+  claim every key: (Text, Text) {
+    saved.row(key) is none or identical(saved.row(key), (old saved).row(key))
+  }
+
   for key in saved.all().under(id).keys() { saved.remove(key) }
 }
