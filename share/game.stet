@@ -147,22 +147,8 @@ pub fn Game.quenchable(self, seat: Seat, cut: Cut) -> List<Plate> {
 pub fn Game.play(edit self, turn: Turn, hidden: [Crystal]) {
   require @foul(turn) is none
 
-  // Nothing sinks, and so nothing is exposed, while someone still has a cut to make.
-  claim if old @turns.size + 1 < old @order.size
-      and (old @crust).after(turn.cut, turn.quench).can_be_cut() {
-    @rounds == old @rounds and @order == old @order
-  } else {
-    @rounds.size > old @rounds.size
-  }
-
-  // One plate sinks for each round that ends, and no round is skipped while there's crust to cut.
-  claim @crust.plates.size + @rounds.size == old @crust.plates.size + old @rounds.size + 1
-  claim if @crust.can_be_cut() { @rounds.size <= old @rounds.size + 1 }
-
-  // Earlier rounds stay as they were, and the cut is recorded after all the earlier ones.
-  claim @all_turns() == (old self).all_turns() + [turn]
+  // These are the parts of `is_fair_turn`, which the prover takes one at a time.
   claim (old @rounds).is_prefix_of(@rounds)
-
   claim fair_play.accounts_for_plates(old self, turn.cut, self)
   claim fair_play.records_turn(old self, turn, self)
   claim fair_play.quenches_fairly(old self, turn, self)
@@ -216,30 +202,17 @@ pub fn Game.play(edit self, turn: Turn, hidden: [Crystal]) {
 }
 
 fn Game.end_round(edit self, hidden: [Crystal]) {
-  claim @rounds.size == old @rounds.size + 1
-  claim @crust.plates.size == old @crust.plates.size - 1
   claim @crust.quenched == old @crust.quenched and @allowance == old @allowance
+
+  // The biggest plate leaves the crust, and is the one that's recorded. Earlier rounds stay as they
+  // were.
   claim @rounds.last() is some(round)
     and (old @crust).is_biggest(round.sunk)
-    and every crystal: Crystal {
-      round.exposed.has(crystal) == (hidden.has(crystal) and round.sunk.carries(crystal.square))
-    }
-
-  // The plate that's recorded is the one that left the crust, and earlier rounds stay as they were.
-  claim @rounds.last() is some(round)
     and is_permutation(@crust.plates + [round.sunk], old @crust.plates)
     and @rounds == old @rounds + [round]
     and fair_play.exposes_what_it_carried(round, hidden)
 
   claim @rounds.last()?.turns == old @turns and @turns.is_empty()
-
-  // Nobody is put out while they have a crystal afloat, or stays in without one.
-  claim every seat: Seat {
-    @order.has(seat)
-      == ((old @order).has(seat)
-        and any crystal in hidden { crystal.seat == seat and @crust.carries(crystal.square) })
-  }
-
   claim every whole: Plate {
     if fair_play.tiles_lake(old self, whole) { fair_play.tiles_lake(self, whole) }
   }
