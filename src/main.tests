@@ -2,7 +2,7 @@
 import server/scenarios
 import ./account { joined }  // so that stet eval has it
 
-// Starts the server and runs a scene. Put any settings that the server needs here, as in "LIMIT=5".
+// Starts the server and runs a scene. The server has an admin, and a relay that takes its mail.
 pub fn play(scene: fn()) { play_on([], scene) }
 
 // The same, with these files in its data folder, and any more settings.
