@@ -1,11 +1,10 @@
 // One lake, from the gathering of its players to the end of its game.
-import browser
-import tab
 import ../../share/writing { isolated }
 import ../../src/lakes
 import ../../src/talk
 import ./finale
 import ./gathering { Gathering }
+import ./hidden_tab { RefreshWhileHidden }
 import ./layout { Shell }
 import ./playing { Playing }
 import ./replay { MoveList, Replay }
@@ -19,7 +18,7 @@ view LakeScreen(id: Text) at "/lakes/{id}" in Shell {
   live lake = await Server.lakes.show(id)
   live remarks = await Server.talk.remarks(id)
   live name = isolated(@lake.setup.name)
-  var replaying: Int? = none
+  live replaying = replay.cursor()
 
   // Someone who opens a finished game gets its result at once.
   var may_tell_result = @lake.game?.is_over() == true
@@ -46,23 +45,7 @@ view LakeScreen(id: Text) at "/lakes/{id}" in Shell {
     @may_tell_result = true
   }
 
-  // A hidden tab isn't sent changes, but its title should still say when it's this player's cut.
-  task refresh_while_hidden {
-    run while not tab.visible and @lake.game?.is_over() != true
-
-    loop {
-      await sleep(5s)
-      Server.refresh()
-      await break_timer_chain()
-    }
-  }
-
-  fn replay_from(position: Int?) {
-    @replaying = position
-    await next_draw()
-    Window.scroll_into_view("replay")
-  }
-
+  if @lake.game?.is_over() != true { <RefreshWhileHidden/> }
   if @game is some(game) {
     <title>"{words.headline(@lake, game, @is_finale)} · {@name}"</title>
   } else {
@@ -71,8 +54,8 @@ view LakeScreen(id: Text) at "/lakes/{id}" in Shell {
   <main class="flow">
     <div class="lakeside">
       if @game is some(game) {
-        if @replaying is some(position) {
-          <Replay lake={@lake} game={game} position={position} on.go={@replaying = value}/>
+        if @replaying.position is some(position) {
+          <Replay lake={@lake} game={game} position={position} on.go={@replaying.go_to(value)}/>
         } else {
           <Playing
             lake={@lake}
@@ -105,21 +88,11 @@ view LakeScreen(id: Text) at "/lakes/{id}" in Shell {
           <MoveList
             lake={@lake}
             game={game}
-            position={@replaying}
-            on.go={await replay_from(value)}
+            position={@replaying.position}
+            on.go={await @replaying.scroll_to(value)}
           />
         }
       </aside>
     </div>
   </main>
-}
-
-// In a hidden tab, Chromium slows a chain of timers, each set by the last, to once a minute. One
-// that's set after a message has come begins a new chain.
-fn break_timer_chain() {
-  channel = MessageChannel()
-  channel.port1.start()
-  channel.port2.post_message(none)
-  _ = await channel.port1.next_message()
-  channel.port1.close()
 }

@@ -1,4 +1,5 @@
 // Looking back through a game. A position is the number of moves that had been made.
+import browser
 import icons { Icon }
 import ../../share/game { Game }
 import ../../src/lakes { ShownLake }
@@ -7,6 +8,20 @@ import ./gem { Gem }
 import ./history { Move }
 import ./position { Position }
 import ./words
+
+// Where in the game someone is looking.
+pub helper cursor() {
+  pub var position: Int? = none  // none outside the replay
+
+  pub fn go_to(wanted: Int?) { @position = wanted }
+
+  // The list of moves may be far below the board.
+  pub fn scroll_to(wanted: Int?) {
+    @position = wanted
+    await next_draw()
+    Window.scroll_into_view("replay")
+  }
+}
 
 // `on.go` is given none to leave the replay.
 pub view Replay(lake: ShownLake, game: Game, position: Int, on.go: Int?) {
