@@ -77,6 +77,21 @@ test "the result doesn't show for even a moment before the last plate has sunk"
   })
 }
 
+test "a replay in a finale reaches no further than the board has, and offers nobody a cut"
+    with scenarios, test_tabs {
+  play(() => {
+    people = ["ann", "bo", "cy"].map(name => joined(name))
+    id = glass_columns(people)
+    tab = people[2].open_tab("/lakes/{id}")
+    make_cuts(people, id, [last_move])  // Cy's cut would be next, if there were one.
+    wait(1s)
+    tab.click("ann cut A1–D4 between A and B, and quenched A1–A4.")
+    expect tab.is_visible("Move 1 of 5") and tab.is_visible("Back to the game")
+    wait(8s)
+    expect tab.is_visible("Move 1 of 8") and tab.title() == "ann wins · Etna"
+  })
+}
+
 test "the result comes at once to those who skip, arrive later or prefer reduced motion"
     with scenarios, test_tabs {
   set_time_limit(2m)

@@ -19,50 +19,21 @@ view LakeScreen(id: Text) at "/lakes/{id}" in Shell {
   live remarks = await Server.talk.remarks(id)
   live name = isolated(@lake.setup.name)
   live replaying = replay.cursor()
-
-  // Someone who opens a finished game gets its result at once.
-  var may_tell_result = @lake.game?.is_over() == true
-  var seen_sinking = 0
-  live finale_size = if @may_tell_result { none } else { finale.sinkings(@lake) }
-  live is_finale = @finale_size is not none
-  live game = if @is_finale { finale.stage(@lake, @seen_sinking) } else { @lake.game }
-
-  task show_finale {
-    run while @is_finale
-
-    if @finale_size is some(count)
-        and not Window.matches_media("(prefers-reduced-motion: reduce)") {
-      began = Clock.monotonic()
-      for sunk in 0..=count {
-        // This goes by the clock, so that a slow device or a hidden tab doesn't run over.
-        left = finale.end_of_stage(sunk, count) - (Clock.monotonic() - began)
-        if left <= 0s { continue }
-        @seen_sinking = sunk
-        await sleep(left)
-      }
-    }
-
-    @may_tell_result = true
-  }
+  live playback = finale.playback(@lake)
 
   if @lake.game?.is_over() != true { <RefreshWhileHidden/> }
-  if @game is some(game) {
-    <title>"{words.headline(@lake, game, @is_finale)} · {@name}"</title>
+  if @playback.shown is some(shown) {
+    <title>"{words.headline(shown)} · {@name}"</title>
   } else {
     <title>{@name}</title>
   }
   <main class="flow">
     <div class="lakeside">
-      if @game is some(game) {
+      if @playback.shown is some(shown) {
         if @replaying.position is some(position) {
-          <Replay lake={@lake} game={game} position={position} on.go={@replaying.go_to(value)}/>
+          <Replay shown={shown} position={position} on.go={@replaying.go_to(value)}/>
         } else {
-          <Playing
-            lake={@lake}
-            game={game}
-            is_finale={@is_finale}
-            on.skip={@may_tell_result = true}
-          />
+          <Playing shown={shown} on.skip={@playback.skip_to_result()}/>
         }
       } else {
         <Gathering lake={@lake}/>
@@ -75,8 +46,8 @@ view LakeScreen(id: Text) at "/lakes/{id}" in Shell {
             if @lake.setup.quenches > 0 { " · {words.quenches(@lake.setup.quenches)} each" }
           </p>
         </hgroup>
-        if @game is some(game) {
-          <Scoreboard lake={@lake} game={game} is_finale={@is_finale}/>
+        if @playback.shown is some(shown) {
+          <Scoreboard shown={shown}/>
         } else {
           if @lake.is_host { <ChangeLake lake={@lake}/> }
           <Seats lake={@lake}/>
@@ -84,10 +55,9 @@ view LakeScreen(id: Text) at "/lakes/{id}" in Shell {
           <Invitation/>
         }
         <TableTalk lake={@lake} remarks={@remarks}/>
-        if @game is some(game) {
+        if @playback.shown is some(shown) {
           <MoveList
-            lake={@lake}
-            game={game}
+            shown={shown}
             position={@replaying.position}
             on.go={await @replaying.scroll_to(value)}
           />

@@ -1,12 +1,12 @@
 // Looking back through a game. A position is the number of moves that had been made.
 import browser
 import icons { Icon }
-import ../../share/game { Game }
 import ../../src/lakes { ShownLake }
 import ./board { Board }
 import ./gem { Gem }
 import ./history { Move }
 import ./position { Position }
+import ./shown_game { ShownGame }
 import ./words
 
 // Where in the game someone is looking.
@@ -24,25 +24,28 @@ pub helper cursor() {
 }
 
 // `on.go` is given none to leave the replay.
-pub view Replay(lake: ShownLake, game: Game, position: Int, on.go: Int?) {
-  live whole = lake.setup.whole()
-  live moves = history.moves(game)
-  live board = history.board_after(lake.setup, lake.players.size, @moves[..position])
-  live is_own_turn = lake.game?.is_over() == false and game.cutter() == lake.own_seat
+pub view Replay(shown: ShownGame, position: Int, on.go: Int?) {
+  live whole = shown.lake.setup.whole()
+  live moves = history.moves(shown.game)
+  live board = history.board_after(shown.lake.setup, shown.lake.players.size, @moves[..position])
 
   <div class="stage" id="replay">
     <hgroup role="status">
       <h2>"Move {position} of {@moves.size}"</h2>
       <p>
-        if position == 0 { "The crust was whole." } else { {caption(lake, @moves[position - 1])} }
+        if position == 0 {
+          "The crust was whole."
+        } else {
+          {caption(shown.lake, @moves[position - 1])}
+        }
       </p>
     </hgroup>
     <Board whole={@whole}>
       <Position
         whole={@whole}
         game={@board}
-        own_seat={lake.own_seat}
-        own_crystals={lake.own_crystals}
+        own_seat={shown.lake.own_seat}
+        own_crystals={shown.lake.own_crystals}
       />
     </Board>
     <div class="controls">
@@ -71,16 +74,16 @@ pub view Replay(lake: ShownLake, game: Game, position: Int, on.go: Int?) {
       >
         <Icon name={icons.chevron_right}/>
       </button>
-      <button class.primary={@is_own_turn} on.click={on.go(none)}>
-        if @is_own_turn { "Back to your cut" } else { "Back to the game" }
+      <button class.primary={shown.is_own_turn()} on.click={on.go(none)}>
+        if shown.is_own_turn() { "Back to your cut" } else { "Back to the game" }
       </button>
     </div>
   </div>
 }
 
 // The newest comes first.
-pub view MoveList(lake: ShownLake, game: Game, position: Int?, on.go: Int?) {
-  live moves = history.moves(game)
+pub view MoveList(shown: ShownGame, position: Int?, on.go: Int?) {
+  live moves = history.moves(shown.game)
 
   <section class="card stack">
     <h3>"Moves"</h3>
@@ -94,7 +97,7 @@ pub view MoveList(lake: ShownLake, game: Game, position: Int?, on.go: Int?) {
               :cut(turn) => <Gem seat={turn.seat}/>
               :sinking(_) => <Icon class="flame" name={icons.flame}/>
             }
-            <span class.muted={move is :cut(_)}>{caption(lake, move)}</span>
+            <span class.muted={move is :cut(_)}>{caption(shown.lake, move)}</span>
           </button>
         </li>
       }

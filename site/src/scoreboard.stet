@@ -2,14 +2,15 @@
 // left.
 import icons { Icon }
 import ../../share/game { crystals_each, Game }
-import ../../src/lakes { ShownLake, ShownPlayer }
+import ../../src/lakes { ShownPlayer }
 import ../../src/turn_clock
 import ./gem { Gem }
 import ./seats { PlayerName }
+import ./shown_game { ShownGame }
 import ./words
 
-// In a finale nobody has a turn, and nobody has won or drawn yet.
-pub view Scoreboard(lake: ShownLake, game: Game, is_finale: Bool) {
+pub view Scoreboard(shown: ShownGame) {
+  ShownGame { lake, game, phase } = shown
   players = lake.players.sorted_by(player => game.order.find(player.seat) else game.order.size)
 
   <section class="card stack">
@@ -22,13 +23,10 @@ pub view Scoreboard(lake: ShownLake, game: Game, is_finale: Bool) {
     </h3>
     <ol class="players">
       for player in players {
-        <Score lake={lake} game={game} player={player} is_finale={is_finale}/>
+        <Score shown={shown} player={player}/>
       }
     </ol>
-    if lake.own_seat is some(seat)
-        and game.order.has(seat)
-        and not game.is_over()
-        and not is_finale {
+    if phase is :cutting(_) and lake.own_seat is some(seat) and game.order.has(seat) {
       <AwayButton id={lake.id} is_away={lake.players[seat].is_away}/>
     }
     if lake.is_removed {
@@ -52,15 +50,12 @@ view AwayButton(id: Str, is_away: Bool) {
   </div>
 }
 
-view Score(lake: ShownLake, game: Game, player: ShownPlayer, is_finale: Bool) {
+view Score(shown: ShownGame, player: ShownPlayer) {
+  ShownGame { lake, game, phase } = shown
   seat = player.seat
   left = game.crystals_left(seat)
 
-  <li
-    class="seat-{seat}"
-    class.cutting={not is_finale and game.cutter() == seat}
-    class.muted={left == 0}
-  >
+  <li class="seat-{seat}" class.cutting={phase == :cutting(seat)} class.muted={left == 0}>
     <span class="gems" role="img" aria-label="{left.with_noun("crystal", "crystals")} afloat">
       for i in 0..crystals_each { <Gem seat={seat} is_lost={i >= left}/> }
     </span>
@@ -72,19 +67,22 @@ view Score(lake: ShownLake, game: Game, player: ShownPlayer, is_finale: Bool) {
         <Icon name={icons.snowflake}/>{unspent}
       </span>
     }
-    <small class="standing">{standing(game, player, is_finale)}</small>
+    <small class="standing">{standing(shown, player)}</small>
   </li>
 }
 
-fn standing(game: Game, player: ShownPlayer, is_finale: Bool) -> Str {
-  seat = player.seat
-  if is_finale {
-    return if game.order.has(seat) { "Afloat" } else { "Out" }
+fn standing(shown: ShownGame, player: ShownPlayer) -> Str {
+  match shown.phase {
+    :cutting(_) => standing_in_round(shown.game, player)
+    :finale if shown.game.order.has(player.seat) => "Afloat"
+    :over(:won(winner)) if winner == player.seat => "Winner"
+    :over(:drawn(seats)) if seats.has(player.seat) => "Drew"
+    :finale | :over(_) => "Out"
   }
+}
 
-  if game.outcome() is some(:drawn(seats)) and seats.has(seat) { return "Drew" }
-  place = game.order.find(seat) else return "Out"
-  if game.is_over() { return "Winner" }
+fn standing_in_round(game: Game, player: ShownPlayer) -> Str {
+  place = game.order.find(player.seat) else return "Out"
   if player.is_away { return "Away" }
   if place < game.turns.size { return "Has cut" }
   if place == game.turns.size { return "Cutting" }

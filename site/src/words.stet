@@ -5,6 +5,7 @@ import ../../share/plate { Plate }
 import ../../share/setup { Setup, UpheavalReasons }
 import ../../share/writing { isolated }
 import ../../src/lakes { ShownLake }
+import ./shown_game { ShownGame }
 
 pub fn listed(items: [Text]) -> Text {
   last = items.last() else return ""
@@ -44,23 +45,31 @@ pub fn why_asked_again(setup: Setup, reasons: UpheavalReasons) -> Text {
   "The host {listed(changes)} after you hid your crystals. The lake is now {setup.width} × {setup.height} squares, with {setup.pace.label} for each cut."
 }
 
-pub fn headline(lake: ShownLake, game: Game, is_finale: Bool) -> Text {
-  if is_finale { return "The last plates are sinking" }
-  if game.cutter() is some(seat) {
-    return if seat == lake.own_seat { "Your cut" } else { "{name_at(lake, seat)} is cutting" }
-  }
-
-  match game.outcome() else panic("it's someone's turn until the game is over") {
-    :won(seat) if seat == lake.own_seat => "You win!"
-    :won(seat) => "{name_at(lake, seat)} wins"
-    :drawn(seats) => "A draw between {listed(seats.map(seat => name_at(lake, seat)))}"
+pub fn headline(shown: ShownGame) -> Text {
+  lake = shown.lake
+  match shown.phase {
+    :cutting(_) if shown.is_own_turn() => "Your cut"
+    :cutting(seat) => "{name_at(lake, seat)} is cutting"
+    :finale => "The last plates are sinking"
+    :over(:won(seat)) if seat == lake.own_seat => "You win!"
+    :over(:won(seat)) => "{name_at(lake, seat)} wins"
+    :over(:drawn(seats)) => "A draw between {listed(seats.map(seat => name_at(lake, seat)))}"
   }
 }
 
-pub fn latest_news(lake: ShownLake, game: Game, is_finale: Bool) -> Text {
+pub fn latest_news(shown: ShownGame) -> Text {
+  ShownGame { lake, game, phase } = shown
   if game.turns.last() is some(turn) { return of_turn(lake, turn) }
   round = game.rounds.last() else return "When everyone has cut, the biggest plate sinks."
-  if is_finale or not round.turns.is_empty() { return of_sinking(lake, round) }
+  if phase is :over(_) and round.turns.is_empty() {
+    of_last_sinkings(lake, game, round)
+  } else {
+    of_sinking(lake, round)
+  }
+}
+
+// Sums up the rounds that had no cuts, of which `last` ended the game.
+fn of_last_sinkings(lake: ShownLake, game: Game, last: Round) -> Text {
   is_any_glass = game.rounds.any(it => it.turns.is_empty() and it.sunk.area() > 1)
   how = if is_any_glass {
     "plates went under, biggest first,"
@@ -68,7 +77,7 @@ pub fn latest_news(lake: ShownLake, game: Game, is_finale: Bool) -> Text {
     "squares went under in reading order"
   }
 
-  "With nothing left to cut, {how} until {of_sinking(lake, round)}"
+  "With nothing left to cut, {how} until {of_sinking(lake, last)}"
 }
 
 pub fn of_turn(lake: ShownLake, turn: Turn) -> Text {
