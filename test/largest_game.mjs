@@ -4,19 +4,8 @@
 // prints how long the slowest took.
 import assert from "node:assert/strict";
 import { isDeepStrictEqual } from "node:util";
-import { call, join, server } from "./built_server.mjs";
-
-async function startGame(people, quenches) {
-  const setup = { name: "Caldera", width: 12, height: 12, pace: "slow", quenches };
-  const id = await (await call(people[0], "lobby/open", { setup })).json();
-  for (const [seat, person] of people.entries()) {
-    await call(person, "lobby/join", { id });
-    const squares = [0, 5, 11].map((row) => ({ column: 6 + seat, row }));
-    await call(person, "crystals/hide", { id, squares });
-  }
-  await call(people[0], "turns/start", { id });
-  return id;
-}
+import { withServer } from "./built_server.mjs";
+import { gameWith, seenBy } from "./games.mjs";
 
 const area = (plate) => (plate.right - plate.left) * (plate.bottom - plate.top);
 
@@ -30,8 +19,9 @@ function halveBiggest(plates) {
 
 // Each player spends their quenches on plates of two squares, clear of the bottom row's crystals.
 async function playOut(people, quenches) {
-  const id = await startGame(people, quenches);
-  const look = async () => (await (await call(people[0], "lakes/show", { id })).json()).game;
+  const hoards = [..."GHIJKL"].map((column) => `${column}1 ${column}6 ${column}12`);
+  const id = await gameWith(people, hoards, { name: "Caldera", width: 12, height: 12, pace: "slow", quenches });
+  const look = async () => (await seenBy(people[0], id)).game;
   const unspent = people.map(() => quenches);
 
   let [game, cuts, slowest] = [await look(), 0, 0];
@@ -42,7 +32,7 @@ async function playOut(people, quenches) {
     const fits = (plate) => plate !== chosen.plate && area(plate) === 2 && plate.bottom < 12;
     const quench = unspent[seat] > 0 ? rock.find(fits) : undefined;
     if (quench) unspent[seat]--;
-    await call(people[seat], "turns/cut", { id, cuts_seen: cuts++, chosen, quench });
+    await people[seat].call("turns/cut", { id, cuts_seen: cuts++, chosen, quench });
     slowest = Math.max(slowest, Date.now() - began);
     game = await look();
   }
@@ -53,10 +43,8 @@ async function playOut(people, quenches) {
   console.log(`${cuts} cuts in ${game.rounds.length} rounds. The slowest took ${slowest} ms.`);
 }
 
-try {
+await withServer({}, async (server) => {
   const people = [];
-  for (const name of ["ann", "bo", "cy", "di", "ed", "flo"]) people.push(await join(name));
+  for (const name of ["ann", "bo", "cy", "di", "ed", "flo"]) people.push(await server.join(name));
   for (const quenches of [0, 3]) await playOut(people, quenches);
-} finally {
-  server.kill();
-}
+});
