@@ -59,7 +59,7 @@ None.
 - The page tells a removed person why they have no seat. Once they're let back in, they take the last seat for themselves, and hide afresh. Nobody else is kept out: not someone who gave up their seat, even if the host then removes them, nor a salamander.
 
 ### During the game
-- The host cuts first, and then the others in the order that they sat down. Whoever began one round ends the next.
+- The host cuts first, and then the others in the order that they sat down.
 - A player chooses their cut before their quench. If they then choose another cut, the quench stays chosen only if it's still allowed.
 - If a move ends the round, its quench comes before the sinking, so a player may quench the plate that then sinks.
 - Once every plate afloat is quenched or a single square, the round ends there. Later rounds have no cuts, and one plate sinks in each until the game is decided.
@@ -67,7 +67,7 @@ None.
 - The first player to press Play again hosts a rematch, with the settings that were played and as many salamanders. The others join by pressing it too, or watch if they're too late. If a limit stops one player from hosting it, another still may.
 
 ### The clock
-- The host allows 30 seconds, 2 minutes or a day for each cut. When that runs out, the lake halves the biggest plate that can still be cut, with ties in reading order, as evenly as it can and without regard to any crystals.
+- When a player's time runs out, the lake halves the biggest plate that can still be cut, with ties in reading order, as evenly as it can and without regard to any crystals.
 - Nobody resigns or forfeits. The lake cuts for a player who stops playing, and they can still win.
 - A player is away once they step away, or when two of their turns in a row have run out, both since they last came back. The lake then cuts for them within seconds, until they say that they're back.
 - Coming back doesn't restart the turn's clock, and that turn counts if it runs out. Saying so while they aren't away changes nothing.
@@ -80,7 +80,7 @@ None.
 ### Names and table talk
 - Two players may have the same name. The color and shape of their seats tell them apart.
 - A name or a remark is drawn in one piece, in the direction of its first letter. It's saved as it was typed, but characters that override, embed or isolate a direction, such as U+202E, are left out when it's shown.
-- A lake keeps its last 100 remarks, of up to 200 characters each.
+- A lake keeps its last 100 remarks, of up to 200 characters each, even if their authors have left.
 
 ### Limits
 - A seat at someone else's lake counts toward neither limit on lakes. A refusal to open one says which limits were met, and what the member can do.

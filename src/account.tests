@@ -38,11 +38,11 @@ pub fn signed_in(name: Str) -> TestClient {
   as_user(name).with_login(anonymous().post_call(signing_in))
 }
 
-pub fn join_by_form(tab: BrowserTab, name: Str) {
+pub fn join_by_form(tab: BrowserTab, name: Str, password: Str = "a-password") {
   tab.click("Create an account")
-  tab.type("Email", "{name}@example.com")
+  tab.type("Email", "{name.lower_ascii()}@example.com")
   tab.type("Name", name)
-  tab.type("Password", "a-password")
+  tab.type("Password", password)
   since = checkpoint()
   tab.click("Join")
   tab.type("Code", mailed_code(name, since))
