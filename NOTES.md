@@ -53,7 +53,7 @@ None.
 - A lake is 4 to 12 squares each way, and has a name of up to 40 characters. The form for a new one starts at 2 quenches.
 - The host may change a lake's name, columns, rows and time for each cut, within the same limits. A change that was made from settings which have since changed, as on another device, is refused. The form then shows what changed, and they can save again.
 - A lake can't lose a column or a row while another player, even a salamander, has hidden crystals there, whether or not they're ready. The host's own only have to be on the smaller lake.
-- After an upheaval, a guest who had hidden is told why they're asked again, and their list of lakes shows that this one waits for them. They keep their crystals there with one press, or move them. If their page has missed an upheaval, hiding is refused, and their marks stay so that they can press again. The host's page may be out of date.
+- After an upheaval, each person who had hidden and is no longer ready is told why they're asked again, and their list of lakes shows that this one waits for them. They keep their crystals there with one press, or move them. If their page has missed an upheaval, hiding is refused, and their marks stay so that they can press again. The host's page may be out of date.
 - Until all are ready, starting is refused, naming the first player who isn't.
 - Marks that a player hasn't yet saved by hiding their crystals may be lost on a reload. If the lake shrinks, those that are off it no longer count.
 - The page tells a removed person why they have no seat. Once they're let back in, they take the last seat for themselves, and hide afresh. Nobody else is kept out: not someone who gave up their seat, even if the host then removes them, nor a salamander.
